@@ -1,0 +1,3 @@
+# Telescope focusing sessions
+
+An HTTP service that tells a robotic telescope where to move its focuser next.

@@ -1,0 +1,24 @@
+// The quantities that the other modules share.
+import json { Json }
+
+// A focuser's position, in whole motor steps.
+pub type Position = Int where -1_000_000_000 <= it <= 1_000_000_000
+
+// A distance between two positions.
+pub type Steps = Int where 1 <= it <= 1_000_000_000
+
+pub type Degrees = Decimal(2)
+pub type Celsius = Degrees where -100 <= it <= 100
+
+// A temperature as it's sent, with any number of decimal places.
+pub type SentCelsius = F64 where -100.0 <= it <= 100.0
+
+pub fn to_celsius(sent: SentCelsius) -> Celsius {
+  Degrees.from_float(sent, :half_even) else panic("a temperature is a small number")
+}
+
+// Case matters, since r and R are different filters.
+pub type Filter = Text where 1 <= it.size <= 32, "must have 1 to 32 bytes"
+
+// A position at which stars were in focus, and the conditions at the time.
+pub data Focus is Json { position: Position, filter: Filter, temperature: Celsius }
