@@ -1,5 +1,6 @@
 // These tests run the real server on a simulated network, disk and clock.
-import server/scenarios { TestClient, anonymous, as_user, kill, start }
+import json
+import server/scenarios { Reply, TestClient, anonymous, as_user, kill, start }
 
 with scenarios
 
@@ -49,5 +50,37 @@ test "a telescope that couldn't be focused within its travel is refused" {
     ] {
       expect vera.post("/telescopes", new_telescope("north").replace(usual, wrong)).status() == 400
     }
+  })
+}
+
+fn add_astronomer(admin: TestClient, name: Str) -> Reply {
+  admin.post(
+    "/astronomers",
+    json.object().put("name", name).put("password", "{name} password").finish(),
+  )
+}
+
+test "only an admin adds and removes astronomers" {
+  with_server(() => {
+    vera = log_in("vera")
+    id = add_astronomer(vera, "annie").text_at("id")
+    annie = log_in("annie")
+    expect annie.post("/telescopes", new_telescope("north")).status() == 201
+    expect add_astronomer(annie, "edwin").status() == 403
+    expect annie.delete("/astronomers/{id}").status() == 403
+    expect vera.get("/astronomers").int_at("astronomers.size") == 2
+
+    expect vera.delete("/astronomers/{id}").status() == 204
+    expect annie.post("/telescopes", new_telescope("south")).status() == 401
+  })
+}
+
+test "a new password ends the logins that were made with the old one" {
+  with_server(() => {
+    vera = log_in("vera")
+    changed =
+      vera.put("/password", `{"password":"vera password","new_password":"dark matter halo"}`)
+    expect vera.get("/astronomers").status() == 401
+    expect as_user("vera").with_login(changed).get("/astronomers").status() == 200
   })
 }
