@@ -1,6 +1,8 @@
 // These tests run the real server on a simulated network, disk and clock.
 import json
-import server/scenarios { Reply, TestClient, anonymous, as_user, kill, start }
+import server/access_test { Customer }
+import server/request_search
+import server/scenarios { Reply, TestClient, anonymous, as_user, kill, start, wait }
 
 with scenarios
 
@@ -83,4 +85,78 @@ test "a new password ends the logins that were made with the old one" {
     expect vera.get("/astronomers").status() == 401
     expect as_user("vera").with_login(changed).get("/astronomers").status() == 200
   })
+}
+
+fn new_controller(astronomer: TestClient, name: Str) -> TestClient {
+  key = astronomer.post("/telescopes/{name}/key", "\{}").text_at("key")
+  as_user(name).with_header("authorization", "Bearer {key}")
+}
+
+// Registers a telescope, and returns its controller.
+fn install(astronomer: TestClient, name: Str) -> TestClient {
+  expect astronomer.post("/telescopes", new_telescope(name)).status() == 201
+  new_controller(astronomer, name)
+}
+
+test "a controller's key works for its own telescope, until it's replaced" {
+  with_server(() => {
+    vera = log_in("vera")
+    (north, south) = (install(vera, "north"), install(vera, "south"))
+    expect north.get("/telescopes/north").int_at("setup.step") == 100
+    expect north.get("/telescopes/south").status() == 404
+    expect north.get("/telescopes").status() == 401
+
+    expect new_controller(vera, "north").get("/telescopes/north").status() == 200
+    expect north.get("/telescopes/north").status() == 401
+    expect south.get("/telescopes/south").status() == 200
+  })
+}
+
+test "an old login needs the password to make a key" {
+  with_server(() => {
+    vera = log_in("vera")
+    _ = install(vera, "north")
+    wait(1h)
+    expect vera.post("/telescopes/north/key", "\{}").status() == 403
+    expect vera.post("/telescopes/north/key", `{"password":"vera password"}`).status() == 201
+  })
+}
+
+test "telescopes are listed a page at a time" {
+  with_server(() => {
+    vera = log_in("vera")
+    for name in ["south", "north"] { _ = install(vera, name) }
+    first = vera.get("/telescopes?limit=1")
+    second = vera.get("/telescopes?limit=1&page={first.text_at("next_page")}")
+    expect first.text_at("telescopes.0.name") == "north"
+    expect second.text_at("telescopes.0.name") == "south"
+  })
+}
+
+// The next two tests find each route by themselves. What they keep apart is telescopes.
+fn set_up_telescope(name: Str) -> Customer {
+  vera = log_in("vera")
+  _ = add_astronomer(vera, "{name}-astronomer")
+  password = "{name}-astronomer password"
+  change = json.object().put("password", password).put("new_password", password).finish()
+  expect log_in("{name}-astronomer").put("/password", change).status() == 200
+
+  // A leak is recognized by the telescope's name, so its filter has that too.
+  trusted = usual_focus.replace(`"R"`, json.quote("{name}-red"))
+  expect vera.post("/telescopes", new_telescope(name, trusted: trusted)).status() == 201
+  controller = new_controller(vera, name)
+  Customer {
+    people: [controller],
+    staff: [vera, log_in("{name}-astronomer")],
+    staff_only: ["/astronomers/*", "/telescopes", "/telescopes/:name/key", "/password", "/logout"],
+  }
+}
+
+test "no route lets a controller see or change another telescope" {
+  set_time_limit(5m)
+  access_test.run(with_server, set_up_telescope)
+}
+
+test "no sequence of requests breaks a rule or panics" (seed: request_search.Seed) {
+  request_search.run(with_server, seed, set_up_telescope)
 }

@@ -1,9 +1,15 @@
 // What clients are sent.
 import error
 import json { Json }
+import server/http
 import ./setup { Setup }
 import ./telescope { Refusal, Telescope }
 import ./units { Focus }
+
+pub type PageSize = Int where 1 <= it <= 200
+
+// The part of a list that's wanted. `page` is the `next_page` of the reply before.
+pub data Paging is http.Query { page: Text = "", limit: PageSize = 50 }
 
 pub data TelescopeReply is Json { name: Text, setup: Setup, trusted: Focus }
 

@@ -1,15 +1,26 @@
 // The routes by which astronomers manage telescopes.
 import error
 import json { Json }
+import server/account
+import server/api_keys
 import server/http { Created, Reply, Request, Response, SignedIn }
+import server/members
 import server/verbs { Verbs }
-import ./replies
+import ./access
+import ./replies { Paging, TelescopeReply }
 import ./setup { Setup }
 import ./state { database }
 import ./telescope { Telescope }
 import ./units { Filter, Focus, Position, SentCelsius }
 
-pub fn add_routes(edit router: http.Router<Text>) { router.write("POST /telescopes", register) }
+pub fn add_routes(edit router: http.Router<Text>) {
+  router.write("POST /telescopes", register)
+  router.read("GET /telescopes", list)
+  router.with(members.slow, group => group.write("POST /telescopes/:name/key", replace_key))
+  router.with(access.astronomers_and_controllers, group => {
+    group.read("GET /telescopes/:name", show)
+  })
+}
 
 type Name = Text
   where 1 <= it.size <= 64 and it.bytes.all(byte => byte is 'a'..='z' | '0'..='9' | '-'),
@@ -33,4 +44,44 @@ fn register(caller: SignedIn<Text>, request: Request, new: NewTelescope) -> Resp
     state.telescopes.insert(new.name, telescope)
     Created(replies.of_telescope(new.name, telescope)).respond()
   })
+}
+
+data Telescopes { telescopes: List<TelescopeReply>, next_page: Text? }
+Telescopes is Json { writes_null = true }
+
+fn list(_: SignedIn<Text>, request: Request, paging: Paging) -> Telescopes {
+  database.read(request, state => {
+    page = state.telescopes.all()
+      .page(paging.page, paging.limit, (name, telescope) => replies.of_telescope(name, telescope))
+    Telescopes { telescopes: page.items, next_page: page.next }
+  })
+}
+
+fn show(caller: SignedIn<Text>, request: Request, name: Str) -> TelescopeReply {
+  allowed = access.allow(caller, name)
+  database.read(request, state => replies.of_telescope(name, allowed.telescope(state)))
+}
+
+// Makes the key for the telescope's controller, and ends the last one. A key outlasts a login, so
+// this needs the astronomer's password unless they've just logged in.
+fn replace_key(caller: SignedIn<Text>, request: Request, name: Str) -> Response {
+  allowed = access.allow(caller, name)
+  _ = allowed.telescope(database.state())
+  password = account.password_if_sent(request)
+  api_keys.create(
+    request,
+    caller,
+    password,
+    "controller",
+    database,
+    password_grace: 10m,
+    rights: :team(name),
+    respond: (_, tx, new_key) => {
+      for key in api_keys.list(tx.members, :team(name)) {
+        if key.id != new_key.id { api_keys.revoke(edit tx, :team(name), key.id) }
+      }
+
+      http.json(201, json.object().put("telescope", name).finish())
+    },
+  )
 }

@@ -1,0 +1,25 @@
+// Who may do what. Astronomers log in, and may see and manage every telescope. A controller sends
+// its telescope's key, which works only on the routes that are opened to it here.
+import error
+import server/api_keys
+import server/http { SignedIn }
+import ./state { State, database }
+import ./telescope { Telescope }
+
+pub const astronomers_and_controllers = http.Options { caller_kinds: ["_", "team_key"] }
+
+// The name of a telescope that the caller may use.
+pub check Allowed { pub readonly name: Text }
+
+// Another telescope's controller gets 404, as if this one didn't exist.
+pub fn allow(caller: SignedIn<Text>, name: Str) -> Allowed {
+  everyone = database.members()
+  is_astronomer = everyone.get(caller.id) is not none
+  is_its_controller = api_keys.team_of(everyone, caller) is some(own) and own == name
+  if not (is_astronomer or is_its_controller) { fail error.not_found() }
+  Allowed { name }
+}
+
+pub fn Allowed.telescope(self, state: State) -> Telescope {
+  error.found(state.telescopes.get(@name))
+}
