@@ -22,3 +22,11 @@ pub type Filter = Text where 1 <= it.size <= 32, "must have 1 to 32 bytes"
 
 // A position at which stars were in focus, and the conditions at the time.
 pub data Focus is Json { position: Position, filter: Filter, temperature: Celsius }
+
+// A star's width, such as its half-flux diameter, in whatever unit the controller always uses.
+pub type Pixels = Decimal(3)
+pub type SentSize = F64 where 0.001 <= it <= 10_000.0
+
+pub fn to_pixels(size: F64) -> Pixels {
+  Pixels.from_float(size, :half_even) else panic("a star's size is a small number")
+}
