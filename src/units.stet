@@ -30,3 +30,6 @@ pub type SentSize = F64 where 0.001 <= it <= 10_000.0
 pub fn to_pixels(size: F64) -> Pixels {
   Pixels.from_float(size, :half_even) else panic("a star's size is a small number")
 }
+
+// How far two star sizes may differ and still agree.
+pub type Percent = Int where 1 <= it <= 25
