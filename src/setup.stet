@@ -1,10 +1,20 @@
 // What an astronomer says about a telescope.
 import json { Json }
 import ./focuser { Focuser }
-import ./units { Steps }
+import ./measurement { StarCount }
+import ./units { Percent, Steps }
+
+// The shortest session has 11 exposures.
+pub type ExposureLimit = Int where 11 <= it <= 200
 
 // `step` is the distance between the positions that a session measures.
-pub data Setup { focuser: Focuser, step: Steps }
+pub data Setup {
+  focuser: Focuser,
+  step: Steps,
+  min_stars: StarCount = 5,
+  tolerance_percent: Percent = 10,
+  max_exposures: ExposureLimit = 60,
+}
   where 8 * step <= focuser.highest() - focuser.lowest(),
     "the travel must have room for the backlash and 8 steps"
 

@@ -33,3 +33,15 @@ pub fn to_pixels(size: F64) -> Pixels {
 
 // How far two star sizes may differ and still agree.
 pub type Percent = Int where 1 <= it <= 25
+
+// How far the best focus moves as the temperature rises by one degree.
+pub type Rate = Decimal(2)
+pub type StepsPerDegree = Rate where -1_000_000_000 <= it <= 1_000_000_000
+
+// How far the best focus moves between two temperatures, to the nearest step.
+pub fn drift(rate: StepsPerDegree, from: Celsius, to: Celsius) -> Int {
+  (rate.units * (to - from).units).mul_div(1, 10_000, :half_even) else panic("a quotient fits")
+}
+
+expect drift(-12.5, from: 10, to: 8) == 25
+expect drift(1_000_000_000, from: 100, to: -100) == -200_000_000_000

@@ -1,0 +1,103 @@
+// One sweep through focus. It brackets the smallest size, repeats the doubtful points and fits the
+// slopes. It keeps no state, so an exposure that was spoiled is simply asked for again.
+import ./curve { Fit, Sample, min_points_per_slope }
+import ./setup { Setup }
+import ./units { Percent, Pixels, Position }
+
+// A valid exposure, and the position that the motor was at.
+pub data Reading { at: Position, sample: Sample }
+
+// What has been tried so far. `spoiled` has the position of each flawed exposure.
+pub data Sweep { setup: Setup, readings: List<Reading>, spoiled: List<Position> }
+
+pub type Advice =
+  | bracket(Position)
+  | repeat(Position)
+  | fitted(fit: Fit, smallest: Reading)
+  | out_of_travel
+
+// One more than a fit needs, so that a point can be left out.
+const points_per_slope = 4
+
+// Near focus the curve is rounded, so a point is on a slope only if it's this much above the
+// smallest.
+const slope_threshold_percent = 30
+
+// After this many flawed exposures at one position, stars may just be too blurred to find there.
+const tries_before_moving_on = 3
+
+pub fn Sweep.advice(self) -> Advice {
+  require not @readings.is_empty()
+
+  points = @points()
+  if points.first_where(point => point.is_disputed) is some(disputed) {
+    return :repeat(disputed.reading.at)
+  }
+
+  bottom = points.find_min_by(point => point.size()) else panic("there's a reading")
+  smallest = points[bottom]
+  lower = @side(smallest, points[..bottom].reversed(), -@setup.step)
+  upper = @side(smallest, points[bottom + 1..], @setup.step)
+
+  // Going to the shorter side follows the curve downhill.
+  unfinished = [lower, upper].filter(side => side.next is not none)
+  if unfinished.min_by(side => (side.is_troubled, side.length))?.next is some(next) {
+    return :bracket(next)
+  }
+
+  // Everything else is judged by the smallest size, so one reading of it isn't enough.
+  if not smallest.is_repeated { return :repeat(smallest.reading.at) }
+  if min(lower.slope.size, upper.slope.size) < min_points_per_slope { return :out_of_travel }
+
+  fit = curve.fit(lower.slope, upper.slope, @setup.tolerance_percent)
+  off_line = fit.lower.off_line + fit.upper.off_line
+  doubtful = points.first_where(
+    point => off_line.has(point.reading.sample.exposure) and not point.is_repeated
+  )
+  if doubtful is some(point) { :repeat(point.reading.at) } else { :fitted(fit, smallest.reading) }
+}
+
+// A position, with the reading that stands for all that were made there.
+data Point { reading: Reading, is_repeated: Bool, is_disputed: Bool }
+
+fn Point.size(self) -> Pixels { @reading.sample.size }
+
+// If two readings disagree, a third decides.
+fn Point.new(readings: [Reading], tolerance: Percent) -> Point {
+  by_size = readings.sorted_by(reading => reading.sample.size)
+  Point {
+    reading: by_size[by_size.size / 2],
+    is_repeated: readings.size > 1,
+    is_disputed: by_size is [low, high]
+      and not is_within(high.sample.size, low.sample.size, tolerance),
+  }
+}
+
+// Whether `size` is no more than `percent` above `base`.
+pub fn is_within(size: Pixels, base: Pixels, percent: Int) -> Bool {
+  size * 100 <= base * (100 + percent)
+}
+
+// Returns the points in order of position.
+fn Sweep.points(self) -> List<Point> {
+  var positions = @readings.map(reading => reading.at).sorted()
+  positions.dedup()
+  positions.map(
+    at => Point(@readings.filter(reading => reading.at == at), @setup.tolerance_percent)
+  )
+}
+
+// The points on one side of the smallest. `next` is none if there's no more to measure there.
+data Side { length: Size, slope: List<Sample>, next: Position?, is_troubled: Bool }
+
+// `outward` has the side's points, starting from the one beside the smallest.
+fn Sweep.side(self, smallest: Point, outward: [Point], stride: Int) -> Side {
+  larger =
+    outward.filter(point => not is_within(point.size(), smallest.size(), slope_threshold_percent))
+  slope = larger.first_items(points_per_slope).map(point => point.reading.sample)
+  beyond = (outward.last() else smallest).reading.at + stride
+  is_troubled = @spoiled.count(at => at == beyond) >= tries_before_moving_on
+  wanted = if is_troubled { min_points_per_slope } else { points_per_slope }
+  goes_on = slope.size < wanted and @setup.focuser.can_reach(beyond)
+  Side { length: outward.size, slope, next: if goes_on { some(beyond) } else { none }, is_troubled }
+}
