@@ -1,6 +1,6 @@
 // One sweep through focus. It brackets the smallest size, repeats the doubtful points and fits the
 // slopes. It keeps no state, so an exposure that was spoiled is simply asked for again.
-import ./curve { Fit, Sample, min_points_per_slope }
+import ./curve { Fit, Sample, Slope, min_points_per_slope }
 import ./setup { Setup }
 import ./units { Percent, Pixels, Position }
 
@@ -50,11 +50,19 @@ pub fn Sweep.advice(self) -> Advice {
   if min(lower.slope.size, upper.slope.size) < min_points_per_slope { return :out_of_travel }
 
   fit = curve.fit(lower.slope, upper.slope, @setup.tolerance_percent)
-  off_line = fit.lower.off_line + fit.upper.off_line
-  doubtful = points.first_where(
-    point => off_line.has(point.reading.sample.exposure) and not point.is_repeated
-  )
-  if doubtful is some(point) { :repeat(point.reading.at) } else { :fitted(fit, smallest.reading) }
+  for number in doubtful(fit.lower) + doubtful(fit.upper) {
+    point = points.first_where(each => each.reading.sample.exposure == number)
+      else panic("a slope is made of points")
+    if not point.is_repeated { return :repeat(point.reading.at) }
+  }
+
+  :fitted(fit, smallest.reading)
+}
+
+// A point that's off the line is doubted first. If it holds up, the line may be what's wrong, as
+// when two gusts have tilted it, so the others are doubted too.
+fn doubtful(slope: Slope) -> List<Int> {
+  if slope.off_line.is_empty() { [] } else { slope.off_line + slope.on_line }
 }
 
 // A position, with the reading that stands for all that were made there.

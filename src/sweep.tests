@@ -56,10 +56,20 @@ test "a point that's off its line is repeated, and a third reading decides" {
   expect end is :fitted(fit, _) and fit.lower.off_line.is_empty() and fit.crossing == 1510
 }
 
-test "a point that stays off its line is left out" {
+test "a point that stays off its line is left out, once the rest of its slope has held up" {
   (visited, end) = follow(1500, (_, at) => size_at(at, 1510) * if at == 1300 { 2 } else { 1 })
-  expect visited[10..] == [1300]
+  expect visited[10..] == [1300, 1400, 1200, 1100]
   expect end is :fitted(fit, _) and fit.lower.off_line == [11] and fit.crossing == 1510
+}
+
+test "two wrong readings that tilt a line don't outvote the right one" {
+  (_, end) = follow(1500, (n, at) => match n {
+    7 => 10.5
+    9 => 13.5
+    else => size_at(at, 1510)
+  })
+
+  expect end is :fitted(fit, _) and fit.upper.off_line.is_empty() and fit.crossing == 1510
 }
 
 test "one wrong reading anywhere doesn't move the result" {

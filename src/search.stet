@@ -1,0 +1,133 @@
+// Decides what follows each exposure of a session: another exposure, accepting a focus or giving
+// up.
+import ./curve { Fit, Sample }
+import ./measurement { Flaw, Measurement }
+import ./setup { Setup }
+import ./sweep { Reading, Sweep }
+import ./units { Celsius, Position, StepsPerDegree }
+
+// What's fixed when a session starts.
+pub data Plan {
+  setup: Setup,
+  start: Position,
+  temperature: Celsius,
+  steps_per_degree: StepsPerDegree,
+}
+
+pub type Purpose = bracket | repeat | confirm
+
+// If the first sweep's result doesn't hold up, as when the seeing has changed, there's one more.
+pub type SweepNumber = Int where 1 <= it <= 2
+
+pub data Request { position: Position, purpose: Purpose, sweep: SweepNumber }
+pub data Exposure { request: Request, measured: Measurement, flaw: Flaw?, reported_at: Moment }
+
+pub type Reason = unusable_exposures | out_of_exposures | out_of_travel | poor_fit | not_confirmed
+
+// `accept` means that the last exposure was at the best focus.
+pub type Step = expose(Request) | accept | give_up(Reason)
+
+pub data Decision { step: Step, fit: Fit? = none }
+
+const max_flawed_in_a_row = 8
+const confirmations_per_sweep = 2
+
+pub fn decide(plan: Plan, exposures: [Exposure]) -> Decision {
+  require not exposures.is_empty()
+
+  var decision = follow_sweep(plan, exposures)
+  if decision.step is :expose(_) {
+    if flawed_in_a_row(exposures) >= max_flawed_in_a_row {
+      decision.step = :give_up(:unusable_exposures)
+    } else if exposures.size >= plan.setup.max_exposures {
+      decision.step = :give_up(:out_of_exposures)
+    }
+  }
+
+  decision
+}
+
+// How long to wait before the next exposure, so that cloud has time to pass.
+pub fn pause_after(exposures: [Exposure]) -> Duration { 15s * flawed_in_a_row(exposures) }
+
+fn flawed_in_a_row(exposures: [Exposure]) -> Int {
+  last_valid =
+    exposures.find_last_where(exposure => exposure.flaw is none) else return exposures.size
+  exposures.size - 1 - last_valid
+}
+
+fn follow_sweep(plan: Plan, exposures: [Exposure]) -> Decision {
+  asked = exposures[exposures.size - 1].request
+  so_far = sweep_so_far(plan, exposures, asked.sweep)
+  if so_far.readings.is_empty() { return Decision { step: :expose(asked) } }
+
+  match so_far.advice() {
+    :bracket(position) => Decision {
+      step: :expose(Request { ..asked, position, purpose: :bracket }),
+    }
+    :repeat(position) => Decision { step: :expose(Request { ..asked, position, purpose: :repeat }) }
+    :out_of_travel => Decision { step: :give_up(:out_of_travel) }
+    :fitted(fit, smallest) => Decision {
+      step: confirm(plan, exposures, fit.crossing, smallest),
+      fit,
+    }
+  }
+}
+
+// Each reading is moved to where it would have been made at the latest temperature.
+fn sweep_so_far(plan: Plan, exposures: [Exposure], number: SweepNumber) -> Sweep {
+  believed = exposures.last_where(exposure => exposure.flaw != :temperature_jump)
+  latest = believed?.measured.temperature else plan.temperature
+  var so_far = Sweep { setup: plan.setup, readings: [], spoiled: [] }
+  for index, exposure in exposures {
+    Exposure { request, measured, flaw, .. } = exposure
+    if request.sweep != number or request.purpose is :confirm { continue }
+    if flaw is none {
+      position = request.position + units.drift(plan.steps_per_degree, measured.temperature, latest)
+      sample = Sample { exposure: index + 1, position, size: measured.size }
+      so_far.readings.push(Reading { at: request.position, sample })
+    } else {
+      so_far.spoiled.push(request.position)
+    }
+  }
+
+  so_far
+}
+
+fn confirm(plan: Plan, exposures: [Exposure], crossing: Int?, smallest: Reading) -> Step {
+  last = exposures[exposures.size - 1]
+  number = last.request.sweep
+  best = crossing else return start_again(number, smallest.at, :poor_fit)
+
+  is_sharp = sweep.is_within(last.measured.size, smallest.sample.size, plan.setup.tolerance_percent)
+  if last.is_confirmation(number) and is_sharp and is_bracketed(last, exposures) { return :accept }
+
+  if exposures.count(exposure => exposure.is_confirmation(number)) >= confirmations_per_sweep {
+    return start_again(number, smallest.at, :not_confirmed)
+  }
+
+  if not plan.setup.focuser.can_reach(best) { return :give_up(:out_of_travel) }
+  :expose(Request { position: best, purpose: :confirm, sweep: number })
+}
+
+fn Exposure.is_confirmation(self, number: SweepNumber) -> Bool {
+  @flaw is none and @request.purpose is :confirm and @request.sweep == number
+}
+
+// The fit has samples on both sides too, but their positions have been corrected for temperature.
+// This goes by where the motor really was.
+fn is_bracketed(best: Exposure, exposures: [Exposure]) -> Bool {
+  exposures.any(other => other.is_larger(best) and other.measured.position < best.measured.position)
+    and exposures.any(
+      other => other.is_larger(best) and other.measured.position > best.measured.position
+    )
+}
+
+fn Exposure.is_larger(self, than: Exposure) -> Bool {
+  @flaw is none and @request.sweep == than.request.sweep and @measured.size > than.measured.size
+}
+
+fn start_again(number: SweepNumber, position: Position, reason: Reason) -> Step {
+  next = SweepNumber.of(number + 1) else return :give_up(reason)
+  :expose(Request { position, purpose: :bracket, sweep: next })
+}

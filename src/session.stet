@@ -1,0 +1,52 @@
+// One attempt to focus a telescope, and the evidence that it gathers.
+import server/store
+import ./curve { Fit }
+import ./measurement { Expected, Measurement }
+import ./search { Exposure, Plan, Reason, Request }
+import ./units { Filter, Focus }
+
+pub type Status = running(Request) | focused(Focus) | failed(Reason)
+
+// `fit` is the latest that was made, and `updated_at` is when the session last moved on or ended.
+pub type Session {
+  pub readonly id: Text,
+  pub readonly filter: Filter,
+  pub readonly plan: Plan,
+  pub readonly status: Status,
+  pub readonly exposures: List<Exposure> = [],
+  pub readonly fit: Fit? = none,
+  pub readonly started_at: Moment,
+  pub readonly updated_at: Moment,
+}
+
+pub Session is store.Row
+
+pub fn Session.new(id: Str, filter: Filter, plan: Plan, now: Moment) -> Session {
+  first = Request { position: plan.start, purpose: :bracket, sweep: 1 }
+  Session { id, filter, plan, status: :running(first), started_at: now, updated_at: now }
+}
+
+// Adds the exposure that the session is waiting for.
+pub fn Session.record(edit self, measured: Measurement, now: Moment) {
+  :running(request) = @status else panic("only a running session takes an exposure")
+  flaw = measured.flaw(Expected {
+    position: request.position,
+    temperature: @plan.temperature,
+    min_stars: @plan.setup.min_stars,
+  })
+
+  @exposures.push(Exposure { request, measured, flaw, reported_at: now })
+  @updated_at = now
+
+  decision = search.decide(@plan, @exposures)
+  if decision.fit is some(fit) { @fit = fit }
+  @status = match decision.step {
+    :expose(next) => :running(next)
+    :accept => :focused(Focus {
+      position: measured.position,
+      filter: @filter,
+      temperature: measured.temperature,
+    })
+    :give_up(reason) => :failed(reason)
+  }
+}

@@ -1,0 +1,154 @@
+import random
+import ./focuser { Focuser }
+import ./measurement { Report }
+import ./setup { Setup }
+import ./sky { Sky }
+
+const usual = Plan {
+  setup: Setup {
+    focuser: Focuser { min_position: 0, max_position: 20_000, backlash: 150 },
+    step: 100,
+  },
+  start: 10_000,
+  temperature: 12,
+  steps_per_degree: 0,
+}
+
+// Runs a session to its end, as a controller would. `expose` takes each exposure.
+fn run(plan: Plan, edit sky: Sky, expose: fn(edit Sky, Int, Request) -> Report) -> Session {
+  var session = Session("id", "R", plan, Moment.epoch())
+  while session.status is :running(request) {
+    moves = plan.setup.focuser.moves_to(request.position)
+    sky.drive([moves[0], moves[1]])
+    session.record(
+      expose(edit sky, session.exposures.size + 1, request).measurement(),
+      Moment.epoch(),
+    )
+  }
+
+  session
+}
+
+fn run_in_clear(plan: Plan, edit sky: Sky) -> Session {
+  run(plan, edit sky, (now, _, _) => now.expose())
+}
+
+fn Session.purposes(self) -> List<search.Purpose> {
+  @exposures.map(exposure => exposure.request.purpose)
+}
+
+test "a clear night takes 11 exposures, and the last one confirms the result" {
+  var sky = Sky { focus: 10_000.0 }
+  session = run_in_clear(usual, edit sky)
+  expect session.status == :focused(Focus { position: 10_000, filter: "R", temperature: 12 })
+  expect session.exposures.size == 11 and session.purposes()[8..] == [:bracket, :repeat, :confirm]
+}
+
+test "slack gears don't spoil the focus, from either direction" {
+  var plan = usual, sky = Sky { focus: F64(9000 + 137 * each(0..15)), slack: each(0, 70, 150) }
+  plan.setup.focuser.approach = each(:increasing, :decreasing)
+  expect run_in_clear(plan, edit sky).status is :focused(_) and sky.swelling() < 1.005
+}
+
+test "readings are corrected as the temperature falls" {
+  cooling = Sky { focus: 10_000.0, cooling: 0.1, steps_per_degree: 100.0 }
+  var corrected = copy cooling, uncorrected = copy cooling
+  expect run_in_clear(Plan { ..usual, steps_per_degree: 100 }, edit corrected).status is :focused(_)
+  _ = run_in_clear(usual, edit uncorrected)
+  expect corrected.swelling() < 1.01 and uncorrected.swelling() > 1.05
+}
+
+test "cloud that passes is waited out, whenever it comes" {
+  var sky = Sky { focus: 10_030.0 }
+  from = each(1..=11)
+  session =
+    run(usual, edit sky, (now, n, _) => now.expose(stars: if from <= n < from + 7 { 2 } else { 9 }))
+  expect session.status is :focused(_) and sky.swelling() < 1.01
+}
+
+test "cloud that stays ends the session, after longer and longer pauses" {
+  var sky = Sky { focus: 10_000.0 }
+  session = run(usual, edit sky, (now, n, _) => now.expose(stars: if n > 3 { 0 } else { 9 }))
+  expect session.status == :failed(:unusable_exposures) and session.exposures.size == 11
+  expect [3, 4, 5, 10].map(n => search.pause_after(session.exposures[..n])) == [0s, 15s, 30s, 105s]
+}
+
+test "a stalled motor or a wild temperature spoils just that exposure" {
+  var sky = Sky { focus: 10_000.0 }
+  session = run(Plan { ..usual, steps_per_degree: 100 }, edit sky, (now, n, _) => match n {
+    3 => Report { ..now.expose(), position: 77 }
+    11 => Report { ..now.expose(), temperature: 85.0 }
+    else => now.expose()
+  })
+
+  expect session.exposures.filter_map(exposure => exposure.flaw)
+    == [:wrong_position, :temperature_jump]
+  expect session.status is :focused(focus) and focus.position == 10_000
+}
+
+test "if the seeing worsens, a second sweep finds the focus" {
+  var sky = Sky { focus: 10_000.0 }
+  session = run(usual, edit sky, (now, n, _) => now.expose(gust: if n > 10 { 1.4 } else { 1.0 }))
+  expect session.purposes()[10..13] == [:confirm, :confirm, :bracket]
+  expect session.status is :focused(focus) and focus.position == 10_000
+}
+
+test "a result is confirmed only within the tolerance" {
+  (gust, is_accepted) = each((1.1, true), (1.101, false))
+  var sky = Sky { focus: 10_000.0 }
+  session = run(
+    usual,
+    edit sky,
+    (now, _, request) => now.expose(gust: if request.purpose is :confirm { gust } else { 1.0 }),
+  )
+  expect (session.status is :focused(_)) == is_accepted and session.fit?.crossing == 10_000
+  expect is_accepted or session.status == :failed(:not_confirmed)
+}
+
+test "sizes that make no V aren't accepted" {
+  var sky = Sky { focus: 10_000.0 }
+  ragged = run(
+    usual,
+    edit sky,
+    (now, _, request) => now.expose(gust: if request.position % 200 == 0 { 1.0 } else { 3.0 }),
+  )
+  expect ragged.status == :failed(:poor_fit)
+
+  var uncoupled = Sky { focus: 10_000.0, blur: 0.0, noise: 0.02 }
+  flat = run_in_clear(usual, edit uncoupled)
+  expect flat.status == :failed(:out_of_exposures) and flat.exposures.size == 60
+}
+
+test "a focus at the end of the travel isn't accepted from one side" {
+  var sky = Sky { focus: each(19_850.0, 20_000.0, 20_400.0) }
+  expect run_in_clear(Plan { ..usual, start: 19_500 }, edit sky).status == :failed(:out_of_travel)
+}
+
+test "on rough nights, nearly every session ends close to the true focus" {
+  var rng = random.new(7), swellings = List<F64>(), exposures = 0
+  for night in 0..1000 {
+    var sky = Sky {
+      focus: 9400.0 + 1200.0 * rng.float(),
+      blur: 0.0125 + 0.025 * rng.float(),
+      slack: 120,
+      cooling: 0.03,
+      steps_per_degree: 60.0,
+      noise: 0.03,
+      rng: random.new(u64(night)),
+    }
+
+    session = run(Plan { ..usual, steps_per_degree: 60 }, edit sky, (now, _, _) => {
+      now.expose(
+        stars: if rng.chance(0.15) { 1 } else { 9 },
+        gust: if rng.chance(0.1) { 1.5 } else { 1.0 },
+      )
+    })
+
+    exposures += session.exposures.size
+    if session.status is :focused(_) { swellings.push(sky.swelling()) }
+  }
+
+  expect swellings.size >= 990 and exposures < 21_000
+  expect swellings.count(swelling => swelling > 1.05) <= 50
+  expect swellings.count(swelling => swelling > 1.1) <= 10
+}

@@ -1,0 +1,47 @@
+// A simulated telescope, which shares no code with the service.
+import random
+import ./measurement { Report }
+
+// Stars are `seeing` pixels wide at best, and `blur` is how fast they swell with each step. The
+// optics lag the motor by up to `slack` steps. Each exposure is `cooling` degrees colder than the
+// last, and its stars are all too large or too small by a random share, of about `noise`.
+pub data Sky {
+  focus: F64,
+  seeing: F64 = 2.5,
+  blur: F64 = 0.025,
+  slack: Int = 0,
+  temperature: F64 = 12.0,
+  cooling: F64 = 0.0,
+  steps_per_degree: F64 = 0.0,
+  noise: F64 = 0.0,
+  rng: random.Rng = random.new(1),
+  motor: Int = 0,
+  optics: Int = 0,
+}
+
+pub fn Sky.drive(edit self, moves: [Int]) {
+  for motor in moves {
+    @motor = motor
+    @optics = @optics.clamp(motor - @slack, motor)
+  }
+}
+
+pub fn Sky.cool(edit self, degrees: F64) {
+  @temperature -= degrees
+  @focus -= degrees * @steps_per_degree
+}
+
+// How much larger stars are now than they could be, where 1 is perfect.
+pub fn Sky.swelling(self) -> F64 {
+  defocus = (F64(@optics) - @focus) * @blur / @seeing
+  (1.0 + defocus * defocus).sqrt()
+}
+
+// Cloud leaves fewer `stars`, and a gust makes them larger by `gust`.
+pub fn Sky.expose(edit self, stars: Size = 9, gust: F64 = 1.0) -> Report {
+  @cool(@cooling)
+  size = @seeing * @swelling() * gust * (1.0 + @noise * @rng.normal())
+  var report = Report { position: @motor, temperature: @temperature, star_sizes: [] }
+  for star in 0..stars { report.star_sizes.push(size * (0.96 + 0.01 * F64(star % 9))) }
+  report
+}
