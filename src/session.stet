@@ -7,11 +7,13 @@ import ./units { Filter, Focus }
 
 pub type Status = running(Request) | focused(Focus) | failed(Reason)
 
-// `fit` is the latest that was made, and `updated_at` is when the session last moved on or ended.
+// `fallback` is the position that was trusted when it started. `fit` is the latest that was made,
+// and `updated_at` is when the session last moved on or ended.
 pub type Session {
   pub readonly id: Text,
   pub readonly filter: Filter,
   pub readonly plan: Plan,
+  pub readonly fallback: Focus,
   pub readonly status: Status,
   pub readonly exposures: List<Exposure> = [],
   pub readonly fit: Fit? = none,
@@ -21,9 +23,14 @@ pub type Session {
 
 pub Session is store.Row
 
-pub fn Session.new(id: Str, filter: Filter, plan: Plan, now: Moment) -> Session {
+pub fn Session.new(id: Str, filter: Filter, plan: Plan, fallback: Focus, now: Moment) -> Session {
   first = Request { position: plan.start, purpose: :bracket, sweep: 1 }
-  Session { id, filter, plan, status: :running(first), started_at: now, updated_at: now }
+  Session { id, filter, plan, fallback, status: :running(first), started_at: now, updated_at: now }
+}
+
+// Whether this report has been recorded already, and is being sent again.
+pub fn Session.has_exposure(self, number: Int, measured: Measurement) -> Bool {
+  1 <= number <= @exposures.size and @exposures[number - 1].measured == measured
 }
 
 // Adds the exposure that the session is waiting for.

@@ -16,7 +16,8 @@ const usual = Plan {
 
 // Runs a session to its end, as a controller would. `expose` takes each exposure.
 fn run(plan: Plan, edit sky: Sky, expose: fn(edit Sky, Int, Request) -> Report) -> Session {
-  var session = Session("id", "R", plan, Moment.epoch())
+  var session =
+    Session("id", "R", plan, Focus { position: 9000, filter: "R", temperature: 12 }, Moment.epoch())
   while session.status is :running(request) {
     moves = plan.setup.focuser.moves_to(request.position)
     sky.drive([moves[0], moves[1]])
