@@ -6,6 +6,7 @@ import server/http { SignedIn }
 import ./state { State, database }
 import ./telescope { Telescope }
 
+pub const controllers = http.Options { caller_kinds: ["team_key"] }
 pub const astronomers_and_controllers = http.Options { caller_kinds: ["_", "team_key"] }
 
 // The name of a telescope that the caller may use.

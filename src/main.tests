@@ -1,8 +1,10 @@
 // These tests run the real server on a simulated network, disk and clock.
 import json
+import tasks
 import server/access_test { Customer }
 import server/request_search
 import server/scenarios { Reply, TestClient, anonymous, as_user, kill, start, wait }
+import ./sky { Sky }
 
 with scenarios
 
@@ -133,6 +135,118 @@ test "telescopes are listed a page at a time" {
   })
 }
 
+fn start_session(
+  controller: TestClient,
+  name: Str = "north",
+  filter: Str = "R",
+  temperature: F64 = 12.0,
+) -> Reply {
+  conditions = json.object().put("filter", filter).put("temperature", temperature).finish()
+  controller.post("/telescopes/{name}/sessions", conditions)
+}
+
+// Makes the moves that a reply asks for, and takes the exposure. Returns its path and its report.
+fn obey(reply: Reply, edit sky: Sky, name: Str = "north", stars: Size = 9) -> (Text, Text) {
+  sky.drive([reply.int_at("next.moves.0"), reply.int_at("next.moves.1")])
+  (id, number) = (reply.text_at("next.session"), reply.int_at("next.exposure"))
+  ("/telescopes/{name}/sessions/{id}/exposures/{number}", json.encode(sky.expose(stars)))
+}
+
+// Obeys each reply until the session ends, and returns the last.
+fn finish(
+  controller: TestClient,
+  first: Reply,
+  edit sky: Sky,
+  name: Str = "north",
+  stars: Size = 9,
+) -> Reply {
+  var reply = first
+  while reply.text_at("next.action") == "expose" {
+    wait(1s * reply.int_at("next.wait_seconds"))
+    (path, report) = obey(reply, edit sky, name, stars)
+    reply = controller.put(path, report)
+  }
+
+  reply
+}
+
+test "a controller is led to the best focus, and back there after a failure" {
+  with_server(() => {
+    north = install(log_in("vera"), "north")
+    var sky = Sky { focus: 10_200.0, slack: 100 }
+    first = start_session(north)
+    expect first.status() == 201 and first.json_at("next.moves") == "[9850,10000]"
+
+    focused = finish(north, first, edit sky)
+    expect focused.text_at("session.status") == "focused"
+    expect focused.int_at("session.best_focus.position") == 10_300
+
+    failed = finish(north, start_session(north), edit sky, stars: 0)
+    expect failed.text_at("session.reason") == "unusable_exposures"
+    expect failed.int_at("session.returned_to.position") == 10_300
+    expect failed.json_at("next") == `{"action":"hold","position":10300,"moves":[10150,10300]}`
+  })
+}
+
+test "a report counts once, and can't be changed or sent out of turn" {
+  with_server(() => {
+    vera = log_in("vera")
+    north = install(vera, "north")
+    var sky = Sky { focus: 10_000.0 }
+    (path, report) = obey(start_session(north), edit sky)
+    expect vera.put(path, report).status() == 401
+    expect north.put(path.replace("exposures/1", "exposures/2"), report).status() == 409
+
+    second = north.put(path, report)
+    expect north.put(path, report).body == second.body
+    expect north.put(path, json.encode(sky.expose(gust: 2.0))).status() == 409
+
+    last = finish(north, second, edit sky)
+    expect north.put(path, report).body == last.body
+    expect north.put(path.replace("exposures/1", "exposures/12"), report).text_at("error")
+      == "session_ended"
+  })
+}
+
+test "of two starts or two reports at once, one is taken" {
+  with_server(() => {
+    north = install(log_in("vera"), "north")
+    statuses = simulate(only: [], () => {
+      starts = tasks.map_index(2, _ => start_session(north))
+      started = starts.first_where(reply => reply.status() == 201) else panic("neither started")
+      var sky = Sky { focus: 10_000.0 }
+      (path, report) = obey(started, edit sky)
+      reports = [report, json.encode(sky.expose(gust: 2.0))]
+      (starts + tasks.map_index(2, i => north.put(path, reports[i]))).map(reply => reply.status())
+    })
+
+    expect statuses.sorted() == [200, 201, 409, 409]
+  })
+}
+
+test "whatever fails as a session ends, a retry accepts its focus once" {
+  set_time_limit(120s)
+  with_server(() => {
+    north = install(log_in("vera"), "north")
+    var sky = Sky { focus: 10_100.0 }, reply = start_session(north)
+    while reply.text_at("next.purpose") != "confirm" {
+      (path, report) = obey(reply, edit sky)
+      reply = north.put(path, report)
+    }
+
+    (path, report) = obey(reply, edit sky)
+    cut_off = simulate(() => north.put(path, report))
+    is_held = north.get("/telescopes/north/next").text_at("action") == "hold"
+    if cut_off.end is :status(200) { expect is_held }
+    expect north.get("/telescopes/north").int_at("trusted.position")
+      == if is_held { 10_100 } else { 10_000 }
+
+    retried = north.put(path, report)
+    expect retried.int_at("session.exposure_count") == reply.int_at("next.exposure")
+    expect retried.int_at("next.position") == 10_100 and retried.text_at("next.action") == "hold"
+  })
+}
+
 // The next two tests find each route by themselves. What they keep apart is telescopes.
 fn set_up_telescope(name: Str) -> Customer {
   vera = log_in("vera")
@@ -145,6 +259,9 @@ fn set_up_telescope(name: Str) -> Customer {
   trusted = usual_focus.replace(`"R"`, json.quote("{name}-red"))
   expect vera.post("/telescopes", new_telescope(name, trusted: trusted)).status() == 201
   controller = new_controller(vera, name)
+  var sky = Sky { focus: 10_000.0 }
+  _ = finish(controller, start_session(controller, name, "{name}-red"), edit sky, name)
+  _ = start_session(controller, name, "{name}-blue")
   Customer {
     people: [controller],
     staff: [vera, log_in("{name}-astronomer")],

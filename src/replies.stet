@@ -2,9 +2,11 @@
 import error
 import json { Json }
 import server/http
+import ./search { Purpose, Reason }
+import ./session { Session }
 import ./setup { Setup }
 import ./telescope { Refusal, Telescope }
-import ./units { Focus }
+import ./units { Filter, Focus, Position }
 
 pub type PageSize = Int where 1 <= it <= 200
 
@@ -27,4 +29,86 @@ pub fn of_refusal(refusal: Refusal) -> error.Error {
     :wrong_exposure =>
       error.conflict("That isn't the exposure that the session is waiting for.", code)
   }
+}
+
+// What the controller should do now. It comes from the telescope and never from a session, so that
+// a reply about an old session can't send the focuser to a position that's out of date.
+pub type Next = expose(Expose) | hold(Hold)
+pub Next is Json { tag = :member("action") }
+
+pub data Expose {
+  session: Text,
+  exposure: Int,
+  filter: Filter,
+  purpose: Purpose,
+  position: Position,
+  moves: [Position; 2],
+  wait_seconds: Int,
+}
+
+pub data Hold { position: Position, moves: [Position; 2] }
+
+pub fn of_next(telescope: Telescope) -> Next {
+  (position, moves) = (telescope.target(), telescope.moves())
+  if telescope.running is some(running) and running.status is :running(request) {
+    return :expose(Expose {
+      session: running.id,
+      exposure: running.exposures.size + 1,
+      filter: running.filter,
+      purpose: request.purpose,
+      position,
+      moves,
+      wait_seconds: search.pause_after(running.exposures).seconds(),
+    })
+  }
+
+  :hold(Hold { position, moves })
+}
+
+pub type Outcome = running | focused | failed
+
+pub data Summary is Json {
+  id: Text,
+  filter: Filter,
+  status: Outcome,
+  exposure_count: Int,
+  started_at: Moment,
+  ended_at: Moment? = none,
+  best_focus: Focus? = none,
+  reason: Reason? = none,
+  returned_to: Focus? = none,
+}
+
+pub fn summary(session: Session) -> Summary {
+  Session { id, filter, started_at, updated_at, .. } = session
+  running = Summary {
+    id,
+    filter,
+    status: :running,
+    exposure_count: session.exposures.size,
+    started_at,
+  }
+
+  match session.status {
+    :running(_) => running
+    :focused(focus) => Summary {
+      ..running,
+      status: :focused,
+      ended_at: updated_at,
+      best_focus: focus,
+    }
+    :failed(reason) => Summary {
+      ..running,
+      status: :failed,
+      ended_at: updated_at,
+      reason,
+      returned_to: session.fallback,
+    }
+  }
+}
+
+pub data Progress is Json { session: Summary, next: Next }
+
+pub fn of_progress(telescope: Telescope, session: Session) -> Progress {
+  Progress { session: summary(session), next: of_next(telescope) }
 }

@@ -1,21 +1,48 @@
 // The stored data, and the rules that every change to it follows.
 import server/saved_state { Tx }
 import server/store
+import ./session { Session }
 import ./telescope { Telescope }
 
-pub type State { pub telescopes: store.Table<Text, Telescope> = store.Table() }
+// A running session is part of its telescope. Once it has ended it's in `ended`, under its
+// telescope's name and its id. That table only grows, so it's on disk.
+pub type State {
+  pub telescopes: store.Table<Text, Telescope> = store.Table(),
+  pub ended: store.Table<(Text, Text), Session, store.OnDisk> = store.Table(),
+}
+
 pub State is store.Tables
 
 pub const database = saved_state.Database<State>.new()
+
+pub fn State.find_session(self, name: Str, id: Str) -> Session? {
+  if @telescopes.get(name)?.running is some(running) and running.id == id { return running }
+  @ended.get((name, id))
+}
+
+// Saves a telescope, along with the session of its that has just changed.
+pub fn State.save(edit self, name: Str, telescope: Telescope, changed: Session) {
+  @telescopes.put(name, telescope)
+  if changed.status is not :running(_) { @ended.insert((name, changed.id), changed) }
+}
 
 pub State is saved_state.Stored {
   keeps_members = true
 
   fn rules(before: State, after: State, edit tx: Tx) {
     // A new table won't compile until it's listed here.
-    State { telescopes } = after
+    State { telescopes, ended } = after
 
     all_remain = telescopes.all_changes(before.telescopes, (_, _, now) => now is not none)
     tx.guard_rule("a telescope is never removed", all_remain)
+
+    none_lost = telescopes.all_changes(before.telescopes, (name, was, now) => {
+      running = was?.running else return true
+      now?.running?.id == running.id or ended.has((name, running.id))
+    })
+
+    tx.guard_rule("a session is kept when it stops running", none_lost)
+
+    tx.guard_rule("an ended session never changes", ended.all_old_rows(before.ended, _ => false))
   }
 }
