@@ -3,6 +3,7 @@
 import error
 import server/api_keys
 import server/http { SignedIn }
+import ./session { Session }
 import ./state { State, database }
 import ./telescope { Telescope }
 
@@ -23,4 +24,8 @@ pub fn allow(caller: SignedIn<Text>, name: Str) -> Allowed {
 
 pub fn Allowed.telescope(self, state: State) -> Telescope {
   error.found(state.telescopes.get(@name))
+}
+
+pub fn Allowed.session(self, state: State, id: Str) -> Session {
+  error.found(state.find_session(@name, id))
 }

@@ -3,7 +3,7 @@ import json
 import tasks
 import server/access_test { Customer }
 import server/request_search
-import server/scenarios { Reply, TestClient, anonymous, as_user, kill, start, wait }
+import server/scenarios { Reply, TestClient, anonymous, as_user, kill, power_loss, start, wait }
 import ./sky { Sky }
 
 with scenarios
@@ -185,6 +185,48 @@ test "a controller is led to the best focus, and back there after a failure" {
     expect failed.text_at("session.reason") == "unusable_exposures"
     expect failed.int_at("session.returned_to.position") == 10_300
     expect failed.json_at("next") == `{"action":"hold","position":10300,"moves":[10150,10300]}`
+  })
+}
+
+test "the astronomer gets the evidence of a failed session, even after a power cut" {
+  with_server(() => {
+    vera = log_in("vera")
+    north = install(vera, "north")
+    var sky = Sky { focus: 10_000.0 }, reply = start_session(north)
+    for _ in 0..10 {
+      (path, report) = obey(reply, edit sky)
+      reply = north.put(path, report)
+    }
+
+    id = finish(north, reply, edit sky, stars: 0).text_at("session.id")
+    power_loss()
+    start([])
+
+    shown = vera.get("/telescopes/north/sessions/{id}")
+    expect shown.text_at("explanation").contains("cloud") and shown.int_at("exposures.size") == 18
+    expect shown.json_at("exposures.0.size") == "2.500"
+      and shown.int_at("exposures.1.position") == 9900
+    expect shown.text_at("exposures.17.flaw") == "too_few_stars"
+    expect shown.int_at("fit.crossing") == 10_000
+      and shown.json_at("fit.upper.on_line") == "[3,5,7,9]"
+  })
+}
+
+test "sessions are listed newest first, a page at a time" {
+  with_server(() => {
+    vera = log_in("vera")
+    north = install(vera, "north")
+    var sky = Sky { focus: 10_000.0 }
+    for filter in ["B", "V"] {
+      _ = finish(north, start_session(north, filter: filter), edit sky)
+    }
+
+    _ = start_session(north, filter: "I")
+
+    first = vera.get("/telescopes/north/sessions?limit=1")
+    second = vera.get("/telescopes/north/sessions?page={first.text_at("next_page")}")
+    expect first.text_at("running.filter") == "I" and first.text_at("ended.0.filter") == "V"
+    expect second.int_at("ended.size") == 1 and second.text_at("ended.0.filter") == "B"
   })
 }
 

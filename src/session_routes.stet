@@ -1,12 +1,12 @@
-// The routes by which a controller runs a session.
-import error
+// The routes by which a controller runs a session, and astronomers see how it went.
 import json { Json }
 import server/http { Created, Reply, Request, Response, SignedIn }
 import server/rules
 import server/verbs { Verbs }
 import ./access
+import ./evidence { Evidence }
 import ./measurement { Report }
-import ./replies { Next }
+import ./replies { Next, Paging, Summary }
 import ./state { database }
 import ./units { Filter, SentCelsius }
 
@@ -22,6 +22,8 @@ pub fn add_routes(edit router: http.Router<Text>) {
 
   router.with(access.astronomers_and_controllers, group => {
     group.read("GET /telescopes/:name/next", show_next)
+    group.read("GET /telescopes/:name/sessions", list)
+    group.read("GET /telescopes/:name/sessions/:id", show_evidence)
   })
 }
 
@@ -58,7 +60,7 @@ fn report(
   allowed = access.allow(caller, name)
   measured = sent.measurement()
   database.write(request, rules.caller(caller).ignore_idempotency_key(), (state, tx) => {
-    var telescope = allowed.telescope(state), current = error.found(state.find_session(name, id))
+    var telescope = allowed.telescope(state), current = allowed.session(state, id)
     if not current.has_exposure(number, measured) {
       current = telescope.report(id, number, measured, tx.now) catch e {
         fail replies.of_refusal(e)
@@ -74,4 +76,25 @@ fn report(
 fn show_next(caller: SignedIn<Text>, request: Request, name: Str) -> Next {
   allowed = access.allow(caller, name)
   database.read(request, state => replies.of_next(allowed.telescope(state)))
+}
+
+fn show_evidence(caller: SignedIn<Text>, request: Request, name: Str, id: Str) -> Evidence {
+  allowed = access.allow(caller, name)
+  database.read(request, state => evidence.of(allowed.session(state, id)))
+}
+
+data Sessions { running: Summary?, ended: List<Summary>, next_page: Text? }
+Sessions is Json { writes_null = true }
+
+// Lists the newest first.
+fn list(caller: SignedIn<Text>, request: Request, name: Str, paging: Paging) -> Sessions {
+  allowed = access.allow(caller, name)
+  database.read(request, state => {
+    running = allowed.telescope(state).running.map(session => replies.summary(session))
+    page = state.ended.all()
+      .under(name)
+      .reversed()
+      .page(paging.page, paging.limit, (_, session) => replies.summary(session))
+    Sessions { running, ended: page.items, next_page: page.next }
+  })
 }
