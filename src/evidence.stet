@@ -63,4 +63,6 @@ table explain(reason: Reason) -> Str {
   :out_of_travel      => "The smallest stars were too near a travel limit to measure the slope beyond them."
   :poor_fit           => "The sizes didn't lie on two slopes that make a V, even in a second sweep."
   :not_confirmed      => "Exposures at the fitted focus didn't confirm it, even in a second sweep. The seeing or the focus may be changing."
+  :canceled           => "An astronomer or the controller canceled it."
+  :timed_out          => "The controller stopped reporting."
 }

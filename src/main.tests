@@ -90,8 +90,7 @@ test "a new password ends the logins that were made with the old one" {
 }
 
 fn new_controller(astronomer: TestClient, name: Str) -> TestClient {
-  key = astronomer.post("/telescopes/{name}/key", "\{}").text_at("key")
-  as_user(name).with_header("authorization", "Bearer {key}")
+  as_user(name).with_login(astronomer.post("/telescopes/{name}/key", "\{}"), token_at: "key")
 }
 
 // Registers a telescope, and returns its controller.
@@ -250,6 +249,47 @@ test "a report counts once, and can't be changed or sent out of turn" {
   })
 }
 
+test "an astronomer or the controller can cancel a session" {
+  with_server(() => {
+    vera = log_in("vera")
+    north = install(vera, "north")
+    var sky = Sky { focus: 10_000.0 }
+    for who in [vera, north] {
+      started = start_session(north)
+      (path, report) = obey(started, edit sky)
+      cancel = "/telescopes/north/sessions/{started.text_at("session.id")}/cancel"
+      canceled = who.post(cancel, "")
+      expect canceled.text_at("session.reason") == "canceled"
+        and canceled.text_at("next.action") == "hold"
+      expect who.post(cancel, "").body == canceled.body
+      expect north.put(path, report).text_at("error") == "session_ended"
+    }
+
+    id = finish(north, start_session(north), edit sky).text_at("session.id")
+    expect vera.post("/telescopes/north/sessions/{id}/cancel", "").status() == 409
+  })
+}
+
+test "a session fails after half an hour without a report, even across a restart" {
+  with_server(() => {
+    north = install(log_in("vera"), "north")
+    var sky = Sky { focus: 10_000.0 }
+    (path, report) = obey(start_session(north), edit sky)
+    wait(29m)
+    id = north.put(path, report).text_at("session.id")
+    wait(29m)
+    expect north.get("/telescopes/north/next").int_at("position") == 9900
+
+    kill()
+    wait(2m)
+    start([])
+    wait(5s)
+    expect north.get("/telescopes/north/sessions/{id}").text_at("session.reason") == "timed_out"
+    expect north.get("/telescopes/north/next").int_at("position") == 10_000
+    expect start_session(north).status() == 201
+  })
+}
+
 test "of two starts or two reports at once, one is taken" {
   with_server(() => {
     north = install(log_in("vera"), "north")
@@ -303,6 +343,8 @@ fn set_up_telescope(name: Str) -> Customer {
   controller = new_controller(vera, name)
   var sky = Sky { focus: 10_000.0 }
   _ = finish(controller, start_session(controller, name, "{name}-red"), edit sky, name)
+  id = start_session(controller, name, "{name}-green").text_at("session.id")
+  expect controller.post("/telescopes/{name}/sessions/{id}/cancel", "").status() == 200
   _ = start_session(controller, name, "{name}-blue")
   Customer {
     people: [controller],

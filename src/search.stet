@@ -22,7 +22,15 @@ pub type SweepNumber = Int where 1 <= it <= 2
 pub data Request { position: Position, purpose: Purpose, sweep: SweepNumber }
 pub data Exposure { request: Request, measured: Measurement, flaw: Flaw?, reported_at: Moment }
 
-pub type Reason = unusable_exposures | out_of_exposures | out_of_travel | poor_fit | not_confirmed
+// Why a session failed. The last two come from outside the search.
+pub type Reason =
+  | unusable_exposures
+  | out_of_exposures
+  | out_of_travel
+  | poor_fit
+  | not_confirmed
+  | canceled
+  | timed_out
 
 // `accept` means that the last exposure was at the best focus.
 pub type Step = expose(Request) | accept | give_up(Reason)

@@ -28,6 +28,15 @@ pub fn Session.new(id: Str, filter: Filter, plan: Plan, fallback: Focus, now: Mo
   Session { id, filter, plan, fallback, status: :running(first), started_at: now, updated_at: now }
 }
 
+// When the session fails if no more is heard. Its readings would be stale by then, and a controller
+// that has crashed mustn't keep the telescope from starting another.
+pub fn Session.deadline(self) -> Moment { @updated_at + 30m }
+
+pub fn Session.stop(edit self, reason: Reason, now: Moment) {
+  @status = :failed(reason)
+  @updated_at = now
+}
+
 // Whether this report has been recorded already, and is being sent again.
 pub fn Session.has_exposure(self, number: Int, measured: Measurement) -> Bool {
   1 <= number <= @exposures.size and @exposures[number - 1].measured == measured

@@ -1,13 +1,15 @@
 // The routes by which a controller runs a session, and astronomers see how it went.
 import json { Json }
 import server/http { Created, Reply, Request, Response, SignedIn }
+import server/jobs
 import server/rules
+import server/saved_state { Tx }
 import server/verbs { Verbs }
 import ./access
 import ./evidence { Evidence }
 import ./measurement { Report }
 import ./replies { Next, Paging, Summary }
-import ./state { database }
+import ./state { State, database }
 import ./units { Filter, SentCelsius }
 
 pub fn add_routes(edit router: http.Router<Text>) {
@@ -24,7 +26,12 @@ pub fn add_routes(edit router: http.Router<Text>) {
     group.read("GET /telescopes/:name/next", show_next)
     group.read("GET /telescopes/:name/sessions", list)
     group.read("GET /telescopes/:name/sessions/:id", show_evidence)
+    group.write("POST /telescopes/:name/sessions/:id/cancel", cancel)
   })
+
+  router.background(
+    () => jobs.when_due(database, state => state.telescopes.times(it => it.deadline), time_out)
+  )
 }
 
 data NewSession is Json { filter: Filter, temperature: SentCelsius }
@@ -71,6 +78,26 @@ fn report(
 
     http.json_of(200, replies.of_progress(telescope, current))
   })
+}
+
+fn cancel(caller: SignedIn<Text>, request: Request, name: Str, id: Str) -> Response {
+  allowed = access.allow(caller, name)
+  database.write(request, rules.caller(caller).ignore_idempotency_key(), (state, tx) => {
+    var telescope = allowed.telescope(state), current = allowed.session(state, id)
+    if current.status is not :failed(:canceled) {
+      current = telescope.stop(id, :canceled, tx.now) catch e { fail replies.of_refusal(e) }
+      state.save(name, telescope, current)
+    }
+
+    http.json_of(200, replies.of_progress(telescope, current))
+  })
+}
+
+fn time_out(edit state: State, edit tx: Tx, name: Str) {
+  var telescope = state.telescopes.get(name) else panic("a telescope that's due is there")
+  id = telescope.running?.id else panic("only a running session has a deadline")
+  stopped = telescope.stop(id, :timed_out, tx.now) catch _ { panic("that session is running") }
+  state.save(name, telescope, stopped)
 }
 
 fn show_next(caller: SignedIn<Text>, request: Request, name: Str) -> Next {

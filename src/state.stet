@@ -4,10 +4,18 @@ import server/store
 import ./session { Session }
 import ./telescope { Telescope }
 
+pub data TelescopeIndexes { deadline: store.Due }
+
+pub TelescopeIndexes is store.Indexes<Text, Telescope> {
+  fn add_keys(edit self, _name: Text, telescope: Telescope) {
+    @deadline.add(telescope.running.map(session => session.deadline()))
+  }
+}
+
 // A running session is part of its telescope. Once it has ended it's in `ended`, under its
 // telescope's name and its id. That table only grows, so it's on disk.
 pub type State {
-  pub telescopes: store.Table<Text, Telescope> = store.Table(),
+  pub telescopes: store.Table<Text, Telescope, store.InMemory, TelescopeIndexes> = store.Table(),
   pub ended: store.Table<(Text, Text), Session, store.OnDisk> = store.Table(),
 }
 

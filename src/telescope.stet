@@ -1,7 +1,7 @@
 // One telescope, and every change that can be made to it. Nothing here knows about HTTP or storage.
 import server/store
 import ./measurement { Measurement }
-import ./search { Plan }
+import ./search { Plan, Reason }
 import ./session { Session }
 import ./setup { Setup }
 import ./units { Celsius, Filter, Focus, Position }
@@ -53,6 +53,7 @@ pub fn Telescope.report(
   now: Moment,
 ) -> Session {
   var current = @running_session(id)
+  if now >= current.deadline() { fail Refusal.session_ended }
   if number != current.exposures.size + 1 { fail Refusal.wrong_exposure }
   current.record(measured, now)
   match current.status {
@@ -64,6 +65,14 @@ pub fn Telescope.report(
     :failed(_) => @running = none
   }
 
+  current
+}
+
+// Fails the running session, and returns it.
+pub fn Telescope.stop(edit self, id: Str, reason: Reason, now: Moment) -> Session {
+  var current = @running_session(id)
+  current.stop(reason, now)
+  @running = none
   current
 }
 

@@ -44,6 +44,7 @@ test "one session runs at a time, and its exposures come in order" {
   _ = telescope.start("a", "R", 12, dusk)
   expect telescope.start("b", "R", 12, dusk) fails :session_running
   expect telescope.report("b", 1, measured, dusk) fails :session_ended
+  expect telescope.report("a", 1, measured, dusk + 30m) fails :session_ended
   expect telescope.report("a", 2, measured, dusk) fails :wrong_exposure
   expect telescope.report("a", 1, measured, dusk).has_exposure(1, measured)
   expect telescope.report("a", 1, measured, dusk) fails :wrong_exposure
