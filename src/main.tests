@@ -290,6 +290,22 @@ test "a session fails after half an hour without a report, even across a restart
   })
 }
 
+test "an astronomer adjusts a telescope between sessions, keeping its trusted position in reach" {
+  with_server(() => {
+    vera = log_in("vera")
+    north = install(vera, "north")
+    setup = `"setup":{"focuser":{"min_position":0,"max_position":5000,"backlash":50,"approach":"decreasing"},"step":40}`
+    trusted = `"trusted":{"position":3000,"filter":"V","temperature":4.5}`
+    expect vera.patch("/telescopes/north", "\{{setup}}").text_at("error") == "trusted_out_of_reach"
+    expect north.patch("/telescopes/north", "\{{trusted}}").status() == 401
+    expect vera.patch("/telescopes/north", "\{{setup},{trusted}}").status() == 200
+    expect north.get("/telescopes/north/next").json_at("moves") == "[3050,3000]"
+
+    _ = start_session(north)
+    expect vera.patch("/telescopes/north", "\{{trusted}}").text_at("error") == "session_running"
+  })
+}
+
 test "of two starts or two reports at once, one is taken" {
   with_server(() => {
     north = install(log_in("vera"), "north")
@@ -341,6 +357,7 @@ fn set_up_telescope(name: Str) -> Customer {
   trusted = usual_focus.replace(`"R"`, json.quote("{name}-red"))
   expect vera.post("/telescopes", new_telescope(name, trusted: trusted)).status() == 201
   controller = new_controller(vera, name)
+  expect vera.patch("/telescopes/{name}", "\{\"trusted\":{trusted}}").status() == 200
   var sky = Sky { focus: 10_000.0 }
   _ = finish(controller, start_session(controller, name, "{name}-red"), edit sky, name)
   id = start_session(controller, name, "{name}-green").text_at("session.id")
@@ -349,7 +366,14 @@ fn set_up_telescope(name: Str) -> Customer {
   Customer {
     people: [controller],
     staff: [vera, log_in("{name}-astronomer")],
-    staff_only: ["/astronomers/*", "/telescopes", "/telescopes/:name/key", "/password", "/logout"],
+    staff_only: [
+      "/astronomers/*",
+      "/telescopes",
+      "/telescopes/:name/key",
+      "PATCH /telescopes/:name",
+      "/password",
+      "/logout",
+    ],
   }
 }
 

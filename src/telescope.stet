@@ -22,6 +22,15 @@ pub fn Telescope.new(setup: Setup, trusted: Focus) -> Telescope {
   Telescope { setup, trusted }
 }
 
+// Replaces whichever of the two is given. A session relies on both, so none may be running.
+pub fn Telescope.adjust(edit self, new_setup: Setup?, new_trusted: Focus?) {
+  if @running is not none { fail Refusal.session_running }
+  (setup, trusted) = (new_setup else @setup, new_trusted else @trusted)
+  if not setup.focuser.can_reach(trusted.position) { fail Refusal.trusted_out_of_reach }
+  @setup = setup
+  @trusted = trusted
+}
+
 // Where the focuser should be now.
 pub fn Telescope.target(self) -> Position {
   if @running?.status is some(:running(request)) { request.position } else { @trusted.position }

@@ -16,6 +16,7 @@ import ./units { Filter, Focus, Position, SentCelsius }
 pub fn add_routes(edit router: http.Router<Text>) {
   router.write("POST /telescopes", register)
   router.read("GET /telescopes", list)
+  router.write("PATCH /telescopes/:name", adjust)
   router.with(members.slow, group => group.write("POST /telescopes/:name/key", replace_key))
   router.with(access.astronomers_and_controllers, group => {
     group.read("GET /telescopes/:name", show)
@@ -43,6 +44,19 @@ fn register(caller: SignedIn<Text>, request: Request, new: NewTelescope) -> Resp
 
     state.telescopes.insert(new.name, telescope)
     Created(replies.of_telescope(new.name, telescope)).respond()
+  })
+}
+
+data Adjustment is Json { setup: Setup?, trusted: SentFocus? }
+
+fn adjust(caller: SignedIn<Text>, request: Request, name: Str, change: Adjustment) -> Response {
+  allowed = access.allow(caller, name)
+  trusted = change.trusted.map(sent => sent.rounded())
+  database.write(request, caller, (state, _) => {
+    var telescope = allowed.telescope(state)
+    telescope.adjust(change.setup, trusted) catch e { fail replies.of_refusal(e) }
+    state.telescopes.put(name, telescope)
+    http.json_of(200, replies.of_telescope(name, telescope))
   })
 }
 
