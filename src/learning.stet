@@ -1,0 +1,85 @@
+// Learns how the best focus moves with temperature and between filters. It only looks at the
+// differences between focuses, so what it knows still holds after the whole focus has shifted.
+import server/store
+import ./statistics { median }
+import ./units { Degrees, Filter, Focus, Rate, StepsPerDegree }
+
+// The latest accepted focuses, oldest first. Two are compared only if they're from the same `era`.
+pub type History { records: List<Record> = [], era: Int = 0 }
+pub History is store.Row
+
+data Record { focus: Focus, era: Int }
+
+const max_records = 500
+
+// Over a smaller change, the error in each focus would swamp the drift.
+const min_temperature_change: Degrees = 2
+
+pub fn History.new() -> History { History {} }
+
+pub fn History.size(self) -> Size { @records.size }
+
+pub fn History.add(edit self, focus: Focus) {
+  @records.push(Record { focus, era: @era })
+  if @records.size > max_records { _ = @records.remove(0) }
+}
+
+// Call this when the focus may have shifted for some other reason, such as work on the telescope.
+pub fn History.begin_era(edit self) { @era += 1 }
+
+// Compares each focus with the latest one before it that's in the same filter and at a different
+// enough temperature. Returns none if there's no such pair.
+pub fn History.steps_per_degree(self) -> StepsPerDegree? {
+  var rates = List<F64>()
+  for index, later in @records {
+    earlier = @records[..index].last_where(record => record.shows_drift_to(later)) else continue
+    warming = later.focus.temperature - earlier.focus.temperature
+    rates.push(F64(later.focus.position - earlier.focus.position) / F64(warming))
+  }
+
+  if rates.is_empty() { return none }
+  Rate.from_float(median(rates), :half_even) else panic("a rate is at most half of the travel")
+}
+
+fn Record.shows_drift_to(self, later: Record) -> Bool {
+  @era == later.era
+    and @focus.filter == later.focus.filter
+    and (later.focus.temperature - @focus.temperature).abs() >= min_temperature_change
+}
+
+// Returns how many steps each filter's focus is from that of `base`. A filter that has never been
+// focused just before or after `base` is reached by way of those that have.
+pub fn History.offsets(self, base: Filter, rate: StepsPerDegree) -> Map<Text, Int> {
+  changes = @filter_changes(rate)
+  var offsets = Map<Text, Int>()
+  offsets[base] = 0
+  loop {
+    var estimates = Map<Text, List<F64>>()
+    for change in changes {
+      if offsets.get(change.from) is some(known) and not offsets.has(change.to) {
+        estimates.get_or_insert(change.to, []).push(F64(known + change.steps))
+      }
+    }
+
+    if estimates.is_empty() { return offsets }
+    for filter, steps in estimates {
+      offsets[filter] = median(steps).round().to_int() else panic("an offset fits in an Int")
+    }
+  }
+}
+
+data FilterChange { from: Filter, to: Filter, steps: Int }
+
+// Lists each change of filter in both directions, with the drift taken out.
+fn History.filter_changes(self, rate: StepsPerDegree) -> List<FilterChange> {
+  var changes = List<FilterChange>()
+  for index in 1..@records.size {
+    (from, to) = (@records[index - 1].focus, @records[index].focus)
+    if @records[index - 1].era != @records[index].era or from.filter == to.filter { continue }
+    steps = to.position - from.position - units.drift(rate, from.temperature, to.temperature)
+    changes.push(FilterChange { from: from.filter, to: to.filter, steps })
+    changes.push(FilterChange { from: to.filter, to: from.filter, steps: -steps })
+  }
+
+  changes
+}

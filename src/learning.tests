@@ -1,0 +1,81 @@
+import ./units { Celsius, Position }
+
+fn History.add_all(edit self, focuses: [(Filter, Celsius, Position)]) {
+  for (filter, temperature, position) in focuses { @add(Focus { position, filter, temperature }) }
+}
+
+fn history_of(focuses: [(Filter, Celsius, Position)]) -> History {
+  var history = History()
+  history.add_all(focuses)
+  history
+}
+
+test "the rate needs two focuses in one filter, 2 degrees apart" {
+  expect History().steps_per_degree() is none
+  expect history_of([("R", 12, 5000), ("B", 5, 4000), ("R", 10.01, 4900)]).steps_per_degree()
+    is none
+  expect history_of([("R", 12, 5000), ("B", 5, 4000), ("R", 10, 5125)]).steps_per_degree() == -62.5
+}
+
+test "a night of small falls adds up to a rate" {
+  night = history_of([("R", 12, 5000), ("R", 11.2, 4960), ("R", 10.4, 4920), ("R", 9.6, 4880)])
+  expect night.steps_per_degree() == 50
+}
+
+test "a sudden shift of the focus is outvoted" {
+  history = history_of([("R", 12, 5000), ("R", 9, 4850), ("R", 6, 7700), ("R", 3, 7550)])
+  expect history.steps_per_degree() == 50
+}
+
+test "offsets leave out the drift, and go by way of other filters" {
+  history = history_of([("R", 12, 5000), ("V", 11, 5050), ("B", 10, 5200), ("r", 10, 4870)])
+  expect history.offsets("R", 50) == Map.of_pairs([("R", 0), ("V", 100), ("B", 300), ("r", -30)])
+  expect history.offsets("B", 50).get("R") == -300
+  expect history.offsets("I", 50) == Map.of_pairs([("I", 0)])
+}
+
+test "one bad focus doesn't spoil an offset" {
+  history = history_of([("R", 9, 5000), ("B", 9, 5300), ("R", 9, 5000), ("B", 9, 5900)])
+  expect history.offsets("R", 0).get("B") == 300
+}
+
+test "nothing is learned across work on the telescope, and nothing is forgotten" {
+  var history = history_of([("R", 12, 5000), ("B", 12, 5300)])
+  history.begin_era()
+  history.add_all([("R", 5, 9000), ("V", 5, 9100)])
+  expect history.steps_per_degree() is none
+  expect history.offsets("R", 0) == Map.of_pairs([("R", 0), ("B", 300), ("V", 100)])
+}
+
+test "the oldest focus is dropped after 500" {
+  var history = history_of([("B", 12, 5300)])
+  for _ in 0..499 { history.add_all([("R", 12, 5000)]) }
+  expect history.offsets("R", 0).has("B")
+  history.add_all([("R", 12, 5000)])
+  expect history.size() == 500 and not history.offsets("R", 0).has("B")
+}
+
+test "exact focuses teach the exact rate and offsets" (
+  rate: i8,
+  offsets: [i16; 3],
+  visits: List<(u8, i8)>,
+) {
+  var history = history_of([("0", 0, offsets[0]), ("0", 2, Int(offsets[0]) + 2 * Int(rate))])
+  for (which, warmth) in visits {
+    degrees = Int(warmth) / 2
+    history.add_all([("{which % 3}", Degrees(degrees), offsets[which % 3] + degrees * rate)])
+  }
+
+  expect history.steps_per_degree() == Rate(rate)
+  learned = history.offsets("0", Rate(rate))
+  for (which, _) in visits {
+    expect learned.get("{which % 3}") == Int(offsets[which % 3]) - offsets[0]
+  }
+}
+
+test "the widest travel and the longest chain of filters don't overflow" {
+  var history = history_of([("0", 0, -1_000_000_000), ("0", 2, 1_000_000_000)])
+  for i in 1..499 { history.add_all([("{i}", Degrees(100 - 200 * (i % 2)), 0)]) }
+  expect history.steps_per_degree() == 1_000_000_000
+  expect history.offsets("0", 1_000_000_000).size == 499
+}
