@@ -306,6 +306,31 @@ test "an astronomer adjusts a telescope between sessions, keeping its trusted po
   })
 }
 
+test "what's learned moves the next session's start, until it's forgotten" {
+  with_server(() => {
+    vera = log_in("vera")
+    north = install(vera, "north")
+    for (filter, temperature, focus) in [
+      ("R", 12.0, 10_000.0),
+      ("B", 12.0, 10_300.0),
+      ("R", 8.0, 9800.0),
+    ] {
+      var sky = Sky { focus, temperature }
+      _ = finish(north, start_session(north, "north", filter, temperature), edit sky)
+    }
+
+    learned = vera.get("/telescopes/north/learning")
+    expect learned.json_at("steps_per_degree") == "50.00"
+      and learned.json_at("filter_offsets") == `{"R":0,"B":300}`
+    started = start_session(north, "north", "B", 3.0)
+    expect started.int_at("next.position") == 9800 + 300 - 5 * 50
+
+    _ = north.post("/telescopes/north/sessions/{started.text_at("session.id")}/cancel", "")
+    expect vera.delete("/telescopes/north/learning").status() == 204
+    expect start_session(north, "north", "B", 3.0).int_at("next.position") == 9800
+  })
+}
+
 test "of two starts or two reports at once, one is taken" {
   with_server(() => {
     north = install(log_in("vera"), "north")
@@ -371,6 +396,7 @@ fn set_up_telescope(name: Str) -> Customer {
       "/telescopes",
       "/telescopes/:name/key",
       "PATCH /telescopes/:name",
+      "DELETE /telescopes/:name/learning",
       "/password",
       "/logout",
     ],

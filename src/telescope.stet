@@ -1,10 +1,11 @@
 // One telescope, and every change that can be made to it. Nothing here knows about HTTP or storage.
 import server/store
+import ./learning { History }
 import ./measurement { Measurement }
 import ./search { Plan, Reason }
 import ./session { Session }
 import ./setup { Setup }
-import ./units { Celsius, Filter, Focus, Position }
+import ./units { Celsius, Filter, Focus, Position, StepsPerDegree }
 
 pub type Refusal = trusted_out_of_reach | session_running | session_ended | wrong_exposure
 
@@ -13,13 +14,14 @@ pub type Telescope {
   pub readonly setup: Setup,
   pub readonly trusted: Focus,
   pub readonly running: Session? = none,
+  pub readonly history: History,
 }
 
 pub Telescope is store.Row
 
 pub fn Telescope.new(setup: Setup, trusted: Focus) -> Telescope {
   if not setup.focuser.can_reach(trusted.position) { fail Refusal.trusted_out_of_reach }
-  Telescope { setup, trusted }
+  Telescope { setup, trusted, history: History() }
 }
 
 // Replaces whichever of the two is given. A session relies on both, so none may be running.
@@ -27,8 +29,28 @@ pub fn Telescope.adjust(edit self, new_setup: Setup?, new_trusted: Focus?) {
   if @running is not none { fail Refusal.session_running }
   (setup, trusted) = (new_setup else @setup, new_trusted else @trusted)
   if not setup.focuser.can_reach(trusted.position) { fail Refusal.trusted_out_of_reach }
+
+  // Coming from the other side shifts every position by the gears' slack.
+  is_reversed = setup.focuser.approach != @setup.focuser.approach
+  if new_trusted is not none or is_reversed { @history.begin_era() }
   @setup = setup
   @trusted = trusted
+}
+
+pub fn Telescope.forget(edit self) { @history = History() }
+
+pub fn Telescope.steps_per_degree(self) -> StepsPerDegree {
+  @history.steps_per_degree() else @setup.steps_per_degree
+}
+
+// Starts from the trusted focus, corrected by what has been learned. A filter whose offset isn't
+// known yet is taken to focus where the last one did.
+fn Telescope.plan(self, filter: Filter, temperature: Celsius) -> Plan {
+  rate = @steps_per_degree()
+  offset = @history.offsets(@trusted.filter, rate).get(filter) else 0
+  predicted = @trusted.position + offset + units.drift(rate, @trusted.temperature, temperature)
+  start = predicted.clamp(@setup.focuser.lowest(), @setup.focuser.highest())
+  Plan { setup: @setup, start, temperature, steps_per_degree: rate }
 }
 
 // Where the focuser should be now.
@@ -46,8 +68,7 @@ pub fn Telescope.start(
   now: Moment,
 ) -> Session {
   if @running is not none { fail Refusal.session_running }
-  plan = Plan { setup: @setup, start: @trusted.position, temperature, steps_per_degree: 0 }
-  started = Session(id, filter, plan, @trusted, now)
+  started = Session(id, filter, @plan(filter, temperature), @trusted, now)
   @running = started
   started
 }
@@ -70,6 +91,7 @@ pub fn Telescope.report(
     :focused(focus) => {
       @running = none
       @trusted = focus
+      @history.add(focus)
     }
     :failed(_) => @running = none
   }

@@ -1,5 +1,6 @@
 import ./focuser { Focuser }
 import ./sky { Sky }
+import ./units { Degrees }
 
 const usual = Setup {
   focuser: Focuser { min_position: 0, max_position: 20_000, backlash: 150 },
@@ -48,4 +49,49 @@ test "one session runs at a time, and its exposures come in order" {
   expect telescope.report("a", 2, measured, dusk) fails :wrong_exposure
   expect telescope.report("a", 1, measured, dusk).has_exposure(1, measured)
   expect telescope.report("a", 1, measured, dusk) fails :wrong_exposure
+}
+
+test "after a few nights, sessions start close to focus and are shorter" {
+  var telescope = Telescope(usual, home)
+  var sky = Sky { focus: 10_000.0, slack: 100, cooling: 0.02, steps_per_degree: 80.0, noise: 0.02 }
+  var misses = List<Int>(), lengths = List<Int>()
+  for _ in 0..5 {
+    for (filter, offset) in [("R", 0.0), ("B", 700.0), ("V", 250.0), ("R", 0.0), ("I", -400.0)] {
+      sky.cool(1.5)
+      sky.focus += offset
+      best = (sky.focus.to_int() else panic("it's within the travel")) + sky.slack
+      ended = telescope.focus(edit sky, filter)
+      expect ended.status is :focused(_)
+      misses.push((ended.plan.start - best).abs())
+      lengths.push(ended.exposures.size)
+      sky.focus -= offset
+    }
+
+    sky.cool(sky.temperature - 12.0)
+  }
+
+  expect misses[1..5].all(miss => miss > 100) and misses[15..].all(miss => miss < 30)
+  expect lengths[20..].sum() < lengths[..5].sum()
+}
+
+test "a predicted start that's out of reach becomes the nearest that isn't" {
+  var telescope = Telescope(Setup { ..usual, steps_per_degree: 1000 }, home)
+  (temperature, start) = each((Degrees(11), 9000), (Degrees(-20), 150), (Degrees(40), 20_000))
+  expect telescope.start("id", "R", temperature, dusk).plan.start == start
+}
+
+test "a shift that an astronomer knows of isn't taken for drift" {
+  var telescope = Telescope(usual, home), sky = Sky { focus: 10_000.0 }
+  _ = telescope.focus(edit sky)
+  if each(true, false) {
+    telescope.adjust(none, Focus { ..home, position: 10_200 })
+  } else {
+    telescope.adjust(
+      Setup { ..usual, focuser: Focuser { ..usual.focuser, approach: :decreasing } },
+      none,
+    )
+  }
+
+  sky = Sky { focus: 10_200.0, temperature: 5.0 }
+  expect telescope.focus(edit sky).status is :focused(_) and telescope.steps_per_degree() == 0
 }

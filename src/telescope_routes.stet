@@ -11,15 +11,17 @@ import ./replies { Paging, TelescopeReply }
 import ./setup { Setup }
 import ./state { database }
 import ./telescope { Telescope }
-import ./units { Filter, Focus, Position, SentCelsius }
+import ./units { Filter, Focus, Position, SentCelsius, StepsPerDegree }
 
 pub fn add_routes(edit router: http.Router<Text>) {
   router.write("POST /telescopes", register)
   router.read("GET /telescopes", list)
   router.write("PATCH /telescopes/:name", adjust)
+  router.write("DELETE /telescopes/:name/learning", forget)
   router.with(members.slow, group => group.write("POST /telescopes/:name/key", replace_key))
   router.with(access.astronomers_and_controllers, group => {
     group.read("GET /telescopes/:name", show)
+    group.read("GET /telescopes/:name/learning", show_learning)
   })
 }
 
@@ -74,6 +76,41 @@ fn list(_: SignedIn<Text>, request: Request, paging: Paging) -> Telescopes {
 fn show(caller: SignedIn<Text>, request: Request, name: Str) -> TelescopeReply {
   allowed = access.allow(caller, name)
   database.read(request, state => replies.of_telescope(name, allowed.telescope(state)))
+}
+
+// The offsets are from the trusted focus's filter, which is `relative_to`.
+data Learning is Json {
+  focuses: Int,
+  steps_per_degree: StepsPerDegree,
+  is_rate_learned: Bool,
+  relative_to: Filter,
+  filter_offsets: Map<Text, Int>,
+}
+
+fn show_learning(caller: SignedIn<Text>, request: Request, name: Str) -> Learning {
+  allowed = access.allow(caller, name)
+  database.read(request, state => {
+    telescope = allowed.telescope(state)
+    rate = telescope.steps_per_degree()
+    Learning {
+      focuses: telescope.history.size(),
+      steps_per_degree: rate,
+      is_rate_learned: telescope.history.steps_per_degree() is not none,
+      relative_to: telescope.trusted.filter,
+      filter_offsets: telescope.history.offsets(telescope.trusted.filter, rate),
+    }
+  })
+}
+
+// For when the optics or the filters have been replaced.
+fn forget(caller: SignedIn<Text>, request: Request, name: Str) -> Response {
+  allowed = access.allow(caller, name)
+  database.write(request, caller, (state, _) => {
+    var telescope = allowed.telescope(state)
+    telescope.forget()
+    state.telescopes.put(name, telescope)
+    http.empty(204)
+  })
 }
 
 // Makes the key for the telescope's controller, and ends the last one. A key outlasts a login, so
