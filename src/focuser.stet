@@ -30,15 +30,47 @@ pub fn Focuser.highest(self) -> Position {
   }
 }
 
-pub fn Focuser.can_reach(self, position: Int) -> Bool { @lowest() <= position <= @highest() }
+pub fn Focuser.can_reach(self, position: Int) -> Bool {
+  claim result == (@is_in_travel(position) and @is_in_travel(position - @direction() * @backlash))
+
+  @lowest() <= position <= @highest()
+}
 
 // The positions to drive to, in order. There's always a run-up, so that the moves are right
 // wherever the focuser is, even after a stall or a restart, and can safely be made twice.
 pub fn Focuser.moves_to(self, position: Position) -> [Position; 2] {
-  require @can_reach(position)
+  proved require @can_reach(position)
+  claim @is_in_travel(result[0]) and @is_in_travel(result[1])
+  claim result[1] == position and result[1] - result[0] == @direction() * @backlash
 
   match @approach {
     :increasing => [position - @backlash, position]
     :decreasing => [position + @backlash, position]
   }
+}
+
+pub spec fn Focuser.is_in_travel(self, position: Int) -> Bool {
+  @min_position <= position <= @max_position
+}
+
+spec fn Focuser.direction(self) -> Int {
+  if @approach is :increasing { 1 } else { -1 }
+}
+
+// In slack gears, the optics stay put until the motor is pushing or pulling them.
+spec fn optics_after(optics: Int, motor: Int, slack: Int) -> Int {
+  min(max(optics, motor - slack), motor)
+}
+
+// A position always puts the optics in the same place, wherever they were before.
+pub proof fn slack_cannot_shift_a_position(
+  focuser: Focuser,
+  position: Position,
+  slack: Int,
+  here: Int,
+  there: Int,
+) {
+  require focuser.can_reach(position) and 0 <= slack <= focuser.backlash
+  claim optics_after(optics_after(here, focuser.moves_to(position)[0], slack), position, slack)
+    == optics_after(optics_after(there, focuser.moves_to(position)[0], slack), position, slack)
 }

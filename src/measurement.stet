@@ -48,6 +48,12 @@ const max_temperature_change: Degrees = 5
 // Returns none if the measurement is valid. The temperature is tested first, so that it can be
 // believed whatever other flaw is returned.
 pub fn Measurement.flaw(self, expected: Expected) -> Flaw? {
+  claim (result is none)
+    == (@position == expected.position
+      and @stars >= expected.min_stars
+      and 4 * @spread.units <= @size.units
+      and -500 <= @temperature.units - expected.temperature.units <= 500)
+
   if (@temperature - expected.temperature).abs() > max_temperature_change {
     return :temperature_jump
   }

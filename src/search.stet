@@ -14,6 +14,8 @@ pub data Plan {
   steps_per_degree: StepsPerDegree,
 }
 
+pub fn Plan.can_reach(self, position: Int) -> Bool { @setup.focuser.can_reach(position) }
+
 pub type Purpose = bracket | repeat | confirm
 
 // If the first sweep's result doesn't hold up, as when the seeing has changed, there's one more.
@@ -42,6 +44,12 @@ const confirmations_per_sweep = 2
 
 pub fn decide(plan: Plan, exposures: [Exposure]) -> Decision {
   require not exposures.is_empty()
+  proved require every exposure in exposures { plan.can_reach(exposure.request.position) }
+  claim if result.step is :expose(next) {
+    plan.can_reach(next.position) and exposures.size < plan.setup.max_exposures
+  }
+
+  claim if result.step is :accept { ends_in_focus(exposures) }
 
   var decision = follow_sweep(plan, exposures)
   if decision.step is :expose(_) {
@@ -53,6 +61,21 @@ pub fn decide(plan: Plan, exposures: [Exposure]) -> Decision {
   }
 
   decision
+}
+
+// The last exposure is a valid confirmation, and on each side of it there's a valid one whose stars
+// are larger.
+pub spec fn ends_in_focus(exposures: [Exposure]) -> Bool {
+  last = exposures.last() else return false
+  (at, size) = (last.measured.position, last.measured.size)
+  last.flaw is none
+    and last.request.purpose is :confirm
+    and (any below in exposures {
+      below.flaw is none and below.measured.position < at and below.measured.size > size
+    })
+    and (any above in exposures {
+      above.flaw is none and above.measured.position > at and above.measured.size > size
+    })
 }
 
 // How long to wait before the next exposure, so that cloud has time to pass.
@@ -84,6 +107,11 @@ fn follow_sweep(plan: Plan, exposures: [Exposure]) -> Decision {
 
 // Each reading is moved to where it would have been made at the latest temperature.
 fn sweep_so_far(plan: Plan, exposures: [Exposure], number: SweepNumber) -> Sweep {
+  claim result.setup == plan.setup
+  claim every reading in result.readings {
+    exposures.any(exposure => exposure.request.position == reading.at)
+  }
+
   believed = exposures.last_where(exposure => exposure.flaw != :temperature_jump)
   latest = believed?.measured.temperature else plan.temperature
   var so_far = Sweep { setup: plan.setup, readings: [], spoiled: [] }
@@ -114,7 +142,7 @@ fn confirm(plan: Plan, exposures: [Exposure], crossing: Int?, smallest: Reading)
     return start_again(number, smallest.at, :not_confirmed)
   }
 
-  if not plan.setup.focuser.can_reach(best) { return :give_up(:out_of_travel) }
+  if not plan.can_reach(best) { return :give_up(:out_of_travel) }
   :expose(Request { position: best, purpose: :confirm, sweep: number })
 }
 

@@ -20,10 +20,30 @@ pub type Session {
   pub readonly started_at: Moment,
   pub readonly updated_at: Moment,
 }
+  // Nothing is ever asked for that the focuser can't reach, and the asking comes to an end.
+  claim every exposure in @exposures { @plan.can_reach(exposure.request.position) }
+  claim if @status is :running(request) {
+    @plan.can_reach(request.position) and @exposures.size < @plan.setup.max_exposures
+  }
+
+  // An exposure counts as valid only if it was taken where it was asked for, with enough stars.
+  claim every exposure in @exposures {
+    if exposure.flaw is none {
+      exposure.measured.position == exposure.request.position
+        and exposure.measured.stars >= @plan.setup.min_stars
+    }
+  }
+
+  // An accepted focus has been confirmed, and has valid measurements on both sides.
+  claim if @status is :focused(focus) {
+    search.ends_in_focus(@exposures) and @exposures.last()?.measured.position == focus.position
+  }
 
 pub Session is store.Row
 
 pub fn Session.new(id: Str, filter: Filter, plan: Plan, fallback: Focus, now: Moment) -> Session {
+  proved require plan.can_reach(plan.start)
+
   first = Request { position: plan.start, purpose: :bracket, sweep: 1 }
   Session { id, filter, plan, fallback, status: :running(first), started_at: now, updated_at: now }
 }

@@ -28,6 +28,9 @@ const tries_before_moving_on = 3
 
 pub fn Sweep.advice(self) -> Advice {
   require not @readings.is_empty()
+  claim if result is :bracket(at) { @setup.focuser.can_reach(at) }
+  claim if result is :repeat(at) { @readings.any(reading => reading.at == at) }
+  claim if result is :fitted(_, smallest) { @readings.has(smallest) }
 
   points = @points()
   if points.first_where(point => point.is_disputed) is some(disputed) {
@@ -72,6 +75,8 @@ fn Point.size(self) -> Pixels { @reading.sample.size }
 
 // If two readings disagree, a third decides.
 fn Point.new(readings: [Reading], tolerance: Percent) -> Point {
+  claim readings.has(result.reading)
+
   by_size = readings.sorted_by(reading => reading.sample.size)
   Point {
     reading: by_size[by_size.size / 2],
@@ -88,6 +93,8 @@ pub fn is_within(size: Pixels, base: Pixels, percent: Int) -> Bool {
 
 // Returns the points in order of position.
 fn Sweep.points(self) -> List<Point> {
+  claim every point in result { @readings.has(point.reading) }
+
   var positions = @readings.map(reading => reading.at).sorted()
   positions.dedup()
   positions.map(
@@ -100,6 +107,8 @@ data Side { length: Size, slope: List<Sample>, next: Position?, is_troubled: Boo
 
 // `outward` has the side's points, starting from the one beside the smallest.
 fn Sweep.side(self, smallest: Point, outward: [Point], stride: Int) -> Side {
+  claim if result.next is some(at) { @setup.focuser.can_reach(at) }
+
   larger =
     outward.filter(point => not is_within(point.size(), smallest.size(), slope_threshold_percent))
   slope = larger.first_items(points_per_slope).map(point => point.reading.sample)

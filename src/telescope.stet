@@ -16,6 +16,10 @@ pub type Telescope {
   pub readonly running: Session? = none,
   pub readonly history: History,
 }
+  claim @setup.focuser.can_reach(@trusted.position)
+  claim if @running is some(session) {
+    session.status is :running(_) and session.plan.setup == @setup
+  }
 
 pub Telescope is store.Row
 
@@ -58,7 +62,11 @@ pub fn Telescope.target(self) -> Position {
   if @running?.status is some(:running(request)) { request.position } else { @trusted.position }
 }
 
-pub fn Telescope.moves(self) -> [Position; 2] { @setup.focuser.moves_to(@target()) }
+pub fn Telescope.moves(self) -> [Position; 2] {
+  claim @setup.focuser.is_in_travel(result[0]) and @setup.focuser.is_in_travel(result[1])
+
+  @setup.focuser.moves_to(@target())
+}
 
 pub fn Telescope.start(
   edit self,
