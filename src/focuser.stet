@@ -40,8 +40,7 @@ pub fn Focuser.can_reach(self, position: Int) -> Bool {
 // wherever the focuser is, even after a stall or a restart, and can safely be made twice.
 pub fn Focuser.moves_to(self, position: Position) -> [Position; 2] {
   proved require @can_reach(position)
-  claim @is_in_travel(result[0]) and @is_in_travel(result[1])
-  claim result[1] == position and result[1] - result[0] == @direction() * @backlash
+  claim @is_safe_approach(result, position)
 
   match @approach {
     :increasing => [position - @backlash, position]
@@ -49,7 +48,15 @@ pub fn Focuser.moves_to(self, position: Position) -> [Position; 2] {
   }
 }
 
-pub spec fn Focuser.is_in_travel(self, position: Int) -> Bool {
+// Both moves are within the travel, and the last runs the whole backlash in the chosen direction.
+pub spec fn Focuser.is_safe_approach(self, moves: [Position; 2], position: Int) -> Bool {
+  @is_in_travel(moves[0])
+    and @is_in_travel(moves[1])
+    and moves[1] == position
+    and moves[1] - moves[0] == @direction() * @backlash
+}
+
+spec fn Focuser.is_in_travel(self, position: Int) -> Bool {
   @min_position <= position <= @max_position
 }
 

@@ -49,6 +49,20 @@ pub data Expose {
 pub data Hold { position: Position, moves: [Position; 2] }
 
 pub fn of_next(telescope: Telescope) -> Next {
+  // Whatever a controller is told, it stays within the travel, and arrives from the one direction.
+  claim match result {
+    :expose(next) => telescope.setup.focuser.is_safe_approach(next.moves, next.position)
+    :hold(next) => telescope.setup.focuser.is_safe_approach(next.moves, next.position)
+  }
+
+  claim if telescope.running is none {
+    result is :hold(next) and next.position == telescope.trusted.position
+  }
+
+  claim if telescope.running?.status is some(:running(request)) {
+    result is :expose(next) and next.position == request.position
+  }
+
   (position, moves) = (telescope.target(), telescope.moves())
   if telescope.running is some(running) and running.status is :running(request) {
     return :expose(Expose {

@@ -16,9 +16,10 @@ pub type Telescope {
   pub readonly running: Session? = none,
   pub readonly history: History,
 }
+  // There's always somewhere to return to, and it doesn't change under a running session.
   claim @setup.focuser.can_reach(@trusted.position)
   claim if @running is some(session) {
-    session.status is :running(_) and session.plan.setup == @setup
+    session.status is :running(_) and session.plan.setup == @setup and session.fallback == @trusted
   }
 
 pub Telescope is store.Row
@@ -62,11 +63,7 @@ pub fn Telescope.target(self) -> Position {
   if @running?.status is some(:running(request)) { request.position } else { @trusted.position }
 }
 
-pub fn Telescope.moves(self) -> [Position; 2] {
-  claim @setup.focuser.is_in_travel(result[0]) and @setup.focuser.is_in_travel(result[1])
-
-  @setup.focuser.moves_to(@target())
-}
+pub fn Telescope.moves(self) -> [Position; 2] { @setup.focuser.moves_to(@target()) }
 
 pub fn Telescope.start(
   edit self,
@@ -75,6 +72,9 @@ pub fn Telescope.start(
   temperature: Celsius,
   now: Moment,
 ) -> Session {
+  claim fails == (old @running is not none)
+  claim @trusted == old @trusted
+
   if @running is not none { fail Refusal.session_running }
   started = Session(id, filter, @plan(filter, temperature), @trusted, now)
   @running = started
@@ -90,6 +90,27 @@ pub fn Telescope.report(
   measured: Measurement,
   now: Moment,
 ) -> Session {
+  // Just the awaited exposure is taken, and it's added to those before it.
+  claim succeeds
+    == (old @running is some(was)
+      and was.id == id
+      and number == was.exposures.size + 1
+      and now < was.deadline())
+  claim if fails { identical(self, old self) }
+  claim if succeeds and old @running is some(was) {
+    result.exposures.size == number
+      and result.exposures[..number - 1] == was.exposures
+      and result.has_exposure(number, measured)
+  }
+
+  claim if succeeds {
+    match result.status {
+      :running(_) => @running == result and @trusted == old @trusted
+      :focused(focus) => @running is none and @trusted == focus
+      :failed(_) => @has_returned(old self, result)
+    }
+  }
+
   var current = @running_session(id)
   if now >= current.deadline() { fail Refusal.session_ended }
   if number != current.exposures.size + 1 { fail Refusal.wrong_exposure }
@@ -109,10 +130,25 @@ pub fn Telescope.report(
 
 // Fails the running session, and returns it.
 pub fn Telescope.stop(edit self, id: Str, reason: Reason, now: Moment) -> Session {
+  claim succeeds == (old @running?.id == id)
+  claim if succeeds {
+    result.status == :failed(reason) and @has_returned(old self, result)
+  }
+
   var current = @running_session(id)
   current.stop(reason, now)
   @running = none
   current
+}
+
+// After a failure, the focuser is sent to the position that was trusted before, which is the one
+// that the session reports, and nothing has been learned.
+spec fn Telescope.has_returned(self, before: Telescope, failed: Session) -> Bool {
+  @running is none
+    and @trusted == before.trusted
+    and @target() == before.trusted.position
+    and failed.fallback == before.trusted
+    and identical(@history, before.history)
 }
 
 fn Telescope.running_session(self, id: Str) -> Session {
