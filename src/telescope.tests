@@ -1,6 +1,8 @@
-import ./focuser { Focuser }
+import random
+import ./focuser { Approach, Focuser }
+import ./measurement { Report }
 import ./sky { Sky }
-import ./units { Degrees }
+import ./units { Degrees, Percent }
 
 const usual = Setup {
   focuser: Focuser { min_position: 0, max_position: 20_000, backlash: 150 },
@@ -94,4 +96,44 @@ test "a shift that an astronomer knows of isn't taken for drift" {
 
   sky = Sky { focus: 10_200.0, temperature: 5.0 }
   expect telescope.focus(edit sky).status is :focused(_) and telescope.steps_per_degree() == 0
+}
+
+// The proofs only cover calls that return, so this looks for a panic in the arithmetic.
+test "wild reports on any scale end every session without a panic" (
+  seed: u64,
+  approach: Approach,
+  tolerance_percent: Percent,
+  steps_per_degree: StepsPerDegree,
+) {
+  var rng = random.new(seed)
+  step = [1, 100, 200_000_000][rng.below(3)]
+  focuser = Focuser {
+    min_position: -1_000_000_000,
+    max_position: 1_000_000_000,
+    backlash: step,
+    approach,
+  }
+
+  setup = Setup { focuser, step, min_stars: 1, tolerance_percent, steps_per_degree }
+  var telescope = Telescope(setup, Focus { ..home, position: 0 })
+  for _ in 0..3 {
+    (wildness, temperature) = (0.3 * rng.float(), 188.0 * rng.float() - 94.0)
+    var current = telescope.start("id", "{rng.below(2)}", units.to_celsius(temperature), dusk)
+    focus = current.plan.start + rng.between(-2 * step, 2 * step)
+    while telescope.running is not none {
+      position = telescope.moves()[1]
+      var report = Report {
+        position,
+        temperature,
+        star_sizes: [2.0 + F64((position - focus).abs()) / F64(step)],
+      }
+
+      if rng.chance(wildness) { report.star_sizes = [[0.001, 5.0, 10_000.0][rng.below(3)]] }
+      if rng.chance(wildness) { report.temperature += 12.0 * rng.float() - 6.0 }
+      if rng.chance(wildness) { report.star_sizes = [] }
+      current = telescope.report("id", current.exposures.size + 1, report.measurement(), dusk)
+    }
+
+    expect current.exposures.size <= 60 and telescope.moves()[1] == telescope.trusted.position
+  }
 }
