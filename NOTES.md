@@ -21,3 +21,25 @@
 5. Every session ends, and its evidence is kept as it was.
 6. Only a telescope's own controller can run its sessions, one at a time, and a report that's sent
    twice counts once.
+
+## Other rules
+- The `backlash` steps at the end of the travel that the motor comes from can't be measured or
+  trusted, since the run-up wouldn't fit. The rest has to be at least eight of `step` long.
+- A telescope's name has up to 64 lower-case letters, digits and hyphens. It can't be renamed or
+  removed, and its sessions are kept for good.
+- A filter is any name of up to 32 bytes, and case matters. One with no known offset starts where
+  the trusted filter would.
+- Sizes are rounded to thousandths, and temperatures (−100 to 100 °C) to hundredths. Only each
+  exposure's count, median and spread are kept, and a report that matches a recorded one in those,
+  its position and its temperature counts as sent again.
+- The pause after flawed exposures is 15 seconds for each one in a row. The controller is trusted to
+  wait.
+- If a doubtful point holds up when it's repeated, the rest of its slope is repeated too.
+- The positions in a session's `fit` are corrected to the temperature at which it was made, so they
+  can differ from the exposures' own.
+- Learning uses the last 500 accepted focuses. The rate needs two in one filter that are 2 °C apart,
+  and an offset needs two in a row in different filters.
+- Setting the trusted position by hand, or reversing the approach, keeps what has been learned, but
+  no focus from before is compared with one from after.
+- A predicted start that's out of reach becomes the nearest position that isn't.
+- A controller's key keeps working after the astronomer who made it is removed.

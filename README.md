@@ -1,3 +1,114 @@
 # Telescope focusing sessions
 
-An HTTP service that tells a robotic telescope where to move its focuser next.
+An HTTP service that tells a robotic telescope where to move its focuser next. The telescope's
+controller moves, exposes and reports star sizes. The service brackets the smallest size, repeats
+doubtful points, fits the two slopes and confirms the result. It learns how focus changes with
+filter and temperature, and keeps each session's evidence for the duty astronomer.
+
+## Running it
+
+    stet build
+    ADMIN_NAME=vera ADMIN_PASSWORD='a long password' tmp/main
+
+It listens on `HOST` (127.0.0.1) and `PORT` (8080), and keeps its data in the folder `DATA` (data).
+An astronomer logs in, registers a telescope with a position at which it's in focus, and makes the
+key for its controller:
+
+    field() { python3 -c "import json, sys; print(json.load(sys.stdin)$1)"; }
+    TOKEN=$(curl -s 127.0.0.1:8080/login --json '{"name": "vera", "password": "a long password"}' | field '["token"]')
+    curl 127.0.0.1:8080/telescopes --oauth2-bearer $TOKEN --json '{"name": "north",
+      "setup": {"focuser": {"min_position": 0, "max_position": 20000, "backlash": 150}, "step": 100},
+      "trusted": {"position": 10000, "filter": "R", "temperature": 12}}'
+    NORTH=127.0.0.1:8080/telescopes/north
+    KEY=$(curl -s $NORTH/key --oauth2-bearer $TOKEN --json '{}' | field '["key"]')
+
+The controller starts a session, and reports the first exposure:
+
+    ID=$(curl -s $NORTH/sessions --oauth2-bearer $KEY --json '{"filter": "R", "temperature": 11.5}' | field '["session"]["id"]')
+    curl -X PUT $NORTH/sessions/$ID/exposures/1 --oauth2-bearer $KEY \
+      --json '{"position": 10000, "temperature": 11.5, "star_sizes": [3.1, 3.0, 3.3, 2.9, 3.2]}'
+
+Each reply has the `session` so far, and what to do `next`:
+
+    {"action": "expose", "session": "…", "exposure": 2, "filter": "R", "purpose": "bracket",
+     "position": 9900, "moves": [9750, 9900], "wait_seconds": 0}
+
+The controller drives to each of `moves` in turn, waits, exposes, and reports the position that its
+focuser reads. When the action is `hold`, the session is over, and the moves lead to the best focus
+or back to the last trusted position. A report that got no reply can be sent again. After a restart
+or a 409, the controller should ask `GET …/next`. test/night.py has a whole controller.
+
+## Routes
+
+| Route | Who | What it does |
+|-|-|-|
+| `POST /login`, `POST /logout` | astronomer | Takes `name` and `password`, and returns a `token`, or ends it |
+| `PUT /password` | astronomer | Takes `password` and `new_password` |
+| `POST`, `GET /astronomers`, `DELETE /astronomers/:id` | admin | Adds (`name`, `password`), lists or removes accounts |
+| `POST`, `GET /telescopes` | astronomer | Registers or lists telescopes |
+| `GET /telescopes/:name` | both | The setup and the trusted position |
+| `PATCH /telescopes/:name` | astronomer | Replaces `setup`, `trusted` or both, between sessions |
+| `POST …/key` | astronomer | Replaces the controller's key. Ten minutes after a login, it needs `password` |
+| `POST …/sessions` | controller | Starts a session |
+| `PUT …/sessions/:id/exposures/:number` | controller | Reports an exposure, with up to 10,000 sizes from 0.001 to 10,000 |
+| `POST …/sessions/:id/cancel` | both | Fails a running session |
+| `GET …/next` | both | What the controller should do now |
+| `GET …/sessions` | both | The `running` session, and those that have `ended`, newest first |
+| `GET …/sessions/:id` | both | The evidence: every exposure and its flaw, the latest fit, and why it gave up |
+| `GET`, `DELETE …/learning` | both, astronomer | Shows or forgets the learned rate and filter offsets |
+| `GET /healthz` | anyone | Whether the service is up |
+
+Lists of telescopes and sessions take `limit`, and the last reply's `next_page` as `page`.
+
+| In `setup` | Default | Meaning |
+|-|-|-|
+| `focuser.min_position`, `max_position` | | The travel limits, within ±1,000,000,000 steps |
+| `focuser.backlash` | | The run-up to every position. It must be at least the gears' slack |
+| `focuser.approach` | `increasing` | Or `decreasing` |
+| `step` | | The distance between points. One step from focus should swell stars by a tenth to four fifths |
+| `min_stars` | 5 | The fewest in a valid exposure |
+| `tolerance_percent` | 10 | How far sizes may differ and still agree, from 1 to 25 |
+| `max_exposures` | 60 | The most in a session, from 11 to 200 |
+| `steps_per_degree` | 0 | How far focus moves per °C of warming, until that has been learned |
+
+## How a session goes
+
+1. **Start.** It begins at the trusted position, plus the learned filter offset and drift.
+2. **Measure.** An exposure's size is the median of its stars'. It's flawed, and is asked for again
+   after a pause, if it has too few stars, their sizes spread by over a quarter, the focuser isn't
+   where it was sent, or the temperature is over 5 °C from the session's first.
+3. **Bracket.** It steps outward until each side has four points that are over 30% larger than the
+   smallest. Three will do where the travel ends or stars can't be found.
+4. **Repeat.** The smallest point is measured again, and so is any that's off its line. If two
+   readings disagree, a third decides. A point that stays off its line is left out.
+5. **Fit.** Positions are corrected for the change in temperature, and a line is fitted to each
+   slope. Each needs three points on it.
+6. **Confirm.** The lines' crossing is accepted if stars there are no larger than at the smallest
+   point, within the tolerance. After two misses or a poor fit, there's one more sweep.
+
+A session fails with `unusable_exposures` (eight flawed in a row), `out_of_exposures`,
+`out_of_travel`, `poor_fit`, `not_confirmed`, `canceled` or `timed_out` (30 minutes with no report).
+
+## What's proved, and what's tested
+
+Proved, for every call that returns:
+- Every move in a `next`, including the run-up, is within the travel limits.
+- Every position is reached by a run of the whole backlash in the chosen direction. If the gears'
+  slack is no more than that, the optics end up in the same place wherever they were before.
+- A session accepts only the position of a valid exposure that was taken to confirm it, and only if
+  there's a valid exposure with larger stars on each side. Valid means what step 2 says. Working out
+  the median and the spread is only tested, and so is comparing the confirmation with the smallest
+  point.
+- When a session fails, for any reason, the telescope's `next` is the position that was trusted
+  before it, and nothing is learned from it.
+- A telescope runs one session at a time, takes only the exposure that it's waiting for, and never
+  asks for more than `max_exposures`.
+
+Checked on every change to the data: a session is kept when it ends, and never changes afterward.
+
+Only tested:
+- That the focus is the right one, and what's learned. On 1,000 simulated nights with cloud, gusts,
+  slack and cooling at a known rate, at least 99% of sessions find a focus, and at most 1% leave
+  stars over 10% larger than they could be. It hasn't been tried on a real telescope.
+- That the routes save what the telescope decided, through retries, races, crashes and a full disk.
+- The timeout, who may use each route, and that no report causes a panic.

@@ -1,4 +1,9 @@
-// A service that tells a robotic telescope where to move its focuser next.
+// A service that tells a robotic telescope where to move its focuser next. NOTES.md has the
+// rules that must always hold, and README.md says what checks each.
+//
+// The focusing logic uses no ports. From the top down it's telescope.stet, session.stet,
+// search.stet, sweep.stet and curve.stet. The route modules load a Telescope, call one of its
+// methods and save it, all in one change.
 
 import cores
 import settings

@@ -4,7 +4,7 @@ import ./focuser { Focuser }
 import ./measurement { StarCount }
 import ./units { Percent, Steps, StepsPerDegree }
 
-// The shortest session has 11 exposures.
+// A session that starts in focus on a clear night takes 11 exposures.
 pub type ExposureLimit = Int where 11 <= it <= 200
 
 // `step` is the distance between the positions that a session measures. `steps_per_degree` is used
