@@ -64,6 +64,15 @@ pub fn Session.has_exposure(self, number: Int, measured: Measurement) -> Bool {
 
 // Adds the exposure that the session is waiting for.
 pub fn Session.record(edit self, measured: Measurement, now: Moment) {
+  // It's judged by this session's own plan.
+  claim @exposures.last() is some(last)
+    and last.measured == measured
+    and last.flaw == measured.flaw(Expected {
+      position: last.request.position,
+      temperature: @plan.temperature,
+      min_stars: @plan.setup.min_stars,
+    })
+
   :running(request) = @status else panic("only a running session takes an exposure")
   flaw = measured.flaw(Expected {
     position: request.position,

@@ -73,7 +73,7 @@ pub fn Telescope.start(
   now: Moment,
 ) -> Session {
   claim fails == (old @running is not none)
-  claim @trusted == old @trusted
+  claim @trusted == old @trusted and identical(@history, old @history)
 
   if @running is not none { fail Refusal.session_running }
   started = Session(id, filter, @plan(filter, temperature), @trusted, now)
@@ -105,7 +105,8 @@ pub fn Telescope.report(
 
   claim if succeeds {
     match result.status {
-      :running(_) => @running == result and @trusted == old @trusted
+      :running(_) =>
+        @running == result and @trusted == old @trusted and identical(@history, old @history)
       :focused(focus) => @running is none and @trusted == focus
       :failed(_) => @has_returned(old self, result)
     }
