@@ -229,6 +229,19 @@ test "sessions are listed newest first, a page at a time" {
   })
 }
 
+test "a report with an impossible size is refused, and isn't recorded" {
+  with_server(() => {
+    north = install(log_in("vera"), "north")
+    path = "/telescopes/north/sessions/{start_session(north).text_at("session.id")}/exposures/1"
+    report = `{"position":10000,"temperature":12,"star_sizes":[SIZE]}`
+    for size in ["0", "-3", "10000.1", "1e999"] {
+      expect north.put(path, report.replace("SIZE", size)).status() == 400
+    }
+
+    expect north.put(path, report.replace("SIZE", "10000")).int_at("session.exposure_count") == 1
+  })
+}
+
 test "a report counts once, and can't be changed or sent out of turn" {
   with_server(() => {
     vera = log_in("vera")

@@ -125,7 +125,7 @@ test "wild reports on any scale end every session without a panic" (
       var report = Report {
         position,
         temperature,
-        star_sizes: [2.0 + F64((position - focus).abs()) / F64(step)],
+        star_sizes: [min(2.0 + F64((position - focus).abs()) / F64(step), 10_000.0)],
       }
 
       if rng.chance(wildness) { report.star_sizes = [[0.001, 5.0, 10_000.0][rng.below(3)]] }
