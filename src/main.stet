@@ -14,10 +14,22 @@ import server/http
 import server/members
 import server/saved_state
 import server/saved_state_disk
+import ./access
 import ./accounts
+import ./replies
 import ./session_routes
 import ./state { database }
 import ./telescope_routes
+
+// A `next` is only worked out in a read, from the telescope as it's saved at that moment.
+claim before replies.of_next(shown) inside saved_state.Database.read {
+  any access.Allowed.telescope(_, _) returned saved { identical(saved, shown) }
+}
+
+// And no write follows it, since a write's reply is kept for a repeat, however old it is by then.
+claim before saved_state.Database.write(_, _, _, _) inside http.run_route {
+  not replies.of_next called
+}
 
 fn add_routes(edit router: http.Router<Text>) {
   accounts.add_routes(edit router)

@@ -270,11 +270,10 @@ test "an astronomer or the controller can cancel a session" {
     for who in [vera, north] {
       started = start_session(north)
       (path, report) = obey(started, edit sky)
-      cancel = "/telescopes/north/sessions/{started.text_at("session.id")}/cancel"
-      canceled = who.post(cancel, "")
+      canceled = cancel(who, started)
       expect canceled.text_at("session.reason") == "canceled"
         and canceled.text_at("next.action") == "hold"
-      expect who.post(cancel, "").body == canceled.body
+      expect cancel(who, started).body == canceled.body
       expect north.put(path, report).text_at("error") == "session_ended"
     }
 
@@ -319,6 +318,37 @@ test "an astronomer adjusts a telescope between sessions, keeping its trusted po
   })
 }
 
+fn cancel(client: TestClient, started: Reply) -> Reply {
+  client.post("/telescopes/north/sessions/{started.text_at("session.id")}/cancel", "")
+}
+
+test "a start that's sent again with its key starts nothing, and is told what to do now" {
+  with_server(() => {
+    vera = log_in("vera")
+    north = install(vera, "north")
+    retrying = north.with_header("idempotency-key", "first-light")
+    started = start_session(retrying)
+    expect start_session(retrying).body == started.body
+
+    var sky = Sky { focus: 10_000.0 }
+    (path, report) = obey(started, edit sky)
+    reported = north.put(path, report)
+    expect start_session(retrying).body == reported.body
+
+    expect cancel(vera, started).status() == 200
+    (setup, trusted) = (usual_setup.replace("20000", "9000"), usual_focus.replace("10000", "5000"))
+    expect vera.patch("/telescopes/north", "\{\"setup\":{setup},\"trusted\":{trusted}}").status()
+      == 200
+    kill()
+    start([])
+
+    again = start_session(retrying)
+    expect again.status() == 201 and again.text_at("session.id") == started.text_at("session.id")
+    expect again.text_at("session.reason") == "canceled"
+    expect again.json_at("next") == `{"action":"hold","position":5000,"moves":[4850,5000]}`
+  })
+}
+
 test "what's learned moves the next session's start, until it's forgotten" {
   with_server(() => {
     vera = log_in("vera")
@@ -338,7 +368,7 @@ test "what's learned moves the next session's start, until it's forgotten" {
     started = start_session(north, "north", "B", 3.0)
     expect started.int_at("next.position") == 9800 + 300 - 5 * 50
 
-    _ = north.post("/telescopes/north/sessions/{started.text_at("session.id")}/cancel", "")
+    _ = cancel(north, started)
     expect vera.delete("/telescopes/north/learning").status() == 204
     expect start_session(north, "north", "B", 3.0).int_at("next.position") == 9800
   })

@@ -36,7 +36,8 @@ pub fn of_refusal(refusal: Refusal) -> error.Error {
 pub type Next = expose(Expose) | hold(Hold)
 pub Next is Json { tag = :member("action") }
 
-pub data Expose {
+// These have private fields, so that no other module can make a Next.
+pub type Expose {
   session: Text,
   exposure: Int,
   filter: Filter,
@@ -46,7 +47,10 @@ pub data Expose {
   wait_seconds: Int,
 }
 
-pub data Hold { position: Position, moves: [Position; 2] }
+pub type Hold { position: Position, moves: [Position; 2] }
+
+pub Expose is Json
+pub Hold is Json
 
 pub fn of_next(telescope: Telescope) -> Next {
   // Whatever a controller is told, it stays within the travel, and arrives from the one direction.
@@ -59,8 +63,12 @@ pub fn of_next(telescope: Telescope) -> Next {
     result is :hold(next) and next.position == telescope.trusted.position
   }
 
-  claim if telescope.running?.status is some(:running(request)) {
-    result is :expose(next) and next.position == request.position
+  claim if telescope.running is some(session) and session.status is :running(request) {
+    result is :expose(next)
+      and next.position == request.position
+      and next.session == session.id
+      and next.exposure == session.exposures.size + 1
+      and next.filter == session.filter
   }
 
   (position, moves) = (telescope.target(), telescope.moves())

@@ -1,14 +1,13 @@
 // The routes by which a controller runs a session, and astronomers see how it went.
 import json { Json }
-import server/http { Created, Reply, Request, Response, SignedIn }
+import server/http { Created, Request, SignedIn }
 import server/jobs
-import server/rules
 import server/saved_state { Tx }
 import server/verbs { Verbs }
-import ./access
+import ./access { Allowed }
 import ./evidence { Evidence }
 import ./measurement { Report }
-import ./replies { Next, Paging, Summary }
+import ./replies { Next, Paging, Progress, Summary }
 import ./state { State, database }
 import ./units { Filter, SentCelsius }
 
@@ -36,9 +35,20 @@ pub fn add_routes(edit router: http.Router<Text>) {
 
 data NewSession is Json { filter: Filter, temperature: SentCelsius }
 
-fn start(caller: SignedIn<Text>, request: Request, name: Str, new: NewSession) -> Response {
+// All that's saved for a start's idempotency key. A whole reply would go out of date, and could
+// then send the focuser past limits that have changed since.
+data Receipt is Json { session: SessionId }
+data SessionId { id: Text }
+
+// A start that's sent again with its key gets the session that it began, as that is now.
+fn start(
+  caller: SignedIn<Text>,
+  request: Request,
+  name: Str,
+  new: NewSession,
+) -> Created<Progress> {
   allowed = access.allow(caller, name)
-  database.write(request, caller, (state, tx) => {
+  saved = database.write(request, caller, (state, tx) => {
     var telescope = allowed.telescope(state)
     started = telescope.start(
       tx.new_id(),
@@ -50,12 +60,16 @@ fn start(caller: SignedIn<Text>, request: Request, name: Str, new: NewSession) -
     }
 
     state.save(name, telescope, started)
-    Created(replies.of_progress(telescope, started)).respond()
+    http.json_of(201, Receipt { session: SessionId { id: started.id } })
   })
+
+  body = saved.bytes()?.utf8() else panic("a receipt is JSON")
+  receipt = json.try_decode<Receipt>(body) else panic("a start saves a receipt")
+  Created(progress(request, allowed, receipt.session.id))
 }
 
 // A controller that got no reply sends the same report again, and is told what to do now. The
-// exposure's number does the job of an idempotency key, whose saved reply could be out of date.
+// exposure's number does the job of an idempotency key.
 fn report(
   caller: SignedIn<Text>,
   request: Request,
@@ -63,33 +77,34 @@ fn report(
   id: Str,
   number: Int,
   sent: Report,
-) -> Response {
+) -> Progress {
   allowed = access.allow(caller, name)
   measured = sent.measurement()
-  database.write(request, rules.caller(caller).ignore_idempotency_key(), (state, tx) => {
-    var telescope = allowed.telescope(state), current = allowed.session(state, id)
-    if not current.has_exposure(number, measured) {
-      current = telescope.report(id, number, measured, tx.now) catch e {
-        fail replies.of_refusal(e)
-      }
-
-      state.save(name, telescope, current)
-    }
-
-    http.json_of(200, replies.of_progress(telescope, current))
+  database.change(caller, (state, tx) => {
+    if allowed.session(state, id).has_exposure(number, measured) { return }
+    var telescope = allowed.telescope(state)
+    changed = telescope.report(id, number, measured, tx.now) catch e { fail replies.of_refusal(e) }
+    state.save(name, telescope, changed)
   })
+
+  progress(request, allowed, id)
 }
 
-fn cancel(caller: SignedIn<Text>, request: Request, name: Str, id: Str) -> Response {
+fn cancel(caller: SignedIn<Text>, request: Request, name: Str, id: Str) -> Progress {
   allowed = access.allow(caller, name)
-  database.write(request, rules.caller(caller).ignore_idempotency_key(), (state, tx) => {
-    var telescope = allowed.telescope(state), current = allowed.session(state, id)
-    if current.status is not :failed(:canceled) {
-      current = telescope.stop(id, :canceled, tx.now) catch e { fail replies.of_refusal(e) }
-      state.save(name, telescope, current)
-    }
+  database.change(caller, (state, tx) => {
+    if allowed.session(state, id).status is :failed(:canceled) { return }
+    var telescope = allowed.telescope(state)
+    stopped = telescope.stop(id, :canceled, tx.now) catch e { fail replies.of_refusal(e) }
+    state.save(name, telescope, stopped)
+  })
 
-    http.json_of(200, replies.of_progress(telescope, current))
+  progress(request, allowed, id)
+}
+
+fn progress(request: Request, allowed: Allowed, id: Str) -> Progress {
+  database.read(request, state => {
+    replies.of_progress(allowed.telescope(state), allowed.session(state, id))
   })
 }
 
