@@ -1,10 +1,12 @@
 // Decides what follows each exposure of a session: another exposure, accepting a focus or giving
 // up.
+part proofs/search
+
 import ./curve { Fit, Sample }
 import ./measurement { Flaw, Measurement }
 import ./setup { Setup }
 import ./sweep { Reading, Sweep }
-import ./units { Celsius, Position, StepsPerDegree }
+import ./units { Celsius, Percent, Pixels, Position, StepsPerDegree }
 
 // What's fixed when a session starts.
 pub data Plan {
@@ -49,7 +51,12 @@ pub fn decide(plan: Plan, exposures: [Exposure]) -> Decision {
     plan.can_reach(next.position) and exposures.size < plan.setup.max_exposures
   }
 
-  claim if result.step is :accept { ends_in_focus(exposures) }
+  // A sweep that has been abandoned is never taken up again.
+  claim if result.step is :expose(next) {
+    next.sweep >= exposures[exposures.size - 1].request.sweep
+  }
+
+  claim if result.step is :accept { ends_in_focus(exposures, plan.setup.tolerance_percent) }
 
   var decision = follow_sweep(plan, exposures)
   if decision.step is :expose(_) {
@@ -63,19 +70,50 @@ pub fn decide(plan: Plan, exposures: [Exposure]) -> Decision {
   decision
 }
 
-// The last exposure is a valid confirmation, and on each side of it there's a valid one whose stars
-// are larger.
-pub spec fn ends_in_focus(exposures: [Exposure]) -> Bool {
+// The last exposure is valid, and was taken to confirm a focus. Its own sweep has a valid exposure
+// with larger stars on each side of it, and no point whose stars it exceeds by over the tolerance.
+pub spec fn ends_in_focus(exposures: [Exposure], tolerance: Percent) -> Bool {
   last = exposures.last() else return false
-  (at, size) = (last.measured.position, last.measured.size)
+  (number, at, size) = (last.request.sweep, last.measured.position, last.measured.size)
   last.flaw is none
     and last.request.purpose is :confirm
     and (any below in exposures {
-      below.flaw is none and below.measured.position < at and below.measured.size > size
+      below.is_valid_in(number) and below.measured.position < at and below.measured.size > size
     })
     and (any above in exposures {
-      above.flaw is none and above.measured.position > at and above.measured.size > size
+      above.is_valid_in(number) and above.measured.position > at and above.measured.size > size
     })
+    and (every point in exposures {
+      holds_up_at(exposures, number, point.request.position, size, tolerance)
+    })
+}
+
+// Stars of this size exceed no more than half of a point's readings by over the tolerance. So one
+// reading that two others have outvoted doesn't count against them.
+spec fn holds_up_at(
+  exposures: [Exposure],
+  number: SweepNumber,
+  at: Position,
+  size: Pixels,
+  tolerance: Percent,
+) -> Bool {
+  exceeded = exposures.count(other => {
+    other.is_reading_at(number, at) and exceeds(size, other.measured.size, tolerance)
+  })
+
+  2 * exceeded <= exposures.count(other => other.is_reading_at(number, at))
+}
+
+spec fn exceeds(size: Pixels, base: Pixels, tolerance: Percent) -> Bool {
+  100 * size.units > (100 + tolerance) * base.units
+}
+
+spec fn Exposure.is_valid_in(self, number: SweepNumber) -> Bool {
+  @flaw is none and @request.sweep == number
+}
+
+spec fn Exposure.is_reading_at(self, number: SweepNumber, at: Position) -> Bool {
+  @is_valid_in(number) and @request.purpose is not :confirm and @request.position == at
 }
 
 // How long to wait before the next exposure, so that cloud has time to pass.
@@ -112,10 +150,31 @@ fn sweep_so_far(plan: Plan, exposures: [Exposure], number: SweepNumber) -> Sweep
     exposures.any(exposure => exposure.request.position == reading.at)
   }
 
+  claim every at: Position {
+    every size: Pixels {
+      if result.is_at_most_median(size, at) { is_at_most_median(exposures, number, at, size) }
+    }
+  }
+
   believed = exposures.last_where(exposure => exposure.flaw != :temperature_jump)
   latest = believed?.measured.temperature else plan.temperature
   var so_far = Sweep { setup: plan.setup, readings: [], spoiled: [] }
   for index, exposure in exposures {
+    // Each of the sweep's readings is there once.
+    invariant every at: Position {
+      so_far.readings.count(reading => reading.at == at)
+        == exposures[..index].count(other => other.is_reading_at(number, at))
+    }
+
+    invariant every at: Position {
+      every size: Pixels {
+        so_far.readings.count(reading => reading.at == at and reading.sample.size < size)
+          == exposures[..index].count(
+            other => other.is_reading_at(number, at) and other.measured.size < size
+          )
+      }
+    }
+
     Exposure { request, measured, flaw, .. } = exposure
     if request.sweep != number or request.purpose is :confirm { continue }
     if flaw is none {
@@ -131,12 +190,35 @@ fn sweep_so_far(plan: Plan, exposures: [Exposure], number: SweepNumber) -> Sweep
 }
 
 fn confirm(plan: Plan, exposures: [Exposure], crossing: Int?, smallest: Reading) -> Step {
+  proved require not exposures.is_empty()
+  proved require every at: Position {
+    is_at_most_median(
+      exposures,
+      exposures[exposures.size - 1].request.sweep,
+      at,
+      smallest.sample.size,
+    )
+  }
+
+  claim if result is :accept { ends_in_focus(exposures, plan.setup.tolerance_percent) }
+
   last = exposures[exposures.size - 1]
   number = last.request.sweep
   best = crossing else return start_again(number, smallest.at, :poor_fit)
 
   is_sharp = sweep.is_within(last.measured.size, smallest.sample.size, plan.setup.tolerance_percent)
-  if last.is_confirmation(number) and is_sharp and is_bracketed(last, exposures) { return :accept }
+  if last.is_confirmation(number) and is_sharp and is_bracketed(last, exposures) {
+    spec tolerance = plan.setup.tolerance_percent
+    prove every at: Position {
+      holds_up_at(exposures, number, at, last.measured.size, tolerance)
+    } by {
+      sharp_stars_hold_up(
+        exposures, number, at, last.measured.size, smallest.sample.size, tolerance,
+      )
+    }
+
+    return :accept
+  }
 
   if exposures.count(exposure => exposure.is_confirmation(number)) >= confirmations_per_sweep {
     return start_again(number, smallest.at, :not_confirmed)
@@ -144,6 +226,17 @@ fn confirm(plan: Plan, exposures: [Exposure], crossing: Int?, smallest: Reading)
 
   if not plan.can_reach(best) { return :give_up(:out_of_travel) }
   :expose(Request { position: best, purpose: :confirm, sweep: number })
+}
+
+// This says of a sweep's exposures what `Sweep.is_at_most_median` says of its readings.
+spec fn is_at_most_median(
+  exposures: [Exposure],
+  number: SweepNumber,
+  at: Position,
+  size: Pixels,
+) -> Bool {
+  2 * exposures.count(other => other.is_reading_at(number, at) and other.measured.size < size)
+    <= exposures.count(other => other.is_reading_at(number, at))
 }
 
 fn Exposure.is_confirmation(self, number: SweepNumber) -> Bool {

@@ -26,17 +26,30 @@ pub type Session {
     @plan.can_reach(request.position) and @exposures.size < @plan.setup.max_exposures
   }
 
-  // An exposure counts as valid only if it was taken where it was asked for, with enough stars.
+  // An exposure counts as valid only if it was taken where it was asked for, with enough stars
+  // whose sizes spread by at most a quarter, and within 5 degrees of the session's start.
   claim every exposure in @exposures {
     if exposure.flaw is none {
       exposure.measured.position == exposure.request.position
         and exposure.measured.stars >= @plan.setup.min_stars
+        and 4 * exposure.measured.spread.units <= exposure.measured.size.units
+        and -500 <= exposure.measured.temperature.units - @plan.temperature.units <= 500
     }
   }
 
+  // The last exposure belongs to the latest sweep, and so does the one that's awaited.
+  claim if @exposures.last() is some(last) {
+    (every exposure in @exposures { exposure.request.sweep <= last.request.sweep })
+      and (if @status is :running(request) { last.request.sweep <= request.sweep })
+  }
+
   // An accepted focus has been confirmed, and has valid measurements on both sides.
+  // allow(slow-guard): a session has at most 200 exposures
   claim if @status is :focused(focus) {
-    search.ends_in_focus(@exposures) and @exposures.last()?.measured.position == focus.position
+    search.ends_in_focus(@exposures, @plan.setup.tolerance_percent)
+      and @exposures.last()?.measured.position == focus.position
+      and @exposures.last()?.measured.temperature == focus.temperature
+      and @filter == focus.filter
   }
 
 pub Session is store.Row

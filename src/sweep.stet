@@ -1,5 +1,7 @@
 // One sweep through focus. It brackets the smallest size, repeats the doubtful points and fits the
 // slopes. It keeps no state, so an exposure that was spoiled is simply asked for again.
+part proofs/sweep
+
 import ./curve { Fit, Sample, Slope, min_points_per_slope }
 import ./setup { Setup }
 import ./units { Percent, Pixels, Position }
@@ -31,6 +33,9 @@ pub fn Sweep.advice(self) -> Advice {
   claim if result is :bracket(at) { @setup.focuser.can_reach(at) }
   claim if result is :repeat(at) { @readings.any(reading => reading.at == at) }
   claim if result is :fitted(_, smallest) { @readings.has(smallest) }
+  claim if result is :fitted(_, smallest) {
+    every at: Position { @is_at_most_median(smallest.sample.size, at) }
+  }
 
   points = @points()
   if points.first_where(point => point.is_disputed) is some(disputed) {
@@ -39,6 +44,10 @@ pub fn Sweep.advice(self) -> Advice {
 
   bottom = points.find_min_by(point => point.size()) else panic("there's a reading")
   smallest = points[bottom]
+  prove every at: Position { @is_at_most_median(smallest.size(), at) } by {
+    smallest_is_at_most_median(self, points, smallest.size(), at)
+  }
+
   lower = @side(smallest, points[..bottom].reversed(), -@setup.step)
   upper = @side(smallest, points[bottom + 1..], @setup.step)
 
@@ -62,6 +71,12 @@ pub fn Sweep.advice(self) -> Advice {
   :fitted(fit, smallest.reading)
 }
 
+// No more than half of the readings at a position are smaller than `size`.
+pub spec fn Sweep.is_at_most_median(self, size: Pixels, at: Position) -> Bool {
+  2 * @readings.count(reading => reading.at == at and reading.sample.size < size)
+    <= @readings.count(reading => reading.at == at)
+}
+
 // A point that's off the line is doubted first. If it holds up, the line may be what's wrong, as
 // when two gusts have tilted it, so the others are doubted too.
 fn doubtful(slope: Slope) -> List<Int> {
@@ -76,6 +91,7 @@ fn Point.size(self) -> Pixels { @reading.sample.size }
 // If two readings disagree, a third decides.
 fn Point.new(readings: [Reading], tolerance: Percent) -> Point {
   claim readings.has(result.reading)
+  claim 2 * readings.count(reading => reading.sample.size < result.size()) <= readings.size
 
   by_size = readings.sorted_by(reading => reading.sample.size)
   Point {
@@ -94,12 +110,28 @@ pub fn is_within(size: Pixels, base: Pixels, percent: Int) -> Bool {
 // Returns the points in order of position.
 fn Sweep.points(self) -> List<Point> {
   claim every point in result { @readings.has(point.reading) }
+  claim every point in result { @is_at_most_median(point.size(), point.reading.at) }
+
+  claim every reading in @readings {
+    any point in result { point.reading.at == reading.at }
+  }
 
   var positions = @readings.map(reading => reading.at).sorted()
+  prove every reading in @readings { positions.has(reading.at) }
   positions.dedup()
-  positions.map(
-    at => Point(@readings.filter(reading => reading.at == at), @setup.tolerance_percent)
-  )
+  prove every reading in @readings { positions.has(reading.at) }
+  points = positions.map(at => @point_at(at))
+  prove every i in 0..positions.size { points[i].reading.at == positions[i] }
+  points
+}
+
+fn Sweep.point_at(self, at: Position) -> Point {
+  claim @readings.has(result.reading) and result.reading.at == at
+  claim @is_at_most_median(result.size(), at)
+
+  point = Point(@readings.filter(reading => reading.at == at), @setup.tolerance_percent)
+  proof count_smaller_at(@readings, at, point.size())
+  point
 }
 
 // The points on one side of the smallest. `next` is none if there's no more to measure there.

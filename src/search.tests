@@ -1,0 +1,41 @@
+import ./focuser { Focuser }
+
+const plan = Plan {
+  setup: Setup {
+    focuser: Focuser { min_position: 0, max_position: 3000, backlash: 100 },
+    step: 100,
+  },
+  start: 1500,
+  temperature: 12,
+  steps_per_degree: 0,
+}
+
+fn valid(position: Position, size: Pixels, purpose: Purpose, number: SweepNumber = 1) -> Exposure {
+  Exposure {
+    request: Request { position, purpose, sweep: number },
+    measured: Measurement { position, temperature: 12, stars: 9, size, spread: 0 },
+    flaw: none,
+    reported_at: Moment.epoch(),
+  }
+}
+
+// A whole sweep, whose smallest stars are 2 pixels wide at `focus`.
+fn swept(focus: Position, number: SweepNumber = 1) -> List<Exposure> {
+  List.filled_by(
+    9,
+    i => valid(focus + 100 * (i - 4), Pixels(2 + 2 * (i - 4).abs()), :bracket, number),
+  ) + [valid(focus, 2, :repeat, number)]
+}
+
+test "a confirmation is compared with the smallest point's median, and not its luckiest reading" {
+  var exposures = swept(1500) + [valid(1500, 1, :repeat)]
+  (size, is_accepted) = each((Pixels.units(2200), true), (Pixels.units(2201), false))
+  exposures.push(valid(1500, size, :confirm))
+  expect (decide(plan, exposures).step is :accept) == is_accepted
+}
+
+test "an abandoned sweep can't supply one side of a focus" {
+  both = swept(2000) + swept(1500, number: 2)
+  expect decide(plan, both + [valid(1500, 2, :confirm, number: 2)]).step is :accept
+  expect decide(plan, both + [valid(1950, 2, :confirm, number: 2)]).step is not :accept
+}
