@@ -75,6 +75,17 @@ pub fn Session.has_exposure(self, number: Int, measured: Measurement) -> Bool {
   1 <= number <= @exposures.size and @exposures[number - 1].measured == measured
 }
 
+// Whether this is the same session as `earlier`, with all of its exposures and at most one more.
+pub fn Session.continues(self, earlier: Session) -> Bool {
+  @id == earlier.id
+    and @filter == earlier.filter
+    and @plan == earlier.plan
+    and @fallback == earlier.fallback
+    and @started_at == earlier.started_at
+    and earlier.exposures.size <= @exposures.size <= earlier.exposures.size + 1
+    and @exposures[..earlier.exposures.size] == earlier.exposures
+}
+
 // Adds the exposure that the session is waiting for.
 pub fn Session.record(edit self, measured: Measurement, now: Moment) {
   // It's judged by this session's own plan.

@@ -42,15 +42,38 @@ pub State is saved_state.Stored {
     State { telescopes, ended } = after
 
     all_remain = telescopes.all_changes(before.telescopes, (_, _, now) => now is not none)
-    tx.guard_rule("a telescope is never removed", all_remain)
+    kept_all_remain = tx.keeps_rule("a telescope is never removed", all_remain)
+    proved require kept_all_remain
 
     none_lost = telescopes.all_changes(before.telescopes, (name, was, now) => {
       running = was?.running else return true
       now?.running?.id == running.id or ended.has((name, running.id))
     })
 
-    tx.guard_rule("a session is kept when it stops running", none_lost)
+    kept_none_lost = tx.keeps_rule("a session is kept when it stops running", none_lost)
+    proved require kept_none_lost
 
-    tx.guard_rule("an ended session never changes", ended.all_old_rows(before.ended, _ => false))
+    is_final = ended.all_old_rows(before.ended, _ => false)
+    kept_is_final = tx.keeps_rule("an ended session never changes", is_final)
+    proved require kept_is_final
+
+    only_grows = telescopes.all_changes(before.telescopes, (name, was, _) => {
+      earlier = was?.running else return true
+      after.find_session(name, earlier.id) is some(later) and later.continues(earlier)
+    })
+
+    kept_only_grows = tx.keeps_rule("a session only grows, an exposure at a time", only_grows)
+    proved require kept_only_grows
+
+    has_stopped = ended.all_changes(before.ended, ((name, id), _, now) => {
+      session = now else return true
+      session.id == id
+        and session.status is not :running(_)
+        and before.telescopes.get(name)?.running?.id == id
+        and telescopes.get(name)?.running?.id != id
+    })
+
+    kept_has_stopped = tx.keeps_rule("an ended session was running, and has stopped", has_stopped)
+    proved require kept_has_stopped
   }
 }
