@@ -3,8 +3,9 @@
 import error
 import server/api_keys
 import server/http { SignedIn }
+import server/saved_state { Tx }
 import ./session { Session }
-import ./state { State, database }
+import ./state { State, database, is_by_astronomer }
 import ./telescope { Telescope }
 
 pub const controllers = http.Options { caller_kinds: ["team_key"] }
@@ -28,4 +29,10 @@ pub fn Allowed.telescope(self, state: State) -> Telescope {
 
 pub fn Allowed.session(self, state: State, id: Str) -> Session {
   error.found(state.find_session(@name, id))
+}
+
+// The router has already turned others away. Asking again inside a change is what proves the rules
+// in state.stet, however its route is added.
+pub fn require_astronomer(tx: Tx) {
+  if not is_by_astronomer(tx) { fail error.forbidden() }
 }

@@ -20,8 +20,18 @@ pub fn History.new() -> History { History {} }
 pub fn History.size(self) -> Size { @records.size }
 
 pub fn History.add(edit self, focus: Focus) {
+  claim @follows(old self, focus)
+
   @records.push(Record { focus, era: @era })
   if @records.size > max_records { _ = @records.remove(0) }
+}
+
+// Whether this is `earlier` with one more focus. Only a full history loses its oldest.
+pub fn History.follows(self, earlier: History, focus: Focus) -> Bool {
+  dropped = if earlier.records.size < 500 { 0 } else { 1 }
+  @era == earlier.era
+    and @records.last() == Record { focus, era: earlier.era }
+    and @records[..@records.size - 1] == earlier.records[dropped..]
 }
 
 // Call this when the focus may have shifted for some other reason, such as work on the telescope.

@@ -75,5 +75,44 @@ pub State is saved_state.Stored {
 
     kept_has_stopped = tx.keeps_rule("an ended session was running, and has stopped", has_stopped)
     proved require kept_has_stopped
+
+    // This holds whoever ends the session, so a cancel by an astronomer teaches nothing either.
+    is_settled = ended.all_changes(before.ended, ((name, _), _, session) => {
+      was = before.telescopes.get(name) else return false
+      now = telescopes.get(name) else return false
+      if session?.status is some(:focused(focus)) {
+        now.trusted == focus and now.history.follows(was.history, focus)
+      } else {
+        now.trusted == was.trusted
+          and session?.fallback == was.trusted
+          and now.history == was.history
+      }
+    })
+
+    kept_is_settled =
+      tx.keeps_rule("an accepted focus is trusted and learned, and a failure isn't", is_settled)
+    proved require kept_is_settled
+
+    by_astronomer = is_by_astronomer(tx)
+    trust_is_earned = by_astronomer
+      or telescopes.all_changes(before.telescopes, (name, was, now) => {
+        (now?.trusted == was?.trusted and now?.history == was?.history)
+          or (was?.running is some(session)
+            and ended.get((name, session.id))?.status is some(:focused(_)))
+      })
+
+    kept_trust_is_earned = tx.keeps_rule(
+      "only an accepted focus or an astronomer changes what's trusted or learned",
+      trust_is_earned,
+    )
+    proved require kept_trust_is_earned
+
+    setup_is_theirs = by_astronomer
+      or telescopes.all_changes(before.telescopes, (_, was, now) => now?.setup == was?.setup)
+    kept_setup_is_theirs = tx.keeps_rule("only an astronomer changes a setup", setup_is_theirs)
+    proved require kept_setup_is_theirs
   }
 }
+
+// Every account is an astronomer's. A controller or a job has none.
+pub fn is_by_astronomer(tx: Tx) -> Bool { tx.members.get(tx.user_id) is not none }

@@ -1,5 +1,6 @@
 // These tests break each rule on purpose. The routes never do, so nothing else would notice if one
 // were weakened.
+import server/members
 import ./focuser { Focuser }
 import ./setup { Setup }
 import ./sky { Sky }
@@ -34,14 +35,26 @@ fn canceled(exposures: Int) -> (Telescope, Session) {
   (telescope, session)
 }
 
-// The first rule that this edit breaks, while "north" is two exposures into its session.
-fn broken_by(make_edit: fn(edit State)) -> Text? {
+fn astronomer_tx() -> Tx {
+  var adding = saved_state.fake_tx("", dusk)
+  vera = members.add_account(edit adding, "vera", members.no_password(), database)
+  var tx = saved_state.fake_tx(vera.id, dusk)
+  tx.members = adding.members
+  tx
+}
+
+// The first rule that this edit breaks, while "north" is `exposures` into its session. "west"
+// has learned one focus, at home.
+fn broken_by(make_edit: fn(edit State), as_astronomer: Bool = false, exposures: Int = 2) -> Text? {
   var before = State {}
-  before.telescopes.put("north", observed(2).0)
+  before.telescopes.put("north", observed(exposures).0)
   before.telescopes.put("south", idle())
   before.ended.put(("north", "old"), canceled(0).1)
 
-  var after = copy before, tx = saved_state.fake_tx("", dusk)
+  before.telescopes.put("west", observed(60, focus: 10_000.0).0)
+
+  var after = copy before
+  var tx = if as_astronomer { astronomer_tx() } else { saved_state.fake_tx("", dusk) }
   make_edit(edit after)
   saved_state.run_rules(before, after, edit tx)
   tx.broken_rule.map(rule => "{rule}")
@@ -77,4 +90,40 @@ test "an ended session was running, and has stopped" {
     state.telescopes.put("north", idle())
     state.ended.put(("north", "new"), observed(2).1)
   }) == rule
+}
+
+test "a session's end decides what's trusted and learned, even if an astronomer ends it" {
+  rule = "an accepted focus is trusted and learned, and a failure isn't"
+  as_astronomer = each(false, true)
+  (focused, accepted) = observed(60)
+  var unlearned = copy focused, untrusted = copy focused
+  unlearned.forget()
+  untrusted.adjust(none, home)
+
+  last_but_one = accepted.exposures.size - 1
+  expect broken_by(state => state.save("north", focused, accepted), as_astronomer, last_but_one)
+    is none
+  for wrong in [unlearned, untrusted, observed(60, focus: 9000.0).0] {
+    expect broken_by(state => state.save("north", wrong, accepted), as_astronomer, last_but_one)
+      == rule
+    expect broken_by(state => state.save("north", wrong, canceled(2).1), as_astronomer) == rule
+  }
+}
+
+test "between sessions, only an astronomer changes what's trusted or learned" {
+  moved = Telescope(usual, Focus { ..home, position: 9000 })
+  taught = observed(60, focus: 10_000.0).0
+  (name, telescope) = each(("south", moved), ("south", taught), ("west", idle()), ("east", idle()))
+  expect broken_by(state => state.telescopes.put(name, telescope))
+    == "only an accepted focus or an astronomer changes what's trusted or learned"
+  expect broken_by(state => state.telescopes.put(name, telescope), as_astronomer: true) is none
+}
+
+test "only an astronomer changes a setup" {
+  var wider = usual
+  wider.focuser.max_position = 30_000
+  telescope = Telescope(wider, home)
+  expect broken_by(state => state.telescopes.put("south", telescope))
+    == "only an astronomer changes a setup"
+  expect broken_by(state => state.telescopes.put("south", telescope), as_astronomer: true) is none
 }

@@ -39,7 +39,8 @@ data NewTelescope is Json { name: Name, setup: Setup, trusted: SentFocus }
 
 fn register(caller: SignedIn<Text>, request: Request, new: NewTelescope) -> Response {
   telescope = Telescope(new.setup, new.trusted.rounded()) catch e { fail replies.of_refusal(e) }
-  database.write(request, caller, (state, _) => {
+  database.write(request, caller, (state, tx) => {
+    access.require_astronomer(tx)
     if state.telescopes.has(new.name) {
       fail error.conflict("Another telescope has that name.", code: "taken")
     }
@@ -54,7 +55,8 @@ data Adjustment is Json { setup: Setup?, trusted: SentFocus? }
 fn adjust(caller: SignedIn<Text>, request: Request, name: Str, change: Adjustment) -> Response {
   allowed = access.allow(caller, name)
   trusted = change.trusted.map(sent => sent.rounded())
-  database.write(request, caller, (state, _) => {
+  database.write(request, caller, (state, tx) => {
+    access.require_astronomer(tx)
     var telescope = allowed.telescope(state)
     telescope.adjust(change.setup, trusted) catch e { fail replies.of_refusal(e) }
     state.telescopes.put(name, telescope)
@@ -105,7 +107,8 @@ fn show_learning(caller: SignedIn<Text>, request: Request, name: Str) -> Learnin
 // For when the optics or the filters have been replaced.
 fn forget(caller: SignedIn<Text>, request: Request, name: Str) -> Response {
   allowed = access.allow(caller, name)
-  database.write(request, caller, (state, _) => {
+  database.write(request, caller, (state, tx) => {
+    access.require_astronomer(tx)
     var telescope = allowed.telescope(state)
     telescope.forget()
     state.telescopes.put(name, telescope)
