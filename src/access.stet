@@ -5,7 +5,7 @@ import server/api_keys
 import server/http { SignedIn }
 import server/saved_state { Tx }
 import ./session { Session }
-import ./state { State, database, is_by_astronomer }
+import ./state { State, database, is_by_astronomer, is_by_controller }
 import ./telescope { Telescope }
 
 pub const controllers = http.Options { caller_kinds: ["team_key"] }
@@ -35,4 +35,8 @@ pub fn Allowed.session(self, state: State, id: Str) -> Session {
 // in state.stet, however its route is added.
 pub fn require_astronomer(tx: Tx) {
   if not is_by_astronomer(tx) { fail error.forbidden() }
+}
+
+pub fn Allowed.require_controller(self, tx: Tx) {
+  if not is_by_controller(tx, @name) { fail error.forbidden() }
 }

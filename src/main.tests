@@ -4,13 +4,14 @@ import tasks
 import server/access_test { Customer }
 import server/request_search
 import server/scenarios { Reply, TestClient, anonymous, as_user, kill, power_loss, start, wait }
+import server/verbs { Verbs }
 import ./sky { Sky }
 
 with scenarios
 
-fn with_server(scene: fn()) {
-  scenarios.run(main, settings: ["ADMIN_NAME=vera", "ADMIN_PASSWORD=vera password"], scene)
-}
+const admin_settings: [Str; 2] = ["ADMIN_NAME=vera", "ADMIN_PASSWORD=vera password"]
+
+fn with_server(scene: fn()) { scenarios.run(main, settings: admin_settings, scene) }
 
 fn log_in(name: Str) -> TestClient {
   as_user(name)
@@ -410,6 +411,47 @@ test "whatever fails as a session ends, a retry accepts its focus once" {
     retried = north.put(path, report)
     expect retried.int_at("session.exposure_count") == reply.int_at("next.exposure")
     expect retried.int_at("next.position") == 10_100 and retried.text_at("next.action") == "hold"
+  })
+}
+
+// The server, with one more route, whose author forgot to ask whose telescope it is.
+fn careless_main() -> u8 {
+  with saved_state.Store = saved_state_disk.open(database) {
+    members.add_admin_from_env("ADMIN_NAME", "ADMIN_PASSWORD", database)
+    http.serve(
+      "127.0.0.1",
+      8090,
+      http.Config { staff_role: 1 },
+      sign_in,
+      http.coded_errors,
+      add_careless_routes,
+      store: database.upkeep(),
+    )
+  }
+
+  0
+}
+
+fn add_careless_routes(edit router: http.Router<Text>) {
+  add_routes(edit router)
+  router.with(access.controllers, group => group.write("POST /start-north", start_north))
+}
+
+fn start_north(caller: http.SignedIn<Text>) {
+  database.change(caller, (state, tx) => {
+    tx.skip_proof()
+    var north = state.telescopes.get("north") else panic("it's registered")
+    started = north.start("id", "R", 12, tx.now) catch e { fail replies.of_refusal(e) }
+    state.save("north", north, started)
+  })
+}
+
+test "the store refuses another telescope's controller, even if a route lets it in" {
+  scenarios.run(() => careless_main() catch _ { 1 }, settings: admin_settings, () => {
+    vera = log_in("vera")
+    (north, south) = (install(vera, "north"), install(vera, "south"))
+    expect south.post("/start-north", "").status() == 500
+    expect north.post("/start-north", "").status() == 204
   })
 }
 

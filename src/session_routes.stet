@@ -8,7 +8,7 @@ import ./access { Allowed }
 import ./evidence { Evidence }
 import ./measurement { Report }
 import ./replies { Next, Paging, Progress, Summary }
-import ./state { State, database }
+import ./state { State, database, is_by_astronomer }
 import ./units { Filter, SentCelsius }
 
 pub fn add_routes(edit router: http.Router<Text>) {
@@ -49,6 +49,7 @@ fn start(
 ) -> Created<Progress> {
   allowed = access.allow(caller, name)
   saved = database.write(request, caller, (state, tx) => {
+    allowed.require_controller(tx)
     var telescope = allowed.telescope(state)
     started = telescope.start(
       tx.new_id(),
@@ -81,6 +82,7 @@ fn report(
   allowed = access.allow(caller, name)
   measured = sent.measurement()
   database.change(caller, (state, tx) => {
+    allowed.require_controller(tx)
     if allowed.session(state, id).has_exposure(number, measured) { return }
     var telescope = allowed.telescope(state)
     changed = telescope.report(id, number, measured, tx.now) catch e { fail replies.of_refusal(e) }
@@ -93,6 +95,7 @@ fn report(
 fn cancel(caller: SignedIn<Text>, request: Request, name: Str, id: Str) -> Progress {
   allowed = access.allow(caller, name)
   database.change(caller, (state, tx) => {
+    if not is_by_astronomer(tx) { allowed.require_controller(tx) }
     if allowed.session(state, id).status is :failed(:canceled) { return }
     var telescope = allowed.telescope(state)
     stopped = telescope.stop(id, :canceled, tx.now) catch e { fail replies.of_refusal(e) }
@@ -110,8 +113,12 @@ fn progress(request: Request, allowed: Allowed, id: Str) -> Progress {
 
 fn time_out(edit state: State, edit tx: Tx, name: Str) {
   var telescope = state.telescopes.get(name) else panic("a telescope that's due is there")
-  id = telescope.running?.id else panic("only a running session has a deadline")
-  stopped = telescope.stop(id, :timed_out, tx.now) catch _ { panic("that session is running") }
+  running = telescope.running else panic("only a running session has a deadline")
+  if tx.now < running.deadline() { panic("a session that's due has reached its deadline") }
+  stopped = telescope.stop(running.id, :timed_out, tx.now) catch _ {
+    panic("that session is running")
+  }
+
   state.save(name, telescope, stopped)
 }
 

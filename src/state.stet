@@ -1,4 +1,5 @@
 // The stored data, and the rules that every change to it follows.
+import server/api_keys
 import server/saved_state { Tx }
 import server/store
 import ./session { Session }
@@ -111,8 +112,39 @@ pub State is saved_state.Stored {
       or telescopes.all_changes(before.telescopes, (_, was, now) => now?.setup == was?.setup)
     kept_setup_is_theirs = tx.keeps_rule("only an astronomer changes a setup", setup_is_theirs)
     proved require kept_setup_is_theirs
+
+    is_run_by_own = telescopes.all_changes(before.telescopes, (name, was, now) => {
+      has_started = now?.running is some(session) and was?.running?.id != session.id
+      has_grown = was?.running is some(earlier)
+        and after.find_session(name, earlier.id)?.exposures.size != earlier.exposures.size
+      not (has_started or has_grown) or is_by_controller(tx, name)
+    })
+
+    kept_is_run_by_own =
+      tx.keeps_rule("only its own controller runs a telescope's sessions", is_run_by_own)
+    proved require kept_is_run_by_own
+
+    is_fair_end = ended.all_changes(before.ended, ((name, _), _, session) => {
+      match session?.status {
+        some(:failed(:timed_out)) =>
+          before.telescopes.get(name)?.running is some(was) and tx.now - was.updated_at >= 30m
+        some(:failed(:canceled)) => by_astronomer or is_by_controller(tx, name)
+        else => is_by_controller(tx, name)
+      }
+    })
+
+    kept_is_fair_end = tx.keeps_rule(
+      "only its controller, a cancel or half an hour's silence ends a session",
+      is_fair_end,
+    )
+    proved require kept_is_fair_end
   }
 }
 
 // Every account is an astronomer's. A controller or a job has none.
 pub fn is_by_astronomer(tx: Tx) -> Bool { tx.members.get(tx.user_id) is not none }
+
+// A caller who sends a key has an id that's made from the key's.
+pub fn is_by_controller(tx: Tx, name: Str) -> Bool {
+  api_keys.list(tx.members, :team(name)).any(key => tx.caller_id == "key:{key.id}")
+}

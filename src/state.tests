@@ -2,6 +2,7 @@
 // were weakened.
 import server/members
 import ./focuser { Focuser }
+import ./search { Reason }
 import ./setup { Setup }
 import ./sky { Sky }
 import ./units { Focus }
@@ -35,26 +36,30 @@ fn canceled(exposures: Int) -> (Telescope, Session) {
   (telescope, session)
 }
 
-fn astronomer_tx() -> Tx {
+fn astronomer_tx(now: Moment) -> Tx {
   var adding = saved_state.fake_tx("", dusk)
   vera = members.add_account(edit adding, "vera", members.no_password(), database)
-  var tx = saved_state.fake_tx(vera.id, dusk)
+  var tx = saved_state.fake_tx(vera.id, now)
   tx.members = adding.members
   tx
 }
 
 // The first rule that this edit breaks, while "north" is `exposures` into its session. "west"
 // has learned one focus, at home.
-fn broken_by(make_edit: fn(edit State), as_astronomer: Bool = false, exposures: Int = 2) -> Text? {
+fn broken_by(
+  make_edit: fn(edit State),
+  as_astronomer: Bool = false,
+  exposures: Int = 2,
+  now: Moment = dusk,
+) -> Text? {
   var before = State {}
   before.telescopes.put("north", observed(exposures).0)
   before.telescopes.put("south", idle())
   before.ended.put(("north", "old"), canceled(0).1)
-
   before.telescopes.put("west", observed(60, focus: 10_000.0).0)
 
   var after = copy before
-  var tx = if as_astronomer { astronomer_tx() } else { saved_state.fake_tx("", dusk) }
+  var tx = if as_astronomer { astronomer_tx(now) } else { saved_state.fake_tx("", now) }
   make_edit(edit after)
   saved_state.run_rules(before, after, edit tx)
   tx.broken_rule.map(rule => "{rule}")
@@ -67,7 +72,7 @@ test "a telescope is never removed" {
 test "a session is kept when it stops running" {
   expect broken_by(state => state.telescopes.put("north", idle()))
     == "a session is kept when it stops running"
-  expect broken_by(state => state.save("north", idle(), canceled(2).1)) is none
+  expect broken_by(state => state.save("north", idle(), canceled(2).1), as_astronomer: true) is none
 }
 
 test "an ended session never changes" {
@@ -100,9 +105,10 @@ test "a session's end decides what's trusted and learned, even if an astronomer 
   unlearned.forget()
   untrusted.adjust(none, home)
 
+  // A test can't make a controller's key, so the right ending gets as far as the rule about that.
   last_but_one = accepted.exposures.size - 1
   expect broken_by(state => state.save("north", focused, accepted), as_astronomer, last_but_one)
-    is none
+    == "only its own controller runs a telescope's sessions"
   for wrong in [unlearned, untrusted, observed(60, focus: 9000.0).0] {
     expect broken_by(state => state.save("north", wrong, accepted), as_astronomer, last_but_one)
       == rule
@@ -126,4 +132,24 @@ test "only an astronomer changes a setup" {
   expect broken_by(state => state.telescopes.put("south", telescope))
     == "only an astronomer changes a setup"
   expect broken_by(state => state.telescopes.put("south", telescope), as_astronomer: true) is none
+}
+
+test "neither an astronomer nor a job can start a session or add an exposure" {
+  (name, telescope) = each(("south", observed(0).0), ("north", observed(3).0))
+  expect broken_by(state => state.telescopes.put(name, telescope), as_astronomer: each(false, true))
+    == "only its own controller runs a telescope's sessions"
+}
+
+test "an astronomer can only cancel a session, and a job can only time one out when it's due" {
+  (as_astronomer, silence) = (each(false, true), each(30m - 1ms, 30m))
+  reason = each(Reason.all)
+  var telescope = observed(2).0
+  stopped = telescope.stop("new", reason, dusk + silence)
+  broken =
+    broken_by(state => state.save("north", telescope, stopped), as_astronomer, now: dusk + silence)
+  if (reason is :canceled and as_astronomer) or (reason is :timed_out and silence == 30m) {
+    expect broken is none
+  } else {
+    expect broken == "only its controller, a cancel or half an hour's silence ends a session"
+  }
 }
