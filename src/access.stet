@@ -16,6 +16,13 @@ pub check Allowed { pub readonly name: Text }
 
 // Another telescope's controller gets 404, as if this one didn't exist.
 pub fn allow(caller: SignedIn<Text>, name: Str) -> Allowed {
+  // It never looks at a telescope, so a refusal can't tell of one.
+  claim never uses saved_state.Store except [saved_state.Database.members]
+  claim if succeeds { result.name == name }
+  claim any saved_state.Database<State>.members(_) returned all {
+    succeeds == (all.get(caller.id) is not none or api_keys.team_of(all, caller) == name)
+  }
+
   everyone = database.members()
   is_astronomer = everyone.get(caller.id) is not none
   is_its_controller = api_keys.team_of(everyone, caller) is some(own) and own == name
@@ -39,4 +46,29 @@ pub fn require_astronomer(tx: Tx) {
 
 pub fn Allowed.require_controller(self, tx: Tx) {
   if not is_by_controller(tx, @name) { fail error.forbidden() }
+}
+
+// Whatever is saved for another telescope makes no difference to what an Allowed finds, or to how
+// it's refused. Nothing calls this, and `stet prove` proves it.
+pub fn Allowed.ignores_other_telescopes(
+  self,
+  edit state: State,
+  id: Str,
+  other: Str,
+  telescope: Telescope,
+  session: Session,
+) -> ProofOnly<Bool> fails nothing {
+  claim result
+
+  if other == @name { return proof_only(true) }
+  before = (outcome(() => @telescope(state)), outcome(() => @session(state, id)))
+  state.save(other, telescope, session)
+  after = (outcome(() => @telescope(state)), outcome(() => @session(state, id)))
+  proof_only(identical(before, after))
+}
+
+type Outcome<T> = found(T) | refused(error.Error)
+
+fn outcome<T>(look: fn() -> T fails error.Error) -> Outcome<T> {
+  :found(look() catch refusal { return :refused(refusal) })
 }

@@ -4,6 +4,7 @@ import tasks
 import server/access_test { Customer }
 import server/request_search
 import server/scenarios { Reply, TestClient, anonymous, as_user, kill, power_loss, start, wait }
+import server/two_worlds
 import server/verbs { Verbs }
 import ./sky { Sky }
 
@@ -411,6 +412,20 @@ test "whatever fails as a session ends, a retry accepts its focus once" {
     retried = north.put(path, report)
     expect retried.int_at("session.exposure_count") == reply.int_at("next.exposure")
     expect retried.int_at("next.position") == 10_100 and retried.text_at("next.action") == "hold"
+  })
+}
+
+test "a controller can't tell whether there's another telescope, or what it has done" {
+  set_time_limit(120s)
+  two_worlds.run(with_server, worlds => {
+    vera = log_in("vera")
+    south = install(vera, "south")
+    _ = worlds.secretly(owner: vera, outsiders: [south], () => {
+      north = install(vera, "north")
+      cancel(north, start_session(north))
+    })
+
+    worlds.also_get(["/telescopes/north", "/telescopes/south/sessions?limit=1"])
   })
 }
 
