@@ -324,6 +324,12 @@ fn cancel(client: TestClient, started: Reply) -> Reply {
   client.post("/telescopes/north/sessions/{started.text_at("session.id")}/cancel", "")
 }
 
+fn set_travel(astronomer: TestClient, max_position: Int, trusted: Int) -> Reply {
+  setup = usual_setup.replace("20000", "{max_position}")
+  focus = usual_focus.replace("10000", "{trusted}")
+  astronomer.patch("/telescopes/north", "\{\"setup\":{setup},\"trusted\":{focus}}")
+}
+
 test "a start that's sent again with its key starts nothing, and is told what to do now" {
   with_server(() => {
     vera = log_in("vera")
@@ -338,9 +344,7 @@ test "a start that's sent again with its key starts nothing, and is told what to
     expect start_session(retrying).body == reported.body
 
     expect cancel(vera, started).status() == 200
-    (setup, trusted) = (usual_setup.replace("20000", "9000"), usual_focus.replace("10000", "5000"))
-    expect vera.patch("/telescopes/north", "\{\"setup\":{setup},\"trusted\":{trusted}}").status()
-      == 200
+    expect set_travel(vera, 9000, trusted: 5000).status() == 200
     kill()
     start([])
 
@@ -392,16 +396,71 @@ test "of two starts or two reports at once, one is taken" {
   })
 }
 
+// Obeys each reply until it asks for a confirmation, and returns that one.
+fn reach_confirmation(controller: TestClient, edit sky: Sky) -> Reply {
+  var reply = start_session(controller)
+  while reply.text_at("next.purpose") != "confirm" {
+    (path, report) = obey(reply, edit sky)
+    reply = controller.put(path, report)
+  }
+
+  reply
+}
+
+test "of a confirmation and a cancel at once, one decides where the focuser goes" {
+  set_time_limit(120s)
+  with_server(() => {
+    vera = log_in("vera")
+    north = install(vera, "north")
+    var sky = Sky { focus: 10_100.0 }
+    reply = reach_confirmation(north, edit sky)
+    (path, report) = obey(reply, edit sky)
+    both = simulate(only: [], () => {
+      tasks.map_index(2, i => if i == 0 { north.put(path, report) } else { cancel(vera, reply) })
+    })
+
+    expect both.map(answer => answer.status()).sorted() == [200, 409]
+    (winner, position) = if both[0].status() == 200 { (0, 10_100) } else { (1, 10_000) }
+    expect both[winner].int_at("next.position") == position
+    expect north.get("/telescopes/north").int_at("trusted.position") == position
+  })
+}
+
+test "a start that races with a lower limit either stops the change or keeps to it" {
+  with_server(() => {
+    vera = log_in("vera")
+    north = install(vera, "north")
+    both = simulate(only: [], () => {
+      tasks.map_index(2, i => if i == 0 {
+        start_session(north)
+      } else {
+        set_travel(vera, 9000, trusted: 5000)
+      })
+    })
+
+    expect (both[1].status(), both[0].int_at("next.position")) is (200, 5000) | (409, 10_000)
+  })
+}
+
+test "whatever fails as a session starts, a retry with its key leaves one session" {
+  set_time_limit(120s)
+  with_server(() => {
+    north = install(log_in("vera"), "north")
+    retrying = north.with_header("idempotency-key", "first-light")
+    cut_off = simulate(() => start_session(retrying))
+    retried = start_session(retrying)
+    expect retried.status() == 201 and retried.json_at("next.moves") == "[9850,10000]"
+    if cut_off.end is :status(201) { expect retried.body == cut_off.body }
+    expect north.get("/telescopes/north/sessions").int_at("ended.size") == 0
+  })
+}
+
 test "whatever fails as a session ends, a retry accepts its focus once" {
   set_time_limit(120s)
   with_server(() => {
     north = install(log_in("vera"), "north")
-    var sky = Sky { focus: 10_100.0 }, reply = start_session(north)
-    while reply.text_at("next.purpose") != "confirm" {
-      (path, report) = obey(reply, edit sky)
-      reply = north.put(path, report)
-    }
-
+    var sky = Sky { focus: 10_100.0 }
+    reply = reach_confirmation(north, edit sky)
     (path, report) = obey(reply, edit sky)
     cut_off = simulate(() => north.put(path, report))
     is_held = north.get("/telescopes/north/next").text_at("action") == "hold"
