@@ -474,6 +474,136 @@ test "whatever fails as a session ends, a retry accepts its focus once" {
   })
 }
 
+type Action =
+  | begin
+  | begin_again
+  | expose
+  | expose_again
+  | find_focus
+  | cloud_over
+  | call_off
+  | shorten_travel
+  | lengthen_travel
+  | forget
+  | idle
+  | lose_power
+
+type Actions = List<Action> where it.size <= 16
+
+// What the rules say that the server holds. `silence` is none unless a session is running.
+data Model {
+  max_position: Int = 20_000,
+  trusted: Int = 10_000,
+  learned: Int = 0,
+  ended: Int = 0,
+  exposures: Int = 0,
+  silence: Duration? = none,
+}
+
+fn Model.end_session(edit self) {
+  @silence = none
+  @ended += 1
+}
+
+fn Model.expect_next(self, reply: Reply, path: Str = "next.") {
+  (run_up, position) = (reply.int_at("{path}moves.0"), reply.int_at("{path}moves.1"))
+  expect 0 <= run_up and run_up + 150 == position and position <= @max_position
+  if @silence is none {
+    expect reply.text_at("{path}action") == "hold" and position == @trusted
+  } else {
+    expect reply.int_at("{path}exposure") == @exposures + 1
+  }
+}
+
+fn compare_with_model(actions: [Action]) {
+  vera = log_in("vera")
+  north = install(vera, "north")
+  var model = Model {}, starts = List<TestClient>(), reports = List<(Text, Text)>()
+  for action in actions {
+    // Repeating the latest start is a way to ask how its session stands.
+    running = if model.silence is none { none } else { starts.last().map(it => start_session(it)) }
+    var sky = Sky { focus: F64(model.trusted - 100) }
+    match action {
+      :begin => {
+        keyed = north.with_header("idempotency-key", "start-{starts.size}")
+        expect start_session(keyed).status() == if running is none { 201 } else { 409 }
+        if running is none {
+          starts.push(keyed)
+          model = Model { ..model, exposures: 0, silence: 0s }
+        }
+      }
+      :begin_again => for keyed in starts { model.expect_next(start_session(keyed)) }
+
+      // It stops short of the 11 exposures that could end the session.
+      :expose => if running is some(reply) and model.exposures < 10 {
+        (path, report) = obey(reply, edit sky)
+        model = Model { ..model, exposures: model.exposures + 1, silence: 0s }
+        model.expect_next(north.put(path, report))
+        reports.push((path, report))
+      }
+      :expose_again => for (path, report) in reports { model.expect_next(north.put(path, report)) }
+      :find_focus => if running is some(reply) {
+        model = Model { ..model, trusted: model.trusted - 100, learned: model.learned + 1 }
+        model.end_session()
+        model.expect_next(finish(north, reply, edit sky))
+      }
+      :cloud_over => if running is some(reply) {
+        model.end_session()
+        model.expect_next(finish(north, reply, edit sky, stars: 0))
+      }
+      :call_off => if running is some(reply) {
+        model.end_session()
+        model.expect_next(cancel(vera, reply))
+      }
+      :shorten_travel | :lengthen_travel => {
+        (max_position, trusted) = if action is :shorten_travel {
+          (9000, 5000)
+        } else {
+          (20_000, 15_000)
+        }
+
+        expect set_travel(vera, max_position, trusted).status()
+          == if running is none { 200 } else { 409 }
+        if running is none { model = Model { ..model, max_position, trusted } }
+      }
+      :forget => {
+        expect vera.delete("/telescopes/north/learning").status() == 204
+        model.learned = 0
+      }
+      :idle => {
+        wait(16m)
+        model.silence = model.silence.map(silence => silence + 16m)
+        if model.silence is some(silence) and silence >= 30m { model.end_session() }
+      }
+      :lose_power => {
+        power_loss()
+        start([])
+      }
+    }
+
+    model.expect_next(north.get("/telescopes/north/next"), path: "")
+    expect vera.get("/telescopes/north").int_at("trusted.position") == model.trusted
+    expect vera.get("/telescopes/north/learning").int_at("focuses") == model.learned
+    expect vera.get("/telescopes/north/sessions").int_at("ended.size") == model.ended
+  }
+}
+
+test "the server agrees with a plain model of a telescope" (actions: Actions) {
+  set_time_limit(5m)
+  with_server(() => compare_with_model([Action.begin] + actions))
+}
+
+test "sending a start or a report again doesn't keep a session alive" {
+  with_server(() => compare_with_model([
+    :begin,
+    :expose,
+    :idle,
+    :expose_again,
+    :begin_again,
+    :idle,
+  ]))
+}
+
 test "a controller can't tell whether there's another telescope, or what it has done" {
   set_time_limit(120s)
   two_worlds.run(with_server, worlds => {
