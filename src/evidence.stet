@@ -31,6 +31,11 @@ pub data Entry {
 }
 
 pub fn of(session: Session) -> Evidence {
+  // Every exposure is shown, in order, as it was measured and judged.
+  claim result.exposures.size == session.exposures.size and every i, exposure in session.exposures {
+    result.exposures[i].number == i + 1 and result.exposures[i].shows(exposure)
+  }
+
   Evidence {
     session: replies.summary(session),
     explanation: if session.status is :failed(reason) { explain(reason) } else { none },
@@ -38,6 +43,16 @@ pub fn of(session: Session) -> Evidence {
     exposures: List.filled_by(session.exposures.size, i => entry(i + 1, session.exposures[i])),
     fit: session.fit,
   }
+}
+
+spec fn Entry.shows(self, exposure: Exposure) -> Bool {
+  measured = exposure.measured
+  @requested_position == exposure.request.position
+    and @position == measured.position
+    and @temperature == measured.temperature
+    and @stars == measured.stars
+    and @flaw == exposure.flaw
+    and (measured.stars == 0 or (@size == measured.size and @spread == measured.spread))
 }
 
 fn entry(number: Int, exposure: Exposure) -> Entry {

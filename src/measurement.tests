@@ -41,3 +41,20 @@ test "any report can be measured" (report: Report) {
   measured = report.measurement()
   expect measured.stars == report.star_sizes.size and (measured.size > 0) == (measured.stars > 0)
 }
+
+// Whether half of the values are on each side of `middle`, which may have been rounded by one.
+fn is_middle(middle: Int, values: [Int]) -> Bool {
+  2 * values.count(value => value < middle - 1) <= values.size
+    and 2 * values.count(value => value > middle + 1) <= values.size
+}
+
+test "the size and the spread are medians, in any order of stars" (drawn: List<u16>) {
+  thousandths = drawn.map(size => Int(size) + 1)
+  star_sizes: StarSizes = thousandths.map(size => SentSize(F64(size) / 1000.0))
+  measured = Report { position: 0, temperature: 0.0, star_sizes }.measurement()
+  expect is_middle(measured.size.units, thousandths)
+  expect is_middle(
+    measured.spread.units,
+    thousandths.map(size => (size - measured.size.units).abs()),
+  )
+}

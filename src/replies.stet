@@ -102,6 +102,15 @@ pub data Summary is Json {
 }
 
 pub fn summary(session: Session) -> Summary {
+  claim match session.status {
+    :running(_) => result.status is :running and result.best_focus is none
+    :focused(focus) => result.status is :focused and result.best_focus == focus
+    :failed(reason) => result.status is :failed
+      and result.best_focus is none
+      and result.reason == reason
+      and result.returned_to == session.fallback
+  }
+
   Session { id, filter, started_at, updated_at, .. } = session
   running = Summary {
     id,

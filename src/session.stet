@@ -72,6 +72,9 @@ pub fn Session.stop(edit self, reason: Reason, now: Moment) {
 
 // Whether this report has been recorded already, and is being sent again.
 pub fn Session.has_exposure(self, number: Int, measured: Measurement) -> Bool {
+  claim result
+    == any i in 0..@exposures.size { i + 1 == number and @exposures[i].measured == measured }
+
   1 <= number <= @exposures.size and @exposures[number - 1].measured == measured
 }
 

@@ -25,12 +25,24 @@ pub type Telescope {
 pub Telescope is store.Row
 
 pub fn Telescope.new(setup: Setup, trusted: Focus) -> Telescope {
+  claim succeeds == setup.focuser.can_reach(trusted.position)
+  claim if succeeds {
+    result.setup == setup and result.trusted == trusted and result.running is none
+  }
+
   if not setup.focuser.can_reach(trusted.position) { fail Refusal.trusted_out_of_reach }
   Telescope { setup, trusted, history: History() }
 }
 
 // Replaces whichever of the two is given. A session relies on both, so none may be running.
 pub fn Telescope.adjust(edit self, new_setup: Setup?, new_trusted: Focus?) {
+  claim succeeds
+    == (old @running is none
+      and (new_setup else old @setup).focuser.can_reach((new_trusted else old @trusted).position))
+  claim if succeeds {
+    @setup == (new_setup else old @setup) and @trusted == (new_trusted else old @trusted)
+  }
+
   if @running is not none { fail Refusal.session_running }
   (setup, trusted) = (new_setup else @setup, new_trusted else @trusted)
   if not setup.focuser.can_reach(trusted.position) { fail Refusal.trusted_out_of_reach }
@@ -42,7 +54,11 @@ pub fn Telescope.adjust(edit self, new_setup: Setup?, new_trusted: Focus?) {
   @trusted = trusted
 }
 
-pub fn Telescope.forget(edit self) { @history = History() }
+pub fn Telescope.forget(edit self) {
+  claim @history.size() == 0 and identical(self, Telescope { ..old self, history: @history })
+
+  @history = History()
+}
 
 pub fn Telescope.steps_per_degree(self) -> StepsPerDegree {
   @history.steps_per_degree() else @setup.steps_per_degree
