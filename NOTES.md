@@ -21,6 +21,9 @@
 5. Every session ends, and its evidence is kept as it was.
 6. Only a telescope's own controller can run its sessions, one at a time, and a report that's sent
    twice counts once.
+7. The trusted position and what's learned change only by an accepted focus or by an astronomer, and
+   only an astronomer changes the travel limits.
+8. A controller can't find out anything about another telescope.
 
 ## Other rules
 - The `backlash` steps at the end of the travel that the motor comes from can't be measured or
@@ -32,6 +35,9 @@
 - Sizes are rounded to thousandths, and temperatures (−100 to 100 °C) to hundredths. Only each
   exposure's count, median and spread are kept, and a report that matches a recorded one in those,
   its position and its temperature counts as sent again.
+- For a day, a start that's sent again with its `Idempotency-Key` gets 201 and the session that it
+  began, even if that has ended. After that it starts a new one.
+- Sending a start or a report again doesn't put off the session's timeout.
 - The pause after flawed exposures is 15 seconds for each one in a row. The controller is trusted to
   wait.
 - If a doubtful point holds up when it's repeated, the rest of its slope is repeated too.

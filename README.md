@@ -35,8 +35,9 @@ Each reply has the `session` so far, and what to do `next`:
 
 The controller drives to each of `moves` in turn, waits, exposes, and reports the position that its
 focuser reads. When the action is `hold`, the session is over, and the moves lead to the best focus
-or back to the last trusted position. A report that got no reply can be sent again. After a restart
-or a 409, the controller should ask `GET …/next`. test/night.py has a whole controller.
+or back to the last trusted position. A report that got no reply can be sent again, and so can a
+start that had an `Idempotency-Key`. Either is told what to do now. After a restart or a 409, the
+controller should ask `GET …/next`. test/night.py has a whole controller.
 
 ## Routes
 
@@ -91,24 +92,46 @@ A session fails with `unusable_exposures` (eight flawed in a row), `out_of_expos
 
 ## What's proved, and what's tested
 
-Proved, for every call that returns:
-- Every move in a `next`, including the run-up, is within the travel limits.
+Proved of the focusing logic, for every call that returns:
+- Every move in a `next`, including the run-up, is within the travel limits. A `next` is always
+  worked out from the saved telescope as the request is answered, and never kept for a repeat. The
+  limits can still be changed after a `hold` has been sent.
 - Every position is reached by a run of the whole backlash in the chosen direction. If the gears'
   slack is no more than that, the optics end up in the same place wherever they were before.
-- A session accepts only the position of a valid exposure that was taken to confirm it, and only if
-  there's a valid exposure with larger stars on each side. Valid means what step 2 says. Working out
-  the median and the spread is only tested, and so is comparing the confirmation with the smallest
-  point.
+- A session accepts only the position of a valid exposure that confirmed it: its stars exceed those
+  of no point in the latest sweep by more than the tolerance. A point's size is the middle one of
+  its readings, or the larger of two. That same sweep has a valid exposure with larger stars on each
+  side. Valid means what step 2 says.
 - When a session fails, for any reason, the telescope's `next` is the position that was trusted
-  before it, and nothing is learned from it.
+  before it.
 - A telescope runs one session at a time, takes only the exposure that it's waiting for, and never
-  asks for more than `max_exposures`.
+  asks for more than `max_exposures`. It does take that exposure if it's in time, and when it's idle
+  it takes any start, and any setup that keeps the trusted position in reach.
+- The evidence has every exposure, in order, as it was measured and judged.
 
-Checked on every change to the data: a session is kept when it ends, and never changes afterward.
+Proved of the saved data for every route and job, and also checked on each change (src/state.stet):
+- The trusted position and what's learned change only by an accepted focus or by an astronomer. Only
+  an astronomer registers a telescope or changes its setup.
+- An accepted focus becomes the trusted one, and is added once to those that are learned from. A
+  failed session changes neither, whoever ended it.
+- Only a telescope's own controller starts its sessions or adds exposures. A session is ended only
+  by that controller, by an astronomer's cancel, or after 30 minutes of silence.
+- No exposure is dropped or changed. A session is kept when it ends, and never changes afterward.
+
+Proved of privacy: the check of a caller's access looks at no telescope, and what's saved for one
+telescope makes no difference to looking up another, or one of its sessions.
+
+The proofs trust Stet's store, and its sign-in to say who holds an account or a key. They stop at a
+reply's values, before those are written as JSON.
 
 Only tested:
-- That the focus is the right one, and what's learned. On 1,000 simulated nights with cloud, gusts,
-  slack and cooling at a known rate, at least 99% of sessions find a focus, and at most 1% leave
-  stars over 10% larger than they could be. It hasn't been tried on a real telescope.
-- That the routes save what the telescope decided, through retries, races, crashes and a full disk.
-- The timeout, who may use each route, and that no report causes a panic.
+- That the focus is the right one, and the rate and offsets that are learned. On 1,000 simulated
+  nights with cloud, gusts, slack and cooling at a known rate, at least 99% of sessions find a
+  focus, and at most 1% leave stars over 10% larger than they could be. It hasn't been tried on a
+  real telescope.
+- Working out the median and the spread of an exposure's stars.
+- That the routes take valid requests, pass on what was sent and count a repeat once. They're
+  compared with a plain model, and tried through retries, races, crashes and a full disk.
+- That no reply, list or refusal tells a controller of another telescope, and who may manage
+  accounts and keys.
+- That a silent session does time out, and that no report causes a panic.
