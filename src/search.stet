@@ -56,6 +56,7 @@ pub fn decide(plan: Plan, exposures: [Exposure]) -> Decision {
     next.sweep >= exposures[exposures.size - 1].request.sweep
   }
 
+  claim result.step is not :give_up(:canceled | :timed_out)
   claim if result.step is :accept { ends_in_focus(exposures, plan.setup.tolerance_percent) }
 
   var decision = follow_sweep(plan, exposures)
@@ -200,6 +201,7 @@ fn confirm(plan: Plan, exposures: [Exposure], crossing: Int?, smallest: Reading)
     )
   }
 
+  claim result is not :give_up(:canceled | :timed_out)
   claim if result is :accept { ends_in_focus(exposures, plan.setup.tolerance_percent) }
 
   last = exposures[exposures.size - 1]

@@ -124,7 +124,7 @@ pub fn Telescope.report(
       :running(_) =>
         @running == result and @trusted == old @trusted and identical(@history, old @history)
       :focused(focus) => @running is none and @trusted == focus
-      :failed(_) => @has_returned(old self, result)
+      :failed(reason) => reason is not :canceled | :timed_out and @has_returned(old self, result)
     }
   }
 
