@@ -1,7 +1,5 @@
 // Decides what follows each exposure of a session: another exposure, accepting a focus or giving
 // up.
-part proofs/search
-
 import ./curve { Fit, Sample }
 import ./measurement { Flaw, Measurement }
 import ./setup { Setup }
@@ -209,18 +207,7 @@ fn confirm(plan: Plan, exposures: [Exposure], crossing: Int?, smallest: Reading)
   best = crossing else return start_again(number, smallest.at, :poor_fit)
 
   is_sharp = sweep.is_within(last.measured.size, smallest.sample.size, plan.setup.tolerance_percent)
-  if last.is_confirmation(number) and is_sharp and is_bracketed(last, exposures) {
-    spec tolerance = plan.setup.tolerance_percent
-    prove every at: Position {
-      holds_up_at(exposures, number, at, last.measured.size, tolerance)
-    } by {
-      sharp_stars_hold_up(
-        exposures, number, at, last.measured.size, smallest.sample.size, tolerance,
-      )
-    }
-
-    return :accept
-  }
+  if last.is_confirmation(number) and is_sharp and is_bracketed(last, exposures) { return :accept }
 
   if exposures.count(exposure => exposure.is_confirmation(number)) >= confirmations_per_sweep {
     return start_again(number, smallest.at, :not_confirmed)

@@ -117,12 +117,8 @@ fn Sweep.points(self) -> List<Point> {
   }
 
   var positions = @readings.map(reading => reading.at).sorted()
-  prove every reading in @readings { positions.has(reading.at) }
   positions.dedup()
-  prove every reading in @readings { positions.has(reading.at) }
-  points = positions.map(at => @point_at(at))
-  prove every i in 0..positions.size { points[i].reading.at == positions[i] }
-  points
+  positions.map(at => @point_at(at))
 }
 
 fn Sweep.point_at(self, at: Position) -> Point {

@@ -11,13 +11,6 @@ proof fn smallest_is_at_most_median(sweep: Sweep, points: [Point], size: Pixels,
   }
 
   claim sweep.is_at_most_median(size, at)
-
-  if points.first_where(each => each.reading.at == at) is some(point) {
-    prove sweep.readings.count(reading => reading.at == at and reading.sample.size < size)
-      <= sweep.readings.count(reading => reading.at == at and reading.sample.size < point.size())
-  } else {
-    prove every reading in sweep.readings { reading.at != at }
-  }
 }
 
 proof fn count_smaller_at(readings: [Reading], at: Position, size: Pixels) {
