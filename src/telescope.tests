@@ -76,6 +76,20 @@ test "after a few nights, sessions start close to focus and are shorter" {
   expect lengths[20..].sum() < lengths[..5].sum()
 }
 
+test "after the focus slips once, a colder session still starts close" {
+  var telescope = Telescope(usual, home), sky = Sky { focus: 10_000.0, steps_per_degree: 50.0 }
+  for night in 0..11 {
+    expect telescope.focus(edit sky).status is :focused(_)
+    sky.cool(if night % 2 == 0 { 4.0 } else { -4.0 })
+  }
+
+  sky.focus += 600.0
+  for _ in 0..12 { expect telescope.focus(edit sky).status is :focused(_) }
+
+  sky.cool(4.0)
+  expect telescope.focus(edit sky).plan.start == 10_200
+}
+
 test "a predicted start that's out of reach becomes the nearest that isn't" {
   var telescope = Telescope(Setup { ..usual, steps_per_degree: 1000 }, home)
   (temperature, start) = each((Degrees(11), 9000), (Degrees(-20), 150), (Degrees(40), 20_000))
