@@ -73,6 +73,36 @@ test "exact focuses teach the exact rate and offsets" (
   }
 }
 
+type Mishap = lasting_slip | wrong_position | wrong_temperature
+
+// Each is a filter and a temperature. They fit in a history along with those that come first.
+type Visits = List<(u8, i8)> where it.size <= 490
+
+test "no one mishap changes a rate that three comparisons have shown, whatever follows it" (
+  rate: i8,
+  mishap: Mishap,
+  error: i8,
+  visits: Visits,
+  before_mishap: u8,
+) {
+  var history = History()
+  for degrees in [0, 2, 4, 6] { history.add_all([("0", Degrees(degrees), degrees * rate)]) }
+
+  at = Int(before_mishap) % max(visits.size, 1)
+  for index, (which, warmth) in visits {
+    var degrees = Int(warmth) / 16
+    var position = 100 * Int(which % 3) + degrees * rate
+    match mishap {
+      :lasting_slip => if index >= at { position += 10 * Int(error) }
+      :wrong_position => if index == at { position += 10 * Int(error) }
+      :wrong_temperature => if index == at { degrees += Int(error) % 6 }
+    }
+
+    history.add_all([("{which % 3}", Degrees(degrees), position)])
+    expect history.steps_per_degree() == Rate(rate)
+  }
+}
+
 test "the widest travel and the longest chain of filters don't overflow" {
   var history = history_of([("0", 0, -1_000_000_000), ("0", 2, 1_000_000_000)])
   for i in 1..499 { history.add_all([("{i}", Degrees(100 - 200 * (i % 2)), 0)]) }
