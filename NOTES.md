@@ -45,6 +45,8 @@
   can differ from the exposures' own.
 - Learning uses the last 500 accepted focuses. The rate needs two in one filter that are 2 °C apart,
   and an offset needs two in a row in different filters.
+- The rate is the median of comparisons that don't overlap in time. So once there are three good
+  ones, no one slip or wrong focus can outvote them.
 - Setting the trusted position by hand, or reversing the approach, keeps what has been learned, but
   no focus from before is compared with one from after.
 - A predicted start that's out of reach becomes the nearest position that isn't.

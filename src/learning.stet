@@ -38,11 +38,13 @@ pub fn History.follows(self, earlier: History, focus: Focus) -> Bool {
 pub fn History.begin_era(edit self) { @era += 1 }
 
 // Compares each focus with the latest one before it that's in the same filter and at a different
-// enough temperature. Returns none if there's no such pair.
+// enough temperature. No two comparisons overlap in time, so a slip of the focus spoils at most one
+// of them, and a wrong focus two. Returns none if there's nothing to compare.
 pub fn History.steps_per_degree(self) -> StepsPerDegree? {
-  var rates = List<F64>()
+  var rates = List<F64>(), since = 0
   for index, later in @records {
-    earlier = @records[..index].last_where(record => record.shows_drift_to(later)) else continue
+    earlier = @records[since..index].last_where(it => it.shows_drift_to(later)) else continue
+    since = index
     warming = later.focus.temperature - earlier.focus.temperature
     rates.push(F64(later.focus.position - earlier.focus.position) / F64(warming))
   }
