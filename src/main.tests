@@ -355,6 +355,21 @@ test "a start that's sent again with its key starts nothing, and is told what to
   })
 }
 
+test "a start that's sent again starts nothing, even once the controller's key is replaced" {
+  with_server(() => {
+    vera = log_in("vera")
+    started = start_session(install(vera, "north").with_header("idempotency-key", "first-light"))
+    expect cancel(vera, started).status() == 200
+
+    for _ in 0..3 {
+      north = new_controller(vera, "north")
+      again = start_session(north.with_header("idempotency-key", "first-light"))
+      expect again.status() == 201 and again.text_at("session.id") == started.text_at("session.id")
+      expect again.text_at("next.action") == "hold"
+    }
+  })
+}
+
 test "what's learned moves the next session's start, until it's forgotten" {
   with_server(() => {
     vera = log_in("vera")
