@@ -36,7 +36,8 @@
   exposure's count, median and spread are kept, and a report that matches a recorded one in those,
   its position and its temperature counts as sent again.
 - For a day, a start that's sent again with its `Idempotency-Key` gets 201 and the session that it
-  began, even if that has ended. After that it starts a new one.
+  began, even if that has ended or the controller's key has been replaced. After that it starts a
+  new one.
 - Sending a start or a report again doesn't put off the session's timeout.
 - The pause after flawed exposures is 15 seconds for each one in a row. The controller is trusted to
   wait.
@@ -51,3 +52,4 @@
   no focus from before is compared with one from after.
 - A predicted start that's out of reach becomes the nearest position that isn't.
 - A controller's key keeps working after the astronomer who made it is removed.
+- If two astronomers replace a controller's key at once, one of them may get 409.

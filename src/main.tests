@@ -115,6 +115,31 @@ test "a controller's key works for its own telescope, until it's replaced" {
   })
 }
 
+test "of the keys that are made for a telescope at once, just one works" {
+  set_time_limit(120s)
+  has_a_key = each(false, true)
+  with_server(() => {
+    vera = log_in("vera")
+    _ = add_astronomer(vera, "annie")
+    astronomers = [vera, log_in("annie")]
+    expect vera.post("/telescopes", new_telescope("north")).status() == 201
+    var controllers = List<TestClient>()
+    if has_a_key { controllers.push(new_controller(vera, "north")) }
+
+    both = simulate(only: [], () => {
+      tasks.map_index(2, i => astronomers[i].post("/telescopes/north/key", "\{}"))
+    })
+
+    for reply in both {
+      if has_a_key and reply.status() == 409 { continue }
+      controllers.push(as_user("north").with_login(reply, token_at: "key"))
+    }
+
+    works = controllers.map(north => north.get("/telescopes/north").status() == 200)
+    expect works.count(it => it) == 1 and not (has_a_key and works[0])
+  })
+}
+
 test "an old login needs the password to make a key" {
   with_server(() => {
     vera = log_in("vera")

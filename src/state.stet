@@ -1,5 +1,6 @@
 // The stored data, and the rules that every change to it follows.
 import server/api_keys
+import server/members
 import server/saved_state { Tx }
 import server/store
 import ./session { Session }
@@ -146,5 +147,10 @@ pub fn is_by_astronomer(tx: Tx) -> Bool { tx.members.get(tx.user_id) is not none
 
 // A caller who sends a key has an id that's made from the key's.
 pub fn is_by_controller(tx: Tx, name: Str) -> Bool {
-  api_keys.list(tx.members, :team(name)).any(key => tx.caller_id == "key:{key.id}")
+  working_keys(tx.members, name).any(key => tx.caller_id == "key:{key.id}")
+}
+
+// A telescope's keys stay listed after they've been replaced, so this leaves those out.
+pub fn working_keys(everyone: members.Members, name: Str) -> List<api_keys.Key> {
+  api_keys.list(everyone, :team(name)).filter(key => not key.revoked)
 }

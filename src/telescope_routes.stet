@@ -3,13 +3,14 @@ import error
 import json { Json }
 import server/account
 import server/api_keys
+import server/auth
 import server/http { Created, Reply, Request, Response, SignedIn }
 import server/members
 import server/verbs { Verbs }
 import ./access
 import ./replies { Paging, TelescopeReply }
 import ./setup { Setup }
-import ./state { database }
+import ./state { database, working_keys }
 import ./telescope { Telescope }
 import ./units { Filter, Focus, Position, SentCelsius, StepsPerDegree }
 
@@ -117,11 +118,13 @@ fn forget(caller: SignedIn<Text>, request: Request, name: Str) -> Response {
 }
 
 // Makes the key for the telescope's controller, and ends the last one. A key outlasts a login, so
-// this needs the astronomer's password unless they've just logged in.
+// this needs the astronomer's password unless they've just logged in. A key that `replaces` another
+// takes over its idempotency keys.
 fn replace_key(caller: SignedIn<Text>, request: Request, name: Str) -> Response {
   allowed = access.allow(caller, name)
   _ = allowed.telescope(database.state())
   password = account.password_if_sent(request)
+  current = working_keys(database.members(), name).last()
   api_keys.create(
     request,
     caller,
@@ -130,8 +133,10 @@ fn replace_key(caller: SignedIn<Text>, request: Request, name: Str) -> Response 
     database,
     password_grace: 10m,
     rights: :team(name),
+    replaces: current.map(key => auth.Replaces { id: key.id }),
     respond: (_, tx, new_key) => {
-      for key in api_keys.list(tx.members, :team(name)) {
+      // If two first keys are made at once, neither replaces the other.
+      for key in working_keys(tx.members, name) {
         if key.id != new_key.id { api_keys.revoke(edit tx, :team(name), key.id) }
       }
 
