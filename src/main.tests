@@ -238,6 +238,18 @@ test "the astronomer gets the evidence of a failed session, even after a power c
   })
 }
 
+test "a focuser that doesn't move the optics is suspected, even if its travel is short" {
+  with_server(() => {
+    vera = log_in("vera")
+    north = install(vera, "north")
+    expect set_travel(vera, 2000, trusted: 1000).status() == 200
+    var sky = Sky { focus: 1000.0, blur: 0.0 }
+    id = finish(north, start_session(north), edit sky).text_at("session.id")
+    explanation = vera.get("/telescopes/north/sessions/{id}").text_at("explanation")
+    expect explanation.contains("the focuser isn't moving the optics")
+  })
+}
+
 test "sessions are listed newest first, a page at a time" {
   with_server(() => {
     vera = log_in("vera")
