@@ -1,0 +1,32 @@
+import ./focuser { Approach, Focuser }
+import ./setup { ExposureLimit, Setup }
+import ./sky { Sky }
+import ./telescope { Telescope }
+import ./units { Focus }
+
+test "stars that never change are explained as that, whatever ends the session" (
+  below: u8,
+  above: u8,
+  approach: Approach,
+  max_exposures: ExposureLimit,
+) {
+  focuser = Focuser {
+    min_position: -150 - 20 * Int(below),
+    max_position: 800 + 20 * Int(above),
+    backlash: 150,
+    approach,
+  }
+
+  home = Focus { position: 0, filter: "R", temperature: 12 }
+  var telescope = Telescope(Setup { focuser, step: 100, max_exposures }, home)
+  var sky = Sky { focus: 0.0, blur: 0.0, noise: 0.02 }
+  var session = telescope.start("id", "R", 12, Moment.epoch())
+  while telescope.running is not none {
+    sky.drive([telescope.target()])
+    number = session.exposures.size + 1
+    session = telescope.report("id", number, sky.expose().measurement(), Moment.epoch())
+  }
+
+  expect of(session).explanation is some(why)
+    and why.contains("the step is too small or the focuser isn't moving the optics")
+}
