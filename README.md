@@ -77,7 +77,7 @@ Lists of telescopes and sessions take `limit`, and the last reply's `next_page` 
 1. **Start.** It begins at the trusted position, plus the learned filter offset and drift.
 2. **Measure.** An exposure's size is the median of its stars'. It's flawed, and is asked for again
    after a pause, if it has too few stars, their sizes spread by over a quarter, the focuser isn't
-   where it was sent, or the temperature is over 5 °C from the session's first.
+   where it was sent, or the temperature is over 5 °C from the one sent with the start.
 3. **Bracket.** It steps outward until each side has four points that are over 30% larger than the
    smallest. Three will do where the travel ends or stars can't be found.
 4. **Repeat.** The smallest point is measured again, and so is any that's off its line. If two
@@ -94,10 +94,11 @@ A session fails with `unusable_exposures` (eight flawed in a row), `out_of_expos
 
 Proved of the focusing logic, for every call that returns:
 - Every move in a `next`, including the run-up, is within the travel limits. A `next` is always
-  worked out from the saved telescope as the request is answered, and never kept for a repeat. The
-  limits can still be changed after a `hold` has been sent.
+  worked out from the saved telescope as the request is answered, and never kept for a repeat. An
+  astronomer can still change the limits after one has been sent, by canceling any session first.
 - Every position is reached by a run of the whole backlash in the chosen direction. If the gears'
-  slack is no more than that, the optics end up in the same place wherever they were before.
+  slack is no more than that, the optics end up in the same place wherever they were before, until
+  an astronomer changes the direction.
 - A session accepts only the position of a valid exposure that confirmed it: its stars exceed those
   of no point in the latest sweep by more than the tolerance. A point's size is the middle one of
   its readings, or the larger of two. That same sweep has a valid exposure with larger stars on each
@@ -107,7 +108,7 @@ Proved of the focusing logic, for every call that returns:
 - A telescope runs one session at a time, takes only the exposure that it's waiting for, and never
   asks for more than `max_exposures`. It does take that exposure if it's in time, and when it's idle
   it takes any start, and any setup that keeps the trusted position in reach.
-- The evidence has every exposure, in order, as it was measured and judged.
+- The evidence has every exposure, in order, with what was measured and any flaw.
 
 Proved of the saved data for every route and job, and also checked on each change (src/state.stet):
 - The trusted position and what's learned change only by an accepted focus or by an astronomer. Only
@@ -121,15 +122,18 @@ Proved of the saved data for every route and job, and also checked on each chang
 Proved of privacy: the check of a caller's access looks at no telescope, and what's saved for one
 telescope makes no difference to looking up another, or one of its sessions.
 
-The proofs trust Stet's store, and its sign-in to say who holds an account or a key. They stop at a
-reply's values, before those are written as JSON.
+The proofs trust Stet's store, and its sign-in to say who holds an account or a key. Any
+astronomer can make a key, and so act as a controller. The proofs stop at a reply's values, before
+those are written as JSON.
 
 Only tested:
-- That the focus is the right one, and the rate and offsets that are learned. On 1,000 simulated
+- That a focus is found, that it's the right one, and that each slope has three points. On simulated
   nights with cloud, gusts, slack and cooling at a known rate, at least 99% of sessions find a
-  focus, and at most 1% leave stars over 10% larger than they could be. It hasn't been tried on a
-  real telescope.
+  focus, and about 1% leave stars over 10% larger than they could be. More do so until the rate is
+  known. It hasn't been tried on a real telescope.
+- The rate and offsets that are learned, and that one slip can't outvote a well-measured rate.
 - Working out the median and the spread of an exposure's stars.
+- The fit and the explanation in the evidence.
 - That the routes take valid requests, pass on what was sent and count a repeat once. They're
   compared with a plain model, and tried through retries, races, crashes and a full disk.
 - That no reply, list or refusal tells a controller of another telescope, and who may manage
