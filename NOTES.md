@@ -8,7 +8,28 @@
 - **Who uses the service?** We assume one observatory. Its astronomers all see and manage every
   telescope, and each controller reaches only its own.
 - **What's a valid measurement?** The spec gives no thresholds. README.md has ours, and they've
-  only been tried on simulated telescopes.
+  only been tried on simulated telescopes. A focuser that reads one step from where it was sent
+  can never be focused. Hot pixels that are reported as stars count as valid, and can lead a sweep
+  away until it fails.
+- **How sharp must a confirmed focus be?** It's only compared with the sweep's smallest point, which
+  cooling or gusts may have swollen too. On rough simulated nights, 6% of accepted focuses left
+  stars over 10% too large while the rate was unknown, and 1% once it was known. The worst seen was
+  46%. Comparing with the smallest single reading would accept fewer of those, and fail more often.
+- **Is one comparison enough to learn from?** The first one replaces the astronomer's
+  `steps_per_degree`. One direct change between two filters outweighs any number by way of a third.
+  So if the focus slips just then, sessions start far off until more focuses outvote it, or the
+  learning is deleted. Waiting for three comparisons would be safer, and slower.
+- **What if no stars can be found at the start?** The session tries there eight times and fails,
+  since that looks like cloud. So does each later one, until an astronomer sets the trusted position
+  or deletes the learning. It could try the trusted position, or search outward.
+- **Should reversing the approach need a new trusted position?** The old one is kept, though it's
+  then off by the gears' slack, and a failed session returns there. A `setup` is replaced whole, so
+  one that leaves out `approach` reverses a `decreasing` focuser.
+- **Should new limits wait for the controller?** Moves that it was sent before a change may be past
+  them, and the service can't call those back. So stop the controller before narrowing the travel.
+- **Should a controller's key end when the astronomer who made it is removed?** It keeps working, so
+  that the telescope doesn't stop. But anyone who kept a copy can run sessions, and so move the
+  trusted position, until the key is replaced.
 
 ## Rules that must always hold
 1. My focuser is never sent past its travel limits, not even to take up slack.
@@ -51,5 +72,4 @@
 - Setting the trusted position by hand, or reversing the approach, keeps what has been learned, but
   no focus from before is compared with one from after.
 - A predicted start that's out of reach becomes the nearest position that isn't.
-- A controller's key keeps working after the astronomer who made it is removed.
 - If two astronomers replace a controller's key at once, one of them may get 409.
