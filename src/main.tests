@@ -178,7 +178,25 @@ fn obey(reply: Reply, edit sky: Sky, name: Str = "north", stars: Size = 9) -> (T
   ("/telescopes/{name}/sessions/{id}/exposures/{number}", json.encode(sky.expose(stars)))
 }
 
-// Obeys each reply until the session ends, and returns the last.
+// Obeys each reply until the session ends, and returns them all, from `first` on.
+fn follow(
+  controller: TestClient,
+  first: Reply,
+  edit sky: Sky,
+  name: Str = "north",
+  stars: Size = 9,
+) -> List<Reply> {
+  var all: List<Reply> = [first]
+  while all.last() is some(reply) and reply.text_at("next.action") == "expose" {
+    wait(1s * reply.int_at("next.wait_seconds"))
+    (path, report) = obey(reply, edit sky, name, stars)
+    all.push(controller.put(path, report))
+  }
+
+  all
+}
+
+// The same, but returns just the last.
 fn finish(
   controller: TestClient,
   first: Reply,
@@ -186,14 +204,7 @@ fn finish(
   name: Str = "north",
   stars: Size = 9,
 ) -> Reply {
-  var reply = first
-  while reply.text_at("next.action") == "expose" {
-    wait(1s * reply.int_at("next.wait_seconds"))
-    (path, report) = obey(reply, edit sky, name, stars)
-    reply = controller.put(path, report)
-  }
-
-  reply
+  follow(controller, first, edit sky, name, stars).last() else panic("there's the first")
 }
 
 test "a controller is led to the best focus, and back there after a failure" {
@@ -429,6 +440,90 @@ test "what's learned moves the next session's start, until it's forgotten" {
     _ = cancel(north, started)
     expect vera.delete("/telescopes/north/learning").status() == 204
     expect start_session(north, "north", "B", 3.0).int_at("next.position") == 9800
+  })
+}
+
+// Runs a session under a clear sky, in which stars can be found up to 700 steps from `focus`, and
+// expects it to find that. Returns its replies.
+fn focus_at(
+  controller: TestClient,
+  focus: Int,
+  temperature: F64,
+  filter: Str = "R",
+) -> List<Reply> {
+  var sky = Sky { focus: F64(focus), temperature, visible_within: 700.0 }
+  all = follow(controller, start_session(controller, "north", filter, temperature), edit sky)
+  expect (all[all.size - 1].int_at("session.best_focus.position") - focus).abs() <= 10
+  all
+}
+
+fn positions(asked: [Reply]) -> List<Int> { asked.map(reply => reply.int_at("next.position")) }
+fn pauses(asked: [Reply]) -> List<Int> { asked.map(reply => reply.int_at("next.wait_seconds")) }
+
+fn evidence_of(client: TestClient, reply: Reply) -> Reply {
+  client.get("/telescopes/north/sessions/{reply.text_at("session.id")}")
+}
+
+// The rate that's shown, and whether it has been learned.
+fn shown_rate(client: TestClient) -> (Text, Bool) {
+  learned = client.get("/telescopes/north/learning")
+  (learned.json_at("steps_per_degree"), learned.json_at("is_rate_learned") == "true")
+}
+
+test "a filter that focuses too far away for stars to be found is searched for" {
+  with_server(() => {
+    north = install(log_in("vera"), "north")
+    asked = focus_at(north, 10_800, 12.0, "Ha")[..5]
+    expect positions(asked) == [10_000, 10_000, 10_000, 9600, 10_400]
+    expect pauses(asked) == [0, 15, 30, 45, 60]
+
+    shown = evidence_of(north, asked[0])
+    for i in 0..4 {
+      expect shown.text_at("exposures.{i}.flaw") == "too_few_stars"
+    }
+
+    expect not shown.json_at("exposures.4").contains("flaw")
+  })
+}
+
+test "after a bad prediction, stars are looked for at the trusted position" {
+  with_server(() => {
+    north = install(log_in("vera"), "north")
+    _ = focus_at(north, 10_000, 12.0)
+    _ = focus_at(north, 10_500, 10.0)
+    expect shown_rate(north) == ("-250.00", true)
+    expect positions(focus_at(north, 10_350, 7.0)[..3]) == [11_250, 11_250, 10_500]
+  })
+}
+
+test "a search that finds no stars keeps within the travel, and then returns" {
+  with_server(() => {
+    vera = log_in("vera")
+    north = install(vera, "north")
+    expect set_travel(vera, 20_000, trusted: 500).status() == 200
+    var sky = Sky { focus: 500.0 }
+    all = follow(north, start_session(north), edit sky, stars: 0)
+    expect positions(all) == [500, 500, 500, 150, 900, 150, 1300, 500, 500]
+    expect pauses(all[..8]) == [0, 15, 30, 45, 60, 75, 90, 105]
+    expect all[3].json_at("next.moves") == "[0,150]" and all[5].json_at("next.moves") == "[0,150]"
+    expect all[8].text_at("session.reason") == "unusable_exposures"
+    expect all[8].json_at("next") == `{"action":"hold","position":500,"moves":[350,500]}`
+    expect evidence_of(vera, all[8]).text_at("explanation").contains("a focus that's too far away")
+  })
+}
+
+test "only too few stars move the search on, and only until an exposure is valid" {
+  with_server(() => {
+    north = install(log_in("vera"), "north")
+    var sky = Sky { focus: 10_800.0, visible_within: 700.0 }
+    var asked: List<Reply> = [start_session(north, filter: "Ha")]
+    for number in 1..=7 {
+      (path, report) = obey(asked[number - 1], edit sky, stars: if number == 7 { 0 } else { 9 })
+      asked.push(north.put(path, if number == 4 { report.replace("9600", "9601") } else { report }))
+    }
+
+    expect positions(asked) == [10_000, 10_000, 10_000, 9600, 9600, 10_400, 10_300, 10_300]
+    expect evidence_of(north, asked[0]).text_at("exposures.3.flaw") == "wrong_position"
   })
 }
 

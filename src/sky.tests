@@ -4,7 +4,8 @@ import ./measurement { Report }
 
 // Stars are `seeing` pixels wide at best, and `blur` is how fast they swell with each step. The
 // optics lag the motor by up to `slack` steps. Each exposure is `cooling` degrees colder than the
-// last, and its stars are all too large or too small by a random share, of about `noise`.
+// last, and its stars are all too large or too small by a random share, of about `noise`. None
+// can be found more than `visible_within` steps from focus.
 pub data Sky {
   focus: F64,
   seeing: F64 = 2.5,
@@ -14,6 +15,7 @@ pub data Sky {
   cooling: F64 = 0.0,
   steps_per_degree: F64 = 0.0,
   noise: F64 = 0.0,
+  visible_within: F64 = F64.max_value(),
   rng: random.Rng = random.new(1),
   motor: Int = 0,
   optics: Int = 0,
@@ -42,6 +44,7 @@ pub fn Sky.expose(edit self, stars: Size = 9, gust: F64 = 1.0) -> Report {
   @cool(@cooling)
   size = @seeing * @swelling() * gust * (1.0 + @noise * @rng.normal())
   var report = Report { position: @motor, temperature: @temperature, star_sizes: [] }
+  if (F64(@optics) - @focus).abs() > @visible_within { return report }
   for star in 0..stars { report.star_sizes.push(size * (0.96 + 0.01 * F64(star % 9))) }
   report
 }
