@@ -1,8 +1,9 @@
 import random
-import ./focuser { Focuser }
-import ./measurement { Report }
+import ./focuser { Approach, Focuser }
+import ./measurement { Flaw, Report }
 import ./setup { Setup }
 import ./sky { Sky }
+import ./units { Position }
 
 const usual = Plan {
   setup: Setup {
@@ -15,9 +16,14 @@ const usual = Plan {
 }
 
 // Runs a session to its end, as a controller would. `expose` takes each exposure.
-fn run(plan: Plan, edit sky: Sky, expose: fn(edit Sky, Int, Request) -> Report) -> Session {
-  var session =
-    Session("id", "R", plan, Focus { position: 9000, filter: "R", temperature: 12 }, Moment.epoch())
+fn run(
+  plan: Plan,
+  edit sky: Sky,
+  expose: fn(edit Sky, Int, Request) -> Report,
+  trusted: Position = 9000,
+) -> Session {
+  fallback = Focus { position: trusted, filter: "R", temperature: 12 }
+  var session = Session("id", "R", plan, fallback, Moment.epoch())
   while session.status is :running(request) {
     moves = plan.setup.focuser.moves_to(request.position)
     sky.drive([moves[0], moves[1]])
@@ -72,6 +78,106 @@ test "cloud that stays ends the session, after longer and longer pauses" {
   session = run(usual, edit sky, (now, n, _) => now.expose(stars: if n > 3 { 0 } else { 9 }))
   expect session.status == :failed(:unusable_exposures) and session.exposures.size == 11
   expect [3, 4, 5, 10].map(n => search.pause_after(session.exposures[..n])) == [0s, 15s, 30s, 105s]
+}
+
+// How far along a range something is, in hundredths.
+type Share = Int where 0 <= it <= 100
+
+// A session that may start anywhere in a travel of 30 steps, and whose trusted position may be
+// anywhere too. What can be reached begins at 0.
+data Outset { approach: Approach, step: u8, start: Share, trusted: Share }
+
+fn Outset.stride(self) -> Int { 20 + Int(@step) }
+fn Outset.position_at(self, share: Share) -> Position { 30 * @stride() * share / 100 }
+
+fn Outset.plan(self) -> Plan {
+  (min_position, max_position) = match @approach {
+    :increasing => (-150, @position_at(100))
+    :decreasing => (0, @position_at(100) + 150)
+  }
+
+  focuser = Focuser { min_position, max_position, backlash: 150, approach: @approach }
+  Plan { ..usual, setup: Setup { focuser, step: @stride() }, start: @position_at(@start) }
+}
+
+// A clear sky whose stars can be found up to five steps from a focus that's clear of the limits.
+fn Outset.sky(self, focus: Share) -> Sky {
+  step = F64(@stride())
+  Sky { focus: step * (4.0 + 0.22 * F64(focus)), blur: 2.5 / step, visible_within: 5.0 * step }
+}
+
+test "a focus is found if its stars show within 8 steps of the start, or at the trusted position" (
+  outset: Outset,
+  focus: Share,
+) {
+  (plan, trusted) = (outset.plan(), outset.position_at(outset.trusted))
+  var sky = outset.sky(focus)
+  is_in_range = (F64(plan.start) - sky.focus).abs() <= F64(8 * plan.setup.step) + sky.visible_within
+    or (F64(trusted) - sky.focus).abs() <= sky.visible_within
+
+  session = run(plan, edit sky, (now, _, _) => now.expose(), trusted)
+  expect (session.status is :focused(_)) == is_in_range
+  if is_in_range { expect sky.swelling() < 1.01 }
+}
+
+fn Sky.expose_with(edit self, flaw: Flaw) -> Report {
+  match flaw {
+    :too_few_stars => @expose(stars: 4)
+    :wrong_position => Report { ..@expose(stars: 0), position: @motor + 1 }
+    :temperature_jump => Report { ..@expose(stars: 0), temperature: 85.0 }
+    :scattered_sizes => Report { ..@expose(), star_sizes: [1.0, 2.0, 3.0, 4.0, 5.0] }
+  }
+}
+
+// None stands for too few stars, so that most exposures have that flaw.
+type OpeningFlaws = [Flaw?; 8]
+
+test "until an exposure is valid, each with too few stars moves on to the next place" (
+  outset: Outset,
+  flaws: OpeningFlaws,
+) {
+  (plan, trusted) = (outset.plan(), outset.position_at(outset.trusted))
+  (start, step) = (plan.start, plan.setup.step)
+  var places: List<Int> = [start, start, trusted]
+  for steps in [-4, 4, -8, 8, 0] { places.push(start + steps * step) }
+
+  var sky = Sky { focus: 0.0 }
+  session =
+    run(plan, edit sky, (now, n, _) => now.expose_with(flaws[n - 1] else :too_few_stars), trusted)
+  expect session.status == :failed(:unusable_exposures) and session.exposures.size == 8
+  for exposure in session.exposures {
+    position = places[0].clamp(0, 30 * step)
+    expect exposure.request == Request { position, purpose: :bracket, sweep: 1 }
+    if exposure.flaw == :too_few_stars { _ = places.remove(0) }
+  }
+}
+
+type OpeningLength = Int where 1 <= it <= 7
+
+test "after a search, a session goes on as if it had started at its first valid exposure" (
+  outset: Outset,
+  focus: Share,
+  flaws: OpeningFlaws,
+  flawed: OpeningLength,
+  is_cloudy: [Bool; 4],
+) {
+  var sky = Sky { ..outset.sky(focus), visible_within: F64.max_value() }
+  stars = List.filled_by(60, i => Size(if 1 <= i <= 4 and is_cloudy[i - 1] { 0 } else { 9 }))
+  searched = run(
+    outset.plan(),
+    edit sky,
+    (now, n, _) => if n <= flawed {
+      now.expose_with(flaws[n - 1] else :too_few_stars)
+    } else {
+      now.expose(stars[n - 1 - flawed])
+    },
+    outset.position_at(outset.trusted),
+  )
+
+  var from_there = Plan { ..outset.plan(), start: searched.exposures[flawed].request.position }
+  from_there.setup.max_exposures -= flawed
+  direct = run(from_there, edit sky, (now, n, _) => now.expose(stars[n - 1]), from_there.start)
+  expect searched.exposures[flawed..] == direct.exposures and searched.status == direct.status
 }
 
 test "a stalled motor or a wild temperature spoils just that exposure" {
