@@ -19,9 +19,6 @@
   `steps_per_degree`. One direct change between two filters outweighs any number by way of a third.
   So if the focus slips just then, sessions start far off until more focuses outvote it, or the
   learning is deleted. Waiting for three comparisons would be safer, and slower.
-- **What if no stars can be found at the start?** The session tries there eight times and fails,
-  since that looks like cloud. So does each later one, until an astronomer sets the trusted position
-  or deletes the learning. It could try the trusted position, or search outward.
 - **Should reversing the approach need a new trusted position?** The old one is kept, though it's
   then off by the gears' slack, and a failed session returns there. A `setup` is replaced whole, so
   one that leaves out `approach` reverses a `decreasing` focuser.
@@ -45,6 +42,8 @@
 7. The trusted position and what's learned change only by an accepted focus or by an astronomer, and
    only an astronomer changes the travel limits.
 8. A controller can't find out anything about another telescope.
+9. The search for stars never passes my travel limits, and reaches every place from the usual
+   direction.
 
 ## Other rules
 - The `backlash` steps at the end of the travel that the motor comes from can't be measured or
@@ -62,6 +61,8 @@
 - Sending a start or a report again doesn't put off the session's timeout.
 - The pause after flawed exposures is 15 seconds for each one in a row. The controller is trusted to
   wait.
+- The search for stars skips no place, even one that it has tried. No flawed exposure from before
+  the first valid one shortens a slope, whatever its flaw, but each counts toward `max_exposures`.
 - If a doubtful point holds up when it's repeated, the rest of its slope is repeated too.
 - The positions in a session's `fit` are corrected to the temperature at which it was made, so they
   can differ from the exposures' own.

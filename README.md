@@ -74,10 +74,16 @@ Lists of telescopes and sessions take `limit`, and the last reply's `next_page` 
 
 ## How a session goes
 
-1. **Start.** It begins at the trusted position, plus the learned filter offset and drift.
-2. **Measure.** An exposure's size is the median of its stars'. It's flawed, and is asked for again
-   after a pause, if it has too few stars, their sizes spread by over a quarter, the focuser isn't
-   where it was sent, or the temperature is over 5 °C from the one sent with the start.
+1. **Start.** It begins at the trusted position, plus the learned filter offset and drift. Until an
+   exposure is valid, each one with too few stars moves it on: to the start again, the trusted
+   position, 4 × `step` below and above the start, 8 × `step` below and above it, and the start once
+   more. A place that's out of reach becomes the nearest that isn't. So the search reaches 8 × `step`
+   each way, and finds a focus whose stars can be seen from there or from the trusted position. For
+   one that's farther off, an astronomer has to set the trusted position.
+2. **Measure.** An exposure's size is the median of its stars'. It's flawed if it has too few
+   stars, their sizes spread by over a quarter, the focuser isn't where it was sent, or the
+   temperature is over 5 °C from the one sent with the start. A pause follows, and it's asked for
+   again unless the search for stars moves on.
 3. **Bracket.** It steps outward until each side has four points that are over 30% larger than the
    smallest. Three will do where the travel ends or stars can't be found.
 4. **Repeat.** The smallest point is measured again, and so is any that's off its line. If two
@@ -93,9 +99,10 @@ A session fails with `unusable_exposures` (eight flawed in a row), `out_of_expos
 ## What's proved, and what's tested
 
 Proved of the focusing logic, for every call that returns:
-- Every move in a `next`, including the run-up, is within the travel limits. A `next` is always
-  worked out from the saved telescope as the request is answered, and never kept for a repeat. An
-  astronomer can still change the limits after one has been sent, by canceling any session first.
+- Every move in a `next`, including the run-up and the search for stars, is within the travel
+  limits. A `next` is always worked out from the saved telescope as the request is answered, and
+  never kept for a repeat. An astronomer can still change the limits after one has been sent, by
+  canceling any session first.
 - Every position is reached by a run of the whole backlash in the chosen direction. If the gears'
   slack is no more than that, the optics end up in the same place wherever they were before, until
   an astronomer changes the direction.
@@ -131,6 +138,7 @@ Only tested:
   nights with cloud, gusts, slack and cooling at a known rate, at least 99% of sessions find a
   focus, and about 1% leave stars over 10% larger than they could be. More do so until the rate is
   known. It hasn't been tried on a real telescope.
+- The places that the search for stars tries, and that it doesn't shorten a slope.
 - The rate and offsets that are learned, and that one slip can't outvote a well-measured rate.
 - Working out the median and the spread of an exposure's stars.
 - The fit and the explanation in the evidence.

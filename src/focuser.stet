@@ -36,6 +36,10 @@ pub fn Focuser.can_reach(self, position: Int) -> Bool {
   @lowest() <= position <= @highest()
 }
 
+pub fn Focuser.nearest_in_reach(self, position: Int) -> Position {
+  position.clamp(@lowest(), @highest())
+}
+
 // The positions to drive to, in order. There's always a run-up, so that the moves are right
 // wherever the focuser is, even after a stall or a restart, and can safely be made twice.
 pub fn Focuser.moves_to(self, position: Position) -> [Position; 2] {

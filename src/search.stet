@@ -42,7 +42,7 @@ pub data Decision { step: Step, fit: Fit? = none }
 const max_flawed_in_a_row = 8
 const confirmations_per_sweep = 2
 
-pub fn decide(plan: Plan, exposures: [Exposure]) -> Decision {
+pub fn decide(plan: Plan, trusted: Position, exposures: [Exposure]) -> Decision {
   require not exposures.is_empty()
   proved require every exposure in exposures { plan.can_reach(exposure.request.position) }
   claim if result.step is :expose(next) {
@@ -57,7 +57,12 @@ pub fn decide(plan: Plan, exposures: [Exposure]) -> Decision {
   claim result.step is not :give_up(:canceled | :timed_out)
   claim if result.step is :accept { ends_in_focus(exposures, plan.setup.tolerance_percent) }
 
-  var decision = follow_sweep(plan, exposures)
+  var decision = if exposures.any(exposure => exposure.flaw is none) {
+    follow_sweep(plan, exposures)
+  } else {
+    Decision { step: look_for_stars(plan, trusted, exposures) }
+  }
+
   if decision.step is :expose(_) {
     if flawed_in_a_row(exposures) >= max_flawed_in_a_row {
       decision.step = :give_up(:unusable_exposures)
@@ -124,6 +129,29 @@ fn flawed_in_a_row(exposures: [Exposure]) -> Int {
   exposures.size - 1 - last_valid
 }
 
+// A report can't tell blur from cloud. So the start gets a second try before other places do, and
+// the last, by when any cloud has had longest to pass.
+fn look_for_stars(plan: Plan, trusted: Position, exposures: [Exposure]) -> Step {
+  last = exposures[exposures.size - 1]
+  if last.flaw != :too_few_stars { return :expose(last.request) }
+
+  (start, step) = (plan.start, plan.setup.step)
+  places: [Int; 8] = [
+    start,
+    start,
+    trusted,
+    start - 4 * step,
+    start + 4 * step,
+    start - 8 * step,
+    start + 8 * step,
+    start,
+  ]
+
+  tried = exposures.count(exposure => exposure.flaw == :too_few_stars)
+  place = places.get(tried) else return :give_up(:unusable_exposures)
+  :expose(Request { ..last.request, position: plan.setup.focuser.nearest_in_reach(place) })
+}
+
 fn follow_sweep(plan: Plan, exposures: [Exposure]) -> Decision {
   asked = exposures[exposures.size - 1].request
   so_far = sweep_so_far(plan, exposures, asked.sweep)
@@ -180,7 +208,7 @@ fn sweep_so_far(plan: Plan, exposures: [Exposure], number: SweepNumber) -> Sweep
       position = request.position + units.drift(plan.steps_per_degree, measured.temperature, latest)
       sample = Sample { exposure: index + 1, position, size: measured.size }
       so_far.readings.push(Reading { at: request.position, sample })
-    } else {
+    } else if not so_far.readings.is_empty() {
       so_far.spoiled.push(request.position)
     }
   }

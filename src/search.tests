@@ -31,11 +31,11 @@ test "a confirmation is compared with the smallest point's median, and not its l
   var exposures = swept(1500) + [valid(1500, 1, :repeat)]
   (size, is_accepted) = each((Pixels.units(2200), true), (Pixels.units(2201), false))
   exposures.push(valid(1500, size, :confirm))
-  expect (decide(plan, exposures).step is :accept) == is_accepted
+  expect (decide(plan, plan.start, exposures).step is :accept) == is_accepted
 }
 
 test "an abandoned sweep can't supply one side of a focus" {
   both = swept(2000) + swept(1500, number: 2)
-  expect decide(plan, both + [valid(1500, 2, :confirm, number: 2)]).step is :accept
-  expect decide(plan, both + [valid(1950, 2, :confirm, number: 2)]).step is not :accept
+  expect decide(plan, plan.start, both + [valid(1500, 2, :confirm, number: 2)]).step is :accept
+  expect decide(plan, plan.start, both + [valid(1950, 2, :confirm, number: 2)]).step is not :accept
 }

@@ -110,7 +110,7 @@ pub fn Session.record(edit self, measured: Measurement, now: Moment) {
   @exposures.push(Exposure { request, measured, flaw, reported_at: now })
   @updated_at = now
 
-  decision = search.decide(@plan, @exposures)
+  decision = search.decide(@plan, @fallback.position, @exposures)
   if decision.fit is some(fit) { @fit = fit }
   @status = match decision.step {
     :expose(next) => :running(next)

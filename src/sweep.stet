@@ -9,7 +9,8 @@ import ./units { Percent, Pixels, Position }
 // A valid exposure, and the position that the motor was at.
 pub data Reading { at: Position, sample: Sample }
 
-// What has been tried so far. `spoiled` has the position of each flawed exposure.
+// What has been tried so far. `spoiled` has the position of each flawed exposure since the first
+// reading, which is where a sweep begins.
 pub data Sweep { setup: Setup, readings: List<Reading>, spoiled: List<Position> }
 
 pub type Advice =

@@ -70,7 +70,7 @@ fn Telescope.plan(self, filter: Filter, temperature: Celsius) -> Plan {
   rate = @steps_per_degree()
   offset = @history.offsets(@trusted.filter, rate).get(filter) else 0
   predicted = @trusted.position + offset + units.drift(rate, @trusted.temperature, temperature)
-  start = predicted.clamp(@setup.focuser.lowest(), @setup.focuser.highest())
+  start = @setup.focuser.nearest_in_reach(predicted)
   Plan { setup: @setup, start, temperature, steps_per_degree: rate }
 }
 
