@@ -527,6 +527,24 @@ test "only too few stars move the search on, and only until an exposure is valid
   })
 }
 
+test "the rate that an astronomer entered is used until there are three comparisons" {
+  with_server(() => {
+    vera = log_in("vera")
+    setup = usual_setup.replace(`"step":100`, `"step":100,"steps_per_degree":50`)
+    expect vera.post("/telescopes", new_telescope("north", setup)).status() == 201
+    north = new_controller(vera, "north")
+    _ = focus_at(north, 10_000, 12.0)
+    _ = focus_at(north, 10_500, 10.0)
+    expect shown_rate(north) == ("50.00", false)
+
+    expect focus_at(north, 10_420, 8.0)[0].int_at("next.position") == 10_400
+    expect shown_rate(north) == ("50.00", false)
+
+    _ = focus_at(north, 10_340, 6.0)
+    expect shown_rate(north) == ("40.00", true)
+  })
+}
+
 test "of two starts or two reports at once, one is taken" {
   with_server(() => {
     north = install(log_in("vera"), "north")
