@@ -2,7 +2,7 @@ import random
 import ./focuser { Approach, Focuser }
 import ./measurement { Report }
 import ./sky { Sky }
-import ./units { Degrees, Percent }
+import ./units { Degrees, Percent, Rate }
 
 const usual = Setup {
   focuser: Focuser { min_position: 0, max_position: 20_000, backlash: 150 },
@@ -88,6 +88,35 @@ test "after the focus slips once, a colder session still starts close" {
 
   sky.cool(4.0)
   expect telescope.focus(edit sky).plan.start == 10_200
+}
+
+type EnteredRate = StepsPerDegree where it != 0
+
+// Each is a filter and a temperature.
+type Visits = List<(u8, i8)>
+
+test "if a rate was entered, sessions use that or the true one, whenever the focus slips once" (
+  entered: EnteredRate,
+  rate: i8,
+  slip: i8,
+  visits: Visits,
+  before_slip: u8,
+) {
+  var telescope = Telescope(Setup { ..usual, steps_per_degree: entered }, home)
+
+  // The last four make sure that there's enough to learn from.
+  all = visits + [(0, 0), (0, 32), (0, 64), (0, 96)]
+  for index, (which, warmth) in all {
+    degrees = Int(warmth) / 16
+    var position = 10_000 + 100 * Int(which % 2) + degrees * rate
+    if index > Int(before_slip) % all.size { position += 10 * Int(slip) }
+    telescope.history.add(Focus { position, filter: "{which % 2}", temperature: Degrees(degrees) })
+
+    used = telescope.plan("0", 12).steps_per_degree
+    expect used == entered or used == Rate(rate)
+  }
+
+  expect telescope.plan("0", 12).steps_per_degree == Rate(rate)
 }
 
 test "a predicted start that's out of reach becomes the nearest that isn't" {
