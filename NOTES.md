@@ -1,6 +1,11 @@
 # Notes
 
 ## Open questions about the spec
+- **Should an entered rate also outlast one wrong focus?** Rule 10 takes a slip to be a shift that
+  lasts. A focus that's wrong just once, as when the mirror slips and comes back, is in two
+  comparisons, and those can outvote the others until there are five. A slip late in a session can do
+  a little of the same: in trials with focuses 2 °C apart, it moved a rate of 50 by up to 14. Waiting
+  for five comparisons would cover both, but the owner asked for three.
 - **Which position is "the last trusted" one after a change of filter?** We take the words
   literally: it's the telescope's latest accepted focus, or the one that an astronomer has set
   since, with no correction for filter or temperature. So a failed session in another filter returns
@@ -15,10 +20,9 @@
   cooling or gusts may have swollen too. On rough simulated nights, 6% of accepted focuses left
   stars over 10% too large while the rate was unknown, and 1% once it was known. The worst seen was
   46%. Comparing with the smallest single reading would accept fewer of those, and fail more often.
-- **Is one comparison enough to learn from?** The first one replaces the astronomer's
-  `steps_per_degree`. One direct change between two filters outweighs any number by way of a third.
-  So if the focus slips just then, sessions start far off until more focuses outvote it, or the
-  learning is deleted. Waiting for three comparisons would be safer, and slower.
+- **Is one direct change of filter enough to learn from?** One direct change between two filters
+  outweighs any number by way of a third. So if the focus slips just then, sessions start far off
+  until more focuses outvote it, or the learning is deleted.
 - **Should reversing the approach need a new trusted position?** The old one is kept, though it's
   then off by the gears' slack, and a failed session returns there. A `setup` is replaced whole, so
   one that leaves out `approach` reverses a `decreasing` focuser.
@@ -44,6 +48,7 @@
 8. A controller can't find out anything about another telescope.
 9. The search for stars never passes my travel limits, and reaches every place from the usual
    direction.
+10. If I have entered a rate, no one slip of the focus can spoil the rate that is used.
 
 ## Other rules
 - The `backlash` steps at the end of the travel that the motor comes from can't be measured or
@@ -66,10 +71,13 @@
 - If a doubtful point holds up when it's repeated, the rest of its slope is repeated too.
 - The positions in a session's `fit` are corrected to the temperature at which it was made, so they
   can differ from the exposures' own.
-- Learning uses the last 500 accepted focuses. The rate needs two in one filter that are 2 °C apart,
-  and an offset needs two in a row in different filters.
+- Learning uses the last 500 accepted focuses. A comparison for the rate needs two in one filter
+  that are 2 °C apart, and an offset needs two in a row in different filters.
 - The rate is the median of comparisons that don't overlap in time. So once there are three good
   ones, no one slip or wrong focus can outvote them.
+- `is_rate_learned` is false whenever the setup's `steps_per_degree` is the one in use. That goes by
+  the setup and the comparisons as they are now, so entering a rate sets aside one that was learned
+  from fewer than three.
 - Setting the trusted position by hand, or reversing the approach, keeps what has been learned, but
   no focus from before is compared with one from after.
 - A predicted start that's out of reach becomes the nearest position that isn't.

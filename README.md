@@ -70,7 +70,7 @@ Lists of telescopes and sessions take `limit`, and the last reply's `next_page` 
 | `min_stars` | 5 | The fewest in a valid exposure |
 | `tolerance_percent` | 10 | How far sizes may differ and still agree, from 1 to 25 |
 | `max_exposures` | 60 | The most in a session, from 11 to 200 |
-| `steps_per_degree` | 0 | How far focus moves per °C of warming, until that has been learned |
+| `steps_per_degree` | 0 | How far focus moves per °C of warming. It's used until there are three comparisons to learn from, or one if it's 0 |
 
 ## How a session goes
 
@@ -139,7 +139,8 @@ Only tested:
   focus, and about 1% leave stars over 10% larger than they could be. More do so until the rate is
   known. It hasn't been tried on a real telescope.
 - The places that the search for stars tries, and that it doesn't shorten a slope.
-- The rate and offsets that are learned, and that one slip can't outvote a well-measured rate.
+- The rate and offsets that are learned. One slip between sessions can't spoil the rate if one was
+  entered, or once it has been well measured.
 - Working out the median and the spread of an exposure's stars.
 - The fit and the explanation in the evidence.
 - That the routes take valid requests, pass on what was sent and count a repeat once. They're

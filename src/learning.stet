@@ -39,8 +39,10 @@ pub fn History.begin_era(edit self) { @era += 1 }
 
 // Compares each focus with the latest one before it that's in the same filter and at a different
 // enough temperature. No two comparisons overlap in time, so a slip of the focus spoils at most one
-// of them, and a wrong focus two. Returns none if there's nothing to compare.
-pub fn History.steps_per_degree(self) -> StepsPerDegree? {
+// of them, and a wrong focus two. Returns none if there are too few comparisons.
+pub fn History.steps_per_degree(self, min_comparisons: Int = 1) -> StepsPerDegree? {
+  require min_comparisons >= 1
+
   var rates = List<F64>(), since = 0
   for index, later in @records {
     earlier = @records[since..index].last_where(it => it.shows_drift_to(later)) else continue
@@ -49,7 +51,7 @@ pub fn History.steps_per_degree(self) -> StepsPerDegree? {
     rates.push(F64(later.focus.position - earlier.focus.position) / F64(warming))
   }
 
-  if rates.is_empty() { return none }
+  if rates.size < min_comparisons { return none }
   Rate.from_float(median(rates), :half_even) else panic("a rate is at most half of the travel")
 }
 

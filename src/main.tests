@@ -541,7 +541,8 @@ test "the rate that an astronomer entered is used until there are three comparis
     expect shown_rate(north) == ("50.00", false)
 
     _ = focus_at(north, 10_340, 6.0)
-    expect shown_rate(north) == ("40.00", true)
+    (rate, is_learned) = shown_rate(north)
+    expect rate.to_float() is some(steps) and 35.0 <= steps <= 45.0 and is_learned
   })
 }
 

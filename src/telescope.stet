@@ -60,8 +60,14 @@ pub fn Telescope.forget(edit self) {
   @history = History()
 }
 
+// A rate that an astronomer entered gives way only to three comparisons, the fewest that can
+// outvote a slip. If none was entered, even one is better than nothing.
+pub fn Telescope.learned_rate(self) -> StepsPerDegree? {
+  @history.steps_per_degree(min_comparisons: if @setup.steps_per_degree == 0 { 1 } else { 3 })
+}
+
 pub fn Telescope.steps_per_degree(self) -> StepsPerDegree {
-  @history.steps_per_degree() else @setup.steps_per_degree
+  @learned_rate() else @setup.steps_per_degree
 }
 
 // Starts from the trusted focus, corrected by what has been learned. A filter whose offset isn't

@@ -98,7 +98,7 @@ fn show_learning(caller: SignedIn<Text>, request: Request, name: Str) -> Learnin
     Learning {
       focuses: telescope.history.size(),
       steps_per_degree: rate,
-      is_rate_learned: telescope.history.steps_per_degree() is not none,
+      is_rate_learned: telescope.learned_rate() is not none,
       relative_to: telescope.trusted.filter,
       filter_offsets: telescope.history.offsets(telescope.trusted.filter, rate),
     }
