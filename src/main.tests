@@ -6,6 +6,7 @@ import server/request_search
 import server/scenarios { Reply, TestClient, anonymous, as_user, kill, power_loss, start, wait }
 import server/two_worlds
 import server/verbs { Verbs }
+import ./focuser { Approach }
 import ./sky { Sky }
 
 with scenarios
@@ -365,6 +366,42 @@ test "an astronomer adjusts a telescope between sessions, keeping its trusted po
 
     _ = start_session(north)
     expect vera.patch("/telescopes/north", "\{{trusted}}").text_at("error") == "session_running"
+  })
+}
+
+// The usual setup, naming this approach if one is given.
+fn setup_with(approach: Approach?) -> Text {
+  named = approach else return usual_setup
+  usual_setup.replace("150", "150,\"approach\":\"{named}\"")
+}
+
+test "a new setup that leaves out the approach keeps it, and other fields take their defaults" {
+  with_server(() => {
+    vera = log_in("vera")
+    setup = setup_with(:decreasing).replace(`"step":100`, `"step":100,"min_stars":7`)
+    expect vera.post("/telescopes", new_telescope("north", setup)).status() == 201
+
+    changed = vera.patch("/telescopes/north", "\{\"setup\":{usual_setup.replace("100", "80")}}")
+    expect changed.status() == 200 and changed.text_at("setup.focuser.approach") == "decreasing"
+    expect changed.int_at("setup.step") == 80 and changed.int_at("setup.min_stars") == 5
+    expect vera.get("/telescopes/north/next").body
+      == `{"action":"hold","position":10000,"moves":[10150,10000]}`
+  })
+}
+
+test "reversing the approach needs a trusted position" {
+  with_server(() => {
+    vera = log_in("vera")
+    registered = vera.post("/telescopes", new_telescope("north", setup_with(:decreasing)))
+    setup = "\"setup\":{setup_with(:increasing)}"
+    refused = vera.patch("/telescopes/north", "\{{setup}}")
+    expect refused.status() == 400 and refused.text_at("error") == "trusted_needed"
+    expect vera.get("/telescopes/north").body == registered.body
+
+    trusted = "\"trusted\":{usual_focus.replace("10000", "10040")}"
+    expect vera.patch("/telescopes/north", "\{{setup},{trusted}}").status() == 200
+    expect vera.get("/telescopes/north/next").body
+      == `{"action":"hold","position":10040,"moves":[9890,10040]}`
   })
 }
 
