@@ -687,6 +687,7 @@ type Action =
   | call_off
   | shorten_travel
   | lengthen_travel
+  | send_setup(approach: Approach?, has_trusted: Bool)
   | forget
   | idle
   | lose_power
@@ -696,6 +697,7 @@ type Actions = List<Action> where it.size <= 16
 // What the rules say that the server holds. `silence` is none unless a session is running.
 data Model {
   max_position: Int = 20_000,
+  approach: Approach = :increasing,
   trusted: Int = 10_000,
   learned: Int = 0,
   ended: Int = 0,
@@ -710,7 +712,8 @@ fn Model.end_session(edit self) {
 
 fn Model.expect_next(self, reply: Reply, path: Str = "next.") {
   (run_up, position) = (reply.int_at("{path}moves.0"), reply.int_at("{path}moves.1"))
-  expect 0 <= run_up and run_up + 150 == position and position <= @max_position
+  expect 0 <= run_up <= @max_position and 0 <= position <= @max_position
+  expect position - run_up == if @approach is :increasing { 150 } else { -150 }
   if @silence is none {
     expect reply.text_at("{path}action") == "hold" and position == @trusted
   } else {
@@ -769,6 +772,21 @@ fn compare_with_model(actions: [Action]) {
           == if running is none { 200 } else { 409 }
         if running is none { model = Model { ..model, max_position, trusted } }
       }
+      :send_setup(named, has_trusted) => {
+        var body = "\"setup\":{setup_with(named)}"
+        if has_trusted { body += ",\"trusted\":{usual_focus}" }
+        reply = vera.patch("/telescopes/north", "\{{body}}")
+        approach = named else model.approach
+        if running is not none {
+          expect reply.status() == 409
+        } else if approach != model.approach and not has_trusted {
+          expect reply.status() == 400 and reply.text_at("error") == "trusted_needed"
+        } else {
+          expect reply.status() == 200
+          model = Model { ..model, max_position: 20_000, approach }
+          if has_trusted { model.trusted = 10_000 }
+        }
+      }
       :forget => {
         expect vera.delete("/telescopes/north/learning").status() == 204
         model.learned = 0
@@ -794,6 +812,15 @@ fn compare_with_model(actions: [Action]) {
 test "the server agrees with a plain model of a telescope" (actions: Actions) {
   set_time_limit(5m)
   with_server(() => compare_with_model([Action.begin] + actions))
+}
+
+test "the approach changes only when a new one is named, along with a trusted position" {
+  var actions: List<Action> = [:send_setup(each(Approach.all), true), :begin]
+  if each(true, false) { actions.push(:find_focus) }
+  actions.push(
+    :send_setup(each(none, some(Approach.increasing), some(Approach.decreasing)), each(false, true))
+  )
+  with_server(() => compare_with_model(actions))
 }
 
 test "sending a start or a report again doesn't keep a session alive" {

@@ -43,6 +43,9 @@ pub fn Telescope.adjust(edit self, new_setup: Setup?, new_trusted: Focus?) {
     @setup == (new_setup else old @setup) and @trusted == (new_trusted else old @trusted)
   }
 
+  // No position stays trusted once it's approached from the other side.
+  claim if @setup.focuser.approach != old @setup.focuser.approach { new_trusted == @trusted }
+
   if @running is not none { fail Refusal.session_running }
   (setup, trusted) = (new_setup else @setup, new_trusted else @trusted)
   if not setup.focuser.can_reach(trusted.position) { fail Refusal.trusted_out_of_reach }
