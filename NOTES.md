@@ -23,9 +23,6 @@
 - **Is one direct change of filter enough to learn from?** One direct change between two filters
   outweighs any number by way of a third. So if the focus slips just then, sessions start far off
   until more focuses outvote it, or the learning is deleted.
-- **Should reversing the approach need a new trusted position?** The old one is kept, though it's
-  then off by the gears' slack, and a failed session returns there. A `setup` is replaced whole, so
-  one that leaves out `approach` reverses a `decreasing` focuser.
 - **Should new limits wait for the controller?** Moves that it was sent before a change may be past
   them, and the service can't call those back. So stop the controller before narrowing the travel.
 - **Should a controller's key end when the astronomer who made it is removed?** It keeps working, so
@@ -49,6 +46,7 @@
 9. The search for stars never passes my travel limits, and reaches every place from the usual
    direction.
 10. If I have entered a rate, no one slip of the focus can spoil the rate that is used.
+11. My focuser's approach changes only when I name the new one and give a trusted position with it.
 
 ## Other rules
 - The `backlash` steps at the end of the travel that the motor comes from can't be measured or
@@ -78,7 +76,9 @@
 - `is_rate_learned` is false whenever the setup's `steps_per_degree` is the one in use. That goes by
   the setup and the comparisons as they are now, so entering a rate sets aside one that was learned
   from fewer than three.
-- Setting the trusted position by hand, or reversing the approach, keeps what has been learned, but
-  no focus from before is compared with one from after.
+- Setting the trusted position by hand keeps what has been learned, but no focus from before is
+  compared with one from after.
+- A PATCH that reverses the approach without `trusted` gets `trusted_needed`, even if the old
+  position would also be out of reach. The `trusted` that's sent may be the same as the old one.
 - A predicted start that's out of reach becomes the nearest position that isn't.
 - If two astronomers replace a controller's key at once, one of them may get 409.

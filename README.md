@@ -61,6 +61,10 @@ controller should ask `GET …/next`. test/night.py has a whole controller.
 
 Lists of telescopes and sessions take `limit`, and the last reply's `next_page` as `page`.
 
+In a PATCH, a `setup` that leaves out `focuser.approach` keeps the telescope's own, and any other
+field that's left out takes its default. Reversing the approach shifts every position by the gears'
+slack, so it needs `trusted` too. Without that, it gets 400 `trusted_needed`, and nothing changes.
+
 | In `setup` | Default | Meaning |
 |-|-|-|
 | `focuser.min_position`, `max_position` | | The travel limits, within ±1,000,000,000 steps |
@@ -106,6 +110,8 @@ Proved of the focusing logic, for every call that returns:
 - Every position is reached by a run of the whole backlash in the chosen direction. If the gears'
   slack is no more than that, the optics end up in the same place wherever they were before, until
   an astronomer changes the direction.
+- An adjustment changes the direction only to one that it names, and only along with a trusted
+  position. One that's refused changes nothing. Telling whether a PATCH names one is only tested.
 - A session accepts only the position of a valid exposure that confirmed it: its stars exceed those
   of no point in the latest sweep by more than the tolerance. A point's size is the middle one of
   its readings, or the larger of two. That same sweep has a valid exposure with larger stars on each
@@ -114,7 +120,8 @@ Proved of the focusing logic, for every call that returns:
   before it.
 - A telescope runs one session at a time, takes only the exposure that it's waiting for, and never
   asks for more than `max_exposures`. It does take that exposure if it's in time, and when it's idle
-  it takes any start, and any setup that keeps the trusted position in reach.
+  it takes any start, and any setup that keeps the trusted position in reach, unless that reverses
+  the approach without giving one.
 - The evidence has every exposure, in order, with what was measured and any flaw.
 
 Proved of the saved data for every route and job, and also checked on each change (src/state.stet):

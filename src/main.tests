@@ -359,7 +359,10 @@ test "an astronomer adjusts a telescope between sessions, keeping its trusted po
     north = install(vera, "north")
     setup = `"setup":{"focuser":{"min_position":0,"max_position":5000,"backlash":50,"approach":"decreasing"},"step":40}`
     trusted = `"trusted":{"position":3000,"filter":"V","temperature":4.5}`
-    expect vera.patch("/telescopes/north", "\{{setup}}").text_at("error") == "trusted_out_of_reach"
+    unreversed = setup.replace("decreasing", "increasing")
+    expect vera.patch("/telescopes/north", "\{{unreversed}}").text_at("error")
+      == "trusted_out_of_reach"
+    expect vera.patch("/telescopes/north", "\{{setup}}").text_at("error") == "trusted_needed"
     expect north.patch("/telescopes/north", "\{{trusted}}").status() == 401
     expect vera.patch("/telescopes/north", "\{{setup},{trusted}}").status() == 200
     expect north.get("/telescopes/north/next").json_at("moves") == "[3050,3000]"
@@ -386,6 +389,15 @@ test "a new setup that leaves out the approach keeps it, and other fields take t
     expect changed.int_at("setup.step") == 80 and changed.int_at("setup.min_stars") == 5
     expect vera.get("/telescopes/north/next").body
       == `{"action":"hold","position":10000,"moves":[10150,10000]}`
+  })
+}
+
+test "a trusted position has to be in reach from the approach that's kept" {
+  with_server(() => {
+    vera = log_in("vera")
+    expect vera.post("/telescopes", new_telescope("north", setup_with(:decreasing))).status() == 201
+    expect set_travel(vera, 9000, trusted: 8851).text_at("error") == "trusted_out_of_reach"
+    expect set_travel(vera, 9000, trusted: 0).text_at("setup.focuser.approach") == "decreasing"
   })
 }
 
@@ -642,6 +654,22 @@ test "a start that races with a lower limit either stops the change or keeps to 
     })
 
     expect (both[1].status(), both[0].int_at("next.position")) is (200, 5000) | (409, 10_000)
+  })
+}
+
+test "a setup that leaves out the approach doesn't undo a reversal that races with it" {
+  with_server(() => {
+    vera = log_in("vera")
+    expect vera.post("/telescopes", new_telescope("north")).status() == 201
+    bodies = [
+      "\{\"setup\":{usual_setup}}",
+      "\{\"setup\":{setup_with(:decreasing)},\"trusted\":{usual_focus}}",
+    ]
+
+    both =
+      simulate(only: [], () => tasks.map_index(2, i => vera.patch("/telescopes/north", bodies[i])))
+    expect both.map(reply => reply.status()) == [200, 200]
+    expect vera.get("/telescopes/north").text_at("setup.focuser.approach") == "decreasing"
   })
 }
 

@@ -24,6 +24,8 @@ pub fn of_refusal(refusal: Refusal) -> error.Error {
   match refusal {
     :trusted_out_of_reach =>
       error.bad_request("The trusted position and its run-up must be within the travel.", code)
+    :trusted_needed =>
+      error.bad_request("Reversing the approach needs a new trusted position.", code)
     :session_running => error.conflict("A session is running on this telescope.", code)
     :session_ended => error.conflict("That session has ended. Ask the telescope what's next.", code)
     :wrong_exposure =>

@@ -1,6 +1,6 @@
 // What an astronomer says about a telescope.
 import json { Json }
-import ./focuser { Focuser }
+import ./focuser { Approach, Focuser }
 import ./measurement { StarCount }
 import ./units { Percent, Steps, StepsPerDegree }
 
@@ -21,3 +21,7 @@ pub data Setup {
     "the travel must have room for the backlash and 8 steps"
 
 pub Setup is Json
+
+pub fn Setup.with_approach(self, approach: Approach) -> Setup {
+  Setup { ..self, focuser: Focuser { ..@focuser, approach } }
+}

@@ -103,7 +103,7 @@ test "a session's end decides what's trusted and learned, even if an astronomer 
   (focused, accepted) = observed(60)
   var unlearned = copy focused, untrusted = copy focused
   unlearned.forget()
-  untrusted.adjust(none, home)
+  untrusted.adjust(none, none, home)
 
   // A test can't make a controller's key, so the right ending gets as far as the rule about that.
   last_but_one = accepted.exposures.size - 1

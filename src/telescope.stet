@@ -1,5 +1,6 @@
 // One telescope, and every change that can be made to it. Nothing here knows about HTTP or storage.
 import server/store
+import ./focuser { Approach }
 import ./learning { History }
 import ./measurement { Measurement }
 import ./search { Plan, Reason }
@@ -7,7 +8,12 @@ import ./session { Session }
 import ./setup { Setup }
 import ./units { Celsius, Filter, Focus, Position, StepsPerDegree }
 
-pub type Refusal = trusted_out_of_reach | session_running | session_ended | wrong_exposure
+pub type Refusal =
+  | trusted_out_of_reach
+  | trusted_needed
+  | session_running
+  | session_ended
+  | wrong_exposure
 
 // `trusted` is the last focus that was accepted, or that an astronomer gave.
 pub type Telescope {
@@ -34,25 +40,41 @@ pub fn Telescope.new(setup: Setup, trusted: Focus) -> Telescope {
   Telescope { setup, trusted, history: History() }
 }
 
-// Replaces whichever of the two is given. A session relies on both, so none may be running.
-pub fn Telescope.adjust(edit self, new_setup: Setup?, new_trusted: Focus?) {
+// Replaces whichever of the three are given. A session relies on them all, so none may be running.
+// The approach in `new_setup` is ignored, since it may be just the default.
+pub fn Telescope.adjust(
+  edit self,
+  new_setup: Setup?,
+  new_approach: Approach?,
+  new_trusted: Focus?,
+) {
+  spec wanted =
+    (new_setup else old @setup).with_approach(new_approach else old @setup.focuser.approach)
   claim succeeds
     == (old @running is none
-      and (new_setup else old @setup).focuser.can_reach((new_trusted else old @trusted).position))
+      and (wanted.focuser.approach == old @setup.focuser.approach or new_trusted is not none)
+      and wanted.focuser.can_reach((new_trusted else old @trusted).position))
   claim if succeeds {
-    @setup == (new_setup else old @setup) and @trusted == (new_trusted else old @trusted)
+    @setup == wanted and @trusted == (new_trusted else old @trusted)
   }
 
-  // No position stays trusted once it's approached from the other side.
-  claim if @setup.focuser.approach != old @setup.focuser.approach { new_trusted == @trusted }
+  claim if fails { identical(self, old self) }
+
+  // The approach changes only if it's named, and no position stays trusted from the other side.
+  claim if @setup.focuser.approach != old @setup.focuser.approach {
+    new_approach == @setup.focuser.approach and new_trusted == @trusted
+  }
 
   if @running is not none { fail Refusal.session_running }
-  (setup, trusted) = (new_setup else @setup, new_trusted else @trusted)
-  if not setup.focuser.can_reach(trusted.position) { fail Refusal.trusted_out_of_reach }
 
   // Coming from the other side shifts every position by the gears' slack.
-  is_reversed = setup.focuser.approach != @setup.focuser.approach
-  if new_trusted is not none or is_reversed { @history.begin_era() }
+  approach = new_approach else @setup.focuser.approach
+  if approach != @setup.focuser.approach and new_trusted is none { fail Refusal.trusted_needed }
+
+  (setup, trusted) = ((new_setup else @setup).with_approach(approach), new_trusted else @trusted)
+  if not setup.focuser.can_reach(trusted.position) { fail Refusal.trusted_out_of_reach }
+
+  if new_trusted is not none { @history.begin_era() }
   @setup = setup
   @trusted = trusted
 }

@@ -128,14 +128,7 @@ test "a predicted start that's out of reach becomes the nearest that isn't" {
 test "a shift that an astronomer knows of isn't taken for drift" {
   var telescope = Telescope(usual, home), sky = Sky { focus: 10_000.0 }
   _ = telescope.focus(edit sky)
-  if each(true, false) {
-    telescope.adjust(none, Focus { ..home, position: 10_200 })
-  } else {
-    telescope.adjust(
-      Setup { ..usual, focuser: Focuser { ..usual.focuser, approach: :decreasing } },
-      none,
-    )
-  }
+  telescope.adjust(none, each(none, some(Approach.decreasing)), Focus { ..home, position: 10_200 })
 
   sky = Sky { focus: 10_200.0, temperature: 5.0 }
   expect telescope.focus(edit sky).status is :focused(_) and telescope.steps_per_degree() == 0

@@ -53,13 +53,23 @@ fn register(caller: SignedIn<Text>, request: Request, new: NewTelescope) -> Resp
 
 data Adjustment is Json { setup: Setup?, trusted: SentFocus? }
 
-fn adjust(caller: SignedIn<Text>, request: Request, name: Str, change: Adjustment) -> Response {
+// `change` has a default for each field that was left out, so only `body` shows whether an approach
+// was named.
+fn adjust(
+  caller: SignedIn<Text>,
+  request: Request,
+  name: Str,
+  body: http.Later<json.Doc>,
+  change: Adjustment,
+) -> Response {
   allowed = access.allow(caller, name)
+  names_approach = body.read().at("setup").at("focuser").at("approach").has_value()
+  approach = if names_approach { change.setup?.focuser.approach } else { none }
   trusted = change.trusted.map(sent => sent.rounded())
   database.write(request, caller, (state, tx) => {
     access.require_astronomer(tx)
     var telescope = allowed.telescope(state)
-    telescope.adjust(change.setup, trusted) catch e { fail replies.of_refusal(e) }
+    telescope.adjust(change.setup, approach, trusted) catch e { fail replies.of_refusal(e) }
     state.telescopes.put(name, telescope)
     http.json_of(200, replies.of_telescope(name, telescope))
   })
