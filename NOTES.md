@@ -6,28 +6,6 @@
   comparisons, and those can outvote the others until there are five. A slip late in a session can do
   a little of the same: in trials with focuses 2 °C apart, it moved a rate of 50 by up to 14. Waiting
   for five comparisons would cover both, but the owner asked for three.
-- **Which position is "the last trusted" one after a change of filter?** We take the words
-  literally: it's the telescope's latest accepted focus, or the one that an astronomer has set
-  since, with no correction for filter or temperature. So a failed session in another filter returns
-  to a position that was measured, but may be out of focus for that filter.
-- **Who uses the service?** We assume one observatory. Its astronomers all see and manage every
-  telescope, and each controller reaches only its own.
-- **What's a valid measurement?** The spec gives no thresholds. README.md has ours, and they've
-  only been tried on simulated telescopes. A focuser that reads one step from where it was sent
-  can never be focused. Hot pixels that are reported as stars count as valid, and can lead a sweep
-  away until it fails.
-- **How sharp must a confirmed focus be?** It's only compared with the sweep's smallest point, which
-  cooling or gusts may have swollen too. On rough simulated nights, 6% of accepted focuses left
-  stars over 10% too large while the rate was unknown, and 1% once it was known. The worst seen was
-  46%. Comparing with the smallest single reading would accept fewer of those, and fail more often.
-- **Is one direct change of filter enough to learn from?** One direct change between two filters
-  outweighs any number by way of a third. So if the focus slips just then, sessions start far off
-  until more focuses outvote it, or the learning is deleted.
-- **Should new limits wait for the controller?** Moves that it was sent before a change may be past
-  them, and the service can't call those back. So stop the controller before narrowing the travel.
-- **Should a controller's key end when the astronomer who made it is removed?** It keeps working, so
-  that the telescope doesn't stop. But anyone who kept a copy can run sessions, and so move the
-  trusted position, until the key is replaced.
 
 ## Rules that must always hold
 1. My focuser is never sent past its travel limits, not even to take up slack.
@@ -49,6 +27,19 @@
 11. My focuser's approach changes only when I name the new one and give a trusted position with it.
 
 ## Other rules
+- The last trusted position is the telescope's latest accepted focus, or the one that an astronomer
+  has set since, with no correction for filter or temperature. So a failed session in another filter
+  returns to a position that was measured, but may be out of focus for that filter.
+- There's one observatory. Its astronomers all see and manage every telescope, and each controller
+  reaches only its own.
+- A measurement is valid by the thresholds in README.md. So a focuser that reads one step from where
+  it was sent can never be focused. Hot pixels that are reported as stars count as valid, and can
+  lead a sweep away until it fails.
+- A confirmation is compared only with the sweep's smallest point, which cooling or gusts may have
+  swollen too. On rough simulated nights, 6% of accepted focuses left stars over 10% too large while
+  the rate was unknown, and 1% once it was known. The worst seen was 46%.
+- New limits don't wait for the controller. Moves that it was sent before a change may be past them,
+  so stop the controller before narrowing the travel.
 - The `backlash` steps at the end of the travel that the motor comes from can't be measured or
   trusted, since the run-up wouldn't fit. The rest has to be at least eight of `step` long.
 - A telescope's name has up to 64 lower-case letters, digits and hyphens. It can't be renamed or
@@ -76,6 +67,8 @@
 - `is_rate_learned` is false whenever the setup's `steps_per_degree` is the one in use. That goes by
   the setup and the comparisons as they are now, so entering a rate sets aside one that was learned
   from fewer than three.
+- One direct change between two filters outweighs any number by way of a third. So if the focus
+  slips just then, sessions start far off until more focuses outvote it, or the learning is deleted.
 - Setting the trusted position by hand keeps what has been learned, but no focus from before is
   compared with one from after.
 - A PATCH that reverses the approach without `trusted` gets `trusted_needed`, even if the old

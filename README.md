@@ -39,6 +39,10 @@ or back to the last trusted position. A report that got no reply can be sent aga
 start that had an `Idempotency-Key`. Either is told what to do now. After a restart or a 409, the
 controller should ask `GET …/next`. test/night.py has a whole controller.
 
+A controller's key outlives the astronomer who made it, so that the telescope doesn't stop. Anyone
+who kept a copy can still run sessions, and so move the trusted position. So when you remove an
+astronomer, replace the controllers' keys.
+
 ## Routes
 
 | Route | Who | What it does |
