@@ -1,11 +1,7 @@
 # Notes
 
 ## Open questions about the spec
-- **Should an entered rate also outlast one wrong focus?** Rule 10 takes a slip to be a shift that
-  lasts. A focus that's wrong just once, as when the mirror slips and comes back, is in two
-  comparisons, and those can outvote the others until there are five. A slip late in a session can do
-  a little of the same: in trials with focuses 2 °C apart, it moved a rate of 50 by up to 14. Waiting
-  for five comparisons would cover both, but the owner asked for three.
+None.
 
 ## Rules that must always hold
 1. My focuser is never sent past its travel limits, not even to take up slack.
@@ -25,6 +21,12 @@
    direction.
 10. If I have entered a rate, no one slip of the focus can spoil the rate that is used.
 11. My focuser's approach changes only when I name the new one and give a trusted position with it.
+12. Errors never pile up. After any number of corrections, the held position is less than a fifth of
+    `step` from the latest estimate, unless that reply said `temperature_jump`.
+13. A correction is never taken for a focus. It changes nothing that's trusted or learned, and a
+    failed session returns to the trusted position, never a corrected one.
+14. A correction never sends my focuser past its travel limits, and always arrives from the usual
+    direction.
 
 ## Other rules
 - The last trusted position is the telescope's latest accepted focus, or the one that an astronomer
@@ -44,8 +46,8 @@
   trusted, since the run-up wouldn't fit. The rest has to be at least eight of `step` long.
 - A telescope's name has up to 64 lower-case letters, digits and hyphens. It can't be renamed or
   removed, and its sessions are kept for good.
-- A filter is any name of up to 32 bytes, and case matters. One with no known offset starts where
-  the trusted filter would.
+- A filter is any name of up to 32 bytes, and case matters. One with no known offset starts, or is
+  corrected to, where the trusted filter would.
 - Sizes are rounded to thousandths, and temperatures (−100 to 100 °C) to hundredths. Only each
   exposure's count, median and spread are kept, and a report that matches a recorded one in those,
   its position and its temperature counts as sent again.
@@ -64,14 +66,31 @@
   that are 2 °C apart, and an offset needs two in a row in different filters.
 - The rate is the median of comparisons that don't overlap in time. So once there are three good
   ones, no one slip or wrong focus can outvote them.
+- An entered rate gives way to any three comparisons, which is a limit of rule 10: that takes a slip
+  to be a shift that lasts. A focus that's wrong just once, as when the mirror slips and comes back,
+  is in two comparisons, and those can outvote the others until there are five. A slip late in a
+  session can do a little of the same: in trials with focuses 2 °C apart, it moved a rate of 50 by up
+  to 14.
 - `is_rate_learned` is false whenever the setup's `steps_per_degree` is the one in use. That goes by
   the setup and the comparisons as they are now, so entering a rate sets aside one that was learned
   from fewer than three.
-- One direct change between two filters outweighs any number by way of a third. So if the focus
-  slips just then, sessions start far off until more focuses outvote it, or the learning is deleted.
+- Where no entered offset applies, one direct change between two filters outweighs any number by way
+  of a third. So if the focus slips just then, starts and corrections are far off until more focuses
+  outvote it, or the learning is deleted.
+- An entered offset gives way to three direct changes among the last 500 focuses, even ones from
+  before it was entered, and comes back if there are fewer again. One wrong focus can be in two of
+  the three.
 - Setting the trusted position by hand keeps what has been learned, but no focus from before is
   compared with one from after.
 - A PATCH that reverses the approach without `trusted` gets `trusted_needed`, even if the old
   position would also be out of reach. The `trusted` that's sent may be the same as the old one.
 - A predicted start that's out of reach becomes the nearest position that isn't.
+- Any PATCH that gets 200 ends a correction, even one that changes nothing. A request that's refused
+  doesn't, and nor does a start, a report or a cancel that's sent again. The `next` of such a repeat
+  holds the corrected position, even if its session failed.
+- A correction ignores an `Idempotency-Key`, and is worked out afresh each time. If another change
+  comes between saving it and answering, its `next` is what's held after that one, or it gets 409 if
+  a session is running by then.
+- Every reason to refocus is given even when the focuser stays put, so `out_of_reach` can come with
+  `temperature_jump`. A trusted focus that was saved before its age was kept counts as old.
 - If two astronomers replace a controller's key at once, one of them may get 409.
