@@ -82,6 +82,16 @@ pub fn History.offsets(self, base: Filter, rate: StepsPerDegree) -> Map<Text, In
   }
 }
 
+// Counts the direct changes between `base` and each other filter, in either direction.
+pub fn History.change_counts(self, base: Filter) -> Map<Text, Int> {
+  var counts = Map<Text, Int>()
+  for change in @filter_changes(rate: 0) {
+    if change.from == base { counts.increment(change.to) }
+  }
+
+  counts
+}
+
 data FilterChange { from: Filter, to: Filter, steps: Int }
 
 // Lists each change of filter in both directions, with the drift taken out.

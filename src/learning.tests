@@ -47,6 +47,13 @@ test "nothing is learned across work on the telescope, and nothing is forgotten"
   expect history.offsets("R", 0) == Map.of_pairs([("R", 0), ("B", 300), ("V", 100)])
 }
 
+test "changes of filter are counted in either direction, but not across work on the telescope" {
+  var history = history_of([("R", 9, 0), ("B", 9, 0), ("B", 9, 0), ("R", 9, 0), ("V", 9, 0)])
+  history.begin_era()
+  history.add_all([("R", 9, 0), ("B", 9, 0), ("I", 9, 0)])
+  expect history.change_counts("R") == Map.of_pairs([("B", 3), ("V", 1)])
+}
+
 test "the oldest focus is dropped after 500" {
   var history = history_of([("B", 12, 5300)])
   for _ in 0..499 { history.add_all([("R", 12, 5000)]) }

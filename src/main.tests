@@ -595,6 +595,77 @@ test "the rate that an astronomer entered is used until there are three comparis
   })
 }
 
+const known_offsets: Str = `{"R":0,"V":100,"Ha":1600}`
+
+// The usual setup with a rate of 50, these offsets and any `more` fields.
+fn known_setup(offsets: Str = known_offsets, more: Str = "") -> Text {
+  usual_setup.replace("100", "100,\"steps_per_degree\":50,\"filter_offsets\":{offsets}{more}")
+}
+
+// Registers "north", and returns its controller.
+fn install_with(astronomer: TestClient, setup: Str, trusted: Str = usual_focus) -> TestClient {
+  expect astronomer.post("/telescopes", new_telescope("north", setup, trusted)).status() == 201
+  new_controller(astronomer, "north")
+}
+
+fn set_setup(astronomer: TestClient, setup: Str) -> Reply {
+  astronomer.patch("/telescopes/north", "\{\"setup\":{setup}}")
+}
+
+fn shown_offsets(client: TestClient) -> Text {
+  client.get("/telescopes/north/learning").json_at("filter_offsets")
+}
+
+test "entered offsets are used until three changes have been learned, and outlast the learning" {
+  with_server(() => {
+    vera = log_in("vera")
+    north = install_with(vera, known_setup())
+    for (filter, first, focus, offsets) in [
+      ("R", 10_000, 10_000, `{"R":0,"V":100,"Ha":1600}`),
+      ("Ha", 11_600, 11_700, `{"Ha":0,"R":-1600,"V":-1500}`),
+      ("R", 10_100, 10_000, `{"R":0,"Ha":1600,"V":100}`),
+      ("Ha", 11_600, 11_700, `{"Ha":0,"R":-1700,"V":-1500}`),
+    ] {
+      asked = positions(focus_at(north, focus, 12.0, filter))
+      expect asked.first() == first and asked.last() == focus
+      expect shown_offsets(vera) == offsets
+    }
+
+    expect vera.delete("/telescopes/north/learning").status() == 204
+    expect shown_offsets(vera) == `{"Ha":0,"R":-1600,"V":-1500}`
+  })
+}
+
+fn offsets_for(filters: Size) -> Text {
+  json.encode(Map.of_pairs(List.filled_by(filters, i => ("F{i}", i))))
+}
+
+test "offsets outside their limits are refused, and change nothing" {
+  with_server(() => {
+    vera = log_in("vera")
+    registered = vera.post("/telescopes", new_telescope("north"))
+    expect registered.json_at("setup.filter_offsets") == "\{}"
+    for offsets in [
+      offsets_for(33),
+      `{"V":1.5}`,
+      `{"V":1000000001}`,
+      `{"V":-1000000001}`,
+      `{"":0}`,
+      `{"a filter with too long a name....":0}`,
+    ] {
+      expect set_setup(vera, known_setup(offsets)).status() == 400
+      expect vera.post("/telescopes", new_telescope("south", known_setup(offsets))).status() == 400
+    }
+
+    expect vera.get("/telescopes/north").body == registered.body
+    for offsets in [offsets_for(32), `{"R":-1000000000,"V":1000000000}`] {
+      expect set_setup(vera, known_setup(offsets)).json_at("setup.filter_offsets") == offsets
+    }
+
+    expect shown_offsets(vera) == `{"R":0,"V":2000000000}`
+  })
+}
+
 test "of two starts or two reports at once, one is taken" {
   with_server(() => {
     north = install(log_in("vera"), "north")

@@ -2,13 +2,17 @@
 import json { Json }
 import ./focuser { Approach, Focuser }
 import ./measurement { StarCount }
-import ./units { Percent, Steps, StepsPerDegree }
+import ./units { Filter, Percent, Steps, StepsPerDegree }
 
 // A session that starts in focus on a clear night takes 11 exposures.
 pub type ExposureLimit = Int where 11 <= it <= 200
 
-// `step` is the distance between the positions that a session measures. `steps_per_degree` is used
-// until the rate has been learned.
+// How many steps each filter's focus is from any common zero.
+pub type Offset = Int where -1_000_000_000 <= it <= 1_000_000_000
+pub type FilterOffsets = Map<Filter, Offset> where it.size <= 32, "must have at most 32 filters"
+
+// `step` is the distance between the positions that a session measures. `steps_per_degree` and
+// `filter_offsets` are used until they have been learned.
 pub data Setup {
   focuser: Focuser,
   step: Steps,
@@ -16,6 +20,7 @@ pub data Setup {
   tolerance_percent: Percent = 10,
   max_exposures: ExposureLimit = 60,
   steps_per_degree: StepsPerDegree = 0,
+  filter_offsets: FilterOffsets = Map(),
 }
   where 8 * step <= focuser.highest() - focuser.lowest(),
     "the travel must have room for the backlash and 8 steps"

@@ -95,11 +95,25 @@ pub fn Telescope.steps_per_degree(self) -> StepsPerDegree {
   @learned_rate() else @setup.steps_per_degree
 }
 
-// Starts from the trusted focus, corrected by what has been learned. A filter whose offset isn't
-// known yet is taken to focus where the last one did.
+// How many steps each filter's focus is from the trusted filter's. Like an entered rate, a pair's
+// entered offset gives way only to three changes between them. What's learned is worked out first,
+// so that it never goes by way of an entered offset.
+pub fn Telescope.offsets(self, rate: StepsPerDegree) -> Map<Text, Int> {
+  var offsets = @history.offsets(@trusted.filter, rate)
+  zero = @setup.filter_offsets.get(@trusted.filter) else return offsets
+  changes = @history.change_counts(@trusted.filter)
+  for filter, entered in @setup.filter_offsets {
+    if (changes.get(filter) else 0) < 3 { offsets[filter] = entered - zero }
+  }
+
+  offsets
+}
+
+// Starts from the trusted focus, corrected for the filter and the temperature. A filter whose
+// offset isn't known yet is taken to focus where the last one did.
 fn Telescope.plan(self, filter: Filter, temperature: Celsius) -> Plan {
   rate = @steps_per_degree()
-  offset = @history.offsets(@trusted.filter, rate).get(filter) else 0
+  offset = @offsets(rate).get(filter) else 0
   predicted = @trusted.position + offset + units.drift(rate, @trusted.temperature, temperature)
   start = @setup.focuser.nearest_in_reach(predicted)
   Plan { setup: @setup, start, temperature, steps_per_degree: rate }

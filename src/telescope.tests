@@ -119,6 +119,42 @@ test "if a rate was entered, sessions use that or the true one, whenever the foc
   expect telescope.plan("0", 12).steps_per_degree == Rate(rate)
 }
 
+// Each entered offset is wrong by a different amount, so the answer shows where it came from.
+test "an entered offset is used until three direct changes, and never in a chain" (
+  is_listed: [Bool; 4],
+  visits: List<u8>,
+) {
+  var setup = usual
+  for which in 0..4 {
+    if is_listed[which] { setup.filter_offsets["{which}"] = 107 * which - 5000 }
+  }
+
+  var telescope = Telescope(setup, home), seen = List<Int>()
+  for visit in visits.first_items(40) {
+    base = Int(visit % 4)
+    seen.push(base)
+    telescope.trusted = Focus { position: 10_000 + 100 * base, filter: "{base}", temperature: 12 }
+    telescope.history.add(telescope.trusted)
+    for wanted in 0..4 {
+      var changes = 0
+      for i in 1..seen.size {
+        if [(base, wanted), (wanted, base)].has((seen[i - 1], seen[i])) { changes += 1 }
+      }
+
+      offset = if is_listed[base] and is_listed[wanted] and changes < 3 {
+        some(107 * (wanted - base))
+      } else if seen.has(wanted) {
+        some(100 * (wanted - base))
+      } else {
+        none
+      }
+
+      expect telescope.offsets(0).get("{wanted}") == offset
+      expect telescope.plan("{wanted}", 12).start == telescope.trusted.position + (offset else 0)
+    }
+  }
+}
+
 test "a predicted start that's out of reach becomes the nearest that isn't" {
   var telescope = Telescope(Setup { ..usual, steps_per_degree: 1000 }, home)
   (temperature, start) = each((Degrees(11), 9000), (Degrees(-20), 150), (Degrees(40), 20_000))

@@ -110,7 +110,7 @@ fn show_learning(caller: SignedIn<Text>, request: Request, name: Str) -> Learnin
       steps_per_degree: rate,
       is_rate_learned: telescope.learned_rate() is not none,
       relative_to: telescope.trusted.filter,
-      filter_offsets: telescope.history.offsets(telescope.trusted.filter, rate),
+      filter_offsets: telescope.offsets(rate),
     }
   })
 }
