@@ -631,8 +631,10 @@ test "entered offsets are used until three changes have been learned, and outlas
       expect shown_offsets(vera) == offsets
     }
 
+    expect corrected(north, "R", 12.0) == 10_000
     expect vera.delete("/telescopes/north/learning").status() == 204
     expect shown_offsets(vera) == `{"Ha":0,"R":-1600,"V":-1500}`
+    expect held(north) == 11_700 and corrected(north, "R", 12.0) == 10_100
   })
 }
 
@@ -663,6 +665,112 @@ test "offsets outside their limits are refused, and change nothing" {
     }
 
     expect shown_offsets(vera) == `{"R":0,"V":2000000000}`
+  })
+}
+
+fn correct(controller: TestClient, filter: Str, temperature: F64, name: Str = "north") -> Reply {
+  conditions = json.object().put("filter", filter).put("temperature", temperature).finish()
+  controller.put("/telescopes/{name}/correction", conditions)
+}
+
+fn held(client: TestClient) -> Int {
+  next = client.get("/telescopes/north/next")
+  expect next.text_at("action") == "hold"
+  next.int_at("position")
+}
+
+// Asks for a correction, and returns the position that it holds.
+fn corrected(controller: TestClient, filter: Str, temperature: F64) -> Int {
+  reply = correct(controller, filter, temperature)
+  expect reply.json_at("next") == controller.get("/telescopes/north/next").body
+  held(controller)
+}
+
+test "small corrections are put off until they add up, and none is taken for a focus" {
+  with_server(() => {
+    vera = log_in("vera")
+    north = install_with(vera, known_setup())
+    before = vera.get("/telescopes/north").body
+    for (temperature, position) in [(11.8, 10_000), (11.7, 10_000), (11.6, 9980), (11.3, 9980)] {
+      expect corrected(north, "R", temperature) == position
+    }
+
+    colder = correct(north, "R", 10.0)
+    expect colder.json_at("next") == `{"action":"hold","position":9900,"moves":[9750,9900]}`
+    expect correct(north, "R", 10.0).body == colder.body
+
+    power_loss()
+    start([])
+    expect held(north) == 9900
+    expect vera.get("/telescopes/north").body == before
+    expect vera.get("/telescopes/north/learning").int_at("focuses") == 0
+  })
+}
+
+test "a correction follows the filter, but not a temperature that has jumped" {
+  with_server(() => {
+    north = install_with(log_in("vera"), known_setup())
+    expect corrected(north, "V", 11.0) == 10_050
+    expect corrected(north, "OIII", 11.0) == 9950
+    expect corrected(north, "V", 22.01) == 9950
+    expect corrected(north, "V", 22.0) == 10_600
+    expect corrected(north, "V", 1.99) == 10_600
+    expect corrected(north, "V", 2.0) == 9600
+  })
+}
+
+test "a correction that's out of reach holds the nearest position that isn't" {
+  (approach, moves) = each(("increasing", "[19850,20000]"), ("decreasing", "[20000,19850]"))
+  with_server(() => {
+    setup = known_setup().replace("150", "150,\"approach\":\"{approach}\"")
+    north = install_with(log_in("vera"), setup, usual_focus.replace("10000", "19000"))
+    reply = correct(north, "Ha", 12.0)
+    expect reply.json_at("next.moves") == moves
+    expect reply.int_at("next.position") == reply.int_at("next.moves.1")
+  })
+}
+
+test "a session's start or an accepted PATCH ends a correction" {
+  with_server(() => {
+    vera = log_in("vera")
+    north = install_with(vera, known_setup())
+    expect corrected(north, "V", 11.0) == 10_050
+    started = start_session(north, "north", "V", 11.0)
+    expect started.int_at("next.position") == 10_050
+    refused = correct(north, "V", 11.0)
+    expect refused.status() == 409 and refused.text_at("error") == "session_running"
+    expect cancel(north, started).int_at("next.position") == 10_000 and held(north) == 10_000
+
+    expect corrected(north, "V", 11.0) == 10_050
+    expect set_setup(vera, known_setup().replace("20000", "9000")).status() == 400
+    expect held(north) == 10_050
+    expect set_setup(vera, known_setup().replace("20000", "10020")).status() == 200
+    expect held(north) == 10_000
+  })
+}
+
+test "corrections never chain an entered offset with a learned one" {
+  with_server(() => {
+    north = install_with(log_in("vera"), known_setup(`{"V":100,"Ha":1600}`))
+    expect corrected(north, "V", 12.0) == 10_000
+    _ = focus_at(north, 10_000, 12.0)
+    _ = focus_at(north, 10_100, 12.0, "V")
+    expect corrected(north, "R", 12.0) == 10_000
+    expect corrected(north, "Ha", 12.0) == 11_600
+    _ = focus_at(north, 10_000, 12.0)
+    expect corrected(north, "Ha", 12.0) == 10_000
+  })
+}
+
+test "only a telescope's own controller corrects it, and only with a possible temperature" {
+  with_server(() => {
+    vera = log_in("vera")
+    (north, south) = (install_with(vera, known_setup()), install(vera, "south"))
+    expect corrected(north, "V", 11.0) == 10_050
+    expect correct(vera, "Ha", 12.0).status() == 401
+    expect correct(south, "Ha", 12.0).status() == 404
+    expect correct(north, "Ha", -127.0).status() == 400
+    expect held(north) == 10_050
   })
 }
 
@@ -1001,6 +1109,7 @@ fn set_up_telescope(name: Str) -> Customer {
   expect vera.post("/telescopes", new_telescope(name, trusted: trusted)).status() == 201
   controller = new_controller(vera, name)
   expect vera.patch("/telescopes/{name}", "\{\"trusted\":{trusted}}").status() == 200
+  expect correct(controller, "{name}-red", 11.0, name).status() == 200
   var sky = Sky { focus: 10_000.0 }
   _ = finish(controller, start_session(controller, name, "{name}-red"), edit sky, name)
   id = start_session(controller, name, "{name}-green").text_at("session.id")

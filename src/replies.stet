@@ -62,7 +62,7 @@ pub fn of_next(telescope: Telescope) -> Next {
   }
 
   claim if telescope.running is none {
-    result is :hold(next) and next.position == telescope.trusted.position
+    result is :hold(next) and next.position == (telescope.corrected else telescope.trusted.position)
   }
 
   claim if telescope.running is some(session) and session.status is :running(request) {

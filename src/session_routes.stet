@@ -1,4 +1,5 @@
-// The routes by which a controller runs a session, and astronomers see how it went.
+// The routes by which a controller runs a session or corrects the focus between two, and
+// astronomers see how it went.
 import json { Json }
 import server/http { Created, Request, SignedIn }
 import server/jobs
@@ -14,6 +15,7 @@ import ./units { Filter, SentCelsius }
 pub fn add_routes(edit router: http.Router<Text>) {
   router.with(access.controllers, group => {
     group.write("POST /telescopes/:name/sessions", start)
+    group.write("PUT /telescopes/:name/correction", correct)
 
     // There's room for the most stars that a report may have, each written in full.
     group.with(http.Options { max_body: 512 << 10 }, reports => {
@@ -33,7 +35,7 @@ pub fn add_routes(edit router: http.Router<Text>) {
   )
 }
 
-data NewSession is Json { filter: Filter, temperature: SentCelsius }
+data Conditions is Json { filter: Filter, temperature: SentCelsius }
 
 // All that's saved for a start's idempotency key. A whole reply would go out of date, and could
 // then send the focuser past limits that have changed since.
@@ -45,7 +47,7 @@ fn start(
   caller: SignedIn<Text>,
   request: Request,
   name: Str,
-  new: NewSession,
+  new: Conditions,
 ) -> Created<Progress> {
   allowed = access.allow(caller, name)
   saved = database.write(request, caller, (state, tx) => {
@@ -108,6 +110,28 @@ fn cancel(caller: SignedIn<Text>, request: Request, name: Str, id: Str) -> Progr
 fn progress(request: Request, allowed: Allowed, id: Str) -> Progress {
   database.read(request, state => {
     replies.of_progress(allowed.telescope(state), allowed.session(state, id))
+  })
+}
+
+data Correction is Json { next: Next }
+
+// A correction can safely be made twice, so it needs no idempotency key.
+fn correct(caller: SignedIn<Text>, request: Request, name: Str, sent: Conditions) -> Correction {
+  allowed = access.allow(caller, name)
+  temperature = units.to_celsius(sent.temperature)
+  database.change(caller, (state, tx) => {
+    allowed.require_controller(tx)
+    var telescope = allowed.telescope(state)
+    telescope.correct(sent.filter, temperature) catch e { fail replies.of_refusal(e) }
+    state.telescopes.put(name, telescope)
+  })
+
+  database.read(request, state => {
+    telescope = allowed.telescope(state)
+
+    // A session that has started since has ended the correction, as if it had come first.
+    if telescope.running is not none { fail replies.of_refusal(:session_running) }
+    Correction { next: replies.of_next(telescope) }
   })
 }
 

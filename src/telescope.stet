@@ -6,7 +6,7 @@ import ./measurement { Measurement }
 import ./search { Plan, Reason }
 import ./session { Session }
 import ./setup { Setup }
-import ./units { Celsius, Filter, Focus, Position, StepsPerDegree }
+import ./units { Celsius, Degrees, Filter, Focus, Position, StepsPerDegree }
 
 pub type Refusal =
   | trusted_out_of_reach
@@ -15,12 +15,14 @@ pub type Refusal =
   | session_ended
   | wrong_exposure
 
-// `trusted` is the last focus that was accepted, or that an astronomer gave.
+// `trusted` is the last focus that was accepted, or that an astronomer gave. `corrected` is
+// where corrections have moved the focuser since, which was never measured.
 pub type Telescope {
   pub readonly setup: Setup,
   pub readonly trusted: Focus,
   pub readonly running: Session? = none,
   pub readonly history: History,
+  pub readonly corrected: Position? = none,
 }
   // There's always somewhere to return to, and it doesn't change under a running session.
   claim @setup.focuser.can_reach(@trusted.position)
@@ -28,12 +30,15 @@ pub type Telescope {
     session.status is :running(_) and session.plan.setup == @setup and session.fallback == @trusted
   }
 
+  // A correction is in reach, and none is left for a session to return to.
+  claim if @corrected is some(position) { @setup.focuser.can_reach(position) and @running is none }
+
 pub Telescope is store.Row
 
 pub fn Telescope.new(setup: Setup, trusted: Focus) -> Telescope {
   claim succeeds == setup.focuser.can_reach(trusted.position)
   claim if succeeds {
-    result.setup == setup and result.trusted == trusted and result.running is none
+    result.setup == setup and result.trusted == trusted and result.holds_trusted()
   }
 
   if not setup.focuser.can_reach(trusted.position) { fail Refusal.trusted_out_of_reach }
@@ -55,7 +60,7 @@ pub fn Telescope.adjust(
       and (wanted.focuser.approach == old @setup.focuser.approach or new_trusted is not none)
       and wanted.focuser.can_reach((new_trusted else old @trusted).position))
   claim if succeeds {
-    @setup == wanted and @trusted == (new_trusted else old @trusted)
+    @setup == wanted and @trusted == (new_trusted else old @trusted) and @holds_trusted()
   }
 
   claim if fails { identical(self, old self) }
@@ -77,12 +82,15 @@ pub fn Telescope.adjust(
   if new_trusted is not none { @history.begin_era() }
   @setup = setup
   @trusted = trusted
+  @corrected = none
 }
 
 pub fn Telescope.forget(edit self) {
-  claim @history.size() == 0 and identical(self, Telescope { ..old self, history: @history })
+  claim @history.size() == 0
+    and identical(self, Telescope { ..old self, history: @history, corrected: none })
 
   @history = History()
+  @corrected = none
 }
 
 // A rate that an astronomer entered gives way only to three comparisons, the fewest that can
@@ -121,10 +129,29 @@ fn Telescope.plan(self, filter: Filter, temperature: Celsius) -> Plan {
 
 // Where the focuser should be now.
 pub fn Telescope.target(self) -> Position {
-  if @running?.status is some(:running(request)) { request.position } else { @trusted.position }
+  if @running?.status is some(:running(request)) { return request.position }
+  @corrected else @trusted.position
 }
 
+spec fn Telescope.holds_trusted(self) -> Bool { @running is none and @corrected is none }
+
 pub fn Telescope.moves(self) -> [Position; 2] { @setup.focuser.moves_to(@target()) }
+
+// A temperature that's farther than this from the trusted focus's may come from a failed sensor.
+const max_believable_change: Degrees = 10
+
+// Moves the focuser to where a session would start, without taking that for a focus. Every move
+// costs a run-up, so a small one is put off. It isn't lost, since the next estimate comes from the
+// trusted focus too.
+pub fn Telescope.correct(edit self, filter: Filter, temperature: Celsius) {
+  claim fails == (old @running is not none)
+  claim identical(self, Telescope { ..old self, corrected: @corrected })
+
+  if @running is not none { fail Refusal.session_running }
+  estimate = @plan(filter, temperature).start
+  has_jumped = (temperature - @trusted.temperature).abs() > max_believable_change
+  if not has_jumped and 5 * (estimate - @target()).abs() >= @setup.step { @corrected = estimate }
+}
 
 pub fn Telescope.start(
   edit self,
@@ -138,6 +165,7 @@ pub fn Telescope.start(
 
   if @running is not none { fail Refusal.session_running }
   started = Session(id, filter, @plan(filter, temperature), @trusted, now)
+  @corrected = none
   @running = started
   started
 }

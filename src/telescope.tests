@@ -2,7 +2,7 @@ import random
 import ./focuser { Approach, Focuser }
 import ./measurement { Report }
 import ./sky { Sky }
-import ./units { Degrees, Percent, Rate }
+import ./units { Percent, Rate }
 
 const usual = Setup {
   focuser: Focuser { min_position: 0, max_position: 20_000, backlash: 150 },
