@@ -631,10 +631,10 @@ test "entered offsets are used until three changes have been learned, and outlas
       expect shown_offsets(vera) == offsets
     }
 
-    expect corrected(north, "R", 12.0) == 10_000
+    expect corrected(north, "R", 12.0) == (10_000, "[]")
     expect vera.delete("/telescopes/north/learning").status() == 204
     expect shown_offsets(vera) == `{"Ha":0,"R":-1600,"V":-1500}`
-    expect held(north) == 11_700 and corrected(north, "R", 12.0) == 10_100
+    expect held(north) == 11_700 and corrected(north, "R", 12.0) == (10_100, "[]")
   })
 }
 
@@ -679,11 +679,11 @@ fn held(client: TestClient) -> Int {
   next.int_at("position")
 }
 
-// Asks for a correction, and returns the position that it holds.
-fn corrected(controller: TestClient, filter: Str, temperature: F64) -> Int {
+// Asks for a correction, and returns the position that it holds and its reasons to refocus.
+fn corrected(controller: TestClient, filter: Str, temperature: F64) -> (Int, Text) {
   reply = correct(controller, filter, temperature)
   expect reply.json_at("next") == controller.get("/telescopes/north/next").body
-  held(controller)
+  (held(controller), reply.json_at("refocus"))
 }
 
 test "small corrections are put off until they add up, and none is taken for a focus" {
@@ -692,11 +692,12 @@ test "small corrections are put off until they add up, and none is taken for a f
     north = install_with(vera, known_setup())
     before = vera.get("/telescopes/north").body
     for (temperature, position) in [(11.8, 10_000), (11.7, 10_000), (11.6, 9980), (11.3, 9980)] {
-      expect corrected(north, "R", temperature) == position
+      expect corrected(north, "R", temperature) == (position, "[]")
     }
 
     colder = correct(north, "R", 10.0)
     expect colder.json_at("next") == `{"action":"hold","position":9900,"moves":[9750,9900]}`
+    expect colder.json_at("refocus") == `["temperature"]`
     expect correct(north, "R", 10.0).body == colder.body
 
     power_loss()
@@ -710,12 +711,12 @@ test "small corrections are put off until they add up, and none is taken for a f
 test "a correction follows the filter, but not a temperature that has jumped" {
   with_server(() => {
     north = install_with(log_in("vera"), known_setup())
-    expect corrected(north, "V", 11.0) == 10_050
-    expect corrected(north, "OIII", 11.0) == 9950
-    expect corrected(north, "V", 22.01) == 9950
-    expect corrected(north, "V", 22.0) == 10_600
-    expect corrected(north, "V", 1.99) == 10_600
-    expect corrected(north, "V", 2.0) == 9600
+    expect corrected(north, "V", 11.0) == (10_050, "[]")
+    expect corrected(north, "OIII", 11.0) == (9950, `["unknown_filter"]`)
+    expect corrected(north, "V", 22.01) == (9950, `["temperature_jump","temperature"]`)
+    expect corrected(north, "V", 22.0) == (10_600, `["temperature"]`)
+    expect corrected(north, "V", 1.99) == (10_600, `["temperature_jump","temperature"]`)
+    expect corrected(north, "V", 2.0) == (9600, `["temperature"]`)
   })
 }
 
@@ -725,7 +726,7 @@ test "a correction that's out of reach holds the nearest position that isn't" {
     setup = known_setup().replace("150", "150,\"approach\":\"{approach}\"")
     north = install_with(log_in("vera"), setup, usual_focus.replace("10000", "19000"))
     reply = correct(north, "Ha", 12.0)
-    expect reply.json_at("next.moves") == moves
+    expect reply.json_at("next.moves") == moves and reply.json_at("refocus") == `["out_of_reach"]`
     expect reply.int_at("next.position") == reply.int_at("next.moves.1")
   })
 }
@@ -734,14 +735,14 @@ test "a session's start or an accepted PATCH ends a correction" {
   with_server(() => {
     vera = log_in("vera")
     north = install_with(vera, known_setup())
-    expect corrected(north, "V", 11.0) == 10_050
+    expect corrected(north, "V", 11.0) == (10_050, "[]")
     started = start_session(north, "north", "V", 11.0)
     expect started.int_at("next.position") == 10_050
     refused = correct(north, "V", 11.0)
     expect refused.status() == 409 and refused.text_at("error") == "session_running"
     expect cancel(north, started).int_at("next.position") == 10_000 and held(north) == 10_000
 
-    expect corrected(north, "V", 11.0) == 10_050
+    expect corrected(north, "V", 11.0) == (10_050, "[]")
     expect set_setup(vera, known_setup().replace("20000", "9000")).status() == 400
     expect held(north) == 10_050
     expect set_setup(vera, known_setup().replace("20000", "10020")).status() == 200
@@ -752,13 +753,13 @@ test "a session's start or an accepted PATCH ends a correction" {
 test "corrections never chain an entered offset with a learned one" {
   with_server(() => {
     north = install_with(log_in("vera"), known_setup(`{"V":100,"Ha":1600}`))
-    expect corrected(north, "V", 12.0) == 10_000
+    expect corrected(north, "V", 12.0) == (10_000, `["unknown_filter"]`)
     _ = focus_at(north, 10_000, 12.0)
     _ = focus_at(north, 10_100, 12.0, "V")
-    expect corrected(north, "R", 12.0) == 10_000
-    expect corrected(north, "Ha", 12.0) == 11_600
+    expect corrected(north, "R", 12.0) == (10_000, "[]")
+    expect corrected(north, "Ha", 12.0) == (11_600, "[]")
     _ = focus_at(north, 10_000, 12.0)
-    expect corrected(north, "Ha", 12.0) == 10_000
+    expect corrected(north, "Ha", 12.0) == (10_000, `["unknown_filter"]`)
   })
 }
 
@@ -766,11 +767,28 @@ test "only a telescope's own controller corrects it, and only with a possible te
   with_server(() => {
     vera = log_in("vera")
     (north, south) = (install_with(vera, known_setup()), install(vera, "south"))
-    expect corrected(north, "V", 11.0) == 10_050
+    expect corrected(north, "V", 11.0) == (10_050, "[]")
     expect correct(vera, "Ha", 12.0).status() == 401
     expect correct(south, "Ha", 12.0).status() == 404
     expect correct(north, "Ha", -127.0).status() == 400
     expect held(north) == 10_050
+  })
+}
+
+test "a session is advised from refocus_degrees on, which has to be within its limits" {
+  with_server(() => {
+    vera = log_in("vera")
+    north = install_with(vera, known_setup())
+    for wrong in ["0", "0.09", "10.01", "0.125"] {
+      expect set_setup(vera, known_setup(more: ",\"refocus_degrees\":{wrong}")).status() == 400
+    }
+
+    expect vera.get("/telescopes/north").json_at("setup.refocus_degrees") == "2.00"
+    for (degrees, within, reached) in [("0.1", 12.09, 12.1), ("10", 2.01, 2.0)] {
+      expect set_setup(vera, known_setup(more: ",\"refocus_degrees\":{degrees}")).status() == 200
+      expect corrected(north, "R", within).1 == "[]"
+      expect corrected(north, "R", reached).1 == `["temperature"]`
+    }
   })
 }
 

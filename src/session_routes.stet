@@ -10,6 +10,7 @@ import ./evidence { Evidence }
 import ./measurement { Report }
 import ./replies { Next, Paging, Progress, Summary }
 import ./state { State, database, is_by_astronomer }
+import ./telescope { Refocus }
 import ./units { Filter, SentCelsius }
 
 pub fn add_routes(edit router: http.Router<Text>) {
@@ -113,17 +114,18 @@ fn progress(request: Request, allowed: Allowed, id: Str) -> Progress {
   })
 }
 
-data Correction is Json { next: Next }
+data Correction is Json { next: Next, refocus: List<Refocus> }
 
 // A correction can safely be made twice, so it needs no idempotency key.
 fn correct(caller: SignedIn<Text>, request: Request, name: Str, sent: Conditions) -> Correction {
   allowed = access.allow(caller, name)
   temperature = units.to_celsius(sent.temperature)
-  database.change(caller, (state, tx) => {
+  refocus = database.change(caller, (state, tx) => {
     allowed.require_controller(tx)
     var telescope = allowed.telescope(state)
-    telescope.correct(sent.filter, temperature) catch e { fail replies.of_refusal(e) }
+    reasons = telescope.correct(sent.filter, temperature) catch e { fail replies.of_refusal(e) }
     state.telescopes.put(name, telescope)
+    reasons
   })
 
   database.read(request, state => {
@@ -131,7 +133,7 @@ fn correct(caller: SignedIn<Text>, request: Request, name: Str, sent: Conditions
 
     // A session that has started since has ended the correction, as if it had come first.
     if telescope.running is not none { fail replies.of_refusal(:session_running) }
-    Correction { next: replies.of_next(telescope) }
+    Correction { next: replies.of_next(telescope), refocus }
   })
 }
 

@@ -15,6 +15,9 @@ pub type Refusal =
   | session_ended
   | wrong_exposure
 
+// A reason to run a session, since a correction may not be good enough.
+pub type Refocus = temperature_jump | unknown_filter | out_of_reach | temperature
+
 // `trusted` is the last focus that was accepted, or that an astronomer gave. `corrected` is
 // where corrections have moved the focuser since, which was never measured.
 pub type Telescope {
@@ -117,14 +120,23 @@ pub fn Telescope.offsets(self, rate: StepsPerDegree) -> Map<Text, Int> {
   offsets
 }
 
-// Starts from the trusted focus, corrected for the filter and the temperature. A filter whose
-// offset isn't known yet is taken to focus where the last one did.
-fn Telescope.plan(self, filter: Filter, temperature: Celsius) -> Plan {
+// `position` may be out of reach.
+data Prediction { position: Int, rate: StepsPerDegree, is_filter_known: Bool }
+
+// The trusted focus, moved for the filter and the temperature. A filter whose offset isn't known
+// yet is taken to focus where the last one did.
+fn Telescope.predict(self, filter: Filter, temperature: Celsius) -> Prediction {
   rate = @steps_per_degree()
-  offset = @offsets(rate).get(filter) else 0
-  predicted = @trusted.position + offset + units.drift(rate, @trusted.temperature, temperature)
-  start = @setup.focuser.nearest_in_reach(predicted)
-  Plan { setup: @setup, start, temperature, steps_per_degree: rate }
+  offset = @offsets(rate).get(filter)
+  drift = units.drift(rate, @trusted.temperature, temperature)
+  position = @trusted.position + (offset else 0) + drift
+  Prediction { position, rate, is_filter_known: offset is not none }
+}
+
+fn Telescope.plan(self, filter: Filter, temperature: Celsius) -> Plan {
+  predicted = @predict(filter, temperature)
+  start = @setup.focuser.nearest_in_reach(predicted.position)
+  Plan { setup: @setup, start, temperature, steps_per_degree: predicted.rate }
 }
 
 // Where the focuser should be now.
@@ -142,15 +154,24 @@ const max_believable_change: Degrees = 10
 
 // Moves the focuser to where a session would start, without taking that for a focus. Every move
 // costs a run-up, so a small one is put off. It isn't lost, since the next estimate comes from the
-// trusted focus too.
-pub fn Telescope.correct(edit self, filter: Filter, temperature: Celsius) {
+// trusted focus too. Returns every reason to refocus.
+pub fn Telescope.correct(edit self, filter: Filter, temperature: Celsius) -> List<Refocus> {
   claim fails == (old @running is not none)
   claim identical(self, Telescope { ..old self, corrected: @corrected })
 
   if @running is not none { fail Refusal.session_running }
-  estimate = @plan(filter, temperature).start
-  has_jumped = (temperature - @trusted.temperature).abs() > max_believable_change
+  predicted = @predict(filter, temperature)
+  estimate = @setup.focuser.nearest_in_reach(predicted.position)
+  change = (temperature - @trusted.temperature).abs()
+  has_jumped = change > max_believable_change
   if not has_jumped and 5 * (estimate - @target()).abs() >= @setup.step { @corrected = estimate }
+
+  var reasons = List<Refocus>()
+  if has_jumped { reasons.push(:temperature_jump) }
+  if not predicted.is_filter_known { reasons.push(:unknown_filter) }
+  if estimate != predicted.position { reasons.push(:out_of_reach) }
+  if change >= @setup.refocus_degrees { reasons.push(:temperature) }
+  reasons
 }
 
 pub fn Telescope.start(
