@@ -18,7 +18,7 @@ test "stars that never change are explained as that, whatever ends the session" 
   }
 
   home = Focus { position: 0, filter: "R", temperature: 12 }
-  var telescope = Telescope(Setup { focuser, step: 100, max_exposures }, home)
+  var telescope = Telescope(Setup { focuser, step: 100, max_exposures }, home, Moment.epoch())
   var sky = Sky { focus: 0.0, blur: 0.0, noise: 0.02 }
   var session = telescope.start("id", "R", 12, Moment.epoch())
   while telescope.running is not none {

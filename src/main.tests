@@ -792,6 +792,45 @@ test "a session is advised from refocus_degrees on, which has to be within its l
   })
 }
 
+test "a focus is old after refocus_minutes, until another is accepted or given" {
+  is_given = each(false, true)
+  with_server(() => {
+    vera = log_in("vera")
+    setup = known_setup(more: `,"refocus_minutes":1`)
+    north = install_with(vera, setup)
+    wait(59s)
+    expect corrected(north, "R", 12.0).1 == "[]"
+    wait(1s)
+    expect corrected(north, "R", 12.0).1 == `["age"]`
+
+    expect cancel(north, start_session(north)).status() == 200
+    expect corrected(north, "R", 12.0).1 == `["age"]`
+    expect set_setup(vera, setup).status() == 200
+    expect corrected(north, "R", 12.0).1 == `["age"]`
+
+    if is_given {
+      expect vera.patch("/telescopes/north", "\{\"trusted\":{usual_focus}}").status() == 200
+    } else {
+      _ = focus_at(north, 10_000, 12.0)
+    }
+
+    expect corrected(north, "R", 12.0).1 == "[]"
+  })
+}
+
+test "refocus_minutes has to be within its limits" {
+  with_server(() => {
+    vera = log_in("vera")
+    _ = install_with(vera, known_setup())
+    for wrong in ["0", "1441", "1.5"] {
+      expect set_setup(vera, known_setup(more: ",\"refocus_minutes\":{wrong}")).status() == 400
+    }
+
+    expect vera.get("/telescopes/north").int_at("setup.refocus_minutes") == 120
+    expect set_setup(vera, known_setup(more: `,"refocus_minutes":1440`)).status() == 200
+  })
+}
+
 test "of two starts or two reports at once, one is taken" {
   with_server(() => {
     north = install(log_in("vera"), "north")

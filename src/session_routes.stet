@@ -123,7 +123,10 @@ fn correct(caller: SignedIn<Text>, request: Request, name: Str, sent: Conditions
   refocus = database.change(caller, (state, tx) => {
     allowed.require_controller(tx)
     var telescope = allowed.telescope(state)
-    reasons = telescope.correct(sent.filter, temperature) catch e { fail replies.of_refusal(e) }
+    reasons = telescope.correct(sent.filter, temperature, tx.now) catch e {
+      fail replies.of_refusal(e)
+    }
+
     state.telescopes.put(name, telescope)
     reasons
   })

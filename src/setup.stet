@@ -11,8 +11,9 @@ pub type ExposureLimit = Int where 11 <= it <= 200
 pub type Offset = Int where -1_000_000_000 <= it <= 1_000_000_000
 pub type FilterOffsets = Map<Filter, Offset> where it.size <= 32, "must have at most 32 filters"
 
-// How far the temperature may get from the trusted focus's before a session is advised.
+// How far from the trusted focus, in temperature and in time, a session is advised.
 pub type RefocusDegrees = Degrees where 0.1 <= it <= 10
+pub type RefocusMinutes = Int where 1 <= it <= 1440
 
 // `step` is the distance between the positions that a session measures. `steps_per_degree` and
 // `filter_offsets` are used until they have been learned.
@@ -25,6 +26,7 @@ pub data Setup {
   steps_per_degree: StepsPerDegree = 0,
   filter_offsets: FilterOffsets = Map(),
   refocus_degrees: RefocusDegrees = 2,
+  refocus_minutes: RefocusMinutes = 120,
 }
   where 8 * step <= focuser.highest() - focuser.lowest(),
     "the travel must have room for the backlash and 8 steps"

@@ -15,7 +15,7 @@ const usual = Setup {
 const home = Focus { position: 10_000, filter: "R", temperature: 12 }
 const dusk = Moment.epoch()
 
-fn idle() -> Telescope { Telescope(usual, home) }
+fn idle() -> Telescope { Telescope(usual, home, dusk) }
 
 // A telescope and its session "new", after this many exposures or once it has found `focus`.
 fn observed(exposures: Int, focus: F64 = 10_200.0) -> (Telescope, Session) {
@@ -103,7 +103,7 @@ test "a session's end decides what's trusted and learned, even if an astronomer 
   (focused, accepted) = observed(60)
   var unlearned = copy focused, untrusted = copy focused
   unlearned.forget()
-  untrusted.adjust(none, none, home)
+  untrusted.adjust(none, none, home, dusk)
 
   // A test can't make a controller's key, so the right ending gets as far as the rule about that.
   last_but_one = accepted.exposures.size - 1
@@ -117,7 +117,7 @@ test "a session's end decides what's trusted and learned, even if an astronomer 
 }
 
 test "between sessions, only an astronomer changes what's trusted or learned" {
-  moved = Telescope(usual, Focus { ..home, position: 9000 })
+  moved = Telescope(usual, Focus { ..home, position: 9000 }, dusk)
   taught = observed(60, focus: 10_000.0).0
   (name, telescope) = each(("south", moved), ("south", taught), ("west", idle()), ("east", idle()))
   expect broken_by(state => state.telescopes.put(name, telescope))
@@ -128,7 +128,7 @@ test "between sessions, only an astronomer changes what's trusted or learned" {
 test "only an astronomer changes a setup" {
   var wider = usual
   wider.focuser.max_position = 30_000
-  telescope = Telescope(wider, home)
+  telescope = Telescope(wider, home, dusk)
   expect broken_by(state => state.telescopes.put("south", telescope))
     == "only an astronomer changes a setup"
   expect broken_by(state => state.telescopes.put("south", telescope), as_astronomer: true) is none

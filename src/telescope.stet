@@ -16,13 +16,15 @@ pub type Refusal =
   | wrong_exposure
 
 // A reason to run a session, since a correction may not be good enough.
-pub type Refocus = temperature_jump | unknown_filter | out_of_reach | temperature
+pub type Refocus = temperature_jump | unknown_filter | out_of_reach | temperature | age
 
-// `trusted` is the last focus that was accepted, or that an astronomer gave. `corrected` is
-// where corrections have moved the focuser since, which was never measured.
+// `trusted` is the last focus that was accepted, or that an astronomer gave, and `trusted_at` is
+// when, unless that was before the time was kept. `corrected` is where corrections have moved the
+// focuser since, which was never measured.
 pub type Telescope {
   pub readonly setup: Setup,
   pub readonly trusted: Focus,
+  pub readonly trusted_at: Moment? = none,
   pub readonly running: Session? = none,
   pub readonly history: History,
   pub readonly corrected: Position? = none,
@@ -38,14 +40,17 @@ pub type Telescope {
 
 pub Telescope is store.Row
 
-pub fn Telescope.new(setup: Setup, trusted: Focus) -> Telescope {
+pub fn Telescope.new(setup: Setup, trusted: Focus, now: Moment) -> Telescope {
   claim succeeds == setup.focuser.can_reach(trusted.position)
   claim if succeeds {
-    result.setup == setup and result.trusted == trusted and result.holds_trusted()
+    result.setup == setup
+      and result.trusted == trusted
+      and result.trusted_at == now
+      and result.holds_trusted()
   }
 
   if not setup.focuser.can_reach(trusted.position) { fail Refusal.trusted_out_of_reach }
-  Telescope { setup, trusted, history: History() }
+  Telescope { setup, trusted, trusted_at: now, history: History() }
 }
 
 // Replaces whichever of the three are given. A session relies on them all, so none may be running.
@@ -55,6 +60,7 @@ pub fn Telescope.adjust(
   new_setup: Setup?,
   new_approach: Approach?,
   new_trusted: Focus?,
+  now: Moment,
 ) {
   spec wanted =
     (new_setup else old @setup).with_approach(new_approach else old @setup.focuser.approach)
@@ -63,7 +69,10 @@ pub fn Telescope.adjust(
       and (wanted.focuser.approach == old @setup.focuser.approach or new_trusted is not none)
       and wanted.focuser.can_reach((new_trusted else old @trusted).position))
   claim if succeeds {
-    @setup == wanted and @trusted == (new_trusted else old @trusted) and @holds_trusted()
+    @setup == wanted
+      and @trusted == (new_trusted else old @trusted)
+      and @holds_trusted()
+      and @trusted_at == if new_trusted is none { old @trusted_at } else { some(now) }
   }
 
   claim if fails { identical(self, old self) }
@@ -82,7 +91,11 @@ pub fn Telescope.adjust(
   (setup, trusted) = ((new_setup else @setup).with_approach(approach), new_trusted else @trusted)
   if not setup.focuser.can_reach(trusted.position) { fail Refusal.trusted_out_of_reach }
 
-  if new_trusted is not none { @history.begin_era() }
+  if new_trusted is not none {
+    @history.begin_era()
+    @trusted_at = now
+  }
+
   @setup = setup
   @trusted = trusted
   @corrected = none
@@ -155,7 +168,12 @@ const max_believable_change: Degrees = 10
 // Moves the focuser to where a session would start, without taking that for a focus. Every move
 // costs a run-up, so a small one is put off. It isn't lost, since the next estimate comes from the
 // trusted focus too. Returns every reason to refocus.
-pub fn Telescope.correct(edit self, filter: Filter, temperature: Celsius) -> List<Refocus> {
+pub fn Telescope.correct(
+  edit self,
+  filter: Filter,
+  temperature: Celsius,
+  now: Moment,
+) -> List<Refocus> {
   claim fails == (old @running is not none)
   claim identical(self, Telescope { ..old self, corrected: @corrected })
 
@@ -171,7 +189,13 @@ pub fn Telescope.correct(edit self, filter: Filter, temperature: Celsius) -> Lis
   if not predicted.is_filter_known { reasons.push(:unknown_filter) }
   if estimate != predicted.position { reasons.push(:out_of_reach) }
   if change >= @setup.refocus_degrees { reasons.push(:temperature) }
+  if @is_focus_old(now) { reasons.push(:age) }
   reasons
+}
+
+fn Telescope.is_focus_old(self, now: Moment) -> Bool {
+  since = @trusted_at else return true
+  now - since >= 1m * @setup.refocus_minutes
 }
 
 pub fn Telescope.start(
@@ -217,7 +241,7 @@ pub fn Telescope.report(
     match result.status {
       :running(_) =>
         @running == result and @trusted == old @trusted and identical(@history, old @history)
-      :focused(focus) => @running is none and @trusted == focus
+      :focused(focus) => @running is none and @trusted == focus and @trusted_at == now
       :failed(reason) => reason is not :canceled | :timed_out and @has_returned(old self, result)
     }
   }
@@ -231,6 +255,7 @@ pub fn Telescope.report(
     :focused(focus) => {
       @running = none
       @trusted = focus
+      @trusted_at = now
       @history.add(focus)
     }
     :failed(_) => @running = none
@@ -257,6 +282,7 @@ pub fn Telescope.stop(edit self, id: Str, reason: Reason, now: Moment) -> Sessio
 spec fn Telescope.has_returned(self, before: Telescope, failed: Session) -> Bool {
   @running is none
     and @trusted == before.trusted
+    and @trusted_at == before.trusted_at
     and @target() == before.trusted.position
     and failed.fallback == before.trusted
     and identical(@history, before.history)

@@ -31,7 +31,7 @@ fn Telescope.focus(
 }
 
 test "an accepted focus is trusted, and a failed session returns to it" {
-  var telescope = Telescope(usual, home), sky = Sky { focus: 10_300.0, slack: 100 }
+  var telescope = Telescope(usual, home, dusk), sky = Sky { focus: 10_300.0, slack: 100 }
   expect telescope.focus(edit sky).status == :focused(Focus { ..home, position: 10_400 })
 
   failed = telescope.focus(edit sky, clear_for: each(0..11))
@@ -40,7 +40,7 @@ test "an accepted focus is trusted, and a failed session returns to it" {
 }
 
 test "one session runs at a time, and its exposures come in order" {
-  var telescope = Telescope(usual, home), sky = Sky { focus: 10_000.0, motor: 10_000 }
+  var telescope = Telescope(usual, home, dusk), sky = Sky { focus: 10_000.0, motor: 10_000 }
   measured = sky.expose().measurement()
   expect telescope.report("a", 1, measured, dusk) fails :session_ended
 
@@ -54,7 +54,7 @@ test "one session runs at a time, and its exposures come in order" {
 }
 
 test "after a few nights, sessions start close to focus and are shorter" {
-  var telescope = Telescope(usual, home)
+  var telescope = Telescope(usual, home, dusk)
   var sky = Sky { focus: 10_000.0, slack: 100, cooling: 0.02, steps_per_degree: 80.0, noise: 0.02 }
   var misses = List<Int>(), lengths = List<Int>()
   for _ in 0..5 {
@@ -77,7 +77,8 @@ test "after a few nights, sessions start close to focus and are shorter" {
 }
 
 test "after the focus slips once, a colder session still starts close" {
-  var telescope = Telescope(usual, home), sky = Sky { focus: 10_000.0, steps_per_degree: 50.0 }
+  var telescope = Telescope(usual, home, dusk)
+  var sky = Sky { focus: 10_000.0, steps_per_degree: 50.0 }
   for night in 0..11 {
     expect telescope.focus(edit sky).status is :focused(_)
     sky.cool(if night % 2 == 0 { 4.0 } else { -4.0 })
@@ -102,7 +103,7 @@ test "if a rate was entered, sessions use that or the true one, whenever the foc
   visits: Visits,
   before_slip: u8,
 ) {
-  var telescope = Telescope(Setup { ..usual, steps_per_degree: entered }, home)
+  var telescope = Telescope(Setup { ..usual, steps_per_degree: entered }, home, dusk)
 
   // The last four make sure that there's enough to learn from.
   all = visits + [(0, 0), (0, 32), (0, 64), (0, 96)]
@@ -129,7 +130,7 @@ test "an entered offset is used until three direct changes, and never in a chain
     if is_listed[which] { setup.filter_offsets["{which}"] = 107 * which - 5000 }
   }
 
-  var telescope = Telescope(setup, home), seen = List<Int>()
+  var telescope = Telescope(setup, home, dusk), seen = List<Int>()
   for visit in visits.first_items(40) {
     base = Int(visit % 4)
     seen.push(base)
@@ -155,16 +156,30 @@ test "an entered offset is used until three direct changes, and never in a chain
   }
 }
 
+test "a focus that was saved without its time is old, and comes last among the reasons" {
+  focus = Focus { ..home, position: 20_000 }
+  var telescope = Telescope(Setup { ..usual, steps_per_degree: 50 }, focus, dusk)
+  telescope.trusted_at = none
+  expect telescope.correct("R", 12, dusk) == [Refocus.age]
+  expect telescope.correct("V", 30, dusk)
+    == [Refocus.temperature_jump, :unknown_filter, :out_of_reach, :temperature, :age]
+}
+
 test "a predicted start that's out of reach becomes the nearest that isn't" {
-  var telescope = Telescope(Setup { ..usual, steps_per_degree: 1000 }, home)
+  var telescope = Telescope(Setup { ..usual, steps_per_degree: 1000 }, home, dusk)
   (temperature, start) = each((Degrees(11), 9000), (Degrees(-20), 150), (Degrees(40), 20_000))
   expect telescope.start("id", "R", temperature, dusk).plan.start == start
 }
 
 test "a shift that an astronomer knows of isn't taken for drift" {
-  var telescope = Telescope(usual, home), sky = Sky { focus: 10_000.0 }
+  var telescope = Telescope(usual, home, dusk), sky = Sky { focus: 10_000.0 }
   _ = telescope.focus(edit sky)
-  telescope.adjust(none, each(none, some(Approach.decreasing)), Focus { ..home, position: 10_200 })
+  telescope.adjust(
+    none,
+    each(none, some(Approach.decreasing)),
+    Focus { ..home, position: 10_200 },
+    dusk,
+  )
 
   sky = Sky { focus: 10_200.0, temperature: 5.0 }
   expect telescope.focus(edit sky).status is :focused(_) and telescope.steps_per_degree() == 0
@@ -187,7 +202,7 @@ test "wild reports on any scale end every session without a panic" (
   }
 
   setup = Setup { focuser, step, min_stars: 1, tolerance_percent, steps_per_degree }
-  var telescope = Telescope(setup, Focus { ..home, position: 0 })
+  var telescope = Telescope(setup, Focus { ..home, position: 0 }, dusk)
   for _ in 0..3 {
     (wildness, temperature) = (0.3 * rng.float(), 188.0 * rng.float() - 94.0)
     var current = telescope.start("id", "{rng.below(2)}", units.to_celsius(temperature), dusk)

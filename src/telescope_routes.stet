@@ -39,9 +39,10 @@ fn SentFocus.rounded(self) -> Focus {
 data NewTelescope is Json { name: Name, setup: Setup, trusted: SentFocus }
 
 fn register(caller: SignedIn<Text>, request: Request, new: NewTelescope) -> Response {
-  telescope = Telescope(new.setup, new.trusted.rounded()) catch e { fail replies.of_refusal(e) }
+  trusted = new.trusted.rounded()
   database.write(request, caller, (state, tx) => {
     access.require_astronomer(tx)
+    telescope = Telescope(new.setup, trusted, tx.now) catch e { fail replies.of_refusal(e) }
     if state.telescopes.has(new.name) {
       fail error.conflict("Another telescope has that name.", code: "taken")
     }
@@ -69,7 +70,7 @@ fn adjust(
   database.write(request, caller, (state, tx) => {
     access.require_astronomer(tx)
     var telescope = allowed.telescope(state)
-    telescope.adjust(change.setup, approach, trusted) catch e { fail replies.of_refusal(e) }
+    telescope.adjust(change.setup, approach, trusted, tx.now) catch e { fail replies.of_refusal(e) }
     state.telescopes.put(name, telescope)
     http.json_of(200, replies.of_telescope(name, telescope))
   })
