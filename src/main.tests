@@ -893,6 +893,53 @@ test "a start that races with a lower limit either stops the change or keeps to 
   })
 }
 
+test "a correction that races with a lower limit never leaves the focuser past it" {
+  with_server(() => {
+    vera = log_in("vera")
+    north = install_with(vera, known_setup())
+    lower = known_setup().replace("20000", "10020")
+    both = simulate(only: [], () => {
+      tasks.map_index(2, i => if i == 0 {
+        correct(north, "V", 11.0)
+      } else {
+        set_setup(vera, lower)
+      })
+    })
+
+    expect both[1].status() == 200
+    expect (both[0].int_at("next.position"), held(north)) is (10_050, 10_000)
+      | (10_000, 10_000)
+      | (10_020, 10_020)
+  })
+}
+
+test "a correction that races with a start holds or is refused, and isn't returned to" {
+  with_server(() => {
+    north = install_with(log_in("vera"), known_setup())
+    both = simulate(only: [], () => {
+      tasks.map_index(2, i => if i == 0 { correct(north, "V", 11.0) } else { start_session(north) })
+    })
+
+    if both[0].status() != 409 {
+      expect both[0].json_at("next") == `{"action":"hold","position":10050,"moves":[9900,10050]}`
+    }
+
+    expect both[1].int_at("next.position") == 10_000
+    expect cancel(north, both[1]).int_at("next.position") == 10_000
+  })
+}
+
+test "whatever fails during a correction, one that was answered is kept, and a retry is the same" {
+  set_time_limit(120s)
+  with_server(() => {
+    north = install_with(log_in("vera"), known_setup())
+    cut_off = simulate(() => correct(north, "V", 11.0))
+    position = held(north)
+    expect position == 10_050 or (position == 10_000 and cut_off.end is not :status(200))
+    expect corrected(north, "V", 11.0).0 == 10_050
+  })
+}
+
 test "a setup that leaves out the approach doesn't undo a reversal that races with it" {
   with_server(() => {
     vera = log_in("vera")
@@ -952,17 +999,22 @@ type Action =
   | shorten_travel
   | lengthen_travel
   | send_setup(approach: Approach?, has_trusted: Bool)
+  | correct(filter: u8, warming: i8)
   | forget
   | idle
   | lose_power
 
 type Actions = List<Action> where it.size <= 16
 
-// What the rules say that the server holds. `silence` is none unless a session is running.
+// What the rules say that the server holds. `silence` is none unless a session is running. Every
+// focus is in R at 12 degrees, so the entered rate and offsets are never outvoted.
 data Model {
   max_position: Int = 20_000,
   approach: Approach = :increasing,
   trusted: Int = 10_000,
+  age: Duration = 0s,
+  corrected: Int? = none,
+  has_entered: Bool = true,
   learned: Int = 0,
   ended: Int = 0,
   exposures: Int = 0,
@@ -979,15 +1031,44 @@ fn Model.expect_next(self, reply: Reply, path: Str = "next.") {
   expect 0 <= run_up <= @max_position and 0 <= position <= @max_position
   expect position - run_up == if @approach is :increasing { 150 } else { -150 }
   if @silence is none {
-    expect reply.text_at("{path}action") == "hold" and position == @trusted
+    expect reply.text_at("{path}action") == "hold" and position == (@corrected else @trusted)
   } else {
     expect reply.int_at("{path}exposure") == @exposures + 1
   }
 }
 
+// Returns the reasons to refocus. The temperature is `fifths` of a degree over the trusted one.
+fn Model.correct(edit self, filter: Str, fifths: Int) -> List<Text> {
+  offset: Int? = match filter {
+    "R" => 0
+    "V" if @has_entered => 100
+    "Ha" if @has_entered => 6000
+    else => none
+  }
+
+  wanted = @trusted + (offset else 0) + if @has_entered { 10 * fifths } else { 0 }
+  estimate = match @approach {
+    :increasing => wanted.clamp(150, @max_position)
+    :decreasing => wanted.clamp(0, @max_position - 150)
+  }
+
+  if fifths.abs() <= 50 and (estimate - (@corrected else @trusted)).abs() >= 20 {
+    @corrected = estimate
+  }
+
+  var reasons = List<Text>()
+  if fifths.abs() > 50 { reasons.push("temperature_jump") }
+  if offset is none { reasons.push("unknown_filter") }
+  if estimate != wanted { reasons.push("out_of_reach") }
+  if fifths.abs() >= 10 { reasons.push("temperature") }
+  if @age >= if @has_entered { 30m } else { 2h } { reasons.push("age") }
+  reasons
+}
+
 fn compare_with_model(actions: [Action]) {
   vera = log_in("vera")
-  north = install(vera, "north")
+  setup = known_setup(`{"R":0,"V":100,"Ha":6000}`, `,"refocus_minutes":30`)
+  north = install_with(vera, setup)
   var model = Model {}, starts = List<TestClient>(), reports = List<(Text, Text)>()
   for action in actions {
     // Repeating the latest start is a way to ask how its session stands.
@@ -999,7 +1080,7 @@ fn compare_with_model(actions: [Action]) {
         expect start_session(keyed).status() == if running is none { 201 } else { 409 }
         if running is none {
           starts.push(keyed)
-          model = Model { ..model, exposures: 0, silence: 0s }
+          model = Model { ..model, exposures: 0, silence: 0s, corrected: none }
         }
       }
       :begin_again => for keyed in starts { model.expect_next(start_session(keyed)) }
@@ -1013,13 +1094,15 @@ fn compare_with_model(actions: [Action]) {
       }
       :expose_again => for (path, report) in reports { model.expect_next(north.put(path, report)) }
       :find_focus => if running is some(reply) {
-        model = Model { ..model, trusted: model.trusted - 100, learned: model.learned + 1 }
+        model = Model { ..model, trusted: model.trusted - 100, age: 0s, learned: model.learned + 1 }
         model.end_session()
         model.expect_next(finish(north, reply, edit sky))
       }
       :cloud_over => if running is some(reply) {
         model.end_session()
+        began = Clock.now()
         model.expect_next(finish(north, reply, edit sky, stars: 0))
+        model.age += Clock.now() - began
       }
       :call_off => if running is some(reply) {
         model.end_session()
@@ -1034,7 +1117,16 @@ fn compare_with_model(actions: [Action]) {
 
         expect set_travel(vera, max_position, trusted).status()
           == if running is none { 200 } else { 409 }
-        if running is none { model = Model { ..model, max_position, trusted } }
+        if running is none {
+          model = Model {
+            ..model,
+            max_position,
+            trusted,
+            age: 0s,
+            corrected: none,
+            has_entered: false,
+          }
+        }
       }
       :send_setup(named, has_trusted) => {
         var body = "\"setup\":{setup_with(named)}"
@@ -1047,16 +1139,33 @@ fn compare_with_model(actions: [Action]) {
           expect reply.status() == 400 and reply.text_at("error") == "trusted_needed"
         } else {
           expect reply.status() == 200
-          model = Model { ..model, max_position: 20_000, approach }
-          if has_trusted { model.trusted = 10_000 }
+          model = Model {
+            ..model,
+            max_position: 20_000,
+            approach,
+            corrected: none,
+            has_entered: false,
+          }
+
+          if has_trusted { model = Model { ..model, trusted: 10_000, age: 0s } }
+        }
+      }
+      :correct(which, warming) => {
+        (filter, fifths) = (["R", "V", "Ha", "OIII"][which % 4], Int(warming) / 2)
+        reply = correct(north, filter, 12.0 + F64(fifths) / 5.0)
+        expect reply.status() == if running is none { 200 } else { 409 }
+        if running is none {
+          expect reply.json_at("refocus") == json.encode(model.correct(filter, fifths))
+          model.expect_next(reply)
         }
       }
       :forget => {
         expect vera.delete("/telescopes/north/learning").status() == 204
-        model.learned = 0
+        model = Model { ..model, learned: 0, corrected: none }
       }
       :idle => {
         wait(16m)
+        model.age += 16m
         model.silence = model.silence.map(silence => silence + 16m)
         if model.silence is some(silence) and silence >= 30m { model.end_session() }
       }
@@ -1085,6 +1194,30 @@ test "the approach changes only when a new one is named, along with a trusted po
     :send_setup(each(none, some(Approach.increasing), some(Approach.decreasing)), each(false, true))
   )
   with_server(() => compare_with_model(actions))
+}
+
+test "a correction outlasts repeats and refusals, and ends with a start, a PATCH or forgetting" {
+  between: Action = each(
+    Action.begin,
+    :begin_again,
+    :expose_again,
+    :shorten_travel,
+    :send_setup(none, false),
+    :send_setup(some(:decreasing), false),
+    :forget,
+    :lose_power,
+  )
+
+  with_server(() => compare_with_model([
+    :begin,
+    :expose,
+    :cloud_over,
+    :correct(2, -20),
+    between,
+    :idle,
+    :idle,
+    :correct(1, 120),
+  ]))
 }
 
 test "sending a start or a report again doesn't keep a session alive" {

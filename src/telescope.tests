@@ -156,6 +156,31 @@ test "an entered offset is used until three direct changes, and never in a chain
   }
 }
 
+test "a night of corrections through four filters keeps stars sharp, with few sessions" {
+  filters: List<(Filter, Int)> = [("R", 0), ("V", 100), ("I", -400), ("Ha", 1600)]
+  var setup = Setup { ..usual, steps_per_degree: 50 }
+  for (filter, offset) in filters { setup.filter_offsets[filter] = offset }
+
+  // The entered rate is a fifth too low, which the advice to refocus has to make up for.
+  var telescope = Telescope(setup, home, dusk), sessions = 0
+  var sky = Sky { focus: 9900.0, slack: 100, steps_per_degree: 62.5, visible_within: 700.0 }
+  for exposure in 0..200 {
+    (filter, offset) = filters[exposure % 4]
+    sky.cool(0.06)
+    sky.focus += F64(offset)
+    if not telescope.correct(filter, units.to_celsius(sky.temperature), dusk).is_empty() {
+      expect telescope.focus(edit sky, filter).status is :focused(_)
+      sessions += 1
+    }
+
+    sky.drive([telescope.moves()[0], telescope.moves()[1]])
+    expect sky.swelling() < 1.1
+    sky.focus -= F64(offset)
+  }
+
+  expect sessions == 5
+}
+
 test "a focus that was saved without its time is old, and comes last among the reasons" {
   focus = Focus { ..home, position: 20_000 }
   var telescope = Telescope(Setup { ..usual, steps_per_degree: 50 }, focus, dusk)
@@ -201,7 +226,11 @@ test "wild reports on any scale end every session without a panic" (
     approach,
   }
 
-  setup = Setup { focuser, step, min_stars: 1, tolerance_percent, steps_per_degree }
+  var setup = Setup { focuser, step, min_stars: 1, tolerance_percent, steps_per_degree }
+  if rng.chance(0.5) {
+    setup.filter_offsets = Map.of_pairs([("0", -1_000_000_000), ("1", 1_000_000_000), ("R", 0)])
+  }
+
   var telescope = Telescope(setup, Focus { ..home, position: 0 }, dusk)
   for _ in 0..3 {
     (wildness, temperature) = (0.3 * rng.float(), 188.0 * rng.float() - 94.0)
@@ -222,5 +251,6 @@ test "wild reports on any scale end every session without a panic" (
     }
 
     expect current.exposures.size <= 60 and telescope.moves()[1] == telescope.trusted.position
+    _ = telescope.correct("{rng.below(2)}", units.to_celsius(200.0 * rng.float() - 100.0), dusk)
   }
 }
