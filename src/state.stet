@@ -83,9 +83,13 @@ pub State is saved_state.Stored {
       was = before.telescopes.get(name) else return false
       now = telescopes.get(name) else return false
       if session?.status is some(:focused(focus)) {
-        now.trusted == focus and now.history.follows(was.history, focus)
+        now.trusted == focus
+          and now.trusted_at == tx.now
+          and now.history.follows(was.history, focus)
       } else {
         now.trusted == was.trusted
+          and now.trusted_at == was.trusted_at
+          and now.corrected is none
           and session?.fallback == was.trusted
           and now.history == was.history
       }
@@ -98,7 +102,9 @@ pub State is saved_state.Stored {
     by_astronomer = is_by_astronomer(tx)
     trust_is_earned = by_astronomer
       or telescopes.all_changes(before.telescopes, (name, was, now) => {
-        (now?.trusted == was?.trusted and now?.history == was?.history)
+        (now?.trusted == was?.trusted
+            and now?.trusted_at == was?.trusted_at
+            and now?.history == was?.history)
           or (was?.running is some(session)
             and ended.get((name, session.id))?.status is some(:focused(_)))
       })
@@ -124,6 +130,14 @@ pub State is saved_state.Stored {
     kept_is_run_by_own =
       tx.keeps_rule("only its own controller runs a telescope's sessions", is_run_by_own)
     proved require kept_is_run_by_own
+
+    is_corrected_by_own = telescopes.all_changes(before.telescopes, (name, was, now) => {
+      now?.corrected is none or now?.corrected == was?.corrected or is_by_controller(tx, name)
+    })
+
+    kept_is_corrected_by_own =
+      tx.keeps_rule("only its own controller corrects a telescope", is_corrected_by_own)
+    proved require kept_is_corrected_by_own
 
     is_fair_end = ended.all_changes(before.ended, ((name, _), _, session) => {
       match session?.status {

@@ -10,6 +10,7 @@ import ./units { Focus }
 const usual = Setup {
   focuser: Focuser { min_position: 0, max_position: 20_000, backlash: 150 },
   step: 100,
+  steps_per_degree: 50,
 }
 
 const home = Focus { position: 10_000, filter: "R", temperature: 12 }
@@ -34,6 +35,13 @@ fn canceled(exposures: Int) -> (Telescope, Session) {
   var telescope = observed(exposures).0
   session = telescope.stop("new", :canceled, dusk)
   (telescope, session)
+}
+
+// A telescope that's like an idle one, but for a correction.
+fn corrected() -> Telescope {
+  var telescope = Telescope(usual, home, dusk)
+  _ = telescope.correct("R", 10, dusk)
+  telescope
 }
 
 fn astronomer_tx(now: Moment) -> Tx {
@@ -116,10 +124,23 @@ test "a session's end decides what's trusted and learned, even if an astronomer 
   }
 }
 
+test "a failed session leaves no correction, and doesn't make the trusted focus newer" {
+  telescope = each(corrected(), Telescope(usual, home, dusk + 1m))
+  expect broken_by(state => state.save("north", telescope, canceled(2).1), as_astronomer: true)
+    == "an accepted focus is trusted and learned, and a failure isn't"
+}
+
 test "between sessions, only an astronomer changes what's trusted or learned" {
   moved = Telescope(usual, Focus { ..home, position: 9000 }, dusk)
   taught = observed(60, focus: 10_000.0).0
-  (name, telescope) = each(("south", moved), ("south", taught), ("west", idle()), ("east", idle()))
+  renewed = Telescope(usual, home, dusk + 1m)
+  (name, telescope) = each(
+    ("south", moved),
+    ("south", renewed),
+    ("south", taught),
+    ("west", idle()),
+    ("east", idle()),
+  )
   expect broken_by(state => state.telescopes.put(name, telescope))
     == "only an accepted focus or an astronomer changes what's trusted or learned"
   expect broken_by(state => state.telescopes.put(name, telescope), as_astronomer: true) is none
@@ -138,6 +159,13 @@ test "neither an astronomer nor a job can start a session or add an exposure" {
   (name, telescope) = each(("south", observed(0).0), ("north", observed(3).0))
   expect broken_by(state => state.telescopes.put(name, telescope), as_astronomer: each(false, true))
     == "only its own controller runs a telescope's sessions"
+}
+
+test "neither an astronomer nor a job can make a correction" {
+  expect broken_by(
+    state => state.telescopes.put("south", corrected()),
+    as_astronomer: each(false, true),
+  ) == "only its own controller corrects a telescope"
 }
 
 test "an astronomer can only cancel a session, and a job can only time one out when it's due" {

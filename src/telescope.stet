@@ -123,6 +123,18 @@ pub fn Telescope.steps_per_degree(self) -> StepsPerDegree {
 // entered offset gives way only to three changes between them. What's learned is worked out first,
 // so that it never goes by way of an entered offset.
 pub fn Telescope.offsets(self, rate: StepsPerDegree) -> Map<Text, Int> {
+  spec learned = @history.offsets(@trusted.filter, rate)
+  spec counts = @history.change_counts(@trusted.filter)
+  claim every wanted: Filter {
+    if @setup.filter_offsets.get(@trusted.filter) is some(from)
+        and @setup.filter_offsets.get(wanted) is some(to)
+        and (counts.get(wanted) else 0) < 3 {
+      result.get(wanted) == to - from
+    } else {
+      result.get(wanted) == learned.get(wanted)
+    }
+  }
+
   var offsets = @history.offsets(@trusted.filter, rate)
   zero = @setup.filter_offsets.get(@trusted.filter) else return offsets
   changes = @history.change_counts(@trusted.filter)
@@ -176,6 +188,31 @@ pub fn Telescope.correct(
 ) -> List<Refocus> {
   claim fails == (old @running is not none)
   claim identical(self, Telescope { ..old self, corrected: @corrected })
+  claim if fails { identical(self, old self) }
+
+  // It goes just where a session would start, unless that's too near or the sensor is in doubt.
+  spec start = (old self).plan(filter, temperature).start
+  spec hundredths = (temperature.units - (old @trusted).temperature.units).abs()
+  spec stays = 5 * (start - old @target()).abs() < (old @setup).step or hundredths > 1000
+  claim if succeeds {
+    @target() == if stays { old @target() } else { start }
+  }
+
+  // Errors never pile up, whatever earlier corrections have left.
+  claim if succeeds {
+    result.has(:temperature_jump) or 5 * (@target() - start).abs() < @setup.step
+  }
+
+  spec offset = (old self).offsets((old self).steps_per_degree()).get(filter)
+  spec wanted = (old self).predict(filter, temperature).position
+  claim if succeeds {
+    result.has(:temperature_jump) == (hundredths > 1000)
+      and result.has(:unknown_filter) == (offset is none)
+      and result.has(:out_of_reach) == not @setup.focuser.can_reach(wanted)
+      and result.has(:temperature) == (hundredths >= @setup.refocus_degrees.units)
+      and result.has(:age)
+        == not (@trusted_at is some(since) and now - since < 1m * @setup.refocus_minutes)
+  }
 
   if @running is not none { fail Refusal.session_running }
   predicted = @predict(filter, temperature)
@@ -207,6 +244,9 @@ pub fn Telescope.start(
 ) -> Session {
   claim fails == (old @running is not none)
   claim @trusted == old @trusted and identical(@history, old @history)
+  claim if succeeds {
+    result.plan.start == (old self).plan(filter, temperature).start
+  }
 
   if @running is not none { fail Refusal.session_running }
   started = Session(id, filter, @plan(filter, temperature), @trusted, now)
@@ -239,9 +279,14 @@ pub fn Telescope.report(
 
   claim if succeeds {
     match result.status {
-      :running(_) =>
-        @running == result and @trusted == old @trusted and identical(@history, old @history)
-      :focused(focus) => @running is none and @trusted == focus and @trusted_at == now
+      :running(_) => identical(@running, some(result))
+        and @trusted_at == old @trusted_at
+        and @trusted == old @trusted
+        and identical(@history, old @history)
+      :focused(focus) => @holds_trusted()
+        and @trusted == focus
+        and @trusted_at == now
+        and @history.follows(old @history, focus)
       :failed(reason) => reason is not :canceled | :timed_out and @has_returned(old self, result)
     }
   }
@@ -280,7 +325,7 @@ pub fn Telescope.stop(edit self, id: Str, reason: Reason, now: Moment) -> Sessio
 // After a failure, the focuser is sent to the position that was trusted before, which is the one
 // that the session reports, and nothing has been learned.
 spec fn Telescope.has_returned(self, before: Telescope, failed: Session) -> Bool {
-  @running is none
+  @holds_trusted()
     and @trusted == before.trusted
     and @trusted_at == before.trusted_at
     and @target() == before.trusted.position
