@@ -1,6 +1,7 @@
 #!/usr/bin/env python3
-# Runs the built server over real sockets: several telescopes at once, the largest report, the
-# longest session, a full history and a kill. PROGRAM is the server, and PORT is a free port.
+# Runs the built server over real sockets: several telescopes at once, a night of corrections, the
+# largest report, the longest session, a full history and a kill. PROGRAM is the server, and PORT is
+# a free port.
 import http.client
 import json
 import math
@@ -47,14 +48,28 @@ class Client:
 class Telescope(Client):
     """A controller, with gears that have 120 steps of slack."""
 
-    def __init__(self, astronomer, name):
+    def __init__(self, astronomer, name, **entered):
         focuser = {"min_position": 0, "max_position": 50_000, "backlash": 150}
-        setup = {"focuser": focuser, "step": 100, "max_exposures": 200}
+        setup = {"focuser": focuser, "step": 100, "max_exposures": 200, **entered}
         trusted = {"position": 20_000, "filter": "R", "temperature": 12}
         astronomer.call("POST", "/telescopes", {"name": name, "setup": setup, "trusted": trusted}, 201)
         self.path = f"/telescopes/{name}"
         super().__init__(astronomer.call("POST", f"{self.path}/key", {}, 201)["key"])
         self.optics = 0
+        self.moves = None
+
+    def drive(self, moves):
+        self.moves = moves
+        for motor in moves:
+            assert 0 <= motor <= 50_000
+            self.optics = min(max(self.optics, motor - 120), motor)
+
+    def correct(self, filter_name, temperature):
+        """Moves the focuser, unless it's there already. Returns the reasons to refocus."""
+        reply = self.call("PUT", f"{self.path}/correction", {"filter": filter_name, "temperature": temperature})
+        if reply["next"]["moves"] != self.moves:
+            self.drive(reply["next"]["moves"])
+        return reply["refocus"]
 
     def focus(self, filter_name, temperature, star_sizes):
         """Runs a session, in which star_sizes is given where the optics are. Returns its summary."""
@@ -62,12 +77,10 @@ class Telescope(Client):
         reply = self.call("POST", f"{self.path}/sessions", conditions, 201)
         while True:
             order = reply["next"]
-            for motor in order["moves"]:
-                assert 0 <= motor <= 50_000
-                self.optics = min(max(self.optics, motor - 120), motor)
+            self.drive(order["moves"])
             if order["action"] == "hold":
                 return reply["session"]
-            report = {"position": motor, "temperature": temperature, "star_sizes": star_sizes(self.optics)}
+            report = {"position": self.moves[-1], "temperature": temperature, "star_sizes": star_sizes(self.optics)}
             reply = self.call("PUT", f"{self.path}/sessions/{order['session']}/exposures/{order['exposure']}", report)
 
 
@@ -93,6 +106,23 @@ def observe_through_cloud(telescope):
     assert abs(offsets["B"] - offsets["R"] - 400) < 25, learned
 
 
+OFFSETS = {"R": 0, "V": 100, "I": -250, "Ha": 1600}
+
+
+def observe_with_corrections(telescope):
+    sessions = 0
+    for number in range(240):
+        filter_name, offset = list(OFFSETS.items())[number % 4]
+        temperature = 12 - number / 20
+        best = 19_880 + offset + 60 * (temperature - 12)
+        if telescope.correct(filter_name, temperature):
+            session = telescope.focus(filter_name, temperature, lambda optics: [size(optics - best)] * 9)
+            assert session["status"] == "focused", session
+            sessions += 1
+        assert size(telescope.optics - best) < 1.1 * size(0), number
+    assert sessions == 5
+
+
 def send_the_most_stars_for_the_longest_session(telescope):
     stars = [3 + random.random() / 10 for _ in range(10_000)]
     session = telescope.focus("R", 12, lambda _: stars)
@@ -104,11 +134,19 @@ def send_the_most_stars_for_the_longest_session(telescope):
     return path
 
 
-def fill_the_history_with_different_filters(telescope):
+def fill_the_history_with_different_filters(astronomer, telescope):
     for number in range(505):
         session = telescope.focus(f"{number:032}", 12, lambda optics: [size(optics - 19_880)] * 5)
         assert session["status"] == "focused", session
     assert len(telescope.call("GET", f"{telescope.path}/learning")["filter_offsets"]) == 500
+
+    setup = astronomer.call("GET", telescope.path)["setup"]
+    setup["filter_offsets"] = {f"{number:032}": (-1) ** number * 10**9 for number in range(473, 505)}
+    astronomer.call("PATCH", telescope.path, {"setup": setup})
+
+    # One filter is at the far end of the learned chain, and the other has an entered offset.
+    assert telescope.correct(f"{5:032}", 12) == [] and telescope.moves[-1] == 20_000
+    assert telescope.correct(f"{503:032}", 12) == ["out_of_reach"] and telescope.moves == [0, 150]
 
 
 server = start()
@@ -117,11 +155,13 @@ try:
     with ThreadPoolExecutor(8) as pool:
         longest = pool.submit(send_the_most_stars_for_the_longest_session, Telescope(vera, "flat"))
         nights = [pool.submit(observe_through_cloud, Telescope(vera, f"dome-{n}")) for n in range(6)]
-        history = pool.submit(fill_the_history_with_different_filters, Telescope(vera, "busy"))
-        for work in [longest, history, *nights]:
+        history = pool.submit(fill_the_history_with_different_filters, vera, Telescope(vera, "busy"))
+        known = Telescope(vera, "known", steps_per_degree=50, filter_offsets=OFFSETS)
+        for work in [longest, history, pool.submit(observe_with_corrections, known), *nights]:
             work.result()
 
     paths = [longest.result(), "/telescopes", "/telescopes/busy/sessions?limit=200", "/telescopes/dome-0/learning"]
+    paths += ["/telescopes/known/next", "/telescopes/busy/next"]
     before = [vera.call("GET", path) for path in paths]
     server.kill()
     server.wait()
