@@ -3,7 +3,8 @@
 An HTTP service that tells a robotic telescope where to move its focuser next. The telescope's
 controller moves, exposes and reports star sizes. The service brackets the smallest size, repeats
 doubtful points, fits the two slopes and confirms the result. It learns how focus changes with
-filter and temperature, and keeps each session's evidence for the duty astronomer.
+filter and temperature, corrects the focuser for those between sessions, and keeps each session's
+evidence for the duty astronomer.
 
 ## Running it
 
@@ -57,17 +58,19 @@ astronomer, replace the controllers' keys.
 | `POST …/sessions` | controller | Starts a session |
 | `PUT …/sessions/:id/exposures/:number` | controller | Reports an exposure, with up to 10,000 sizes from 0.001 to 10,000 |
 | `POST …/sessions/:id/cancel` | both | Fails a running session |
+| `PUT …/correction` | controller | Corrects the focuser for a `filter` and `temperature`, and says whether to `refocus` |
 | `GET …/next` | both | What the controller should do now |
 | `GET …/sessions` | both | The `running` session, and those that have `ended`, newest first |
 | `GET …/sessions/:id` | both | The evidence: every exposure and its flaw, the latest fit, and why it gave up |
-| `GET`, `DELETE …/learning` | both, astronomer | Shows or forgets the learned rate and filter offsets |
+| `GET`, `DELETE …/learning` | both, astronomer | Shows the rate and filter offsets in use, or forgets the learned ones |
 | `GET /healthz` | anyone | Whether the service is up |
 
 Lists of telescopes and sessions take `limit`, and the last reply's `next_page` as `page`.
 
 In a PATCH, a `setup` that leaves out `focuser.approach` keeps the telescope's own, and any other
-field that's left out takes its default. Reversing the approach shifts every position by the gears'
-slack, so it needs `trusted` too. Without that, it gets 400 `trusted_needed`, and nothing changes.
+field that's left out takes its default, so send `filter_offsets` again to keep them. Reversing the
+approach shifts every position by the gears' slack, so it needs `trusted` too. Without that, it gets
+400 `trusted_needed`, and nothing changes.
 
 | In `setup` | Default | Meaning |
 |-|-|-|
@@ -78,16 +81,24 @@ slack, so it needs `trusted` too. Without that, it gets 400 `trusted_needed`, an
 | `min_stars` | 5 | The fewest in a valid exposure |
 | `tolerance_percent` | 10 | How far sizes may differ and still agree, from 1 to 25 |
 | `max_exposures` | 60 | The most in a session, from 11 to 200 |
-| `steps_per_degree` | 0 | How far focus moves per °C of warming. It's used until there are three comparisons to learn from, or one if it's 0 |
+| `steps_per_degree` | 0 | How far focus moves per °C of warming. It's used until there are three comparisons to learn from, or one if it's 0. One wrong focus is in two comparisons, so it can spoil the learned rate until there are five |
+| `filter_offsets` | `{}` | Up to 32 filters, each with whole steps from any common zero, within ±1,000,000,000 |
+| `refocus_degrees` | 2 | The change in °C at which a session is advised, from 0.1 to 10, with two decimal places at most |
+| `refocus_minutes` | 120 | The trusted focus's age at which a session is advised, from 1 to 1440 |
+
+When `filter_offsets` lists both the trusted filter and the wanted one, their difference is the
+offset, until three direct changes between those two have been learned. Any other offset is learned,
+and entered and learned ones are never chained. So list every filter that sessions are run in.
 
 ## How a session goes
 
-1. **Start.** It begins at the trusted position, plus the learned filter offset and drift. Until an
+1. **Start.** It begins at the trusted position, plus the filter's offset and the drift. Until an
    exposure is valid, each one with too few stars moves it on: to the start again, the trusted
    position, 4 × `step` below and above the start, 8 × `step` below and above it, and the start once
    more. A place that's out of reach becomes the nearest that isn't. So the search reaches 8 × `step`
    each way, and finds a focus whose stars can be seen from there or from the trusted position. For
-   one that's farther off, an astronomer has to set the trusted position.
+   one that's farther off, an astronomer has to enter its filter's offset or set the trusted
+   position.
 2. **Measure.** An exposure's size is the median of its stars'. It's flawed if it has too few
    stars, their sizes spread by over a quarter, the focuser isn't where it was sent, or the
    temperature is over 5 °C from the one sent with the start. A pause follows, and it's asked for
@@ -104,12 +115,46 @@ slack, so it needs `trusted` too. Without that, it gets 400 `trusted_needed`, an
 A session fails with `unusable_exposures` (eight flawed in a row), `out_of_exposures`,
 `out_of_travel`, `poor_fit`, `not_confirmed`, `canceled` or `timed_out` (30 minutes with no report).
 
+## Between sessions
+
+A correction moves the focuser to the *estimate*, where a session would start, with no exposures:
+
+    curl -X PUT $NORTH/correction --oauth2-bearer $KEY --json '{"filter": "R", "temperature": 10}'
+
+With a `steps_per_degree` of 50 and no session running, the reply is:
+
+    {"next": {"action": "hold", "position": 9900, "moves": [9750, 9900]}, "refocus": ["temperature"]}
+
+Through a night, a controller does this before each exposure:
+
+1. Send a correction with the filter that it's about to use and the temperature now. One that got no
+   reply can be sent again. During a session it gets 409 `session_running`.
+2. Drive to each of `moves`, unless they're the same as the last ones that it made.
+3. If `refocus` isn't empty, run a session when it suits. That's only advice. A session that fails
+   returns to the trusted position, so send the correction again afterward.
+
+The held position stays as it is if the estimate is less than a fifth of `step` away, or after a
+`temperature_jump`. `GET …/next` gives it too, even after a restart. A session's start, an accepted
+PATCH or deleting the learning ends the correction, and an idle telescope then holds the trusted
+position.
+
+| In `refocus`, in this order | When |
+|-|-|
+| `temperature_jump` | The temperature is over 10 °C from the trusted focus's, so the sensor may have failed |
+| `unknown_filter` | The filter has no offset from the trusted one, entered or learned |
+| `out_of_reach` | The estimate had to be brought into reach |
+| `temperature` | The temperature is at least `refocus_degrees` from the trusted focus's |
+| `age` | The trusted focus was accepted, or given by an astronomer, at least `refocus_minutes` ago |
+
+Corrections see no stars, so they can't notice a slip of the focus, which lasts until the next
+session. Nor do they smooth a noisy sensor: each believes its one reading, and the focuser follows.
+
 ## What's proved, and what's tested
 
 Proved of the focusing logic, for every call that returns:
-- Every move in a `next`, including the run-up and the search for stars, is within the travel
-  limits. A `next` is always worked out from the saved telescope as the request is answered, and
-  never kept for a repeat. An astronomer can still change the limits after one has been sent, by
+- Every move in a `next`, including the run-up, the search for stars and a correction, is within the
+  travel limits. A `next` is always worked out from the saved telescope as the request is answered,
+  and never kept for a repeat. An astronomer can still change the limits after one has been sent, by
   canceling any session first.
 - Every position is reached by a run of the whole backlash in the chosen direction. If the gears'
   slack is no more than that, the optics end up in the same place wherever they were before, until
@@ -121,7 +166,15 @@ Proved of the focusing logic, for every call that returns:
   its readings, or the larger of two. That same sweep has a valid exposure with larger stars on each
   side. Valid means what step 2 says.
 - When a session fails, for any reason, the telescope's `next` is the position that was trusted
-  before it.
+  before it, and never a corrected one.
+- An idle telescope takes any correction, and it changes nothing but the held position. That becomes
+  the position where a session would start, with just the two exceptions above. So it's then less
+  than a fifth of `step` from that estimate, unless the reply says `temperature_jump`. Working out
+  the estimate is only tested.
+- Each reason to refocus is given just when the table says. Their order is only tested.
+- A start, an accepted adjustment or forgetting what's learned ends a correction.
+- A pair of listed filters has its entered offset until three changes are counted, and any other
+  offset is the learned one. Counting the changes is only tested.
 - A telescope runs one session at a time, takes only the exposure that it's waiting for, and never
   asks for more than `max_exposures`. It does take that exposure if it's in time, and when it's idle
   it takes any start, and any setup that keeps the trusted position in reach, unless that reverses
@@ -129,12 +182,13 @@ Proved of the focusing logic, for every call that returns:
 - The evidence has every exposure, in order, with what was measured and any flaw.
 
 Proved of the saved data for every route and job, and also checked on each change (src/state.stet):
-- The trusted position and what's learned change only by an accepted focus or by an astronomer. Only
-  an astronomer registers a telescope or changes its setup.
-- An accepted focus becomes the trusted one, and is added once to those that are learned from. A
-  failed session changes neither, whoever ended it.
-- Only a telescope's own controller starts its sessions or adds exposures. A session is ended only
-  by that controller, by an astronomer's cancel, or after 30 minutes of silence.
+- The trusted position, its time and what's learned change only by an accepted focus or by an
+  astronomer, so never by a correction. Only an astronomer registers a telescope or changes its
+  setup.
+- An accepted focus becomes the trusted one from that moment, and is added once to those that are
+  learned from. A failed session changes neither, and leaves no correction, whoever ended it.
+- Only a telescope's own controller corrects it, starts its sessions or adds exposures. A session is
+  ended only by that controller, by an astronomer's cancel, or after 30 minutes of silence.
 - No exposure is dropped or changed. A session is kept when it ends, and never changes afterward.
 
 Proved of privacy: the check of a caller's access looks at no telescope, and what's saved for one
@@ -149,9 +203,11 @@ Only tested:
   nights with cloud, gusts, slack and cooling at a known rate, at least 99% of sessions find a
   focus, and about 1% leave stars over 10% larger than they could be. More do so until the rate is
   known. It hasn't been tried on a real telescope.
+- That corrections keep stars sharp. On a simulated night that cools by 12 °C, through four filters
+  with entered offsets and a rate that's a fifth too low, five sessions keep them all within 10%.
 - The places that the search for stars tries, and that it doesn't shorten a slope.
-- The rate and offsets that are learned. One slip between sessions can't spoil the rate if one was
-  entered, or once it has been well measured.
+- The rate and offsets that are learned. One lasting slip between sessions can't spoil the rate if
+  one was entered, or once it has been well measured.
 - Working out the median and the spread of an exposure's stars.
 - The fit and the explanation in the evidence.
 - That the routes take valid requests, pass on what was sent and count a repeat once. They're
