@@ -1,7 +1,10 @@
 # Notes
 
 ## Open questions about the spec
-None.
+- What should a rejection do if the setup has changed since the session, so that the earlier trusted
+  position or its run-up is now past the travel limits? Returning there would break rule 1, and the
+  nearest position in reach was never a focus. So it gets 409 `not_rejectable`, with a message that
+  says why, and changes nothing. It can be sent again once the travel is wide enough.
 
 ## Rules that must always hold
 1. My focuser is never sent past its travel limits, not even to take up slack.
@@ -27,11 +30,15 @@ None.
     failed session returns to the trusted position, never a corrected one.
 14. A correction never sends my focuser past its travel limits, and always arrives from the usual
     direction.
+15. A rejection takes at most one focus out of the learning, and only that session's, however often
+    it's sent.
+16. Only an astronomer can reject a focus.
 
 ## Other rules
 - The last trusted position is the telescope's latest accepted focus, or the one that an astronomer
-  has set since, with no correction for filter or temperature. So a failed session in another filter
-  returns to a position that was measured, but may be out of focus for that filter.
+  has since set or gone back to by a rejection, with no correction for filter or temperature. So a
+  failed session in another filter returns to a position that was measured, but may be out of focus
+  for that filter.
 - There's one observatory. Its astronomers all see and manage every telescope, and each controller
   reaches only its own.
 - A measurement is valid by the thresholds in README.md. So a focuser that reads one step from where
@@ -93,4 +100,9 @@ None.
   a session is running by then.
 - Every reason to refocus is given even when the focuser stays put, so `out_of_reach` can come with
   `temperature_jump`. A trusted focus that was saved before its age was kept counts as old.
+- If a rejected focus had pushed the oldest of 500 out of the learning, that one comes back, as if
+  the session had failed. It doesn't if the learning has been deleted since.
+- A session that was running when rejections were introduced can be rejected once it has focused.
+- Like a PATCH, a rejection that's sent again with its `Idempotency-Key` gets its first reply for a
+  day, and changes nothing more.
 - If two astronomers replace a controller's key at once, one of them may get 409.
