@@ -5,7 +5,8 @@ import ./statistics { median }
 import ./units { Degrees, Filter, Focus, Rate, StepsPerDegree }
 
 // The latest accepted focuses, oldest first. Two are compared only if they're from the same `era`.
-pub type History { records: List<Record> = [], era: Int = 0 }
+// `displaced` is the one that was dropped to make room for the latest. Nothing is learned from it.
+pub type History { records: List<Record> = [], era: Int = 0, displaced: Record? = none }
 pub History is store.Row
 
 data Record { focus: Focus, era: Int }
@@ -23,7 +24,13 @@ pub fn History.add(edit self, focus: Focus) {
   claim @follows(old self, focus)
 
   @records.push(Record { focus, era: @era })
-  if @records.size > max_records { _ = @records.remove(0) }
+  @displaced = if @records.size > max_records { @records.remove(0) } else { none }
+}
+
+// Undoes the latest `add`, unless the history is empty. Only one can be undone.
+pub fn History.take_back(edit self) {
+  _ = @records.pop()
+  if @displaced.take() is some(oldest) { @records.insert(0, oldest) }
 }
 
 // Whether this is `earlier` with one more focus. Only a full history loses its oldest.

@@ -62,6 +62,23 @@ test "the oldest focus is dropped after 500" {
   expect history.size() == 500 and not history.offsets("R", 0).has("B")
 }
 
+test "taking back a focus leaves the others, and brings back one that it pushed out" {
+  var history = history_of([("B", 12, 5300)])
+  for index in 1..each(1, 2, 499, 500, 501) { history.add_all([("R", 12, index)]) }
+
+  var undone = copy history
+  undone.add_all([("V", 8, 9000)])
+  undone.take_back()
+  expect undone.records == history.records
+  expect undone.offsets("R", 0) == history.offsets("R", 0)
+}
+
+test "an empty history has nothing to take back" {
+  var history = History()
+  history.take_back()
+  expect history == History()
+}
+
 test "exact focuses teach the exact rate and offsets" (
   rate: i8,
   offsets: [i16; 3],
