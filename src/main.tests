@@ -831,6 +831,161 @@ test "refocus_minutes has to be within its limits" {
   })
 }
 
+// Runs a session that finds exactly `focus`, and returns its last reply.
+fn focused(
+  controller: TestClient,
+  focus: Int,
+  temperature: F64 = 12.0,
+  filter: Str = "R",
+) -> Reply {
+  last = focus_at(controller, focus, temperature, filter).last() else panic("there's the first")
+  expect last.int_at("session.best_focus.position") == focus
+  last
+}
+
+fn reject(client: TestClient, session: Reply, name: Str = "north") -> Reply {
+  client.post("/telescopes/{name}/sessions/{session.text_at("session.id")}/reject", "")
+}
+
+fn trusted_in(reply: Reply) -> (Int, Text, Text) {
+  expect reply.status() == 200
+  (
+    reply.int_at("trusted.position"),
+    reply.text_at("trusted.filter"),
+    reply.json_at("trusted.temperature"),
+  )
+}
+
+fn conflict_in(reply: Reply) -> Text {
+  expect reply.status() == 409
+  reply.text_at("error")
+}
+
+fn focus_count(client: TestClient) -> Int {
+  client.get("/telescopes/north/learning").int_at("focuses")
+}
+
+test "a wrong focus is taken back, once and by one step, and so can a later one be" {
+  with_server(() => {
+    vera = log_in("vera")
+    north = install(vera, "north")
+    _ = focused(north, 10_000, 12.0)
+    second = focused(north, 9900, 10.0)
+    third = focused(north, 10_100, 8.0)
+    expect shown_rate(vera) == ("-25.00", true) and corrected(north, "R", 7.0).0 == 10_125
+
+    before = evidence_of(vera, third)
+    rejected = reject(vera, third)
+    expect trusted_in(rejected) == (9900, "R", "10.00")
+    expect rejected.body == vera.get("/telescopes/north").body
+    expect north.get("/telescopes/north/next").body
+      == `{"action":"hold","position":9900,"moves":[9750,9900]}`
+    expect focus_count(vera) == 2 and shown_rate(vera) == ("50.00", true)
+    expect evidence_of(vera, third).body == before.body
+      and before.text_at("session.status") == "focused"
+    expect corrected(north, "R", 9.0) == (9850, `["age"]`)
+
+    kill()
+    start([])
+    expect conflict_in(reject(vera, third)) == "not_rejectable"
+    expect conflict_in(reject(vera, second)) == "not_rejectable"
+    expect held(north) == 9850 and focus_count(vera) == 2
+
+    fourth = focus_at(north, 9800, 8.0)
+    expect positions(fourth).first() == 9800 and positions(fourth).last() == 9800
+    expect focus_count(vera) == 3 and shown_rate(vera) == ("50.00", true)
+    expect corrected(north, "R", 8.0).1 == "[]"
+    expect trusted_in(reject(vera, fourth[0])) == (9900, "R", "10.00") and focus_count(vera) == 2
+  })
+}
+
+test "a rejection goes back to the earlier filter, and unlearns the offset" {
+  with_server(() => {
+    vera = log_in("vera")
+    north = install(vera, "north")
+    _ = focused(north, 10_100)
+    expect trusted_in(reject(vera, focused(north, 10_400, filter: "V"))) == (10_100, "R", "12.00")
+    expect shown_offsets(vera) == `{"R":0}`
+    expect corrected(north, "V", 12.0) == (10_100, `["unknown_filter","age"]`)
+  })
+}
+
+test "nothing is rejected during a session, and one that fails doesn't stand in the way" {
+  with_server(() => {
+    vera = log_in("vera")
+    north = install(vera, "north")
+    first = focused(north, 10_200)
+    second = start_session(north)
+    expect conflict_in(reject(vera, first)) == "session_running"
+    expect conflict_in(reject(vera, second)) == "session_running"
+    expect vera.post("/telescopes/north/sessions/unknown/reject", "").status() == 404
+
+    expect cancel(north, second).status() == 200
+    expect conflict_in(reject(vera, second)) == "not_rejectable"
+    expect trusted_in(reject(vera, first)) == (10_000, "R", "12.00") and focus_count(vera) == 0
+  })
+}
+
+test "a focus can't be rejected once an astronomer has given a trusted one, even the same" {
+  with_server(() => {
+    vera = log_in("vera")
+    north = install(vera, "north")
+    session = focused(north, 10_200)
+    trusted = usual_focus.replace("10000", "10200")
+    expect vera.patch("/telescopes/north", "\{\"trusted\":{trusted}}").status() == 200
+    expect conflict_in(reject(vera, session)) == "not_rejectable"
+    expect held(north) == 10_200 and focus_count(vera) == 1
+  })
+}
+
+test "a focus can be rejected after the learning has been deleted" {
+  with_server(() => {
+    vera = log_in("vera")
+    north = install(vera, "north")
+    _ = focused(north, 10_100)
+    second = focused(north, 10_300)
+    expect vera.delete("/telescopes/north/learning").status() == 204
+    expect trusted_in(reject(vera, second)) == (10_100, "R", "12.00") and focus_count(vera) == 0
+  })
+}
+
+test "only an astronomer rejects a focus, and only under its own telescope's name" {
+  with_server(() => {
+    vera = log_in("vera")
+    (north, south) = (install(vera, "north"), install(vera, "south"))
+    session = focused(north, 10_200)
+    for client in [north, south, anonymous()] { expect reject(client, session).status() == 401 }
+    for name in ["south", "west"] { expect reject(vera, session, name).status() == 404 }
+    expect vera.post("/telescopes/north/sessions/unknown/reject", "\{}").status() == 404
+    expect held(north) == 10_200 and focus_count(vera) == 1
+  })
+}
+
+test "a rejection is refused for as long as the earlier position or its run-up is out of reach" {
+  (usual, narrower) = each(
+    (`"min_position":0`, `"min_position":10001`),
+    (`"min_position":0`, `"min_position":9851`),
+    (`"backlash":150`, `"backlash":10001`),
+  )
+
+  with_server(() => {
+    vera = log_in("vera")
+    north = install(vera, "north")
+    session = focused(north, 10_200)
+    adjusted = set_setup(vera, known_setup().replace(usual, narrower))
+    expect corrected(north, "V", 12.0) == (10_300, "[]")
+
+    refused = reject(vera, session)
+    expect conflict_in(refused) == "not_rejectable" and refused.contains("out of reach")
+    expect vera.get("/telescopes/north").body == adjusted.body
+    expect held(north) == 10_300 and focus_count(vera) == 1
+
+    expect set_setup(vera, usual_setup.replace(":0", ":9850")).status() == 200
+    expect trusted_in(reject(vera, session)) == (10_000, "R", "12.00")
+    expect north.get("/telescopes/north/next").json_at("moves") == "[9850,10000]"
+  })
+}
+
 test "of two starts or two reports at once, one is taken" {
   with_server(() => {
     north = install(log_in("vera"), "north")
@@ -1236,11 +1391,12 @@ test "a controller can't tell whether there's another telescope, or what it has 
   two_worlds.run(with_server, worlds => {
     vera = log_in("vera")
     south = install(vera, "south")
-    _ = worlds.secretly(owner: vera, outsiders: [south], () => {
+    secret = worlds.secretly(owner: vera, outsiders: [south], () => {
       north = install(vera, "north")
       cancel(north, start_session(north))
     })
 
+    for name in ["north", "south"] { _ = reject(south, secret, name) }
     worlds.also_get(["/telescopes/north", "/telescopes/south/sessions?limit=1"])
   })
 }
@@ -1301,6 +1457,8 @@ fn set_up_telescope(name: Str) -> Customer {
   expect vera.patch("/telescopes/{name}", "\{\"trusted\":{trusted}}").status() == 200
   expect correct(controller, "{name}-red", 11.0, name).status() == 200
   var sky = Sky { focus: 10_000.0 }
+  wrong = finish(controller, start_session(controller, name, "{name}-red"), edit sky, name)
+  expect reject(vera, wrong, name).status() == 200
   _ = finish(controller, start_session(controller, name, "{name}-red"), edit sky, name)
   id = start_session(controller, name, "{name}-green").text_at("session.id")
   expect controller.post("/telescopes/{name}/sessions/{id}/cancel", "").status() == 200
@@ -1314,6 +1472,7 @@ fn set_up_telescope(name: Str) -> Customer {
       "/telescopes/:name/key",
       "PATCH /telescopes/:name",
       "DELETE /telescopes/:name/learning",
+      "/telescopes/:name/sessions/:id/reject",
       "/password",
       "/logout",
     ],

@@ -30,6 +30,12 @@ pub fn of_refusal(refusal: Refusal) -> error.Error {
     :session_ended => error.conflict("That session has ended. Ask the telescope what's next.", code)
     :wrong_exposure =>
       error.conflict("That isn't the exposure that the session is waiting for.", code)
+    :not_rejectable =>
+      error.conflict("Only the latest focus can be rejected, while it's still trusted.", code)
+    :earlier_out_of_reach => error.conflict(
+      "The position that was trusted before that session is now out of reach.",
+      code: "not_rejectable",
+    )
   }
 }
 

@@ -14,13 +14,16 @@ pub type Refusal =
   | session_running
   | session_ended
   | wrong_exposure
+  | not_rejectable
+  | earlier_out_of_reach
 
 // A reason to run a session, since a correction may not be good enough.
 pub type Refocus = temperature_jump | unknown_filter | out_of_reach | temperature | age
 
 // `trusted` is the last focus that was accepted, or that an astronomer gave, and `trusted_at` is
-// when, unless that was before the time was kept. `corrected` is where corrections have moved the
-// focuser since, which was never measured.
+// when, unless that was before the time was kept or a rejection has gone back to it. `corrected` is
+// where corrections have moved the focuser since, which was never measured. `rejectable` is the id
+// of the session that found the trusted focus, for as long as that can be taken back.
 pub type Telescope {
   pub readonly setup: Setup,
   pub readonly trusted: Focus,
@@ -28,6 +31,7 @@ pub type Telescope {
   pub readonly running: Session? = none,
   pub readonly history: History,
   pub readonly corrected: Position? = none,
+  pub readonly rejectable: Text? = none,
 }
   // There's always somewhere to return to, and it doesn't change under a running session.
   claim @setup.focuser.can_reach(@trusted.position)
@@ -94,6 +98,7 @@ pub fn Telescope.adjust(
   if new_trusted is not none {
     @history.begin_era()
     @trusted_at = now
+    @rejectable = none
   }
 
   @setup = setup
@@ -107,6 +112,23 @@ pub fn Telescope.forget(edit self) {
 
   @history = History()
   @corrected = none
+}
+
+// Takes back the focus that `session` found, and goes back to the one that was trusted before it.
+// That one counts as old, so that the controller is advised to refocus.
+pub fn Telescope.reject(edit self, session: Session) {
+  if @running is not none { fail Refusal.session_running }
+  if @rejectable != session.id { fail Refusal.not_rejectable }
+
+  // The travel or the backlash may have changed since.
+  if not @setup.focuser.can_reach(session.fallback.position) { fail Refusal.earlier_out_of_reach }
+
+  // No focus has been added since this one, so it's the latest unless they were all forgotten.
+  @history.take_back()
+  @trusted = session.fallback
+  @trusted_at = none
+  @corrected = none
+  @rejectable = none
 }
 
 // A rate that an astronomer entered gives way only to three comparisons, the fewest that can
@@ -302,6 +324,7 @@ pub fn Telescope.report(
       @trusted = focus
       @trusted_at = now
       @history.add(focus)
+      @rejectable = id
     }
     :failed(_) => @running = none
   }

@@ -19,6 +19,7 @@ pub fn add_routes(edit router: http.Router<Text>) {
   router.read("GET /telescopes", list)
   router.write("PATCH /telescopes/:name", adjust)
   router.write("DELETE /telescopes/:name/learning", forget)
+  router.write("POST /telescopes/:name/sessions/:id/reject", reject)
   router.with(members.slow, group => group.write("POST /telescopes/:name/key", replace_key))
   router.with(access.astronomers_and_controllers, group => {
     group.read("GET /telescopes/:name", show)
@@ -125,6 +126,19 @@ fn forget(caller: SignedIn<Text>, request: Request, name: Str) -> Response {
     telescope.forget()
     state.telescopes.put(name, telescope)
     http.empty(204)
+  })
+}
+
+// For when a session has accepted a focus that the astronomer knows is wrong.
+fn reject(caller: SignedIn<Text>, request: Request, name: Str, id: Str) -> Response {
+  allowed = access.allow(caller, name)
+  database.write(request, caller, (state, tx) => {
+    access.require_astronomer(tx)
+    var telescope = allowed.telescope(state)
+    session = allowed.session(state, id)
+    telescope.reject(session) catch e { fail replies.of_refusal(e) }
+    state.telescopes.put(name, telescope)
+    http.json_of(200, replies.of_telescope(name, telescope))
   })
 }
 
