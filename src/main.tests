@@ -1095,6 +1095,64 @@ test "whatever fails during a correction, one that was answered is kept, and a r
   })
 }
 
+test "of two rejections at once, one is taken" {
+  set_time_limit(120s)
+  with_server(() => {
+    vera = log_in("vera")
+    north = install(vera, "north")
+    _ = focused(north, 10_100)
+    wrong = focused(north, 10_300)
+    both = simulate(only: [], () => tasks.map_index(2, _ => reject(vera, wrong)))
+    expect both.map(reply => reply.status()).sorted() == [200, 409]
+    expect held(north) == 10_100 and focus_count(vera) == 1
+  })
+}
+
+test "a rejection that races with a start is either refused or returned to" {
+  set_time_limit(120s)
+  with_server(() => {
+    vera = log_in("vera")
+    north = install(vera, "north")
+    wrong = focused(north, 10_200)
+    both = simulate(only: [], () => {
+      tasks.map_index(2, i => if i == 0 { reject(vera, wrong) } else { start_session(north) })
+    })
+
+    position = both[1].int_at("next.position")
+    expect (both[0].status(), position, focus_count(vera)) is (200, 10_000, 0) | (409, 10_200, 1)
+    expect cancel(north, both[1]).int_at("next.position") == position
+  })
+}
+
+test "whatever fails during a rejection, it's all or nothing, and a retry takes no second focus" {
+  set_time_limit(120s)
+  with_server(() => {
+    vera = log_in("vera")
+    north = install(vera, "north")
+    _ = focused(north, 10_100)
+    wrong = focused(north, 10_300)
+    cut_off = simulate(() => reject(vera, wrong))
+    is_done = held(north) == 10_100
+    expect is_done or (held(north) == 10_300 and cut_off.end is not :status(200))
+    expect focus_count(vera) == if is_done { 1 } else { 2 }
+
+    expect reject(vera, wrong).status() == if is_done { 409 } else { 200 }
+    expect held(north) == 10_100 and focus_count(vera) == 1
+  })
+}
+
+test "a rejection that's sent again with its key gets its first reply, and spares a later focus" {
+  with_server(() => {
+    vera = log_in("vera")
+    north = install(vera, "north")
+    (retrying, wrong) = (vera.with_header("idempotency-key", "slip"), focused(north, 10_300))
+    first = reject(retrying, wrong)
+    _ = focused(north, 10_100)
+    expect trusted_in(first).0 == 10_000 and reject(retrying, wrong).body == first.body
+    expect held(north) == 10_100 and focus_count(vera) == 1
+  })
+}
+
 test "a setup that leaves out the approach doesn't undo a reversal that races with it" {
   with_server(() => {
     vera = log_in("vera")
@@ -1156,10 +1214,21 @@ type Action =
   | send_setup(approach: Approach?, has_trusted: Bool)
   | correct(filter: u8, warming: i8)
   | forget
+  | reject(back: u8)
   | idle
   | lose_power
 
 type Actions = List<Action> where it.size <= 16
+
+// A session that ended `focused`, the position that was trusted as it started, and what has
+// happened since. `number` counts sessions from 0.
+data Found {
+  number: Int,
+  earlier: Int,
+  is_rejected: Bool = false,
+  is_overridden: Bool = false,
+  is_forgotten: Bool = false,
+}
 
 // What the rules say that the server holds. `silence` is none unless a session is running. Every
 // focus is in R at 12 degrees, so the entered rate and offsets are never outvoted.
@@ -1171,6 +1240,7 @@ data Model {
   corrected: Int? = none,
   has_entered: Bool = true,
   learned: Int = 0,
+  found: List<Found> = [],
   ended: Int = 0,
   exposures: Int = 0,
   silence: Duration? = none,
@@ -1220,6 +1290,22 @@ fn Model.correct(edit self, filter: Str, fifths: Int) -> List<Text> {
   reasons
 }
 
+// Returns the code of the refusal, if there is one.
+fn Model.reject(edit self, number: Int) -> Text? {
+  if @silence is not none { return "session_running" }
+  edit latest = @found.last() else return "not_rejectable"
+  if latest.number != number or latest.is_rejected or latest.is_overridden {
+    return "not_rejectable"
+  }
+
+  latest.is_rejected = true
+  if not latest.is_forgotten { @learned -= 1 }
+  @trusted = latest.earlier
+  @age = 24h
+  @corrected = none
+  none
+}
+
 fn compare_with_model(actions: [Action]) {
   vera = log_in("vera")
   setup = known_setup(`{"R":0,"V":100,"Ha":6000}`, `,"refocus_minutes":30`)
@@ -1249,6 +1335,7 @@ fn compare_with_model(actions: [Action]) {
       }
       :expose_again => for (path, report) in reports { model.expect_next(north.put(path, report)) }
       :find_focus => if running is some(reply) {
+        model.found.push(Found { number: starts.size - 1, earlier: model.trusted })
         model = Model { ..model, trusted: model.trusted - 100, age: 0s, learned: model.learned + 1 }
         model.end_session()
         model.expect_next(finish(north, reply, edit sky))
@@ -1273,6 +1360,7 @@ fn compare_with_model(actions: [Action]) {
         expect set_travel(vera, max_position, trusted).status()
           == if running is none { 200 } else { 409 }
         if running is none {
+          for edit found in model.found { found.is_overridden = true }
           model = Model {
             ..model,
             max_position,
@@ -1302,7 +1390,10 @@ fn compare_with_model(actions: [Action]) {
             has_entered: false,
           }
 
-          if has_trusted { model = Model { ..model, trusted: 10_000, age: 0s } }
+          if has_trusted {
+            model = Model { ..model, trusted: 10_000, age: 0s }
+            for edit found in model.found { found.is_overridden = true }
+          }
         }
       }
       :correct(which, warming) => {
@@ -1317,6 +1408,16 @@ fn compare_with_model(actions: [Action]) {
       :forget => {
         expect vera.delete("/telescopes/north/learning").status() == 204
         model = Model { ..model, learned: 0, corrected: none }
+        for edit found in model.found { found.is_forgotten = true }
+      }
+      :reject(back) => {
+        number = starts.size - 1 - Int(back) % starts.size
+        reply = reject(vera, start_session(starts[number]))
+        if model.reject(number) is some(code) {
+          expect conflict_in(reply) == code
+        } else {
+          expect trusted_in(reply) == (model.trusted, "R", "12.00")
+        }
       }
       :idle => {
         wait(16m)
@@ -1373,6 +1474,28 @@ test "a correction outlasts repeats and refusals, and ends with a start, a PATCH
     :idle,
     :correct(1, 120),
   ]))
+}
+
+test "whatever follows a focus, rejecting it and the one before goes as the model says" {
+  between: List<Action> = each(
+    List<Action>(),
+    [:begin],
+    [:begin, :cloud_over],
+    [:begin, :idle, :idle],
+    [:begin, :find_focus, :reject(0)],
+    [:begin, :forget, :find_focus],
+    [:forget],
+    [:shorten_travel],
+    [:send_setup(none, false)],
+    [:send_setup(some(:decreasing), false)],
+    [:send_setup(some(:decreasing), true)],
+    [:lose_power],
+  )
+
+  focuses: List<Action> = [:begin, :find_focus, :begin, :expose, :find_focus, :correct(1, -20)]
+  rejections: List<Action> = [:reject(1), :reject(0), :reject(0), :reject(1)]
+  repeats: List<Action> = [:begin_again, :expose_again, :correct(0, 0), :begin, :call_off]
+  with_server(() => compare_with_model(focuses + between + rejections + repeats))
 }
 
 test "sending a start or a report again doesn't keep a session alive" {
