@@ -7,6 +7,8 @@ import ./units { Degrees, Filter, Focus, Rate, StepsPerDegree }
 // The latest accepted focuses, oldest first. Two are compared only if they're from the same `era`.
 // `displaced` is the one that was dropped to make room for the latest. Nothing is learned from it.
 pub type History { records: List<Record> = [], era: Int = 0, displaced: Record? = none }
+  claim @displaced is none or @records.size >= 500
+
 pub History is store.Row
 
 data Record { focus: Focus, era: Int }
@@ -29,6 +31,16 @@ pub fn History.add(edit self, focus: Focus) {
 
 // Undoes the latest `add`, unless the history is empty. Only one can be undone.
 pub fn History.take_back(edit self) {
+  claim @undoes(old self)
+  claim old @size() - 1 <= @size() <= old @size()
+
+  // It's as if that focus had never been added, even if the history was full.
+  claim every earlier: History {
+    every focus: Focus {
+      if (old self).follows(earlier, focus) { @has_focuses_of(earlier) and @era == earlier.era }
+    }
+  }
+
   _ = @records.pop()
   if @displaced.take() is some(oldest) { @records.insert(0, oldest) }
 }
@@ -39,7 +51,23 @@ pub fn History.follows(self, earlier: History, focus: Focus) -> Bool {
   @era == earlier.era
     and @records.last() == Record { focus, era: earlier.era }
     and @records[..@records.size - 1] == earlier.records[dropped..]
+    and @displaced == earlier.records[..dropped].first()
 }
+
+// Whether this is `later` without its latest focus, and with any that was dropped for that one.
+pub fn History.undoes(self, later: History) -> Bool {
+  restored = if later.displaced is none { 0 } else { 1 }
+  kept = max(later.records.size - 1, 0)
+  @era == later.era
+    and @displaced is none
+    and @records.size == restored + kept
+    and @records[..restored].first() == later.displaced
+    and @records[restored..] == later.records[..kept]
+}
+
+pub fn History.has_focuses_of(self, other: History) -> Bool { @records == other.records }
+
+pub fn History.latest(self) -> Focus? { @records.last()?.focus }
 
 // Call this when the focus may have shifted for some other reason, such as work on the telescope.
 pub fn History.begin_era(edit self) { @era += 1 }

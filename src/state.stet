@@ -36,6 +36,11 @@ pub fn State.save(edit self, name: Str, telescope: Telescope, changed: Session) 
   if changed.status is not :running(_) { @ended.insert((name, changed.id), changed) }
 }
 
+// Whether the session that was running on this telescope has since ended in a focus.
+fn State.has_accepted(self, name: Str, was: Telescope?) -> Bool {
+  was?.running is some(session) and @ended.get((name, session.id))?.status is some(:focused(_))
+}
+
 pub State is saved_state.Stored {
   keeps_members = true
 
@@ -79,16 +84,18 @@ pub State is saved_state.Stored {
     proved require kept_has_stopped
 
     // This holds whoever ends the session, so a cancel by an astronomer teaches nothing either.
-    is_settled = ended.all_changes(before.ended, ((name, _), _, session) => {
+    is_settled = ended.all_changes(before.ended, ((name, id), _, session) => {
       was = before.telescopes.get(name) else return false
       now = telescopes.get(name) else return false
       if session?.status is some(:focused(focus)) {
         now.trusted == focus
           and now.trusted_at == tx.now
+          and now.rejectable == id
           and now.history.follows(was.history, focus)
       } else {
         now.trusted == was.trusted
           and now.trusted_at == was.trusted_at
+          and now.rejectable == was.rejectable
           and now.corrected is none
           and session?.fallback == was.trusted
           and now.history == was.history
@@ -104,9 +111,9 @@ pub State is saved_state.Stored {
       or telescopes.all_changes(before.telescopes, (name, was, now) => {
         (now?.trusted == was?.trusted
             and now?.trusted_at == was?.trusted_at
+            and now?.rejectable == was?.rejectable
             and now?.history == was?.history)
-          or (was?.running is some(session)
-            and ended.get((name, session.id))?.status is some(:focused(_)))
+          or after.has_accepted(name, was)
       })
 
     kept_trust_is_earned = tx.keeps_rule(
@@ -114,6 +121,31 @@ pub State is saved_state.Stored {
       trust_is_earned,
     )
     proved require kept_trust_is_earned
+
+    is_offered_once = telescopes.all_changes(before.telescopes, (name, was, now) => {
+      now?.rejectable is none or now?.rejectable == was?.rejectable or after.has_accepted(name, was)
+    })
+
+    kept_is_offered_once =
+      tx.keeps_rule("a focus becomes rejectable only as it's accepted", is_offered_once)
+    proved require kept_is_offered_once
+
+    // A focus stops being rejectable when it's rejected, or when an astronomer gives another.
+    loses_just_one = telescopes.all_changes(before.telescopes, (_, earlier, later) => {
+      was = earlier else return true
+      now = later else return false
+      if was.rejectable is not none and now.rejectable is none {
+        now.history.undoes(was.history) or now.history.has_focuses_of(was.history)
+      } else {
+        now.history.size() >= was.history.size() or now.history.size() == 0
+      }
+    })
+
+    kept_loses_just_one = tx.keeps_rule(
+      "unless it's all deleted, the learning loses only the focus that's rejected",
+      loses_just_one,
+    )
+    proved require kept_loses_just_one
 
     setup_is_theirs = by_astronomer
       or telescopes.all_changes(before.telescopes, (_, was, now) => now?.setup == was?.setup)

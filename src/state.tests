@@ -31,6 +31,27 @@ fn observed(exposures: Int, focus: F64 = 10_200.0) -> (Telescope, Session) {
   (telescope, session)
 }
 
+// A telescope that has focused at home this many times, and its last session.
+fn seasoned(sessions: Int) -> (Telescope, Session) {
+  var telescope = if sessions == 1 { idle() } else { seasoned(sessions - 1).0 }
+  var session = telescope.start("{sessions}", "R", 12, dusk), sky = Sky { focus: 10_000.0 }
+  while telescope.running is not none {
+    sky.drive([telescope.target()])
+    number = session.exposures.size + 1
+    session = telescope.report("{sessions}", number, sky.expose().measurement(), dusk)
+  }
+
+  (telescope, session)
+}
+
+// The same telescope, once that session's focus has been rejected.
+fn rejected(sessions: Int) -> Telescope {
+  (focused, session) = seasoned(sessions)
+  var telescope = copy focused
+  telescope.reject(session)
+  telescope
+}
+
 fn canceled(exposures: Int) -> (Telescope, Session) {
   var telescope = observed(exposures).0
   session = telescope.stop("new", :canceled, dusk)
@@ -53,7 +74,7 @@ fn astronomer_tx(now: Moment) -> Tx {
 }
 
 // The first rule that this edit breaks, while "north" is `exposures` into its session. "west"
-// has learned one focus, at home.
+// has learned one focus, at home, and "peak" has learned three.
 fn broken_by(
   make_edit: fn(edit State),
   as_astronomer: Bool = false,
@@ -65,6 +86,7 @@ fn broken_by(
   before.telescopes.put("south", idle())
   before.ended.put(("north", "old"), canceled(0).1)
   before.telescopes.put("west", observed(60, focus: 10_000.0).0)
+  before.telescopes.put("peak", seasoned(3).0)
 
   var after = copy before
   var tx = if as_astronomer { astronomer_tx(now) } else { saved_state.fake_tx("", now) }
@@ -132,7 +154,8 @@ test "a failed session leaves no correction, and doesn't make the trusted focus 
 
 test "between sessions, only an astronomer changes what's trusted or learned" {
   moved = Telescope(usual, Focus { ..home, position: 9000 }, dusk)
-  taught = observed(60, focus: 10_000.0).0
+  var taught = observed(60, focus: 10_000.0).0
+  taught.adjust(none, none, home, dusk)  // so that it differs only in what it has learned
   renewed = Telescope(usual, home, dusk + 1m)
   (name, telescope) = each(
     ("south", moved),
@@ -144,6 +167,35 @@ test "between sessions, only an astronomer changes what's trusted or learned" {
   expect broken_by(state => state.telescopes.put(name, telescope))
     == "only an accepted focus or an astronomer changes what's trusted or learned"
   expect broken_by(state => state.telescopes.put(name, telescope), as_astronomer: true) is none
+}
+
+test "only an astronomer rejects a focus" {
+  expect broken_by(state => state.telescopes.put("peak", rejected(3)))
+    == "only an accepted focus or an astronomer changes what's trusted or learned"
+  expect broken_by(state => state.telescopes.put("peak", rejected(3)), as_astronomer: true) is none
+}
+
+test "not even an astronomer can make an earlier focus rejectable" {
+  name = each("peak", "south")
+  expect broken_by(state => state.telescopes.put(name, seasoned(2).0), as_astronomer: true)
+    == "a focus becomes rejectable only as it's accepted"
+}
+
+test "a rejection takes out one focus, and never two or all" {
+  telescope = each(rejected(2), rejected(1))
+  expect broken_by(state => state.telescopes.put("peak", telescope), as_astronomer: true)
+    == "unless it's all deleted, the learning loses only the focus that's rejected"
+}
+
+test "nothing but a rejection takes out one focus" {
+  var shorter = seasoned(1).0
+  shorter.adjust(none, none, home, dusk)
+  var before = State {}, after = State {}, tx = astronomer_tx(dusk)
+  before.telescopes.put("peak", rejected(3))
+  after.telescopes.put("peak", shorter)
+  saved_state.run_rules(before, after, edit tx)
+  expect tx.broken_rule.map(rule => "{rule}")
+    == "unless it's all deleted, the learning loses only the focus that's rejected"
 }
 
 test "only an astronomer changes a setup" {

@@ -42,6 +42,9 @@ pub type Telescope {
   // A correction is in reach, and none is left for a session to return to.
   claim if @corrected is some(position) { @setup.focuser.can_reach(position) and @running is none }
 
+  // A focus that can be rejected is the latest that was learned, unless they were all forgotten.
+  claim @rejectable is none or @history.size() == 0 or @history.latest() == @trusted
+
 pub Telescope is store.Row
 
 pub fn Telescope.new(setup: Setup, trusted: Focus, now: Moment) -> Telescope {
@@ -51,6 +54,7 @@ pub fn Telescope.new(setup: Setup, trusted: Focus, now: Moment) -> Telescope {
       and result.trusted == trusted
       and result.trusted_at == now
       and result.holds_trusted()
+      and result.rejectable is none
   }
 
   if not setup.focuser.can_reach(trusted.position) { fail Refusal.trusted_out_of_reach }
@@ -77,6 +81,8 @@ pub fn Telescope.adjust(
       and @trusted == (new_trusted else old @trusted)
       and @holds_trusted()
       and @trusted_at == if new_trusted is none { old @trusted_at } else { some(now) }
+      and @rejectable == if new_trusted is none { old @rejectable } else { none }
+      and @history.has_focuses_of(old @history)
   }
 
   claim if fails { identical(self, old self) }
@@ -117,6 +123,22 @@ pub fn Telescope.forget(edit self) {
 // Takes back the focus that `session` found, and goes back to the one that was trusted before it.
 // That one counts as old, so that the controller is advised to refocus.
 pub fn Telescope.reject(edit self, session: Session) {
+  claim succeeds
+    == (old @running is none
+      and old @rejectable == session.id
+      and (old @setup).focuser.can_reach(session.fallback.position))
+  claim if fails { identical(self, old self) }
+  claim if succeeds {
+    @trusted == session.fallback
+      and @holds_trusted()
+      and @trusted_at is none
+      and @setup == old @setup
+      and @history.undoes(old @history)
+  }
+
+  // However often it's sent, and for whichever session, there's no second step back.
+  claim if succeeds { @rejectable is none }
+
   if @running is not none { fail Refusal.session_running }
   if @rejectable != session.id { fail Refusal.not_rejectable }
 
@@ -266,8 +288,9 @@ pub fn Telescope.start(
 ) -> Session {
   claim fails == (old @running is not none)
   claim @trusted == old @trusted and identical(@history, old @history)
+  claim @rejectable == old @rejectable
   claim if succeeds {
-    result.plan.start == (old self).plan(filter, temperature).start
+    result.plan.start == (old self).plan(filter, temperature).start and result.fallback == @trusted
   }
 
   if @running is not none { fail Refusal.session_running }
@@ -304,10 +327,12 @@ pub fn Telescope.report(
       :running(_) => identical(@running, some(result))
         and @trusted_at == old @trusted_at
         and @trusted == old @trusted
+        and @rejectable == old @rejectable
         and identical(@history, old @history)
       :focused(focus) => @holds_trusted()
         and @trusted == focus
         and @trusted_at == now
+        and @rejectable == id
         and @history.follows(old @history, focus)
       :failed(reason) => reason is not :canceled | :timed_out and @has_returned(old self, result)
     }
@@ -351,6 +376,7 @@ spec fn Telescope.has_returned(self, before: Telescope, failed: Session) -> Bool
   @holds_trusted()
     and @trusted == before.trusted
     and @trusted_at == before.trusted_at
+    and @rejectable == before.rejectable
     and @target() == before.trusted.position
     and failed.fallback == before.trusted
     and identical(@history, before.history)
