@@ -1,7 +1,7 @@
 #!/usr/bin/env python3
 # Runs the built server over real sockets: several telescopes at once, a night of corrections, the
-# largest report, the longest session, a full history and a kill. PROGRAM is the server, and PORT is
-# a free port.
+# largest report, the longest session, a full history, a kill and a rejection. PROGRAM is the server,
+# and PORT is a free port.
 import http.client
 import json
 import math
@@ -149,16 +149,28 @@ def fill_the_history_with_different_filters(astronomer, telescope):
     assert telescope.correct(f"{503:032}", 12) == ["out_of_reach"] and telescope.moves == [0, 150]
 
 
+def accept_a_wrong_focus(astronomer, telescope):
+    """Returns the path that rejects it, and what had been learned before it."""
+    learned = astronomer.call("GET", f"{telescope.path}/learning")
+    session = telescope.focus("R", 8, lambda optics: [size(optics - 20_180)] * 5)
+    assert session["best_focus"]["position"] == 20_300, session
+    return f"{telescope.path}/sessions/{session['id']}/reject", learned
+
+
 server = start()
 try:
     vera = Client(Client().call("POST", "/login", ADMIN)["token"])
     with ThreadPoolExecutor(8) as pool:
         longest = pool.submit(send_the_most_stars_for_the_longest_session, Telescope(vera, "flat"))
         nights = [pool.submit(observe_through_cloud, Telescope(vera, f"dome-{n}")) for n in range(6)]
-        history = pool.submit(fill_the_history_with_different_filters, vera, Telescope(vera, "busy"))
+        busy = Telescope(vera, "busy")
+        history = pool.submit(fill_the_history_with_different_filters, vera, busy)
         known = Telescope(vera, "known", steps_per_degree=50, filter_offsets=OFFSETS)
         for work in [longest, history, pool.submit(observe_with_corrections, known), *nights]:
             work.result()
+
+    rejection, learned = accept_a_wrong_focus(vera, busy)
+    assert busy.correct(f"{5:032}", 8) == ["unknown_filter"]
 
     paths = [longest.result(), "/telescopes", "/telescopes/busy/sessions?limit=200", "/telescopes/dome-0/learning"]
     paths += ["/telescopes/known/next", "/telescopes/busy/next"]
@@ -167,6 +179,12 @@ try:
     server.wait()
     server = start()
     assert [vera.call("GET", path) for path in paths] == before
+
+    # The focus that the wrong one pushed out of the full history comes back.
+    assert vera.call("POST", rejection)["trusted"]["position"] == 20_000
+    assert vera.call("POST", rejection, {}, 409)["error"] == "not_rejectable"
+    assert vera.call("GET", "/telescopes/busy/learning") == learned and learned["focuses"] == 500
+    assert busy.correct(f"{5:032}", 12) == ["age"] and busy.moves[-1] == 20_000
 
     server.terminate()
     assert server.wait(30) == 0
