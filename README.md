@@ -58,6 +58,7 @@ astronomer, replace the controllers' keys.
 | `POST …/sessions` | controller | Starts a session |
 | `PUT …/sessions/:id/exposures/:number` | controller | Reports an exposure, with up to 10,000 sizes from 0.001 to 10,000 |
 | `POST …/sessions/:id/cancel` | both | Fails a running session |
+| `POST …/sessions/:id/reject` | astronomer | Takes back the latest focus, between sessions |
 | `PUT …/correction` | controller | Corrects the focuser for a `filter` and `temperature`, and says whether to `refocus` |
 | `GET …/next` | both | What the controller should do now |
 | `GET …/sessions` | both | The `running` session, and those that have `ended`, newest first |
@@ -81,7 +82,7 @@ approach shifts every position by the gears' slack, so it needs `trusted` too. W
 | `min_stars` | 5 | The fewest in a valid exposure |
 | `tolerance_percent` | 10 | How far sizes may differ and still agree, from 1 to 25 |
 | `max_exposures` | 60 | The most in a session, from 11 to 200 |
-| `steps_per_degree` | 0 | How far focus moves per °C of warming. It's used until there are three comparisons to learn from, or one if it's 0. One wrong focus is in two comparisons, so it can spoil the learned rate until there are five |
+| `steps_per_degree` | 0 | How far focus moves per °C of warming. It's used until there are three comparisons to learn from, or one if it's 0. One wrong focus is in two comparisons, so unless it's rejected, it can spoil the learned rate until there are five |
 | `filter_offsets` | `{}` | Up to 32 filters, each with whole steps from any common zero, within ±1,000,000,000 |
 | `refocus_degrees` | 2 | The change in °C at which a session is advised, from 0.1 to 10, with two decimal places at most |
 | `refocus_minutes` | 120 | The trusted focus's age at which a session is advised, from 1 to 1440 |
@@ -135,8 +136,8 @@ Through a night, a controller does this before each exposure:
 
 The held position stays as it is if the estimate is less than a fifth of `step` away, or after a
 `temperature_jump`. `GET …/next` gives it too, even after a restart. A session's start, an accepted
-PATCH or deleting the learning ends the correction, and an idle telescope then holds the trusted
-position.
+PATCH, a rejection or deleting the learning ends the correction, and an idle telescope then holds
+the trusted position.
 
 | In `refocus`, in this order | When |
 |-|-|
@@ -144,10 +145,34 @@ position.
 | `unknown_filter` | The filter has no offset from the trusted one, entered or learned |
 | `out_of_reach` | The estimate had to be brought into reach |
 | `temperature` | The temperature is at least `refocus_degrees` from the trusted focus's |
-| `age` | The trusted focus was accepted, or given by an astronomer, at least `refocus_minutes` ago |
+| `age` | The trusted focus was accepted, or given by an astronomer, at least `refocus_minutes` ago, or a rejection has gone back to it |
 
 Corrections see no stars, so they can't notice a slip of the focus, which lasts until the next
 session. Nor do they smooth a noisy sensor: each believes its one reading, and the focuser follows.
+
+## Taking back a wrong focus
+
+Reject a session when you know that the focus it accepted is wrong, as when the mirror slipped and
+has come back. Otherwise that focus is learned from, and can send corrections the wrong way.
+
+    curl -X POST $NORTH/sessions/$ID/reject --oauth2-bearer $TOKEN
+
+The reply is the telescope, like a PATCH's. The focus that was trusted when that session started is
+trusted again, and `next` holds it. It counts as old, so corrections give `age` until another is
+accepted or given. The rate and offsets are as if the session had failed, and its evidence stays as
+it was, with the status `focused`.
+
+Do it before another session focuses, and before you PATCH `trusted`, since either makes the wrong
+focus stay in the learning. If the focus has really moved, and will stay there, give `trusted`
+instead. If the optics or the filters have been replaced, delete the learning.
+
+While a session is running, a rejection gets 409 `session_running`, so cancel that one first. It
+gets 409 `not_rejectable`, and changes nothing, if:
+- the session isn't the latest that ended `focused`, or has been rejected already, so only one step
+  can be taken back, and sending it twice is safe
+- an astronomer has given `trusted` since
+- the session ended before the service had rejections
+- the setup has changed, so that the earlier position is out of reach
 
 ## What's proved, and what's tested
 
@@ -172,7 +197,14 @@ Proved of the focusing logic, for every call that returns:
   than a fifth of `step` from that estimate, unless the reply says `temperature_jump`. Working out
   the estimate is only tested.
 - Each reason to refocus is given just when the table says. Their order is only tested.
-- A start, an accepted adjustment or forgetting what's learned ends a correction.
+- A start, an accepted adjustment, a rejection or forgetting what's learned ends a correction.
+- A rejection is taken just when the telescope is idle, the session is the latest to have focused,
+  nothing has been rejected or given as trusted since, and the earlier position is in reach. One
+  that's refused changes nothing. Refusing a session from before there were rejections was only
+  tried by hand.
+- A rejection goes back to the focus that was trusted when the session started, and makes it old. It
+  takes at most one focus out of the learning, which is that session's, and brings back any that
+  this had pushed out. Nothing more can be rejected until another focus is accepted.
 - A pair of listed filters has its entered offset until three changes are counted, and any other
   offset is the learned one. Counting the changes is only tested.
 - A telescope runs one session at a time, takes only the exposure that it's waiting for, and never
@@ -183,8 +215,10 @@ Proved of the focusing logic, for every call that returns:
 
 Proved of the saved data for every route and job, and also checked on each change (src/state.stet):
 - The trusted position, its time and what's learned change only by an accepted focus or by an
-  astronomer, so never by a correction. Only an astronomer registers a telescope or changes its
-  setup.
+  astronomer, so never by a correction. Only an astronomer registers a telescope, changes its setup
+  or rejects a focus.
+- A focus becomes rejectable only as it's accepted, and a rejection takes out none but the latest.
+  The number of focuses that are learned from falls in no other way, unless they're all deleted.
 - An accepted focus becomes the trusted one from that moment, and is added once to those that are
   learned from. A failed session changes neither, and leaves no correction, whoever ended it.
 - Only a telescope's own controller corrects it, starts its sessions or adds exposures. A session is
