@@ -176,61 +176,61 @@ gets 409 `not_rejectable`, and changes nothing, if:
 
 ## What's proved, and what's tested
 
-Proved of the focusing logic, for every call that returns:
+Proved of the focusing logic, unless a request stops with an internal error:
 - Every move in a `next`, including the run-up, the search for stars and a correction, is within the
   travel limits. A `next` is always worked out from the saved telescope as the request is answered,
-  and never kept for a repeat. An astronomer can still change the limits after one has been sent, by
-  canceling any session first.
+  and never kept for a repeat. But moves that have already been sent may be past limits that an
+  astronomer sets afterward.
 - Every position is reached by a run of the whole backlash in the chosen direction. If the gears'
   slack is no more than that, the optics end up in the same place wherever they were before, until
   an astronomer changes the direction.
-- An adjustment changes the direction only to one that it names, and only along with a trusted
-  position. One that's refused changes nothing. Telling whether a PATCH names one is only tested.
-- A session accepts only the position of a valid exposure that confirmed it: its stars exceed those
-  of no point in the latest sweep by more than the tolerance. A point's size is the middle one of
-  its readings, or the larger of two. That same sweep has a valid exposure with larger stars on each
-  side. Valid means what step 2 says.
-- When a session fails, for any reason, the telescope's `next` is the position that was trusted
+- A PATCH changes the direction only to one that it names, and only along with a trusted position.
+  One that's refused changes nothing. Telling whether it names one is only tested.
+- A session accepts a position only after a valid exposure there has confirmed it. Those stars are
+  at most the tolerance larger than at the latest sweep's smallest point, and that sweep has a valid
+  exposure with larger stars on each side. A point's size is the middle one of its readings, or the
+  larger of two. Valid means what step 2 says. This doesn't make the stars sharp: if the focus slips
+  during the sweep, a position far from it can pass.
+- When a session fails, for any reason, the telescope's `next` becomes the position that was trusted
   before it, and never a corrected one.
 - An idle telescope takes any correction, and it changes nothing but the held position. That becomes
-  the position where a session would start, with just the two exceptions above. So it's then less
-  than a fifth of `step` from that estimate, unless the reply says `temperature_jump`. Working out
-  the estimate is only tested.
+  the estimate, unless it's already less than a fifth of `step` away or the reply says
+  `temperature_jump`.
 - Each reason to refocus is given just when the table says. Their order is only tested.
-- A start, an accepted adjustment, a rejection or forgetting what's learned ends a correction.
+- A start, an accepted PATCH, a rejection or deleting the learning ends a correction.
 - A rejection is taken just when the telescope is idle, the session is the latest to have focused,
   nothing has been rejected or given as trusted since, and the earlier position is in reach. One
   that's refused changes nothing. Refusing a session from before there were rejections was only
   tried by hand.
-- A rejection goes back to the focus that was trusted when the session started, and makes it old. It
-  takes at most one focus out of the learning, which is that session's, and brings back any that
-  this had pushed out. Nothing more can be rejected until another focus is accepted.
-- A pair of listed filters has its entered offset until three changes are counted, and any other
-  offset is the learned one. Counting the changes is only tested.
-- A telescope runs one session at a time, takes only the exposure that it's waiting for, and never
-  asks for more than `max_exposures`. It does take that exposure if it's in time, and when it's idle
-  it takes any start, and any setup that keeps the trusted position in reach, unless that reverses
-  the approach without giving one.
+- A rejection goes back to the focus that was trusted when the session started, which then counts as
+  old. It takes only that session's focus out of the learning. If that focus had pushed the oldest
+  of 500 out, the oldest comes back. Nothing more can be rejected until another focus is accepted.
+- Two filters in `filter_offsets` have their entered offset until three direct changes between them
+  are counted, and any other offset is the learned one. Counting the changes is only tested.
+- A telescope runs one session at a time, and never asks for more than `max_exposures`. It takes the
+  exposure that it's waiting for, if that comes before the timeout, and no other.
+- An idle telescope takes any start. It also takes any valid setup that keeps the trusted position
+  in reach, unless that reverses the approach without giving `trusted`.
 - The evidence has every exposure, in order, with what was measured and any flaw.
 
 Proved of the saved data for every route and job, and also checked on each change (src/state.stet):
 - The trusted position, its time and what's learned change only by an accepted focus or by an
   astronomer, so never by a correction. Only an astronomer registers a telescope, changes its setup
   or rejects a focus.
-- A focus becomes rejectable only as it's accepted, and a rejection takes out none but the latest.
-  The number of focuses that are learned from falls in no other way, unless they're all deleted.
-- An accepted focus becomes the trusted one from that moment, and is added once to those that are
-  learned from. A failed session changes neither, and leaves no correction, whoever ended it.
+- A focus can be rejected only once, and that takes no other out of the learning. The number of
+  focuses in the learning falls in no other way, unless they're all deleted.
+- An accepted focus becomes the trusted one from that moment, and is added once to the learning. A
+  failed session changes neither, and leaves no correction, whoever ended it.
 - Only a telescope's own controller corrects it, starts its sessions or adds exposures. A session is
-  ended only by that controller, by an astronomer's cancel, or after 30 minutes of silence.
+  ended only by that controller, by an astronomer's cancel, or by its 30-minute timeout. That the 30
+  minutes run from the latest new report is only tested.
 - No exposure is dropped or changed. A session is kept when it ends, and never changes afterward.
 
 Proved of privacy: the check of a caller's access looks at no telescope, and what's saved for one
 telescope makes no difference to looking up another, or one of its sessions.
 
 The proofs trust Stet's store, and its sign-in to say who holds an account or a key. Any
-astronomer can make a key, and so act as a controller. The proofs stop at a reply's values, before
-those are written as JSON.
+astronomer can make a key, and so act as a controller.
 
 Only tested:
 - That a focus is found, that it's the right one, and that each slope has three points. On simulated
@@ -239,13 +239,16 @@ Only tested:
   known. It hasn't been tried on a real telescope.
 - That corrections keep stars sharp. On a simulated night that cools by 12 °C, through four filters
   with entered offsets and a rate that's a fifth too low, five sessions keep them all within 10%.
+- Working out the estimate, where a session starts and a correction goes.
 - The places that the search for stars tries, and that it doesn't shorten a slope.
 - The rate and offsets that are learned. One lasting slip between sessions can't spoil the rate if
   one was entered, or once it has been well measured.
 - Working out the median and the spread of an exposure's stars.
 - The fit and the explanation in the evidence.
-- That the routes take valid requests, pass on what was sent and count a repeat once. They're
-  compared with a plain model, and tried through retries, races, crashes and a full disk.
+- That the routes take valid requests, pass them to the focusing logic, save what it decides, send
+  its answer as JSON and count a repeat once. So it's only tested that a rejection, a correction or
+  a PATCH that gets 200 has been saved. The routes are compared with a plain model, and tried
+  through retries, races, crashes and a full disk.
 - That no reply, list or refusal tells a controller of another telescope, and who may manage
   accounts and keys.
 - That a silent session does time out, and that no report causes a panic.
