@@ -24,9 +24,9 @@ entered rate or offsets unless it says so. Where the temperature changes, the tr
 1. **A slip during a sweep can get a badly blurred focus accepted.** The focus is at 10600 for five
    exposures, and then slips to 10000. The session ends `focused` at 10300, with stars 3.2 times
    their best size, where NOTES.md's worst case is 46% too large. The old and new readings make a
-   clean V, and the confirmation is compared only with that. It happened in 24 of 495 sessions with
-   a slip of 300 to 400 steps, or −600. Should a focus be doubted if its stars are far larger than
-   at recent ones?
+   clean V, and the confirmation is compared only with that. Of 594 sessions with a slip of 300 to
+   600 steps, 24 accepted stars over 46% too large. Should a focus be doubted if its stars are far
+   larger than at recent ones?
 2. **The next session ends the chance to reject.** Sessions focus R at 10000 at 12 °C, wrongly at
    10200 at 10 °C, and rightly at 9900 at 10 °C. Rejecting the second gets 409, and the rate stays
    −100. A correction at 8.1 °C holds 10090 with an empty `refocus`, and the focus is at 9805. An
