@@ -50,3 +50,57 @@ entered rate or offsets unless it says so. Where the temperature changes, the tr
 
 Also tried, and as documented: a rejection whose earlier position is out of reach gets 409 until the
 travel is widened (NOTES.md's open question), and a key outlives the astronomer who made it.
+
+## 2027-01-09, at 57010ec
+
+**No bug found.** This review looked where the one above didn't, on the built server:
+- The timeout in real time: across a kill, with the server down at the deadline, and after a new
+  report and repeated ones. Each session ended when it should, and held the trusted position.
+- Writes that fail in a session (by a limit on file size, not a real full disk), two servers on one
+  data folder, and a linked one. The journals and other large files were also cut short,
+  changed or removed. The server either refused to start or still had every session.
+- Upgrades from 26d0191, d3302e6 and 1414994, with running sessions and repeated starts.
+- Starts, corrections, rejections, rates, offsets and paging against a new model, written for this
+  review: 22,880 random steps on 300 telescopes, two with full histories, through 45 kills.
+- Accounts, passwords and logouts, another telescope's page token and idempotency key, and misspelled
+  or repeated fields in a PATCH.
+- Runs of one to seven cloudy exposures, cooling with a wrong rate or a coarse sensor, uneven slopes,
+  capped sizes, and what a slip within a session does to the rate. Nothing panicked.
+
+Not tried: a clock that jumps, or restoring a backup.
+
+### More gaps for the owner to decide
+
+These go on from the six above, with the same telescope and stars. Worst first. The owner has
+accepted the cause of each of the first two, but they cost more than README.md and NOTES.md say.
+
+7. **A wrong learned rate can fail every later session, and so never be unlearned.** Sessions focus R
+   at 10000 at 12 °C and, after a slip, at 10500 at 10 °C, so the rate is −250. The night then cools
+   by 0.05 °C an exposure under a clear sky. Each fit is corrected by that rate, and misses the focus
+   by over 100 steps in the first session. Six of six sessions fail as `not_confirmed`, which blames
+   the seeing or the focus, and the rate stays −250. With the learning deleted, or 50 entered, all
+   six focus. Should a second sweep do without the rate, or the explanation name it?
+8. **One lasting slip within a session can double an entered rate.** The entered rate is 50, and
+   sessions focus R at 10000 at 12 °C and 9900 at 10 °C. In a third at 8 °C, cloud hides three
+   exposures, and after the seventh the focus slips from 9800 to 9600. It accepts 9700. A fourth
+   focuses at 9500 at 6 °C, and the rate becomes 100. A correction at 4.1 °C holds 9310 with an empty
+   `refocus`, and the focus is at 9405, so stars are 38% too large. With no cloud, a slip to 9900
+   after the eighth exposure makes the rate 25. This is rule 10's limit for one wrong focus, but
+   NOTES.md says that such a slip does "a little", up to 14. Should an entered rate wait for five
+   comparisons?
+9. **A coarse sensor can get a blurred focus accepted, with no slip.** The true and entered rates are
+   both −200, and the focus is at 9870 at 12 °C. It cools by 0.1 °C an exposure, and the sensor reads
+   to 0.5 °C. The session ends `focused` at 10140, with stars twice their best size. At a rate of
+   ±50, even a sensor that reads whole degrees left stars within 10%. Gap 1's question applies.
+10. **A sweep can give up at a place that has never had stars, once the cloud has gone.** The focus is
+    at 10650, and cloud hides only exposures 5 to 7. After a valid one at 10000, it asks for 9900
+    three times, 10100 three times and 9900 twice more, and fails as `unusable_exposures`. One more
+    try at 10100 would have had stars. With the focus at 9350, three cloudy exposures starting at any
+    of the first 16 did no harm. Should it take turns between the two sides?
+11. **Equal sizes lead a sweep downward, wherever the focus is.** The controller caps sizes at 15, and
+    always finds stars. With the focus at 10600, the sweep goes from 10000 down to 4100 without
+    trying 10100, and fails as `out_of_exposures`. It finds a focus at 9400, and finds either if the
+    capped sizes have 2% of noise. Should a tie be explored on both sides?
+12. **One gust can fail a session near a travel limit.** The focus and the trusted position are 19700,
+    and only the first exposure is swollen by half. That point isn't repeated, and the session fails
+    as `out_of_travel`. Without the gust it focuses. Should it be repeated before giving up?
