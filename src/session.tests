@@ -200,6 +200,28 @@ test "if the seeing worsens, a second sweep finds the focus" {
   expect session.status is :focused(focus) and focus.position == 10_000
 }
 
+// Stars can be found up to 700 steps from the focus.
+fn clear_sky(focus: Int) -> Sky { Sky { focus: F64(focus), visible_within: 700.0 } }
+
+// The focus moves by `slip` once `after` exposures have been taken, and stays there.
+fn run_with_slip(plan: Plan, edit sky: Sky, slip: F64, after: Int) -> Session {
+  run(plan, edit sky, (now, n, _) => {
+    if n == after + 1 { now.focus += slip }
+    now.expose()
+  })
+}
+
+// Whether it has focused within 45 steps of where the focus is now.
+fn Session.is_sharp(self, sky: Sky) -> Bool {
+  @status is :focused(focus) and (F64(focus.position) - sky.focus).abs() <= 45.0
+}
+
+test "readings from before and after a slip that make a V aren't taken for a focus" {
+  var sky = clear_sky(10_600)
+  session = run_with_slip(usual, edit sky, slip: -600.0, after: 5)
+  expect session.is_sharp(sky) or session.status is :failed(_)
+}
+
 test "a result is confirmed only within the tolerance" {
   (gust, is_accepted) = each((1.1, true), (1.101, false))
   var sky = Sky { focus: 10_000.0 }
