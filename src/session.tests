@@ -222,6 +222,40 @@ test "readings from before and after a slip that make a V aren't taken for a foc
   expect session.is_sharp(sky) or session.status is :failed(_)
 }
 
+test "after a slip of 300 to 600 steps, every session ends sharp or fails, and most end sharp" {
+  var sessions = 0, sharp = 0
+  for focus in 9400..=10_600 by 50 {
+    for slip in [-600, -500, -400, -300, 300, 400, 500, 600] {
+      if not (9400 <= focus + slip <= 10_600) { continue }
+      for after in 1..=12 {
+        var sky = clear_sky(focus)
+        session = run_with_slip(usual, edit sky, F64(slip), after)
+        expect session.is_sharp(sky) or session.status is :failed(_)
+        sessions += 1
+        if session.is_sharp(sky) { sharp += 1 }
+      }
+    }
+  }
+
+  expect sessions == 1536 and sharp >= 1100
+}
+
+test "whenever the focus slips by two to ten steps, no blurred focus is accepted" (
+  outset: Outset,
+  focus: Share,
+  size: Share,
+  is_upward: Bool,
+  stars_fade: Bool,
+) {
+  slip = F64(outset.stride()) * (2.0 + 0.08 * F64(size)) * if is_upward { 1.0 } else { -1.0 }
+  for after in 1..=35 {
+    var sky = outset.sky(focus)
+    if not stars_fade { sky.visible_within = F64.max_value() }
+    session = run_with_slip(outset.plan(), edit sky, slip, after)
+    if session.status is :focused(_) { expect sky.swelling() < 1.1 }
+  }
+}
+
 test "a result is confirmed only within the tolerance" {
   (gust, is_accepted) = each((1.1, true), (1.101, false))
   var sky = Sky { focus: 10_000.0 }
