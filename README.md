@@ -107,7 +107,9 @@ and entered and learned ones are never chained. So list every filter that sessio
 3. **Bracket.** It steps outward until each side has four points that are over 30% larger than the
    smallest. Three will do where the travel ends or stars can't be found.
 4. **Repeat.** The smallest point is measured again, and so is any that's off its line. If two
-   readings disagree, a third decides. A point that stays off its line is left out.
+   readings disagree, a third decides. A point that stays off its line is left out. If one slope was
+   finished before the other was begun, its innermost point is measured again too, in case the focus
+   has slipped.
 5. **Fit.** Positions are corrected for the change in temperature, and a line is fitted to each
    slope. Each needs three points on it.
 6. **Confirm.** The lines' crossing is accepted if stars there are no larger than at the smallest
@@ -174,6 +176,14 @@ gets 409 `not_rejectable`, and changes nothing, if:
 - the session ended before the service had rejections
 - the setup has changed, so that the earlier position is out of reach
 
+## Limits
+
+These figures are from simulations, with a `step` of 100 that swells stars by 41%, the default
+tolerance, stars that show up to 700 steps from focus, and a true rate of 50.
+
+- **A small slip during a session can get past.** One of about a `step` has left stars 50% too large.
+  So can a focus that keeps moving, or slips twice. After a large slip, the session may fail.
+
 ## What's proved, and what's tested
 
 Proved of the focusing logic, unless a request stops with an internal error:
@@ -189,8 +199,8 @@ Proved of the focusing logic, unless a request stops with an internal error:
 - A session accepts a position only after a valid exposure there has confirmed it. Those stars are
   at most the tolerance larger than at the latest sweep's smallest point, and that sweep has a valid
   exposure with larger stars on each side. A point's size is the middle one of its readings, or the
-  larger of two. Valid means what step 2 says. This doesn't make the stars sharp: if the focus slips
-  during the sweep, a position far from it can pass.
+  larger of two. Valid means what step 2 says. This doesn't make the stars sharp: noticing a slip
+  during the sweep is only tested.
 - When a session fails, for any reason, the telescope's `next` becomes the position that was trusted
   before it, and never a corrected one.
 - An idle telescope takes any correction, and it changes nothing but the held position. That becomes
@@ -237,6 +247,8 @@ Only tested:
   nights with cloud, gusts, slack and cooling at a known rate, at least 99% of sessions find a
   focus, and about 1% leave stars over 10% larger than they could be. More do so until the rate is
   known. It hasn't been tried on a real telescope.
+- That a session under a clear sky ends sharp or fails, whenever the focus slips once by two to ten
+  of `step`.
 - That corrections keep stars sharp. On a simulated night that cools by 12 °C, through four filters
   with entered offsets and a rate that's a fifth too low, five sessions keep them all within 10%.
 - Working out the estimate, where a session starts and a correction goes.

@@ -19,11 +19,10 @@ fn valid(position: Position, size: Pixels, purpose: Purpose, number: SweepNumber
   }
 }
 
-// A whole sweep, whose smallest stars are 2 pixels wide at `focus`.
+// A whole sweep, which starts at `focus`, where its stars are 2 pixels wide.
 fn swept(focus: Position, number: SweepNumber = 1) -> List<Exposure> {
-  List.filled_by(
-    9,
-    i => valid(focus + 100 * (i - 4), Pixels(2 + 2 * (i - 4).abs()), :bracket, number),
+  [0, -1, 1, -2, 2, -3, 3, -4, 4].map(
+    steps => valid(focus + 100 * steps, Pixels(2 + 2 * steps.abs()), :bracket, number)
   ) + [valid(focus, 2, :repeat, number)]
 }
 

@@ -256,6 +256,14 @@ test "whenever the focus slips by two to ten steps, no blurred focus is accepted
   }
 }
 
+test "a clear, steady session repeats only its smallest point, and at most one more" (
+  outset: Outset,
+  focus: Share,
+) {
+  var sky = outset.sky(focus)
+  expect run_in_clear(outset.plan(), edit sky).purposes().count(it => it is :repeat) <= 2
+}
+
 test "a result is confirmed only within the tolerance" {
   (gust, is_accepted) = each((1.1, true), (1.101, false))
   var sky = Sky { focus: 10_000.0 }

@@ -62,12 +62,17 @@ pub fn Sweep.advice(self) -> Advice {
   if not smallest.is_repeated { return :repeat(smallest.reading.at) }
   if min(lower.slope.size, upper.slope.size) < min_points_per_slope { return :out_of_travel }
 
-  fit = curve.fit(lower.slope, upper.slope, @setup.tolerance_percent)
+  fit = curve.fit(lower.samples(), upper.samples(), @setup.tolerance_percent)
   for number in doubtful(fit.lower) + doubtful(fit.upper) {
     point = points.first_where(each => each.reading.sample.exposure == number)
       else panic("a slope is made of points")
     if not point.is_repeated { return :repeat(point.reading.at) }
   }
+
+  // If the focus slipped between the two slopes, they can make a clean V around a place that was
+  // never in focus. So the earlier one has to show that it's still there.
+  if lower.was_finished_before(upper) { return :repeat(lower.slope[0].reading.at) }
+  if upper.was_finished_before(lower) { return :repeat(upper.slope[0].reading.at) }
 
   :fitted(fit, smallest.reading)
 }
@@ -84,8 +89,9 @@ fn doubtful(slope: Slope) -> List<Int> {
   if slope.off_line.is_empty() { [] } else { slope.off_line + slope.on_line }
 }
 
-// A position, with the reading that stands for all that were made there.
-data Point { reading: Reading, is_repeated: Bool, is_disputed: Bool }
+// A position, with the reading that stands for all that were made there. `seen_in` has the
+// numbers of the exposures that agree with that reading, including its own.
+data Point { reading: Reading, seen_in: List<Int>, is_repeated: Bool, is_disputed: Bool }
 
 fn Point.size(self) -> Pixels { @reading.sample.size }
 
@@ -95,12 +101,19 @@ fn Point.new(readings: [Reading], tolerance: Percent) -> Point {
   claim 2 * readings.count(reading => reading.sample.size < result.size()) <= readings.size
 
   by_size = readings.sorted_by(reading => reading.sample.size)
+  middle = by_size[by_size.size / 2]
+  agreeing = readings.filter(reading => reading.agrees_with(middle, tolerance))
   Point {
-    reading: by_size[by_size.size / 2],
+    reading: middle,
+    seen_in: agreeing.map(reading => reading.sample.exposure),
     is_repeated: readings.size > 1,
-    is_disputed: by_size is [low, high]
-      and not is_within(high.sample.size, low.sample.size, tolerance),
+    is_disputed: readings.size == 2 and agreeing.size < 2,
   }
+}
+
+fn Reading.agrees_with(self, other: Reading, tolerance: Percent) -> Bool {
+  is_within(@sample.size, other.sample.size, tolerance)
+    and is_within(other.sample.size, @sample.size, tolerance)
 }
 
 // Whether `size` is no more than `percent` above `base`.
@@ -132,7 +145,15 @@ fn Sweep.point_at(self, at: Position) -> Point {
 }
 
 // The points on one side of the smallest. `next` is none if there's no more to measure there.
-data Side { length: Size, slope: List<Sample>, next: Position?, is_troubled: Bool }
+data Side { length: Size, slope: List<Point>, next: Position?, is_troubled: Bool }
+
+fn Side.samples(self) -> List<Sample> { @slope.map(point => point.reading.sample) }
+
+fn Side.seen_in(self) -> List<Int> { @slope.flat_map(point => point.seen_in) }
+
+fn Side.was_finished_before(self, other: Side) -> Bool {
+  @seen_in().max() is some(last) and other.seen_in().all(number => last < number)
+}
 
 // `outward` has the side's points, starting from the one beside the smallest.
 fn Sweep.side(self, smallest: Point, outward: [Point], stride: Int) -> Side {
@@ -140,7 +161,7 @@ fn Sweep.side(self, smallest: Point, outward: [Point], stride: Int) -> Side {
 
   larger =
     outward.filter(point => not is_within(point.size(), smallest.size(), slope_threshold_percent))
-  slope = larger.first_items(points_per_slope).map(point => point.reading.sample)
+  slope = copy larger.first_items(points_per_slope)
   beyond = (outward.last() else smallest).reading.at + stride
   is_troubled = @spoiled.count(at => at == beyond) >= tries_before_moving_on
   wanted = if is_troubled { min_points_per_slope } else { points_per_slope }

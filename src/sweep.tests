@@ -50,6 +50,22 @@ test "a sweep that starts far away walks downhill" {
   expect visited[..5] == [300, 200, 400, 500, 600] and end.crossing() == 2010
 }
 
+test "a slope that was finished before the other was begun has its innermost point repeated" {
+  (start, innermost) = each((1000, 1400), (2000, 1600))
+  (visited, end) = follow(start, (_, at) => size_at(at, 1510))
+  expect visited.last_items(2) == [1500, innermost] and end.crossing() == 1510
+}
+
+test "a reading that's outvoted doesn't show that its slope is still there" {
+  var sweep = Sweep { setup: usual, readings: [], spoiled: [] }
+  for index, at in [1100, 1200, 1300, 1400, 1400, 1500, 1600, 1700, 1800, 1900, 1500, 1400] {
+    size = size_at(at, 1510) * if index == 11 { 2 } else { 1 }
+    sweep.readings.push(Reading { at, sample: Sample { exposure: index + 1, position: at, size } })
+  }
+
+  expect sweep.advice() == :repeat(1400)
+}
+
 test "a point that's off its line is repeated, and a third reading decides" {
   (visited, end) = follow(1500, (n, at) => size_at(at, 1510) * if n == 4 { 2 } else { 1 })
   expect visited[10..] == [1300, 1300]
