@@ -3,7 +3,7 @@ import ./focuser { Approach, Focuser }
 import ./measurement { Flaw, Report }
 import ./setup { Setup }
 import ./sky { Sky }
-import ./units { Position }
+import ./units { Position, SentSize }
 
 const usual = Plan {
   setup: Setup {
@@ -262,6 +262,20 @@ test "a clear, steady session repeats only its smallest point, and at most one m
 ) {
   var sky = outset.sky(focus)
   expect run_in_clear(outset.plan(), edit sky).purposes().count(it => it is :repeat) <= 2
+}
+
+// Exposure `number` has nine hot pixels of this size, and no stars.
+fn run_with_hot_pixels(plan: Plan, edit sky: Sky, number: Int, size: SentSize = 1.0) -> Session {
+  run(plan, edit sky, (now, n, _) => {
+    report = now.expose()
+    if n == number { Report { ..report, star_sizes: List.filled(9, size) } } else { report }
+  })
+}
+
+test "hot pixels at the end of a slope don't lead the sweep away" {
+  var sky = clear_sky(10_045)
+  session = run_with_hot_pixels(usual, edit sky, number: 8)
+  expect session.exposures[7].request.position == 9600 and session.is_sharp(sky)
 }
 
 test "a result is confirmed only within the tolerance" {
