@@ -278,6 +278,30 @@ test "hot pixels at the end of a slope don't lead the sweep away" {
   expect session.exposures[7].request.position == 9600 and session.is_sharp(sky)
 }
 
+test "hot pixels in any one of the first 12 exposures leave a session sharp" {
+  var sky = clear_sky(9400 + 50 * each(0..25))
+  expect run_with_hot_pixels(usual, edit sky, number: each(1..=12)).is_sharp(sky)
+}
+
+test "one exposure of hot pixels never fails a session that has seen stars and would have focused" (
+  outset: Outset,
+  focus: Share,
+  size: Share,
+  visibility: Share,
+) {
+  var sky = outset.sky(focus)
+  sky.visible_within = F64(outset.stride()) * (3.5 + 0.05 * F64(visibility))
+  clear = run_in_clear(outset.plan(), edit sky)
+  if clear.status is not :focused(_) { return }
+
+  // From the first stars on, that includes the exposures that are too far from focus to have any.
+  first = clear.exposures.find_where(it => it.flaw is none) else panic("it has focused")
+  for index in first..clear.exposures.size {
+    session = run_with_hot_pixels(outset.plan(), edit sky, index + 1, 0.4 + 0.02 * F64(size))
+    expect session.status is :focused(_) and sky.swelling() < 1.01
+  }
+}
+
 test "a result is confirmed only within the tolerance" {
   (gust, is_accepted) = each((1.1, true), (1.101, false))
   var sky = Sky { focus: 10_000.0 }
