@@ -33,6 +33,8 @@
 15. A rejection takes at most one focus out of the learning, and only that session's, however often
     it's sent.
 16. Only an astronomer can reject a focus.
+17. Under a clear, steady sky, hot pixels in place of one exposure's stars don't fail a session with
+    exposures and travel to spare.
 
 ## Other rules
 - The last trusted position is the telescope's latest accepted focus, or the one that an astronomer
@@ -42,8 +44,7 @@
 - There's one observatory. Its astronomers all see and manage every telescope, and each controller
   reaches only its own.
 - A measurement is valid by the thresholds in README.md. So a focuser that reads one step from where
-  it was sent can never be focused. Hot pixels that are reported as stars count as valid, and can
-  lead a sweep away until it fails.
+  it was sent can never be focused.
 - A confirmation is compared only with the sweep's smallest point, which cooling or gusts may have
   swollen too. On rough simulated nights, 6% of accepted focuses left stars over 10% too large while
   the rate was unknown, and 1% once it was known. The worst seen was 46%.

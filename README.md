@@ -105,7 +105,9 @@ and entered and learned ones are never chained. So list every filter that sessio
    temperature is over 5 °C from the one sent with the start. A pause follows, and it's asked for
    again unless the search for stars moves on.
 3. **Bracket.** It steps outward until each side has four points that are over 30% larger than the
-   smallest. Three will do where the travel ends or stars can't be found.
+   smallest. Three will do where the travel ends or stars can't be found. Before it tries such a
+   place again, it repeats a smallest point that's too small for its neighbors, as hot pixels are.
+   If three repeats of that point have too few stars, the second sweep begins beside it.
 4. **Repeat.** The smallest point is measured again, and so is any that's off its line. If two
    readings disagree, a third decides. A point that stays off its line is left out. If one slope was
    finished before the other was begun, its innermost point is measured again too, in case the focus
@@ -183,6 +185,9 @@ tolerance, stars that show up to 700 steps from focus, and a true rate of 50.
 
 - **A small slip during a session can get past.** One of about a `step` has left stars 50% too large.
   So can a focus that keeps moving, or slips twice. After a large slip, the session may fail.
+- **Lasting hot pixels may still mislead a session,** since they count as stars. So may one exposure
+  of them during the search for stars: it ends the search, and if no stars are near, the session
+  fails.
 
 ## What's proved, and what's tested
 
@@ -249,6 +254,8 @@ Only tested:
   known. It hasn't been tried on a real telescope.
 - That a session under a clear sky ends sharp or fails, whenever the focus slips once by two to ten
   of `step`.
+- That once a session has seen stars under a clear, steady sky, one exposure of hot pixels doesn't
+  fail it. They're tried at sizes below the stars' best.
 - That corrections keep stars sharp. On a simulated night that cools by 12 °C, through four filters
   with entered offsets and a rate that's a fifth too low, five sessions keep them all within 10%.
 - Working out the estimate, where a session starts and a correction goes.

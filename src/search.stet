@@ -162,12 +162,25 @@ fn follow_sweep(plan: Plan, exposures: [Exposure]) -> Decision {
       step: :expose(Request { ..asked, position, purpose: :bracket }),
     }
     :repeat(position) => Decision { step: :expose(Request { ..asked, position, purpose: :repeat }) }
+    :doubt(smallest, neighbor) => Decision { step: settle_doubt(exposures, smallest, neighbor) }
     :out_of_travel => Decision { step: :give_up(:out_of_travel) }
     :fitted(fit, smallest) => Decision {
       step: confirm(plan, exposures, fit.crossing, smallest),
       fit,
     }
   }
+}
+
+// Where there are no stars, no repeat can outvote hot pixels. A new sweep leaves them behind.
+fn settle_doubt(exposures: [Exposure], smallest: Position, neighbor: Position) -> Step {
+  number = exposures[exposures.size - 1].request.sweep
+  repeat = Request { position: smallest, purpose: :repeat, sweep: number }
+  starless = exposures.count(it => it.request == repeat and it.flaw == :too_few_stars)
+  if starless >= sweep.tries_before_moving_on and SweepNumber.of(number + 1) is some(next) {
+    return :expose(Request { position: neighbor, purpose: :bracket, sweep: next })
+  }
+
+  :expose(repeat)
 }
 
 // Each reading is moved to where it would have been made at the latest temperature.

@@ -278,6 +278,20 @@ test "hot pixels at the end of a slope don't lead the sweep away" {
   expect session.exposures[7].request.position == 9600 and session.is_sharp(sky)
 }
 
+test "hot pixels where there are no stars are left behind by a second sweep" {
+  var sky = clear_sky(10_650)
+  session = run_with_hot_pixels(usual, edit sky, number: 2)
+  expect session.exposures[8..11].all(it => it.request.position == 9900 and it.flaw is not none)
+  expect session.exposures[11].request == Request { position: 10_000, purpose: :bracket, sweep: 2 }
+  expect session.is_sharp(sky)
+}
+
+test "hot pixels at the end of the travel, where there are no stars, are left behind too" {
+  var sky = Sky { focus: 19_600.0, visible_within: 350.0 }
+  session = run_with_hot_pixels(Plan { ..usual, start: 19_600 }, edit sky, number: 11)
+  expect session.exposures[10].request.position == 20_000 and session.is_sharp(sky)
+}
+
 test "hot pixels in any one of the first 12 exposures leave a session sharp" {
   var sky = clear_sky(9400 + 50 * each(0..25))
   expect run_with_hot_pixels(usual, edit sky, number: each(1..=12)).is_sharp(sky)

@@ -13,9 +13,11 @@ pub data Reading { at: Position, sample: Sample }
 // reading, which is where a sweep begins.
 pub data Sweep { setup: Setup, readings: List<Reading>, spoiled: List<Position> }
 
+// `doubt` asks for a repeat of a smallest point that may not have been stars at all.
 pub type Advice =
   | bracket(Position)
   | repeat(Position)
+  | doubt(smallest: Position, neighbor: Position)
   | fitted(fit: Fit, smallest: Reading)
   | out_of_travel
 
@@ -27,12 +29,16 @@ const points_per_slope = 4
 const slope_threshold_percent = 30
 
 // After this many flawed exposures at one position, stars may just be too blurred to find there.
-const tries_before_moving_on = 3
+pub const tries_before_moving_on = 3
 
 pub fn Sweep.advice(self) -> Advice {
   require not @readings.is_empty()
   claim if result is :bracket(at) { @setup.focuser.can_reach(at) }
   claim if result is :repeat(at) { @readings.any(reading => reading.at == at) }
+  claim if result is :doubt(at, neighbor) {
+    @readings.any(reading => reading.at == at) and @readings.any(reading => reading.at == neighbor)
+  }
+
   claim if result is :fitted(_, smallest) { @readings.has(smallest) }
   claim if result is :fitted(_, smallest) {
     every at: Position { @is_at_most_median(smallest.sample.size, at) }
@@ -52,8 +58,16 @@ pub fn Sweep.advice(self) -> Advice {
   lower = @side(smallest, points[..bottom].reversed(), -@setup.step)
   upper = @side(smallest, points[bottom + 1..], @setup.step)
 
-  // Going to the shorter side follows the curve downhill.
   unfinished = [lower, upper].filter(side => side.next is not none)
+
+  // Hot pixels mustn't keep the sweep looking for a slope where there are no stars.
+  if unfinished.all(side => side.is_troubled)
+      and not smallest.is_repeated
+      and (lower.brink else upper.brink) is some(neighbor) {
+    return :doubt(smallest: smallest.reading.at, neighbor: neighbor)
+  }
+
+  // Going to the shorter side follows the curve downhill.
   if unfinished.min_by(side => (side.is_troubled, side.length))?.next is some(next) {
     return :bracket(next)
   }
@@ -145,7 +159,8 @@ fn Sweep.point_at(self, at: Position) -> Point {
 }
 
 // The points on one side of the smallest. `next` is none if there's no more to measure there.
-data Side { length: Size, slope: List<Point>, next: Position?, is_troubled: Bool }
+// `brink` is the one beside the smallest, if the drop from it is too steep for stars.
+data Side { length: Size, slope: List<Point>, next: Position?, is_troubled: Bool, brink: Position? }
 
 fn Side.samples(self) -> List<Sample> { @slope.map(point => point.reading.sample) }
 
@@ -166,5 +181,19 @@ fn Sweep.side(self, smallest: Point, outward: [Point], stride: Int) -> Side {
   is_troubled = @spoiled.count(at => at == beyond) >= tries_before_moving_on
   wanted = if is_troubled { min_points_per_slope } else { points_per_slope }
   goes_on = slope.size < wanted and @setup.focuser.can_reach(beyond)
-  Side { length: outward.size, slope, next: if goes_on { some(beyond) } else { none }, is_troubled }
+  Side {
+    length: outward.size,
+    slope,
+    next: if goes_on { some(beyond) } else { none },
+    is_troubled,
+    brink: brink(smallest, outward, @setup.tolerance_percent),
+  }
+}
+
+// Stars shrink ever more slowly toward focus, so they never fall below the line through the two
+// points before.
+fn brink(smallest: Point, outward: [Point], tolerance: Percent) -> Position? {
+  [near, far, ..] = outward else return none
+  on_line = near.size() * 2 - far.size()
+  if is_within(on_line, smallest.size(), tolerance) { none } else { near.reading.at }
 }

@@ -29,7 +29,7 @@ fn follow(start: Position, observe: fn(Int, Position) -> Pixels?) -> (List<Posit
     }
 
     match sweep.advice() {
-      :bracket(next) | :repeat(next) => at = next
+      :bracket(next) | :repeat(next) | :doubt(next, _) => at = next
       else => return (visited, sweep.advice())
     }
   }
@@ -103,6 +103,18 @@ test "three points will do where the travel ends, but two won't" {
 test "three points will do where stars are too blurred to find" {
   (visited, end) = follow(1500, (_, at) => if at < 1200 { none } else { size_at(at, 1510) })
   expect visited.count(at => at == 1100) == 3 and end.crossing() == 1510
+}
+
+test "a smallest point that's too small for its neighbors is repeated once stars run out" {
+  (visited, end) = follow(1500, (n, at) => if at < 1100 {
+    none
+  } else if n == 8 {
+    Pixels(1)
+  } else {
+    size_at(at, 1510)
+  })
+
+  expect visited[7..13] == [1100, 1000, 1000, 1000, 1100, 1100] and end.crossing() == 1510
 }
 
 test "a side that cloud has spoiled is tried again after the other" {
