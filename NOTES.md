@@ -67,7 +67,8 @@
   wait.
 - The search for stars skips no place, even one that it has tried. No flawed exposure from before
   the first valid one shortens a slope, whatever its flaw, but each counts toward `max_exposures`.
-- If a doubtful point holds up when it's repeated, the rest of its slope is repeated too.
+- If a doubtful point holds up when it's repeated, the rest of its slope is repeated too. So is the
+  rest of a slope of three points, if one point's readings disagree.
 - The positions in a session's `fit` are corrected to the temperature at which it was made, so they
   can differ from the exposures' own.
 - Learning uses the last 500 accepted focuses. A comparison for the rate needs two in one filter

@@ -222,6 +222,11 @@ test "readings from before and after a slip that make a V aren't taken for a foc
   expect session.is_sharp(sky) or session.status is :failed(_)
 }
 
+test "a reading from before a slip doesn't tilt a slope of three points" {
+  var sky = Sky { focus: 10_085.0, visible_within: 500.0 }
+  expect run_with_slip(usual, edit sky, slip: 296.0, after: 4).is_sharp(sky)
+}
+
 test "after a slip of 300 to 600 steps, every session ends sharp or fails, and most end sharp" {
   var sessions = 0, sharp = 0
   for focus in 9400..=10_600 by 50 {

@@ -83,6 +83,8 @@ pub fn Sweep.advice(self) -> Advice {
     if not point.is_repeated { return :repeat(point.reading.at) }
   }
 
+  if (lower.unchecked() else upper.unchecked()) is some(at) { return :repeat(at) }
+
   // If the focus slipped between the two slopes, they can make a clean V around a place that was
   // never in focus. So the earlier one has to show that it's still there.
   if lower.was_finished_before(upper) { return :repeat(lower.slope[0].reading.at) }
@@ -105,7 +107,13 @@ fn doubtful(slope: Slope) -> List<Int> {
 
 // A position, with the reading that stands for all that were made there. `seen_in` has the
 // numbers of the exposures that agree with that reading, including its own.
-data Point { reading: Reading, seen_in: List<Int>, is_repeated: Bool, is_disputed: Bool }
+data Point {
+  reading: Reading,
+  seen_in: List<Int>,
+  is_repeated: Bool,
+  is_disputed: Bool,
+  has_changed: Bool,
+}
 
 fn Point.size(self) -> Pixels { @reading.sample.size }
 
@@ -122,6 +130,7 @@ fn Point.new(readings: [Reading], tolerance: Percent) -> Point {
     seen_in: agreeing.map(reading => reading.sample.exposure),
     is_repeated: readings.size > 1,
     is_disputed: readings.size == 2 and agreeing.size < 2,
+    has_changed: agreeing.size < readings.size,
   }
 }
 
@@ -163,6 +172,13 @@ fn Sweep.point_at(self, at: Position) -> Point {
 data Side { length: Size, slope: List<Point>, next: Position?, is_troubled: Bool, brink: Position? }
 
 fn Side.samples(self) -> List<Sample> { @slope.map(point => point.reading.sample) }
+
+// A short slope has no point to spare, so a line can be bent through one that's out of date. Once
+// any of its points has changed, this returns each that has only been measured once.
+fn Side.unchecked(self) -> Position? {
+  if @slope.size >= points_per_slope or not @slope.any(point => point.has_changed) { return none }
+  @slope.first_where(point => not point.is_repeated)?.reading.at
+}
 
 fn Side.seen_in(self) -> List<Int> { @slope.flat_map(point => point.seen_in) }
 
