@@ -91,6 +91,31 @@ test "after the focus slips once, a colder session still starts close" {
   expect telescope.focus(edit sky).plan.start == 10_200
 }
 
+// A telescope with no entered rate, which has focused at home and then at 10 degrees, after a slip.
+// The true rate is 50.
+fn after_slip(slip: F64) -> (Telescope, Sky) {
+  var telescope = Telescope(usual, home, dusk)
+  var sky = Sky { focus: 10_000.0, steps_per_degree: 50.0, visible_within: 700.0 }
+  expect telescope.focus(edit sky).status is :focused(_)
+  sky.cool(2.0)
+  sky.focus += slip
+  expect telescope.focus(edit sky).status is :focused(_)
+  (telescope, sky)
+}
+
+test "a wrong rate that was learned from one slip is put right on a cooling night" {
+  (slipped, steady) = after_slip(600.0)
+  expect slipped.steps_per_degree() == -250
+
+  var telescope = copy slipped, sky = Sky { ..steady, cooling: 0.05 }
+  for _ in 0..6 {
+    expect telescope.focus(edit sky).status is :focused(focus)
+      and (F64(focus.position) - sky.focus).abs() <= 45.0
+  }
+
+  expect 25 <= telescope.steps_per_degree() <= 75
+}
+
 type EnteredRate = StepsPerDegree where it != 0
 
 // Each is a filter and a temperature.
