@@ -116,6 +116,22 @@ test "a wrong rate that was learned from one slip is put right on a cooling nigh
   expect 25 <= telescope.steps_per_degree() <= 75
 }
 
+// In hundredths of a degree for each exposure. Below 0, the night is warming.
+type Cooling = Int where -5 <= it <= 5
+type Slip = Int where -600 <= it <= 600
+
+test "whatever rate one slip has taught, every session of a clear night focuses" (
+  slip: Slip,
+  cooling: Cooling,
+) {
+  (slipped, steady) = after_slip(F64(slip))
+  var telescope = copy slipped, sky = Sky { ..steady, cooling: F64(cooling) / 100.0 }
+  for _ in 0..12 { expect telescope.focus(edit sky).status is :focused(_) }
+
+  // A first sweep still uses the wrong rate, so stars may only be sharp once that's put right.
+  expect sky.swelling() < 1.1
+}
+
 type EnteredRate = StepsPerDegree where it != 0
 
 // Each is a filter and a temperature.
