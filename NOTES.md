@@ -71,6 +71,8 @@
   rest of a slope of three points, if one point's readings disagree.
 - The positions in a session's `fit` are corrected to the temperature at which it was made, so they
   can differ from the exposures' own.
+- The `plan` in a session's evidence has `comparisons` if its rate was learned. They're counted as
+  the session starts.
 - Learning uses the last 500 accepted focuses. A comparison for the rate needs two in one filter
   that are 2 °C apart, and an offset needs two in a row in different filters.
 - The rate is the median of comparisons that don't overlap in time. So once there are three good

@@ -113,7 +113,8 @@ and entered and learned ones are never chained. So list every filter that sessio
    finished before the other was begun, its innermost point is measured again too, in case the focus
    has slipped.
 5. **Fit.** Positions are corrected for the change in temperature, and a line is fitted to each
-   slope. Each needs three points on it.
+   slope. Each needs three points on it. If the rate was learned from fewer than three comparisons,
+   it may be wrong, so the second sweep's positions aren't corrected.
 6. **Confirm.** The lines' crossing is accepted if stars there are no larger than at the smallest
    point, within the tolerance. After two misses or a poor fit, there's one more sweep.
 
@@ -185,6 +186,8 @@ tolerance, stars that show up to 700 steps from focus, and a true rate of 50.
 
 - **A small slip during a session can get past.** One of about a `step` has left stars 50% too large.
   So can a focus that keeps moving, or slips twice. After a large slip, the session may fail.
+- **A wrong rate blurs a first sweep.** One slip between sessions can teach one, until there are three
+  comparisons. On a night that cools by 0.05 °C an exposure, that has left stars 28% too large.
 - **Lasting hot pixels may still mislead a session,** since they count as stars. So may one exposure
   of them during the search for stars: it ends the search, and if no stars are near, the session
   fails.
@@ -256,6 +259,7 @@ Only tested:
   of `step`.
 - That once a session has seen stars under a clear, steady sky, one exposure of hot pixels doesn't
   fail it. They're tried at sizes below the stars' best.
+- That a wrong rate, learned from one slip, doesn't fail the sessions of a clear night.
 - That corrections keep stars sharp. On a simulated night that cools by 12 °C, through four filters
   with entered offsets and a rate that's a fifth too low, five sessions keep them all within 10%.
 - Working out the estimate, where a session starts and a correction goes.

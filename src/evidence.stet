@@ -76,8 +76,8 @@ table explain(reason: Reason) -> Str {
   :unusable_exposures => "Too many exposures in a row were flawed. Their flaws point to cloud, a focus that's too far away for stars to be found, the focuser or the temperature sensor."
   :out_of_exposures   => "The exposures ran out. If the sizes barely change, the step is too small or the focuser isn't moving the optics."
   :out_of_travel      => "A position that had to be measured was beyond a travel limit. If the sizes barely change, the step is too small or the focuser isn't moving the optics. Otherwise the focus is too near that limit, or past it."
-  :poor_fit           => "The sizes didn't lie on two slopes that make a V, even in a second sweep."
-  :not_confirmed      => "Exposures at the fitted focus didn't confirm it, even in a second sweep. The seeing or the focus may be changing."
+  :poor_fit           => "The sizes didn't lie on two slopes that make a V, even in a second sweep. The seeing or the focus may be changing, or a wrong rate (steps_per_degree) may have been used to correct for temperature."
+  :not_confirmed      => "Exposures at the fitted focus didn't confirm it, even in a second sweep. The seeing or the focus may be changing, or a wrong rate (steps_per_degree) may have been used to correct for temperature."
   :canceled           => "An astronomer or the controller canceled it."
   :timed_out          => "The controller stopped reporting."
 }

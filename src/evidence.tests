@@ -30,3 +30,7 @@ test "stars that never change are explained as that, whatever ends the session" 
   expect of(session).explanation is some(why)
     and why.contains("the step is too small or the focuser isn't moving the optics")
 }
+
+test "a wrong rate is named as a cause of a poor fit, or of one that isn't confirmed" {
+  expect explain(each(Reason.poor_fit, :not_confirmed)).contains("a wrong rate")
+}

@@ -72,12 +72,21 @@ pub fn History.latest(self) -> Focus? { @records.last()?.focus }
 // Call this when the focus may have shifted for some other reason, such as work on the telescope.
 pub fn History.begin_era(edit self) { @era += 1 }
 
-// Compares each focus with the latest one before it that's in the same filter and at a different
-// enough temperature. No two comparisons overlap in time, so a slip of the focus spoils at most one
-// of them, and a wrong focus two. Returns none if there are too few comparisons.
+// Returns none if there are too few comparisons.
 pub fn History.steps_per_degree(self, min_comparisons: Int = 1) -> StepsPerDegree? {
   require min_comparisons >= 1
 
+  rates = @comparisons()
+  if rates.size < min_comparisons { return none }
+  Rate.from_float(median(rates), :half_even) else panic("a rate is at most half of the travel")
+}
+
+pub fn History.comparison_count(self) -> Size { @comparisons().size }
+
+// Compares each focus with the latest one before it that's in the same filter and at a different
+// enough temperature, and returns the rates. No two comparisons overlap in time, so a slip of the
+// focus spoils at most one of them, and a wrong focus two.
+fn History.comparisons(self) -> List<F64> {
   var rates = List<F64>(), since = 0
   for index, later in @records {
     earlier = @records[since..index].last_where(it => it.shows_drift_to(later)) else continue
@@ -86,8 +95,7 @@ pub fn History.steps_per_degree(self, min_comparisons: Int = 1) -> StepsPerDegre
     rates.push(F64(later.focus.position - earlier.focus.position) / F64(warming))
   }
 
-  if rates.size < min_comparisons { return none }
-  Rate.from_float(median(rates), :half_even) else panic("a rate is at most half of the travel")
+  rates
 }
 
 fn Record.shows_drift_to(self, later: Record) -> Bool {

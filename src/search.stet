@@ -6,15 +6,23 @@ import ./setup { Setup }
 import ./sweep { Reading, Sweep }
 import ./units { Celsius, Percent, Pixels, Position, StepsPerDegree }
 
-// What's fixed when a session starts.
+// What's fixed when a session starts. `comparisons` is how many the rate was learned from, and is
+// none if it wasn't learned.
 pub data Plan {
   setup: Setup,
   start: Position,
   temperature: Celsius,
   steps_per_degree: StepsPerDegree,
+  comparisons: Size? = none,
 }
 
 pub fn Plan.can_reach(self, position: Int) -> Bool { @setup.focuser.can_reach(position) }
+
+// It takes three comparisons to outvote a slip. A rate from fewer may be why the first sweep
+// missed, and only an accepted focus can put it right, so the second sweep does without it.
+fn Plan.rate_in(self, number: SweepNumber) -> StepsPerDegree {
+  if number == 2 and @comparisons is some(count) and count < 3 { 0 } else { @steps_per_degree }
+}
 
 pub type Purpose = bracket | repeat | confirm
 
@@ -218,7 +226,7 @@ fn sweep_so_far(plan: Plan, exposures: [Exposure], number: SweepNumber) -> Sweep
     Exposure { request, measured, flaw, .. } = exposure
     if request.sweep != number or request.purpose is :confirm { continue }
     if flaw is none {
-      position = request.position + units.drift(plan.steps_per_degree, measured.temperature, latest)
+      position = request.position + units.drift(plan.rate_in(number), measured.temperature, latest)
       sample = Sample { exposure: index + 1, position, size: measured.size }
       so_far.readings.push(Reading { at: request.position, sample })
     } else if not so_far.readings.is_empty() {

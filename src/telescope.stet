@@ -205,7 +205,8 @@ fn Telescope.predict(self, filter: Filter, temperature: Celsius) -> Prediction {
 fn Telescope.plan(self, filter: Filter, temperature: Celsius) -> Plan {
   predicted = @predict(filter, temperature)
   start = @setup.focuser.nearest_in_reach(predicted.position)
-  Plan { setup: @setup, start, temperature, steps_per_degree: predicted.rate }
+  comparisons = @learned_rate().map(_ => @history.comparison_count())
+  Plan { setup: @setup, start, temperature, steps_per_degree: predicted.rate, comparisons }
 }
 
 // Where the focuser should be now.

@@ -132,6 +132,34 @@ test "whatever rate one slip has taught, every session of a clear night focuses"
   expect sky.swelling() < 1.1
 }
 
+test "only a rate that was learned from fewer than three comparisons is left out of a second sweep" {
+  (entered, comparisons) = (each(Rate(0), Rate(100)), each(0..=4))
+  var telescope = Telescope(Setup { ..usual, steps_per_degree: entered }, home, dusk)
+  for index in 0..=comparisons {
+    focus = Focus { ..home, position: 10_000 + 200 * index, temperature: Degrees(12 + 2 * index) }
+    telescope.history.add(focus)
+  }
+
+  rate = if entered == 0 and comparisons == 0 { 0 } else { 100 }
+  second_rate = if entered == 0 and comparisons < 3 { 0 } else { 100 }
+  var session = telescope.start("id", "R", 11, dusk), sky = Sky { focus: F64(10_000 - rate) }
+  expect session.plan.start == 10_000 - rate
+
+  // Each sweep's confirmations are a tenth of a degree colder, and blurred.
+  var crossings = List<Int?>()
+  while session.status is :running(request) {
+    is_confirming = request.purpose is :confirm
+    sky.drive([request.position])
+    sky.temperature = if is_confirming { 10.9 } else { 11.0 }
+    measured = sky.expose(gust: if is_confirming { 2.0 } else { 1.0 }).measurement()
+    session = telescope.report("id", session.exposures.size + 1, measured, dusk)
+    if is_confirming { crossings.push(session.fit?.crossing) }
+  }
+
+  (first, second) = (10_000 - rate - rate / 10, 10_000 - rate - second_rate / 10)
+  expect crossings == [first, first, second, second]
+}
+
 type EnteredRate = StepsPerDegree where it != 0
 
 // Each is a filter and a temperature.
