@@ -910,6 +910,42 @@ test "a rejection goes back to the earlier filter, and unlearns the offset" {
   })
 }
 
+test "a change of filter across 6 degrees gives no offset until there's a rate" {
+  with_server(() => {
+    vera = log_in("vera")
+    north = install(vera, "north")
+    _ = focused(north, 10_000, 12.0)
+    _ = focused(north, 9800, 6.0, "V")
+    expect shown_offsets(vera) == `{"V":0}`
+    expect corrected(north, "R", 6.0) == (9800, `["unknown_filter"]`)
+
+    third = focus_at(north, 9700, 6.0)
+    expect positions(third).first() == 9800 and positions(third).last() == 9700
+    expect shown_rate(vera) == ("50.00", true) and shown_offsets(vera) == `{"R":0,"V":100}`
+    expect reject(vera, third[0]).status() == 200 and shown_offsets(vera) == `{"V":0}`
+  })
+}
+
+test "with an entered rate, a change of filter across 6 degrees gives an offset at once" {
+  with_server(() => {
+    north = install_with(log_in("vera"), known_setup(offsets: "\{}"))
+    _ = focused(north, 10_000, 12.0)
+    _ = focused(north, 9800, 6.0, "V")
+    expect shown_offsets(north) == `{"V":0,"R":-100}`
+    expect corrected(north, "R", 6.0) == (9700, "[]")
+  })
+}
+
+test "with no rate, a change of filter gives an offset only across less than 2 degrees" {
+  (temperature, offsets) = each((10.01, `{"V":0,"R":-100}`), (10.0, `{"V":0}`))
+  with_server(() => {
+    north = install(log_in("vera"), "north")
+    _ = focused(north, 10_000, 12.0)
+    _ = focused(north, 10_100, temperature, "V")
+    expect shown_offsets(north) == offsets
+  })
+}
+
 test "nothing is rejected during a session, and one that fails doesn't stand in the way" {
   with_server(() => {
     vera = log_in("vera")
