@@ -225,6 +225,30 @@ test "an entered offset is used until three direct changes, and never in a chain
   }
 }
 
+// Each is a filter, and the change in temperature since the last focus.
+type Changes = List<(u8, i8)> where it.size <= 30
+
+// The true rate is 100, so 2 degrees would put an offset 200 steps out.
+test "while no rate is known, no offset has 2 degrees of drift in it" (changes: Changes) {
+  var telescope = Telescope(usual, home, dusk), hundredths = 0
+  for (which, warming) in changes {
+    hundredths += 10 * (Int(warming) % 30)
+    telescope.trusted = Focus {
+      position: 10_000 + 37 * Int(which % 8) + hundredths,
+      filter: "{which % 8}",
+      temperature: Degrees.units(hundredths),
+    }
+
+    telescope.history.add(telescope.trusted)
+    if telescope.learned_rate() is not none { return }
+    for wanted in 0..8 {
+      predicted = telescope.predict("{wanted}", telescope.trusted.temperature)
+      error = predicted.position - (10_000 + 37 * wanted + hundredths)
+      if predicted.is_filter_known { expect error.abs() < 200 }
+    }
+  }
+}
+
 test "a night of corrections through four filters keeps stars sharp, with few sessions" {
   filters: List<(Filter, Int)> = [("R", 0), ("V", 100), ("I", -400), ("Ha", 1600)]
   var setup = Setup { ..usual, steps_per_degree: 50 }
