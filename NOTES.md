@@ -1,6 +1,9 @@
 # Notes
 
 ## Open questions about the spec
+- Does rule 18 cover an offset that goes by way of other filters? With no rate, R at 12 °C, V at 10.5
+  and B at 9 are two small changes, but would put 3 °C of cooling in B's offset from R. I took it
+  that it does. So a chain stops once its changes add up to 2 °C, and R is `unknown_filter` from B.
 - What should a rejection do if the setup has changed since the session, so that the earlier trusted
   position or its run-up is now past the travel limits? Returning there would break rule 1, and the
   nearest position in reach was never a focus. So it gets 409 `not_rejectable`, with a message that
@@ -35,6 +38,7 @@
 16. Only an astronomer can reject a focus.
 17. Under a clear, steady sky, hot pixels in place of one exposure's stars don't fail a session with
     exposures and travel to spare.
+18. While no rate is known, a change of 2 °C or more is never learned as a filter's offset.
 
 ## Other rules
 - The last trusted position is the telescope's latest accepted focus, or the one that an astronomer

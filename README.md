@@ -91,6 +91,10 @@ When `filter_offsets` lists both the trusted filter and the wanted one, their di
 offset, until three direct changes between those two have been learned. Any other offset is learned,
 and entered and learned ones are never chained. So list every filter that sessions are run in.
 
+While no rate is entered or learned, cooling can't be told from an offset. So until there's a rate,
+a change of filter whose focuses are 2 °C or more apart gives no offset, and isn't counted as a
+direct change.
+
 ## How a session goes
 
 1. **Start.** It begins at the trusted position, plus the filter's offset and the drift. Until an
@@ -265,7 +269,8 @@ Only tested:
 - Working out the estimate, where a session starts and a correction goes.
 - The places that the search for stars tries, and that it doesn't shorten a slope.
 - The rate and offsets that are learned. One lasting slip between sessions can't spoil the rate if
-  one was entered, or once it has been well measured.
+  one was entered, or once it has been well measured. While no rate is known, no offset has 2 °C of
+  drift in it.
 - Working out the median and the spread of an exposure's stars.
 - The fit and the explanation in the evidence.
 - That the routes take valid requests, pass them to the focusing logic, save what it decides, send

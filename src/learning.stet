@@ -105,47 +105,78 @@ fn Record.shows_drift_to(self, later: Record) -> Bool {
 }
 
 // Returns how many steps each filter's focus is from that of `base`. A filter that has never been
-// focused just before or after `base` is reached by way of those that have.
-pub fn History.offsets(self, base: Filter, rate: StepsPerDegree) -> Map<Text, Int> {
+// focused just before or after `base` is reached by way of those that have. `rate` is none if it
+// isn't known.
+pub fn History.offsets(self, base: Filter, rate: StepsPerDegree?) -> Map<Text, Int> {
   changes = @filter_changes(rate)
-  var offsets = Map<Text, Int>()
-  offsets[base] = 0
+  var shifts = Map<Text, Shift>()
+  shifts[base] = Shift { steps: 0, warming: 0 }
   loop {
-    var estimates = Map<Text, List<F64>>()
+    var estimates = Map<Text, List<Shift>>()
     for change in changes {
-      if offsets.get(change.from) is some(known) and not offsets.has(change.to) {
-        estimates.get_or_insert(change.to, []).push(F64(known + change.steps))
+      if shifts.get(change.from) is some(known) and not shifts.has(change.to) {
+        // Small changes in temperature add up along the way.
+        shift = known.then(change.shift)
+        if shift.shows_offset(rate) { estimates.get_or_insert(change.to, []).push(shift) }
       }
     }
 
-    if estimates.is_empty() { return offsets }
-    for filter, steps in estimates {
-      offsets[filter] = median(steps).round().to_int() else panic("an offset fits in an Int")
-    }
+    if estimates.is_empty() { break }
+    for filter, all in estimates { shifts[filter] = Shift.median_of(all) }
   }
+
+  Map.of_pairs(shifts.map((filter, shift) => (filter, shift.steps)))
 }
 
 // Counts the direct changes between `base` and each other filter, in either direction.
-pub fn History.change_counts(self, base: Filter) -> Map<Text, Int> {
+pub fn History.change_counts(self, base: Filter, rate: StepsPerDegree?) -> Map<Text, Int> {
   var counts = Map<Text, Int>()
-  for change in @filter_changes(rate: 0) {
+  for change in @filter_changes(rate) {
     if change.from == base { counts.increment(change.to) }
   }
 
   counts
 }
 
-data FilterChange { from: Filter, to: Filter, steps: Int }
+// From one filter's focus to another's. `steps` leaves out the drift, if the rate is known.
+data Shift { steps: Int, warming: Degrees }
 
-// Lists each change of filter in both directions, with the drift taken out.
-fn History.filter_changes(self, rate: StepsPerDegree) -> List<FilterChange> {
+// Without a rate, the drift can't be told from the offset.
+fn Shift.shows_offset(self, rate: StepsPerDegree?) -> Bool {
+  rate is not none or @warming.abs() < min_temperature_change
+}
+
+fn Shift.then(self, next: Shift) -> Shift {
+  Shift { steps: @steps + next.steps, warming: @warming + next.warming }
+}
+
+fn Shift.median_of(shifts: [Shift]) -> Shift {
+  steps = median(shifts.map(shift => F64(shift.steps)))
+  warming = median(shifts.map(shift => F64(shift.warming)))
+  Shift {
+    steps: steps.round().to_int() else panic("an offset fits in an Int"),
+    warming: Degrees.from_float(warming, :half_even) else panic("a warming is a small number"),
+  }
+}
+
+data FilterChange { from: Filter, to: Filter, shift: Shift }
+
+// Lists each change of filter that shows an offset, in both directions.
+fn History.filter_changes(self, rate: StepsPerDegree?) -> List<FilterChange> {
   var changes = List<FilterChange>()
   for index in 1..@records.size {
     (from, to) = (@records[index - 1].focus, @records[index].focus)
     if @records[index - 1].era != @records[index].era or from.filter == to.filter { continue }
-    steps = to.position - from.position - units.drift(rate, from.temperature, to.temperature)
-    changes.push(FilterChange { from: from.filter, to: to.filter, steps })
-    changes.push(FilterChange { from: to.filter, to: from.filter, steps: -steps })
+    drift = units.drift(rate else 0, from.temperature, to.temperature)
+    shift = Shift {
+      steps: to.position - from.position - drift,
+      warming: to.temperature - from.temperature,
+    }
+
+    if not shift.shows_offset(rate) { continue }
+    back = Shift { steps: -shift.steps, warming: -shift.warming }
+    changes.push(FilterChange { from: from.filter, to: to.filter, shift })
+    changes.push(FilterChange { from: to.filter, to: from.filter, shift: back })
   }
 
   changes

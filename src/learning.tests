@@ -34,6 +34,14 @@ test "offsets leave out the drift, and go by way of other filters" {
   expect history.offsets("I", 50) == Map.of_pairs([("I", 0)])
 }
 
+test "with no rate, an offset goes by way of other filters only while they add up to under 2 degrees" {
+  history = history_of([("R", 12, 5000), ("V", 11, 5100), ("B", 10, 5300), ("I", 10.01, 4900)])
+  expect history.offsets("R", none) == Map.of_pairs([("R", 0), ("V", 100)])
+  expect history.offsets("V", none)
+    == Map.of_pairs([("V", 0), ("R", -100), ("B", 200), ("I", -200)])
+  expect history.offsets("R", 0).get("B") == 300
+}
+
 test "one bad focus doesn't spoil an offset" {
   history = history_of([("R", 9, 5000), ("B", 9, 5300), ("R", 9, 5000), ("B", 9, 5900)])
   expect history.offsets("R", 0).get("B") == 300
@@ -51,7 +59,7 @@ test "changes of filter are counted in either direction, but not across work on 
   var history = history_of([("R", 9, 0), ("B", 9, 0), ("B", 9, 0), ("R", 9, 0), ("V", 9, 0)])
   history.begin_era()
   history.add_all([("R", 9, 0), ("B", 9, 0), ("I", 9, 0)])
-  expect history.change_counts("R") == Map.of_pairs([("B", 3), ("V", 1)])
+  expect history.change_counts("R", none) == Map.of_pairs([("B", 3), ("V", 1)])
 }
 
 test "the oldest focus is dropped after 500" {

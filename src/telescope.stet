@@ -159,16 +159,20 @@ pub fn Telescope.learned_rate(self) -> StepsPerDegree? {
   @history.steps_per_degree(min_comparisons: if @setup.steps_per_degree == 0 { 1 } else { 3 })
 }
 
-pub fn Telescope.steps_per_degree(self) -> StepsPerDegree {
-  @learned_rate() else @setup.steps_per_degree
+// An entered rate of 0 means that none was entered, but a learned one of 0 is a rate.
+fn Telescope.known_rate(self) -> StepsPerDegree? {
+  @learned_rate()
+    else if @setup.steps_per_degree == 0 { none } else { some(@setup.steps_per_degree) }
 }
+
+pub fn Telescope.steps_per_degree(self) -> StepsPerDegree { @known_rate() else 0 }
 
 // How many steps each filter's focus is from the trusted filter's. Like an entered rate, a pair's
 // entered offset gives way only to three changes between them. What's learned is worked out first,
 // so that it never goes by way of an entered offset.
-pub fn Telescope.offsets(self, rate: StepsPerDegree) -> Map<Text, Int> {
-  spec learned = @history.offsets(@trusted.filter, rate)
-  spec counts = @history.change_counts(@trusted.filter)
+pub fn Telescope.offsets(self) -> Map<Text, Int> {
+  spec learned = @history.offsets(@trusted.filter, @known_rate())
+  spec counts = @history.change_counts(@trusted.filter, @known_rate())
   claim every wanted: Filter {
     if @setup.filter_offsets.get(@trusted.filter) is some(from)
         and @setup.filter_offsets.get(wanted) is some(to)
@@ -179,9 +183,10 @@ pub fn Telescope.offsets(self, rate: StepsPerDegree) -> Map<Text, Int> {
     }
   }
 
+  rate = @known_rate()
   var offsets = @history.offsets(@trusted.filter, rate)
   zero = @setup.filter_offsets.get(@trusted.filter) else return offsets
-  changes = @history.change_counts(@trusted.filter)
+  changes = @history.change_counts(@trusted.filter, rate)
   for filter, entered in @setup.filter_offsets {
     if (changes.get(filter) else 0) < 3 { offsets[filter] = entered - zero }
   }
@@ -196,7 +201,7 @@ data Prediction { position: Int, rate: StepsPerDegree, is_filter_known: Bool }
 // yet is taken to focus where the last one did.
 fn Telescope.predict(self, filter: Filter, temperature: Celsius) -> Prediction {
   rate = @steps_per_degree()
-  offset = @offsets(rate).get(filter)
+  offset = @offsets().get(filter)
   drift = units.drift(rate, @trusted.temperature, temperature)
   position = @trusted.position + (offset else 0) + drift
   Prediction { position, rate, is_filter_known: offset is not none }
@@ -248,7 +253,7 @@ pub fn Telescope.correct(
     result.has(:temperature_jump) or 5 * (@target() - start).abs() < @setup.step
   }
 
-  spec offset = (old self).offsets((old self).steps_per_degree()).get(filter)
+  spec offset = (old self).offsets().get(filter)
   spec wanted = (old self).predict(filter, temperature).position
   claim if succeeds {
     result.has(:temperature_jump) == (hundredths > 1000)

@@ -219,10 +219,23 @@ test "an entered offset is used until three direct changes, and never in a chain
         none
       }
 
-      expect telescope.offsets(0).get("{wanted}") == offset
+      expect telescope.offsets().get("{wanted}") == offset
       expect telescope.plan("{wanted}", 12).start == telescope.trusted.position + (offset else 0)
     }
   }
+}
+
+test "changes across 2 degrees don't outvote an entered offset, until there's a rate, even of 0" {
+  setup = Setup { ..usual, filter_offsets: Map.of_pairs([("R", 0), ("V", 100)]) }
+  var telescope = Telescope(setup, home, dusk)
+  for _ in 0..2 {
+    telescope.history.add(home)
+    telescope.history.add(Focus { position: 10_300, filter: "V", temperature: 10 })
+  }
+
+  expect telescope.offsets().get("V") == 100
+  telescope.history.add(Focus { position: 10_300, filter: "V", temperature: 8 })
+  expect telescope.learned_rate() == 0 and telescope.offsets().get("V") == 300
 }
 
 // Each is a filter, and the change in temperature since the last focus.

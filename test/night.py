@@ -152,7 +152,7 @@ def fill_the_history_with_different_filters(astronomer, telescope):
 def accept_a_wrong_focus(astronomer, telescope):
     """Returns the path that rejects it, and what had been learned before it."""
     learned = astronomer.call("GET", f"{telescope.path}/learning")
-    session = telescope.focus("R", 8, lambda optics: [size(optics - 20_180)] * 5)
+    session = telescope.focus("R", 11, lambda optics: [size(optics - 20_180)] * 5)
     assert session["best_focus"]["position"] == 20_300, session
     return f"{telescope.path}/sessions/{session['id']}/reject", learned
 
@@ -170,7 +170,7 @@ try:
             work.result()
 
     rejection, learned = accept_a_wrong_focus(vera, busy)
-    assert busy.correct(f"{5:032}", 8) == ["unknown_filter"]
+    assert busy.correct(f"{5:032}", 11) == ["unknown_filter"]
 
     paths = [longest.result(), "/telescopes", "/telescopes/busy/sessions?limit=200", "/telescopes/dome-0/learning"]
     paths += ["/telescopes/known/next", "/telescopes/busy/next"]
