@@ -1049,6 +1049,27 @@ fn reach_confirmation(controller: TestClient, edit sky: Sky) -> Reply {
   reply
 }
 
+test "one bad temperature at the confirmation is kept in the evidence, but isn't trusted" {
+  with_server(() => {
+    north = install_with(log_in("vera"), known_setup(offsets: "\{}"))
+    var sky = Sky { focus: 10_000.0 }
+    reply = reach_confirmation(north, edit sky)
+    sky.temperature = 13.9
+    (path, report) = obey(reply, edit sky)
+    ended = north.put(path, report)
+    expect ended.json_at("session.best_focus.temperature") == "12.00"
+    expect ended.int_at("session.exposure_count") == 11
+
+    for _ in 0..2 {
+      expect trusted_in(north.get("/telescopes/north")) == (10_000, "R", "12.00")
+      expect evidence_of(north, ended).json_at("exposures.10.temperature") == "13.90"
+      expect corrected(north, "R", 12.0) == (10_000, "[]")
+      kill()
+      start([])
+    }
+  })
+}
+
 test "of a confirmation and a cancel at once, one decides where the focuser goes" {
   set_time_limit(120s)
   with_server(() => {

@@ -193,6 +193,17 @@ test "a stalled motor or a wild temperature spoils just that exposure" {
   expect session.status is :focused(focus) and focus.position == 10_000
 }
 
+test "a focus's temperature is the median of the last three valid exposures'" {
+  var sky = clear_sky(10_000)
+  session = run(usual, edit sky, (now, n, _) => {
+    now.temperature = if n <= 8 { 12.0 } else { [11.9, 11.8, 11.6, 11.5][n - 9] }
+    now.expose(stars: if n == 11 { 0 } else { 9 })
+  })
+
+  expect session.exposures.size == 12
+  expect session.status == :focused(Focus { position: 10_000, filter: "R", temperature: 11.8 })
+}
+
 test "if the seeing worsens, a second sweep finds the focus" {
   var sky = Sky { focus: 10_000.0 }
   session = run(usual, edit sky, (now, n, _) => now.expose(gust: if n > 10 { 1.4 } else { 1.0 }))
