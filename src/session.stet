@@ -100,6 +100,13 @@ pub fn Session.record(edit self, measured: Measurement, now: Moment) {
       min_stars: @plan.setup.min_stars,
     })
 
+  // Whichever one reading is wrong, the focus's temperature is within the range of the others.
+  claim if @status is :focused(focus) {
+    @exposures.count(it => it.flaw is none and it.measured.temperature <= focus.temperature) >= 2
+      and @exposures.count(it => it.flaw is none and it.measured.temperature >= focus.temperature)
+        >= 2
+  }
+
   :running(request) = @status else panic("only a running session takes an exposure")
   flaw = measured.flaw(Expected {
     position: request.position,
