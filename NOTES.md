@@ -39,6 +39,8 @@
 17. Under a clear, steady sky, hot pixels in place of one exposure's stars don't fail a session with
     exposures and travel to spare.
 18. While no rate is known, a change of 2 °C or more is never learned as a filter's offset.
+19. One wrong reading can't put the trusted temperature outside the range of its session's other
+    readings.
 
 ## Other rules
 - The last trusted position is the telescope's latest accepted focus, or the one that an astronomer
@@ -75,6 +77,7 @@
   rest of a slope of three points, if one point's readings disagree.
 - The positions in a session's `fit` are corrected to the temperature at which it was made, so they
   can differ from the exposures' own.
+- A focus that was saved with its confirming exposure's temperature keeps that one.
 - The `plan` in a session's evidence has `comparisons` if its rate was learned. They're counted as
   the session starts.
 - Learning uses the last 500 accepted focuses. A comparison for the rate needs two in one filter

@@ -120,7 +120,8 @@ direct change.
    slope. Each needs three points on it. If the rate was learned from fewer than three comparisons,
    it may be wrong, so the second sweep's positions aren't corrected.
 6. **Confirm.** The lines' crossing is accepted if stars there are no larger than at the smallest
-   point, within the tolerance. After two misses or a poor fit, there's one more sweep.
+   point, within the tolerance. After two misses or a poor fit, there's one more sweep. The focus's
+   temperature is the median of the last three valid exposures'.
 
 A session fails with `unusable_exposures` (eight flawed in a row), `out_of_exposures`,
 `out_of_travel`, `poor_fit`, `not_confirmed`, `canceled` or `timed_out` (30 minutes with no report).
@@ -213,6 +214,8 @@ Proved of the focusing logic, unless a request stops with an internal error:
   exposure with larger stars on each side. A point's size is the middle one of its readings, or the
   larger of two. Valid means what step 2 says. This doesn't make the stars sharp: noticing a slip
   during the sweep is only tested.
+- The temperature of a focus that's accepted is the median of its session's last three valid
+  exposures'. So no one reading can put it outside the range of the others.
 - When a session fails, for any reason, the telescope's `next` becomes the position that was trusted
   before it, and never a corrected one.
 - An idle telescope takes any correction, and it changes nothing but the held position. That becomes

@@ -3,7 +3,7 @@ import server/store
 import ./curve { Fit }
 import ./measurement { Expected, Measurement }
 import ./search { Exposure, Plan, Reason, Request }
-import ./units { Filter, Focus }
+import ./units { Celsius, Filter, Focus }
 
 pub type Status = running(Request) | focused(Focus) | failed(Reason)
 
@@ -43,12 +43,13 @@ pub type Session {
       and (if @status is :running(request) { last.request.sweep <= request.sweep })
   }
 
-  // An accepted focus has been confirmed, and has valid measurements on both sides.
+  // An accepted focus has been confirmed, and has valid measurements on both sides. Its temperature
+  // isn't claimed to be the median here, since older saved sessions have their last exposure's.
   // allow(slow-guard): a session has at most 200 exposures
   claim if @status is :focused(focus) {
     search.ends_in_focus(@exposures, @plan.setup.tolerance_percent)
       and @exposures.last()?.measured.position == focus.position
-      and @exposures.last()?.measured.temperature == focus.temperature
+      and @exposures.any(it => it.flaw is none and it.measured.temperature == focus.temperature)
       and @filter == focus.filter
   }
 
@@ -100,12 +101,10 @@ pub fn Session.record(edit self, measured: Measurement, now: Moment) {
       min_stars: @plan.setup.min_stars,
     })
 
+  claim if @status is :focused(focus) { is_recent_median(@exposures, focus.temperature) }
+
   // Whichever one reading is wrong, the focus's temperature is within the range of the others.
-  claim if @status is :focused(focus) {
-    @exposures.count(it => it.flaw is none and it.measured.temperature <= focus.temperature) >= 2
-      and @exposures.count(it => it.flaw is none and it.measured.temperature >= focus.temperature)
-        >= 2
-  }
+  claim if @status is :focused(focus) { has_two_on_each_side(@exposures, focus.temperature) }
 
   :running(request) = @status else panic("only a running session takes an exposure")
   flaw = measured.flaw(Expected {
@@ -124,8 +123,32 @@ pub fn Session.record(edit self, measured: Measurement, now: Moment) {
     :accept => :focused(Focus {
       position: measured.position,
       filter: @filter,
-      temperature: measured.temperature,
+      temperature: recent_temperature(@exposures),
     })
     :give_up(reason) => :failed(reason)
   }
+}
+
+// The median of the last three valid exposures' temperatures, which outvotes one bad reading.
+fn recent_temperature(exposures: [Exposure]) -> Celsius {
+  claim is_recent_median(exposures, result)
+  claim has_two_on_each_side(exposures, result)
+  claim exposures.any(it => it.flaw is none and it.measured.temperature == result)
+
+  [.., first, second, third] = exposures.filter(it => it.flaw is none)
+    else panic("a focus has a valid exposure, and one on each side")
+  (a, b, c) = (first.measured.temperature, second.measured.temperature, third.measured.temperature)
+  max(min(a, b), min(max(a, b), c))
+}
+
+spec fn is_recent_median(exposures: [Exposure], temperature: Celsius) -> Bool {
+  recent = exposures.filter(it => it.flaw is none).last_items(3)
+  recent.size == 3 and has_two_on_each_side(recent, temperature)
+}
+
+// Two valid exposures are no warmer than this, and two are no colder.
+spec fn has_two_on_each_side(exposures: [Exposure], temperature: Celsius) -> Bool {
+  valid = exposures.filter(it => it.flaw is none)
+  valid.count(it => it.measured.temperature <= temperature) >= 2
+    and valid.count(it => it.measured.temperature >= temperature) >= 2
 }
