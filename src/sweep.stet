@@ -57,6 +57,8 @@ pub fn Sweep.advice(self) -> Advice {
 
   lower = @side(smallest, points[..bottom].reversed(), -@setup.step)
   upper = @side(smallest, points[bottom + 1..], @setup.step)
+  prove every point in lower.slope { @readings.has(point.reading) }
+  prove every point in upper.slope { @readings.has(point.reading) }
 
   unfinished = [lower, upper].filter(side => side.next is not none)
 
@@ -122,8 +124,7 @@ fn Point.new(readings: [Reading], tolerance: Percent) -> Point {
   claim readings.has(result.reading)
   claim 2 * readings.count(reading => reading.sample.size < result.size()) <= readings.size
 
-  by_size = readings.sorted_by(reading => reading.sample.size)
-  middle = by_size[by_size.size / 2]
+  middle = middle_of(readings)
   agreeing = readings.filter(reading => reading.agrees_with(middle, tolerance))
   Point {
     reading: middle,
@@ -132,6 +133,15 @@ fn Point.new(readings: [Reading], tolerance: Percent) -> Point {
     is_disputed: readings.size == 2 and agreeing.size < 2,
     has_changed: agreeing.size < readings.size,
   }
+}
+
+// Of two readings, this is the larger.
+fn middle_of(readings: [Reading]) -> Reading {
+  claim readings.has(result)
+  claim 2 * readings.count(reading => reading.sample.size < result.sample.size) <= readings.size
+
+  by_size = readings.sorted_by(reading => reading.sample.size)
+  by_size[by_size.size / 2]
 }
 
 fn Reading.agrees_with(self, other: Reading, tolerance: Percent) -> Bool {
@@ -176,6 +186,8 @@ fn Side.samples(self) -> List<Sample> { @slope.map(point => point.reading.sample
 // A short slope has no point to spare, so a line can be bent through one that's out of date. Once
 // any of its points has changed, this returns each that has only been measured once.
 fn Side.unchecked(self) -> Position? {
+  claim if result is some(at) { @slope.any(point => point.reading.at == at) }
+
   if @slope.size >= points_per_slope or not @slope.any(point => point.has_changed) { return none }
   @slope.first_where(point => not point.is_repeated)?.reading.at
 }
@@ -189,6 +201,7 @@ fn Side.was_finished_before(self, other: Side) -> Bool {
 // `outward` has the side's points, starting from the one beside the smallest.
 fn Sweep.side(self, smallest: Point, outward: [Point], stride: Int) -> Side {
   claim if result.next is some(at) { @setup.focuser.can_reach(at) }
+  claim every point in result.slope { outward.has(point) }
 
   larger =
     outward.filter(point => not is_within(point.size(), smallest.size(), slope_threshold_percent))
