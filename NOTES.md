@@ -74,7 +74,7 @@
 - The search for stars skips no place, even one that it has tried. No flawed exposure from before
   the first valid one shortens a slope, whatever its flaw, but each counts toward `max_exposures`.
 - If a doubtful point holds up when it's repeated, the rest of its slope is repeated too. So is the
-  rest of a slope of three points, if one point's readings disagree.
+  rest of a slope of three points, if one point's readings disagree and cooling doesn't explain it.
 - The positions in a session's `fit` are corrected to the temperature at which it was made, so they
   can differ from the exposures' own.
 - A focus that was saved with its confirming exposure's temperature keeps that one.

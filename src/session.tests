@@ -3,7 +3,7 @@ import ./focuser { Approach, Focuser }
 import ./measurement { Flaw, Report }
 import ./setup { Setup }
 import ./sky { Sky }
-import ./units { Position, SentSize }
+import ./units { Position, Rate, SentSize }
 
 const usual = Plan {
   setup: Setup {
@@ -63,6 +63,18 @@ test "readings are corrected as the temperature falls" {
   expect run_in_clear(Plan { ..usual, steps_per_degree: 100 }, edit corrected).status is :focused(_)
   _ = run_in_clear(usual, edit uncorrected)
   expect corrected.swelling() < 1.01 and uncorrected.swelling() > 1.05
+}
+
+test "drift that the rate explains doesn't send a session back to where stars have since faded" {
+  (rate, visible_within) = each((-200, 700.0), (-100, 500.0), (100, 500.0))
+  var sky = Sky {
+    focus: F64(9400 + 5 * each(0..=240)),
+    cooling: 0.1,
+    steps_per_degree: F64(rate),
+    visible_within,
+  }
+
+  expect run_in_clear(Plan { ..usual, steps_per_degree: Rate(rate) }, edit sky).is_sharp(sky)
 }
 
 test "cloud that passes is waited out, whenever it comes" {

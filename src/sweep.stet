@@ -108,7 +108,8 @@ fn doubtful(slope: Slope) -> List<Int> {
 }
 
 // A position, with the reading that stands for all that were made there. `seen_in` has the
-// numbers of the exposures that agree with that reading, including its own.
+// numbers of the exposures that agree with that reading, including its own. It `has_changed` if
+// another reading disagrees, and cooling since then doesn't explain it.
 data Point {
   reading: Reading,
   seen_in: List<Int>,
@@ -120,18 +121,21 @@ data Point {
 fn Point.size(self) -> Pixels { @reading.sample.size }
 
 // If two readings disagree, a third decides.
-fn Point.new(readings: [Reading], tolerance: Percent) -> Point {
+fn Point.new(readings: [Reading], setup: Setup) -> Point {
   claim readings.has(result.reading)
   claim 2 * readings.count(reading => reading.sample.size < result.size()) <= readings.size
 
   middle = middle_of(readings)
-  agreeing = readings.filter(reading => reading.agrees_with(middle, tolerance))
+  agreeing = readings.filter(reading => reading.agrees_with(middle, setup.tolerance_percent))
   Point {
     reading: middle,
     seen_in: agreeing.map(reading => reading.sample.exposure),
     is_repeated: readings.size > 1,
     is_disputed: readings.size == 2 and agreeing.size < 2,
-    has_changed: agreeing.size < readings.size,
+    has_changed: readings.any(reading => {
+      drift = (reading.sample.position - middle.sample.position).abs()
+      not agreeing.has(reading) and 2 * drift < setup.step
+    }),
   }
 }
 
@@ -172,7 +176,7 @@ fn Sweep.point_at(self, at: Position) -> Point {
   claim @readings.has(result.reading) and result.reading.at == at
   claim @is_at_most_median(result.size(), at)
 
-  point = Point(@readings.filter(reading => reading.at == at), @setup.tolerance_percent)
+  point = Point(@readings.filter(reading => reading.at == at), @setup)
   proof count_smaller_at(@readings, at, point.size())
   point
 }
