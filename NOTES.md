@@ -4,10 +4,6 @@
 - Does rule 18 cover an offset that goes by way of other filters? With no rate, R at 12 °C, V at 10.5
   and B at 9 are two small changes, but would put 3 °C of cooling in B's offset from R. I took it
   that it does. So a chain stops once its changes add up to 2 °C, and R is `unknown_filter` from B.
-- What should a rejection do if the setup has changed since the session, so that the earlier trusted
-  position or its run-up is now past the travel limits? Returning there would break rule 1, and the
-  nearest position in reach was never a focus. So it gets 409 `not_rejectable`, with a message that
-  says why, and changes nothing. It can be sent again once the travel is wide enough.
 
 ## Rules that must always hold
 1. My focuser is never sent past its travel limits, not even to take up slack.
@@ -52,8 +48,8 @@
 - A measurement is valid by the thresholds in README.md. So a focuser that reads one step from where
   it was sent can never be focused.
 - A confirmation is compared only with the sweep's smallest point, which cooling or gusts may have
-  swollen too. On rough simulated nights, 6% of accepted focuses left stars over 10% too large while
-  the rate was unknown, and 1% once it was known. The worst seen was 46%.
+  swollen too. On rough simulated nights, 7% of accepted focuses left stars over 10% too large while
+  the rate was unknown, and 1% once it was known. The worst of 20,000 was 64%.
 - New limits don't wait for the controller. Moves that it was sent before a change may be past them,
   so stop the controller before narrowing the travel.
 - The `backlash` steps at the end of the travel that the motor comes from can't be measured or
@@ -86,9 +82,8 @@
   ones, no one slip or wrong focus can outvote them.
 - An entered rate gives way to any three comparisons, which is a limit of rule 10: that takes a slip
   to be a shift that lasts. A focus that's wrong just once, as when the mirror slips and comes back,
-  is in two comparisons, and those can outvote the others until there are five. A slip late in a
-  session can do a little of the same: in trials with focuses 2 °C apart, it moved a rate of 50 by up
-  to 14.
+  is in two comparisons, and those can outvote the others until there are five. A small slip within a
+  session can do the same, and README.md's limits have the figures.
 - `is_rate_learned` is false whenever the setup's `steps_per_degree` is the one in use. That goes by
   the setup and the comparisons as they are now, so entering a rate sets aside one that was learned
   from fewer than three.
@@ -113,6 +108,8 @@
   `temperature_jump`. A trusted focus that was saved before its age was kept counts as old.
 - If a rejected focus had pushed the oldest of 500 out of the learning, that one comes back, as if
   the session had failed. It doesn't if the learning has been deleted since.
+- A rejection that's refused because the earlier position is out of reach can be sent again once the
+  travel is wide enough.
 - A session that was running when rejections were introduced can be rejected once it has focused.
 - Like a PATCH, a rejection that's sent again with its `Idempotency-Key` gets its first reply for a
   day, and changes nothing more.

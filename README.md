@@ -186,16 +186,35 @@ gets 409 `not_rejectable`, and changes nothing, if:
 
 ## Limits
 
-These figures are from simulations, with a `step` of 100 that swells stars by 41%, the default
-tolerance, stars that show up to 700 steps from focus, and a true rate of 50.
+The figures are from simulations. One `step` of 100 swells stars by 41%, they show up to 700 steps
+from focus, the tolerance is the default, and the true rate is 50 unless it says otherwise.
 
-- **A small slip during a session can get past.** One of about a `step` has left stars 50% too large.
-  So can a focus that keeps moving, or slips twice. After a large slip, the session may fail.
-- **A wrong rate blurs a first sweep.** One slip between sessions can teach one, until there are three
-  comparisons. On a night that cools by 0.05 °C an exposure, that has left stars 28% too large.
-- **Lasting hot pixels may still mislead a session,** since they count as stars. So may one exposure
-  of them during the search for stars: it ends the search, and if no stars are near, the session
-  fails.
+A session can accept a blurred focus:
+- **After a small slip.** One of about a `step` has left stars 50% too large. One of two steps or
+  more ends sharp or fails.
+- **If the focus keeps moving,** or slips twice. At up to 10 steps an exposure that the rate doesn't
+  account for, stars have been left 39% too large.
+- **With a wrong rate,** which one slip can teach until there are three comparisons. A first sweep
+  still uses it, and on a night that cools by 0.05 °C an exposure, has left stars 28% too large.
+- **With a coarse sensor.** One that reads to 0.5 °C has left stars twice their best size at a rate
+  of −200, and 14% too large at 50.
+
+A session can fail although the focus is there to be found:
+- **Lasting hot pixels may still mislead it,** since they count as stars. So may one exposure of them
+  before any stars have been seen, since that ends the search for stars.
+- **After cloud,** it can spend its last tries on a side that never had stars. With the focus 650
+  steps above the start, three cloudy exposures did that.
+- **Equal sizes lead it downward,** even if the focus is above. So a controller shouldn't cap them.
+- **One gust** can fail it as `out_of_travel`, if the focus is three steps from a limit.
+
+Corrections can be off, with no advice to refocus:
+- **A slip within a session can spoil the rate,** even an entered one, until there are five
+  comparisons. With focuses 2 °C apart, it turns 50 into anything from 25 to 65 in trials. It has
+  turned 50 into 100, but that slip, of two steps, is now noticed.
+- **A wrong focus can't be rejected once another has followed it.** One that was 300 steps off left a
+  rate of −100, and a correction 285 steps off. Delete the learning then.
+- **A slip between two filters' sessions is learned as their offset,** until more changes outvote it.
+- **A PATCH of `setup` clears an entered rate or offsets** that it leaves out.
 
 ## What's proved, and what's tested
 

@@ -1,5 +1,8 @@
 # Reviews
 
+The owner has since decided all twelve gaps below. Gaps 1, 3, 4, 6 and 7 were mended, and README.md's
+limits say what's left of those, and which of the others still hold.
+
 ## 2027-01-09, at b7c59b1
 
 **No bug found.** These were tried on the built server:
