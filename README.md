@@ -190,8 +190,8 @@ The figures are from simulations. One `step` of 100 swells stars by 41%, they sh
 from focus, the tolerance is the default, and the true rate is 50 unless it says otherwise.
 
 A session can accept a blurred focus:
-- **After a small slip.** One of about a `step` has left stars 50% too large. One of two steps or
-  more ends sharp or fails.
+- **After a small slip.** One of about a `step` has left stars 50% too large. Under a clear sky,
+  one of two to ten steps has always ended sharp or failed.
 - **If the focus keeps moving,** or slips twice. At up to 10 steps an exposure that the rate doesn't
   account for, stars have been left 39% too large.
 - **With a wrong rate,** which one slip can teach until there are three comparisons. A first sweep
