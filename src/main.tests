@@ -1667,3 +1667,99 @@ test "no route lets a controller see or change another telescope" {
 test "no sequence of requests breaks a rule or panics" (seed: request_search.Seed) {
   request_search.run(with_server, seed, set_up_telescope)
 }
+
+test "with no rate, a chain of filters stops once its changes add up to 2 degrees" {
+  (temperature, offsets, correction) = each(
+    (9.0, `{"B":0,"V":-200}`, (10_300, `["unknown_filter"]`)),
+    (10.01, `{"B":0,"V":-200,"R":-300}`, (10_000, "[]")),
+  )
+
+  with_server(() => {
+    north = install(log_in("vera"), "north")
+    _ = focused(north, 10_000, 12.0)
+    _ = focused(north, 10_100, 10.5, "V")
+    _ = focused(north, 10_300, temperature, "B")
+    expect shown_offsets(north) == offsets
+    expect corrected(north, "R", temperature) == correction
+  })
+}
+
+test "a session's plan says how many comparisons its rate was learned from" {
+  with_server(() => {
+    north = install(log_in("vera"), "north")
+    shown = [(10_000, 12.0), (9900, 10.0), (9800, 8.0), (9700, 6.0)].map(
+      ((focus, temperature)) => evidence_of(north, focused(north, focus, temperature))
+    )
+
+    expect shown[..2].all(it => not it.json_at("plan").contains("comparisons"))
+    expect shown[2..].map(it => it.int_at("plan.comparisons")) == [1, 2]
+  })
+}
+
+test "entering a rate sets aside one from a single comparison, until it's left out again" {
+  with_server(() => {
+    vera = log_in("vera")
+    north = install(vera, "north")
+    _ = focused(north, 10_000, 12.0)
+    _ = focused(north, 9900, 10.0)
+    entered = usual_setup.replace(`"step":100`, `"step":100,"steps_per_degree":80`)
+    expect set_setup(vera, entered).status() == 200
+    expect shown_rate(vera) == ("80.00", false) and corrected(north, "R", 9.0).0 == 9820
+
+    expect set_setup(vera, usual_setup).status() == 200
+    expect shown_rate(vera) == ("50.00", true) and corrected(north, "R", 9.0).0 == 9850
+  })
+}
+
+// README.md lists this among its limits.
+test "hot pixels before any stars end the search, and the next session finds the focus" {
+  with_server(() => {
+    north = install(log_in("vera"), "north")
+    var sky = Sky { focus: 11_000.0, visible_within: 700.0 }
+    (path, _) = obey(start_session(north), edit sky)
+    hot_pixels = `{"position":10000,"temperature":12,"star_sizes":[1,1,1,1,1,1,1,1,1]}`
+    all = follow(north, north.put(path, hot_pixels), edit sky)
+    expect positions(all) == [9900, 9900, 9900, 10_100, 10_100, 10_100, 9900, 9900, 10_000]
+    expect all[8].text_at("session.reason") == "unusable_exposures" and held(north) == 10_000
+    _ = focused(north, 11_000)
+  })
+}
+
+test "a report counts as sent again if what's kept of it is the same" {
+  with_server(() => {
+    north = install(log_in("vera"), "north")
+    path = "/telescopes/north/sessions/{start_session(north).text_at("session.id")}/exposures/1"
+    first = north.put(path, `{"position":10000,"temperature":12,"star_sizes":[3,3,3,3,3]}`)
+    alike = north.put(path, `{"position":10000,"temperature":12.004,"star_sizes":[2,3,3,3,9]}`)
+    expect first.status() == 200 and alike.status() == 200 and alike.body == first.body
+
+    more_stars = north.put(path, `{"position":10000,"temperature":12,"star_sizes":[3,3,3,3,3,3]}`)
+    expect conflict_in(more_stars) == "wrong_exposure"
+    expect evidence_of(north, first).int_at("exposures.size") == 1
+  })
+}
+
+test "a correction ignores an idempotency key, and even an empty PATCH ends it" {
+  with_server(() => {
+    vera = log_in("vera")
+    north = install_with(vera, known_setup(offsets: "\{}"))
+    keyed = north.with_header("idempotency-key", "once")
+    expect corrected(keyed, "R", 11.0).0 == 9950
+    expect corrected(keyed, "R", 13.0).0 == 10_050
+    expect vera.patch("/telescopes/north", "\{}").status() == 200 and held(north) == 10_000
+  })
+}
+
+test "a controller's key outlives the login and the astronomer that made it" {
+  with_server(() => {
+    vera = log_in("vera")
+    id = add_astronomer(vera, "annie").text_at("id")
+    annie = log_in("annie")
+    north = install(annie, "north")
+    expect annie.post("/logout", "").status() == 204
+    expect annie.get("/telescopes").status() == 401
+
+    expect vera.delete("/astronomers/{id}").status() == 204
+    _ = focused(north, 10_000)
+  })
+}
