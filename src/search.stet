@@ -170,7 +170,9 @@ fn follow_sweep(plan: Plan, exposures: [Exposure]) -> Decision {
       step: :expose(Request { ..asked, position, purpose: :bracket }),
     }
     :repeat(position) => Decision { step: :expose(Request { ..asked, position, purpose: :repeat }) }
-    :doubt(smallest, neighbor) => Decision { step: settle_doubt(exposures, smallest, neighbor) }
+    :suspect_hot_pixels(smallest, neighbor) => Decision {
+      step: settle_doubt(exposures, smallest, neighbor),
+    }
     :out_of_travel => Decision { step: :give_up(:out_of_travel) }
     :fitted(fit, smallest) => Decision {
       step: confirm(plan, exposures, fit.crossing, smallest),

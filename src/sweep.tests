@@ -29,7 +29,7 @@ fn follow(start: Position, observe: fn(Int, Position) -> Pixels?) -> (List<Posit
     }
 
     match sweep.advice() {
-      :bracket(next) | :repeat(next) | :doubt(next, _) => at = next
+      :bracket(next) | :repeat(next) | :suspect_hot_pixels(next, _) => at = next
       else => return (visited, sweep.advice())
     }
   }
