@@ -1,5 +1,6 @@
 // Decides what follows each exposure of a session: another exposure, accepting a focus or giving
-// up.
+// up. Of README.md's steps, Start is `look_for_stars`, Confirm is `confirm`, and the three before
+// that are `Sweep.advice`.
 import ./curve { Fit, Sample }
 import ./measurement { Flaw, Measurement }
 import ./setup { Setup }
@@ -171,7 +172,7 @@ fn follow_sweep(plan: Plan, exposures: [Exposure]) -> Decision {
     }
     :repeat(position) => Decision { step: :expose(Request { ..asked, position, purpose: :repeat }) }
     :suspect_hot_pixels(smallest, neighbor) => Decision {
-      step: settle_doubt(exposures, smallest, neighbor),
+      step: check_for_hot_pixels(exposures, smallest, neighbor),
     }
     :out_of_travel => Decision { step: :give_up(:out_of_travel) }
     :fitted(fit, smallest) => Decision {
@@ -182,15 +183,12 @@ fn follow_sweep(plan: Plan, exposures: [Exposure]) -> Decision {
 }
 
 // Where there are no stars, no repeat can outvote hot pixels. A new sweep leaves them behind.
-fn settle_doubt(exposures: [Exposure], smallest: Position, neighbor: Position) -> Step {
+fn check_for_hot_pixels(exposures: [Exposure], smallest: Position, neighbor: Position) -> Step {
   number = exposures[exposures.size - 1].request.sweep
   repeat = Request { position: smallest, purpose: :repeat, sweep: number }
   starless = exposures.count(it => it.request == repeat and it.flaw == :too_few_stars)
-  if starless >= sweep.tries_before_moving_on and SweepNumber.of(number + 1) is some(next) {
-    return :expose(Request { position: neighbor, purpose: :bracket, sweep: next })
-  }
-
-  :expose(repeat)
+  if starless < sweep.tries_before_moving_on { return :expose(repeat) }
+  start_again(number, neighbor) else :expose(repeat)
 }
 
 // Each reading is moved to where it would have been made at the latest temperature.
@@ -255,13 +253,13 @@ fn confirm(plan: Plan, exposures: [Exposure], crossing: Int?, smallest: Reading)
 
   last = exposures[exposures.size - 1]
   number = last.request.sweep
-  best = crossing else return start_again(number, smallest.at, :poor_fit)
+  best = crossing else return (start_again(number, smallest.at) else :give_up(:poor_fit))
 
   is_sharp = sweep.is_within(last.measured.size, smallest.sample.size, plan.setup.tolerance_percent)
   if last.is_confirmation(number) and is_sharp and is_bracketed(last, exposures) { return :accept }
 
   if exposures.count(exposure => exposure.is_confirmation(number)) >= confirmations_per_sweep {
-    return start_again(number, smallest.at, :not_confirmed)
+    return start_again(number, smallest.at) else :give_up(:not_confirmed)
   }
 
   if not plan.can_reach(best) { return :give_up(:out_of_travel) }
@@ -296,7 +294,8 @@ fn Exposure.is_larger(self, than: Exposure) -> Bool {
   @flaw is none and @request.sweep == than.request.sweep and @measured.size > than.measured.size
 }
 
-fn start_again(number: SweepNumber, position: Position, reason: Reason) -> Step {
-  next = SweepNumber.of(number + 1) else return :give_up(reason)
+// Begins the sweep that follows this one. Returns none if this was the last.
+fn start_again(number: SweepNumber, position: Position) -> Step? {
+  next = try SweepNumber.of(number + 1)
   :expose(Request { position, purpose: :bracket, sweep: next })
 }
