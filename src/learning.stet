@@ -18,6 +18,9 @@ const max_records = 500
 // Over a smaller change, the error in each focus would swamp the drift.
 const min_temperature_change: Degrees = 2
 
+// A slip spoils one comparison, or one change of filter, and it takes two others to outvote that.
+pub fn can_outvote_slip(count: Int) -> Bool { count >= 3 }
+
 pub fn History.new() -> History { History {} }
 
 pub fn History.size(self) -> Size { @records.size }
@@ -72,16 +75,17 @@ pub fn History.latest(self) -> Focus? { @records.last()?.focus }
 // Call this when the focus may have shifted for some other reason, such as work on the telescope.
 pub fn History.begin_era(edit self) { @era += 1 }
 
-// Returns none if there are too few comparisons.
-pub fn History.steps_per_degree(self, min_comparisons: Int = 1) -> StepsPerDegree? {
-  require min_comparisons >= 1
+// The median of some comparisons, and how many there were.
+pub data LearnedRate { steps_per_degree: StepsPerDegree, comparisons: Size }
 
+// Returns none if there are no comparisons. rate.stet decides whether this one is used.
+pub fn History.learned_rate(self) -> LearnedRate? {
   rates = @comparisons()
-  if rates.size < min_comparisons { return none }
-  Rate.from_float(median(rates), :half_even) else panic("a rate is at most half of the travel")
+  if rates.is_empty() { return none }
+  steps_per_degree =
+    Rate.from_float(median(rates), :half_even) else panic("a rate is at most half of the travel")
+  LearnedRate { steps_per_degree, comparisons: rates.size }
 }
-
-pub fn History.comparison_count(self) -> Size { @comparisons().size }
 
 // Compares each focus with the latest one before it that's in the same filter and at a different
 // enough temperature, and returns the rates. No two comparisons overlap in time, so a slip of the

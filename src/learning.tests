@@ -11,20 +11,21 @@ fn history_of(focuses: [(Filter, Celsius, Position)]) -> History {
 }
 
 test "the rate needs two focuses in one filter, 2 degrees apart" {
-  expect History().steps_per_degree() is none
-  expect history_of([("R", 12, 5000), ("B", 5, 4000), ("R", 10.01, 4900)]).steps_per_degree()
-    is none
-  expect history_of([("R", 12, 5000), ("B", 5, 4000), ("R", 10, 5125)]).steps_per_degree() == -62.5
+  expect History().learned_rate() is none
+  expect history_of([("R", 12, 5000), ("B", 5, 4000), ("R", 10.01, 4900)]).learned_rate() is none
+  expect history_of([("R", 12, 5000), ("B", 5, 4000), ("R", 10, 5125)])
+      .learned_rate()?.steps_per_degree
+    == -62.5
 }
 
 test "a night of small falls adds up to a rate" {
   night = history_of([("R", 12, 5000), ("R", 11.2, 4960), ("R", 10.4, 4920), ("R", 9.6, 4880)])
-  expect night.steps_per_degree() == 50
+  expect night.learned_rate()?.steps_per_degree == 50
 }
 
 test "a sudden shift of the focus is outvoted" {
   history = history_of([("R", 12, 5000), ("R", 9, 4850), ("R", 6, 7700), ("R", 3, 7550)])
-  expect history.steps_per_degree() == 50
+  expect history.learned_rate()?.steps_per_degree == 50
 }
 
 test "offsets leave out the drift, and go by way of other filters" {
@@ -51,7 +52,7 @@ test "nothing is learned across work on the telescope, and nothing is forgotten"
   var history = history_of([("R", 12, 5000), ("B", 12, 5300)])
   history.begin_era()
   history.add_all([("R", 5, 9000), ("V", 5, 9100)])
-  expect history.steps_per_degree() is none
+  expect history.learned_rate() is none
   expect history.offsets("R", 0) == Map.of_pairs([("R", 0), ("B", 300), ("V", 100)])
 }
 
@@ -98,7 +99,7 @@ test "exact focuses teach the exact rate and offsets" (
     history.add_all([("{which % 3}", Degrees(degrees), offsets[which % 3] + degrees * rate)])
   }
 
-  expect history.steps_per_degree() == Rate(rate)
+  expect history.learned_rate()?.steps_per_degree == Rate(rate)
   learned = history.offsets("0", Rate(rate))
   for (which, _) in visits {
     expect learned.get("{which % 3}") == Int(offsets[which % 3]) - offsets[0]
@@ -131,13 +132,13 @@ test "no one mishap changes a rate that three comparisons have shown, whatever f
     }
 
     history.add_all([("{which % 3}", Degrees(degrees), position)])
-    expect history.steps_per_degree() == Rate(rate)
+    expect history.learned_rate()?.steps_per_degree == Rate(rate)
   }
 }
 
 test "the widest travel and the longest chain of filters don't overflow" {
   var history = history_of([("0", 0, -1_000_000_000), ("0", 2, 1_000_000_000)])
   for i in 1..499 { history.add_all([("{i}", Degrees(100 - 200 * (i % 2)), 0)]) }
-  expect history.steps_per_degree() == 1_000_000_000
+  expect history.learned_rate()?.steps_per_degree == 1_000_000_000
   expect history.offsets("0", 1_000_000_000).size == 499
 }

@@ -2,6 +2,7 @@
 // up. Of README.md's steps, Start is `look_for_stars`, Confirm is `confirm`, and the three before
 // that are `Sweep.advice`.
 import ./curve { Fit, Sample }
+import ./learning
 import ./measurement { Flaw, Measurement }
 import ./setup { Setup }
 import ./sweep { Reading, Sweep }
@@ -19,10 +20,11 @@ pub data Plan {
 
 pub fn Plan.can_reach(self, position: Int) -> Bool { @setup.focuser.can_reach(position) }
 
-// It takes three comparisons to outvote a slip. A rate from fewer may be why the first sweep
-// missed, and only an accepted focus can put it right, so the second sweep does without it.
+// A rate that one slip could have taught may be why the first sweep missed, and only an accepted
+// focus can put it right, so the second sweep does without it.
 fn Plan.rate_in(self, number: SweepNumber) -> StepsPerDegree {
-  if number == 2 and @comparisons is some(count) and count < 3 { 0 } else { @steps_per_degree }
+  may_be_wrong = @comparisons is some(count) and not learning.can_outvote_slip(count)
+  if number == 2 and may_be_wrong { 0 } else { @steps_per_degree }
 }
 
 pub type Purpose = bracket | repeat | confirm

@@ -3,6 +3,7 @@ import server/store
 import ./focuser { Approach }
 import ./learning { History }
 import ./measurement { Measurement }
+import ./rate { RateInUse }
 import ./search { Plan, Reason }
 import ./session { Session }
 import ./setup { Setup }
@@ -153,26 +154,15 @@ pub fn Telescope.reject(edit self, session: Session) {
   @rejectable = none
 }
 
-// A rate that an astronomer entered gives way only to three comparisons, the fewest that can
-// outvote a slip. If none was entered, even one is better than nothing.
-pub fn Telescope.learned_rate(self) -> StepsPerDegree? {
-  @history.steps_per_degree(min_comparisons: if @setup.steps_per_degree == 0 { 1 } else { 3 })
-}
-
-// An entered rate of 0 means that none was entered, but a learned one of 0 is a rate.
-fn Telescope.known_rate(self) -> StepsPerDegree? {
-  @learned_rate()
-    else if @setup.steps_per_degree == 0 { none } else { some(@setup.steps_per_degree) }
-}
-
-pub fn Telescope.steps_per_degree(self) -> StepsPerDegree { @known_rate() else 0 }
+pub fn Telescope.rate(self) -> RateInUse { RateInUse(@setup, @history) }
 
 // How many steps each filter's focus is from the trusted filter's. Like an entered rate, a pair's
-// entered offset gives way only to three changes between them. What's learned is worked out first,
-// so that it never goes by way of an entered offset.
-pub fn Telescope.offsets(self) -> Map<Text, Int> {
-  spec learned = @history.offsets(@trusted.filter, @known_rate())
-  spec counts = @history.change_counts(@trusted.filter, @known_rate())
+// entered offset gives way only to enough changes between them to outvote a slip. What's learned is
+// worked out first, so that it never goes by way of an entered offset.
+pub fn Telescope.offsets(self, rate: RateInUse) -> Map<Text, Int> {
+  proved require rate == @rate()  // Every caller has it already, so it isn't worked out again.
+  spec learned = @history.offsets(@trusted.filter, rate.if_known())
+  spec counts = @history.change_counts(@trusted.filter, rate.if_known())
   claim every wanted: Filter {
     if @setup.filter_offsets.get(@trusted.filter) is some(from)
         and @setup.filter_offsets.get(wanted) is some(to)
@@ -183,35 +173,40 @@ pub fn Telescope.offsets(self) -> Map<Text, Int> {
     }
   }
 
-  rate = @known_rate()
-  var offsets = @history.offsets(@trusted.filter, rate)
+  var offsets = @history.offsets(@trusted.filter, rate.if_known())
   zero = @setup.filter_offsets.get(@trusted.filter) else return offsets
-  changes = @history.change_counts(@trusted.filter, rate)
+  changes = @history.change_counts(@trusted.filter, rate.if_known())
   for filter, entered in @setup.filter_offsets {
-    if (changes.get(filter) else 0) < 3 { offsets[filter] = entered - zero }
+    if not learning.can_outvote_slip(changes.get(filter) else 0) {
+      offsets[filter] = entered - zero
+    }
   }
 
   offsets
 }
 
 // `position` may be out of reach.
-data Prediction { position: Int, rate: StepsPerDegree, is_filter_known: Bool }
+data Prediction { position: Int, rate: RateInUse, is_filter_known: Bool }
 
 // The trusted focus, moved for the filter and the temperature. A filter whose offset isn't known
 // yet is taken to focus where the last one did.
 fn Telescope.predict(self, filter: Filter, temperature: Celsius) -> Prediction {
-  rate = @steps_per_degree()
-  offset = @offsets().get(filter)
-  drift = units.drift(rate, @trusted.temperature, temperature)
+  rate = @rate()
+  offset = @offsets(rate).get(filter)
+  drift = units.drift(rate.steps_per_degree(), @trusted.temperature, temperature)
   position = @trusted.position + (offset else 0) + drift
   Prediction { position, rate, is_filter_known: offset is not none }
 }
 
 fn Telescope.plan(self, filter: Filter, temperature: Celsius) -> Plan {
   predicted = @predict(filter, temperature)
-  start = @setup.focuser.nearest_in_reach(predicted.position)
-  comparisons = @learned_rate().map(_ => @history.comparison_count())
-  Plan { setup: @setup, start, temperature, steps_per_degree: predicted.rate, comparisons }
+  Plan {
+    setup: @setup,
+    start: @setup.focuser.nearest_in_reach(predicted.position),
+    temperature,
+    steps_per_degree: predicted.rate.steps_per_degree(),
+    comparisons: predicted.rate.comparisons(),
+  }
 }
 
 // Where the focuser should be now.
@@ -253,7 +248,7 @@ pub fn Telescope.correct(
     result.has(:temperature_jump) or 5 * (@target() - start).abs() < @setup.step
   }
 
-  spec offset = (old self).offsets().get(filter)
+  spec offset = (old self).offsets((old self).rate()).get(filter)
   spec wanted = (old self).predict(filter, temperature).position
   claim if succeeds {
     result.has(:temperature_jump) == (hundredths > 1000)

@@ -105,7 +105,7 @@ fn after_slip(slip: F64) -> (Telescope, Sky) {
 
 test "a wrong rate that was learned from one slip is put right on a cooling night" {
   (slipped, steady) = after_slip(600.0)
-  expect slipped.steps_per_degree() == -250
+  expect slipped.rate().steps_per_degree() == -250
 
   var telescope = copy slipped, sky = Sky { ..steady, cooling: 0.05 }
   for _ in 0..6 {
@@ -113,7 +113,7 @@ test "a wrong rate that was learned from one slip is put right on a cooling nigh
       and (F64(focus.position) - sky.focus).abs() <= 45.0
   }
 
-  expect 25 <= telescope.steps_per_degree() <= 75
+  expect 25 <= telescope.rate().steps_per_degree() <= 75
 }
 
 // In hundredths of a degree for each exposure. Below 0, the night is warming.
@@ -219,7 +219,7 @@ test "an entered offset is used until three direct changes, and never in a chain
         none
       }
 
-      expect telescope.offsets().get("{wanted}") == offset
+      expect telescope.offsets(telescope.rate()).get("{wanted}") == offset
       expect telescope.plan("{wanted}", 12).start == telescope.trusted.position + (offset else 0)
     }
   }
@@ -233,9 +233,10 @@ test "changes across 2 degrees don't outvote an entered offset, until there's a 
     telescope.history.add(Focus { position: 10_300, filter: "V", temperature: 10 })
   }
 
-  expect telescope.offsets().get("V") == 100
+  expect telescope.offsets(telescope.rate()).get("V") == 100
   telescope.history.add(Focus { position: 10_300, filter: "V", temperature: 8 })
-  expect telescope.learned_rate() == 0 and telescope.offsets().get("V") == 300
+  expect telescope.rate() is :learned(rate) and rate.steps_per_degree == 0
+  expect telescope.offsets(telescope.rate()).get("V") == 300
 }
 
 // Each is a filter, and the change in temperature since the last focus.
@@ -253,7 +254,7 @@ test "while no rate is known, no offset has 2 degrees of drift in it" (changes: 
     }
 
     telescope.history.add(telescope.trusted)
-    if telescope.learned_rate() is not none { return }
+    if telescope.rate() is :learned(_) { return }
     for wanted in 0..8 {
       predicted = telescope.predict("{wanted}", telescope.trusted.temperature)
       error = predicted.position - (10_000 + 37 * wanted + hundredths)
@@ -313,7 +314,8 @@ test "a shift that an astronomer knows of isn't taken for drift" {
   )
 
   sky = Sky { focus: 10_200.0, temperature: 5.0 }
-  expect telescope.focus(edit sky).status is :focused(_) and telescope.steps_per_degree() == 0
+  expect telescope.focus(edit sky).status is :focused(_)
+    and telescope.rate().steps_per_degree() == 0
 }
 
 // The proofs only cover calls that return, so this looks for a panic in the arithmetic.

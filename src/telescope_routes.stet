@@ -106,12 +106,13 @@ fn show_learning(caller: SignedIn<Text>, request: Request, name: Str) -> Learnin
   allowed = access.allow(caller, name)
   database.read(request, state => {
     telescope = allowed.telescope(state)
+    rate = telescope.rate()
     Learning {
       focuses: telescope.history.size(),
-      steps_per_degree: telescope.steps_per_degree(),
-      is_rate_learned: telescope.learned_rate() is not none,
+      steps_per_degree: rate.steps_per_degree(),
+      is_rate_learned: rate is :learned(_),
       relative_to: telescope.trusted.filter,
-      filter_offsets: telescope.offsets(),
+      filter_offsets: telescope.offsets(rate),
     }
   })
 }

@@ -1,0 +1,26 @@
+import ./focuser { Focuser }
+import ./units { Degrees, Focus, Rate }
+
+// The rate in use once this many comparisons have each shown `shown`.
+fn in_use(entered: StepsPerDegree, comparisons: Int, shown: Int = 50) -> RateInUse {
+  var history = History()
+  for index in 0..=comparisons {
+    history.add(Focus { position: 2 * index * shown, filter: "R", temperature: Degrees(2 * index) })
+  }
+
+  focuser = Focuser { min_position: 0, max_position: 20_000, backlash: 150 }
+  RateInUse(Setup { focuser, step: 100, steps_per_degree: entered }, history)
+}
+
+test "with no entered rate, the first comparison gives one, even of 0" {
+  shown = each(0, 50)
+  expect in_use(entered: 0, comparisons: 0) is :unknown
+  expect in_use(entered: 0, comparisons: 1, shown)
+    == :learned(LearnedRate { steps_per_degree: Rate(shown), comparisons: 1 })
+}
+
+test "an entered rate gives way to the third comparison" {
+  expect in_use(entered: 80, comparisons: each(0..=2)) == :entered(80)
+  expect in_use(entered: 80, comparisons: 3)
+    == :learned(LearnedRate { steps_per_degree: 50, comparisons: 3 })
+}
