@@ -8,26 +8,19 @@ import server/two_worlds
 import server/verbs { Verbs }
 import ./focuser { Approach }
 import ./sky { Sky }
+import ./scenes/bodies { known_setup, new_telescope, setup_with, usual_focus, usual_setup }
+import ./scenes/calls {
+  add_astronomer, cancel, conflict_in, correct, corrected, evidence_of, finish, focus_at,
+  focus_count, focused, follow, held, install, install_with, log_in, new_controller, obey, pauses,
+  positions, reach_confirmation, reject, set_setup, set_travel, shown_offsets, shown_rate,
+  start_session, trusted_in,
+}
 
 with scenarios
 
 const admin_settings: [Str; 2] = ["ADMIN_NAME=vera", "ADMIN_PASSWORD=vera password"]
 
 fn with_server(scene: fn()) { scenarios.run(main, settings: admin_settings, scene) }
-
-fn log_in(name: Str) -> TestClient {
-  as_user(name)
-    .with_login(anonymous().post("/login", "name={name}&password={name}+password", :form))
-}
-
-const usual_setup: Str =
-  `{"focuser":{"min_position":0,"max_position":20000,"backlash":150},"step":100}`
-
-const usual_focus: Str = `{"position":10000,"filter":"R","temperature":12}`
-
-fn new_telescope(name: Str, setup: Str = usual_setup, trusted: Str = usual_focus) -> Text {
-  "\{\"name\":\"{name}\",\"setup\":{setup},\"trusted\":{trusted}}"
-}
 
 test "an astronomer registers a telescope, and it outlasts a crash" {
   with_server(() => {
@@ -60,13 +53,6 @@ test "a telescope that couldn't be focused within its travel is refused" {
   })
 }
 
-fn add_astronomer(admin: TestClient, name: Str) -> Reply {
-  admin.post(
-    "/astronomers",
-    json.object().put("name", name).put("password", "{name} password").finish(),
-  )
-}
-
 test "only an admin adds and removes astronomers" {
   with_server(() => {
     vera = log_in("vera")
@@ -90,16 +76,6 @@ test "a new password ends the logins that were made with the old one" {
     expect vera.get("/astronomers").status() == 401
     expect as_user("vera").with_login(changed).get("/astronomers").status() == 200
   })
-}
-
-fn new_controller(astronomer: TestClient, name: Str) -> TestClient {
-  as_user(name).with_login(astronomer.post("/telescopes/{name}/key", "\{}"), token_at: "key")
-}
-
-// Registers a telescope, and returns its controller.
-fn install(astronomer: TestClient, name: Str) -> TestClient {
-  expect astronomer.post("/telescopes", new_telescope(name)).status() == 201
-  new_controller(astronomer, name)
 }
 
 test "a controller's key works for its own telescope, until it's replaced" {
@@ -160,52 +136,6 @@ test "telescopes are listed a page at a time" {
     expect first.text_at("telescopes.0.name") == "north"
     expect second.text_at("telescopes.0.name") == "south"
   })
-}
-
-fn start_session(
-  controller: TestClient,
-  name: Str = "north",
-  filter: Str = "R",
-  temperature: F64 = 12.0,
-) -> Reply {
-  conditions = json.object().put("filter", filter).put("temperature", temperature).finish()
-  controller.post("/telescopes/{name}/sessions", conditions)
-}
-
-// Makes the moves that a reply asks for, and takes the exposure. Returns its path and its report.
-fn obey(reply: Reply, edit sky: Sky, name: Str = "north", stars: Size = 9) -> (Text, Text) {
-  sky.drive([reply.int_at("next.moves.0"), reply.int_at("next.moves.1")])
-  (id, number) = (reply.text_at("next.session"), reply.int_at("next.exposure"))
-  ("/telescopes/{name}/sessions/{id}/exposures/{number}", json.encode(sky.expose(stars)))
-}
-
-// Obeys each reply until the session ends, and returns them all, from `first` on.
-fn follow(
-  controller: TestClient,
-  first: Reply,
-  edit sky: Sky,
-  name: Str = "north",
-  stars: Size = 9,
-) -> List<Reply> {
-  var all: List<Reply> = [first]
-  while all.last() is some(reply) and reply.text_at("next.action") == "expose" {
-    wait(1s * reply.int_at("next.wait_seconds"))
-    (path, report) = obey(reply, edit sky, name, stars)
-    all.push(controller.put(path, report))
-  }
-
-  all
-}
-
-// The same, but returns just the last.
-fn finish(
-  controller: TestClient,
-  first: Reply,
-  edit sky: Sky,
-  name: Str = "north",
-  stars: Size = 9,
-) -> Reply {
-  follow(controller, first, edit sky, name, stars).last() else panic("there's the first")
 }
 
 test "a controller is led to the best focus, and back there after a failure" {
@@ -372,12 +302,6 @@ test "an astronomer adjusts a telescope between sessions, keeping its trusted po
   })
 }
 
-// The usual setup, naming this approach if one is given.
-fn setup_with(approach: Approach?) -> Text {
-  named = approach else return usual_setup
-  usual_setup.replace("150", "150,\"approach\":\"{named}\"")
-}
-
 test "a new setup that leaves out the approach keeps it, and other fields take their defaults" {
   with_server(() => {
     vera = log_in("vera")
@@ -415,16 +339,6 @@ test "reversing the approach needs a trusted position" {
     expect vera.get("/telescopes/north/next").body
       == `{"action":"hold","position":10040,"moves":[9890,10040]}`
   })
-}
-
-fn cancel(client: TestClient, started: Reply) -> Reply {
-  client.post("/telescopes/north/sessions/{started.text_at("session.id")}/cancel", "")
-}
-
-fn set_travel(astronomer: TestClient, max_position: Int, trusted: Int) -> Reply {
-  setup = usual_setup.replace("20000", "{max_position}")
-  focus = usual_focus.replace("10000", "{trusted}")
-  astronomer.patch("/telescopes/north", "\{\"setup\":{setup},\"trusted\":{focus}}")
 }
 
 test "a start that's sent again with its key starts nothing, and is told what to do now" {
@@ -490,33 +404,6 @@ test "what's learned moves the next session's start, until it's forgotten" {
     expect vera.delete("/telescopes/north/learning").status() == 204
     expect start_session(north, "north", "B", 3.0).int_at("next.position") == 9800
   })
-}
-
-// Runs a session under a clear sky, in which stars can be found up to 700 steps from `focus`, and
-// expects it to find that. Returns its replies.
-fn focus_at(
-  controller: TestClient,
-  focus: Int,
-  temperature: F64,
-  filter: Str = "R",
-) -> List<Reply> {
-  var sky = Sky { focus: F64(focus), temperature, visible_within: 700.0 }
-  all = follow(controller, start_session(controller, "north", filter, temperature), edit sky)
-  expect (all[all.size - 1].int_at("session.best_focus.position") - focus).abs() <= 10
-  all
-}
-
-fn positions(asked: [Reply]) -> List<Int> { asked.map(reply => reply.int_at("next.position")) }
-fn pauses(asked: [Reply]) -> List<Int> { asked.map(reply => reply.int_at("next.wait_seconds")) }
-
-fn evidence_of(client: TestClient, reply: Reply) -> Reply {
-  client.get("/telescopes/north/sessions/{reply.text_at("session.id")}")
-}
-
-// The rate that's shown, and whether it has been learned.
-fn shown_rate(client: TestClient) -> (Text, Bool) {
-  learned = client.get("/telescopes/north/learning")
-  (learned.json_at("steps_per_degree"), learned.json_at("is_rate_learned") == "true")
 }
 
 test "a filter that focuses too far away for stars to be found is searched for" {
@@ -595,27 +482,6 @@ test "the rate that an astronomer entered is used until there are three comparis
   })
 }
 
-const known_offsets: Str = `{"R":0,"V":100,"Ha":1600}`
-
-// The usual setup with a rate of 50, these offsets and any `more` fields.
-fn known_setup(offsets: Str = known_offsets, more: Str = "") -> Text {
-  usual_setup.replace("100", "100,\"steps_per_degree\":50,\"filter_offsets\":{offsets}{more}")
-}
-
-// Registers "north", and returns its controller.
-fn install_with(astronomer: TestClient, setup: Str, trusted: Str = usual_focus) -> TestClient {
-  expect astronomer.post("/telescopes", new_telescope("north", setup, trusted)).status() == 201
-  new_controller(astronomer, "north")
-}
-
-fn set_setup(astronomer: TestClient, setup: Str) -> Reply {
-  astronomer.patch("/telescopes/north", "\{\"setup\":{setup}}")
-}
-
-fn shown_offsets(client: TestClient) -> Text {
-  client.get("/telescopes/north/learning").json_at("filter_offsets")
-}
-
 test "entered offsets are used until three changes have been learned, and outlast the learning" {
   with_server(() => {
     vera = log_in("vera")
@@ -666,24 +532,6 @@ test "offsets outside their limits are refused, and change nothing" {
 
     expect shown_offsets(vera) == `{"R":0,"V":2000000000}`
   })
-}
-
-fn correct(controller: TestClient, filter: Str, temperature: F64, name: Str = "north") -> Reply {
-  conditions = json.object().put("filter", filter).put("temperature", temperature).finish()
-  controller.put("/telescopes/{name}/correction", conditions)
-}
-
-fn held(client: TestClient) -> Int {
-  next = client.get("/telescopes/north/next")
-  expect next.text_at("action") == "hold"
-  next.int_at("position")
-}
-
-// Asks for a correction, and returns the position that it holds and its reasons to refocus.
-fn corrected(controller: TestClient, filter: Str, temperature: F64) -> (Int, Text) {
-  reply = correct(controller, filter, temperature)
-  expect reply.json_at("next") == controller.get("/telescopes/north/next").body
-  (held(controller), reply.json_at("refocus"))
 }
 
 test "small corrections are put off until they add up, and none is taken for a focus" {
@@ -829,40 +677,6 @@ test "refocus_minutes has to be within its limits" {
     expect vera.get("/telescopes/north").int_at("setup.refocus_minutes") == 120
     expect set_setup(vera, known_setup(more: `,"refocus_minutes":1440`)).status() == 200
   })
-}
-
-// Runs a session that finds exactly `focus`, and returns its last reply.
-fn focused(
-  controller: TestClient,
-  focus: Int,
-  temperature: F64 = 12.0,
-  filter: Str = "R",
-) -> Reply {
-  last = focus_at(controller, focus, temperature, filter).last() else panic("there's the first")
-  expect last.int_at("session.best_focus.position") == focus
-  last
-}
-
-fn reject(client: TestClient, session: Reply, name: Str = "north") -> Reply {
-  client.post("/telescopes/{name}/sessions/{session.text_at("session.id")}/reject", "")
-}
-
-fn trusted_in(reply: Reply) -> (Int, Text, Text) {
-  expect reply.status() == 200
-  (
-    reply.int_at("trusted.position"),
-    reply.text_at("trusted.filter"),
-    reply.json_at("trusted.temperature"),
-  )
-}
-
-fn conflict_in(reply: Reply) -> Text {
-  expect reply.status() == 409
-  reply.text_at("error")
-}
-
-fn focus_count(client: TestClient) -> Int {
-  client.get("/telescopes/north/learning").int_at("focuses")
 }
 
 test "a wrong focus is taken back, once and by one step, and so can a later one be" {
@@ -1036,17 +850,6 @@ test "of two starts or two reports at once, one is taken" {
 
     expect statuses.sorted() == [200, 201, 409, 409]
   })
-}
-
-// Obeys each reply until it asks for a confirmation, and returns that one.
-fn reach_confirmation(controller: TestClient, edit sky: Sky) -> Reply {
-  var reply = start_session(controller)
-  while reply.text_at("next.purpose") != "confirm" {
-    (path, report) = obey(reply, edit sky)
-    reply = controller.put(path, report)
-  }
-
-  reply
 }
 
 test "one bad temperature at the confirmation is kept in the evidence, but isn't trusted" {
