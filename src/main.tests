@@ -8,12 +8,15 @@ import server/two_worlds
 import server/verbs { Verbs }
 import ./focuser { Approach }
 import ./sky { Sky }
-import ./scenes/bodies { known_setup, new_telescope, setup_with, usual_focus, usual_setup }
+import ./scenes/bodies {
+  FocusBody, FocuserBody, PatchBody, SetupBody, TelescopeBody, known_setup, setup_with_rate,
+  usual_setup, with_fraction,
+}
 import ./scenes/calls {
-  add_astronomer, cancel, conflict_in, correct, corrected, evidence_of, finish, focus_at,
-  focus_count, focused, follow, held, install, install_with, log_in, new_controller, obey, pauses,
-  positions, reach_confirmation, reject, set_setup, set_travel, shown_offsets, shown_rate,
-  start_session, trusted_in,
+  add_astronomer, adjust, cancel, conflict_in, correct, corrected, evidence_of, finish, focus_at,
+  focus_count, focused, follow, held, install, log_in, new_controller, obey, pauses, positions,
+  reach_confirmation, register, reject, set_travel, shown_offsets, shown_rate, start_session,
+  trusted_in,
 }
 
 with scenarios
@@ -25,31 +28,33 @@ fn with_server(scene: fn()) { scenarios.run(main, settings: admin_settings, scen
 test "an astronomer registers a telescope, and it outlasts a crash" {
   with_server(() => {
     vera = log_in("vera")
-    expect anonymous().post("/telescopes", new_telescope("north")).status() == 401
-    added = vera.post("/telescopes", new_telescope("north"))
+    expect register(anonymous()).status() == 401
+    added = register(vera)
     expect added.status() == 201 and added.int_at("trusted.position") == 10_000
 
     kill()
     start([])
-    expect vera.post("/telescopes", new_telescope("north")).status() == 409
+    expect register(vera).status() == 409
   })
 }
 
 test "a telescope that couldn't be focused within its travel is refused" {
   with_server(() => {
     vera = log_in("vera")
-    for (usual, wrong) in [
-      (`"north"`, `"no/rth"`),
-      (`"min_position":0`, `"min_position":20001`),
-      (`"backlash":150`, `"backlash":0`),
-      (`"step":100`, `"step":2500`),
-      (`"position":10000`, `"position":10000.5`),
-      (`"position":10000`, `"position":149`),
-      (`"position":10000`, `"position":20001`),
-      (`"temperature":12`, `"temperature":-127`),
+    for wrong in [
+      TelescopeBody { name: "no/rth" },
+      TelescopeBody { setup: SetupBody { focuser: FocuserBody { min_position: 20_001 } } },
+      TelescopeBody { setup: SetupBody { focuser: FocuserBody { backlash: 0 } } },
+      TelescopeBody { setup: SetupBody { step: 2500 } },
+      TelescopeBody { trusted: FocusBody { position: 149 } },
+      TelescopeBody { trusted: FocusBody { position: 20_001 } },
+      TelescopeBody { trusted: FocusBody { temperature: -127.0 } },
     ] {
-      expect vera.post("/telescopes", new_telescope("north").replace(usual, wrong)).status() == 400
+      expect register(vera, wrong).status() == 400
     }
+
+    between_steps = with_fraction(json.encode(TelescopeBody {}), ["trusted", "position"])
+    expect vera.post("/telescopes", between_steps).status() == 400
   })
 }
 
@@ -58,13 +63,13 @@ test "only an admin adds and removes astronomers" {
     vera = log_in("vera")
     id = add_astronomer(vera, "annie").text_at("id")
     annie = log_in("annie")
-    expect annie.post("/telescopes", new_telescope("north")).status() == 201
+    expect register(annie).status() == 201
     expect add_astronomer(annie, "edwin").status() == 403
     expect annie.delete("/astronomers/{id}").status() == 403
     expect vera.get("/astronomers").int_at("astronomers.size") == 2
 
     expect vera.delete("/astronomers/{id}").status() == 204
-    expect annie.post("/telescopes", new_telescope("south")).status() == 401
+    expect register(annie, TelescopeBody { name: "south" }).status() == 401
   })
 }
 
@@ -81,7 +86,7 @@ test "a new password ends the logins that were made with the old one" {
 test "a controller's key works for its own telescope, until it's replaced" {
   with_server(() => {
     vera = log_in("vera")
-    (north, south) = (install(vera, "north"), install(vera, "south"))
+    (north, south) = (install(vera), install(vera, "south"))
     expect north.get("/telescopes/north").int_at("setup.step") == 100
     expect north.get("/telescopes/south").status() == 404
     expect north.get("/telescopes").status() == 401
@@ -99,7 +104,7 @@ test "of the keys that are made for a telescope at once, just one works" {
     vera = log_in("vera")
     _ = add_astronomer(vera, "annie")
     astronomers = [vera, log_in("annie")]
-    expect vera.post("/telescopes", new_telescope("north")).status() == 201
+    expect register(vera).status() == 201
     var controllers = List<TestClient>()
     if has_a_key { controllers.push(new_controller(vera, "north")) }
 
@@ -120,7 +125,7 @@ test "of the keys that are made for a telescope at once, just one works" {
 test "an old login needs the password to make a key" {
   with_server(() => {
     vera = log_in("vera")
-    _ = install(vera, "north")
+    _ = install(vera)
     wait(1h)
     expect vera.post("/telescopes/north/key", "\{}").status() == 403
     expect vera.post("/telescopes/north/key", `{"password":"vera password"}`).status() == 201
@@ -140,7 +145,7 @@ test "telescopes are listed a page at a time" {
 
 test "a controller is led to the best focus, and back there after a failure" {
   with_server(() => {
-    north = install(log_in("vera"), "north")
+    north = install(log_in("vera"))
     var sky = Sky { focus: 10_200.0, slack: 100 }
     first = start_session(north)
     expect first.status() == 201 and first.json_at("next.moves") == "[9850,10000]"
@@ -159,7 +164,7 @@ test "a controller is led to the best focus, and back there after a failure" {
 test "the astronomer gets the evidence of a failed session, even after a power cut" {
   with_server(() => {
     vera = log_in("vera")
-    north = install(vera, "north")
+    north = install(vera)
     var sky = Sky { focus: 10_000.0 }, reply = start_session(north)
     for _ in 0..10 {
       (path, report) = obey(reply, edit sky)
@@ -183,7 +188,7 @@ test "the astronomer gets the evidence of a failed session, even after a power c
 test "a focuser that doesn't move the optics is suspected, even if its travel is short" {
   with_server(() => {
     vera = log_in("vera")
-    north = install(vera, "north")
+    north = install(vera)
     expect set_travel(vera, 2000, trusted: 1000).status() == 200
     var sky = Sky { focus: 1000.0, blur: 0.0 }
     id = finish(north, start_session(north), edit sky).text_at("session.id")
@@ -195,7 +200,7 @@ test "a focuser that doesn't move the optics is suspected, even if its travel is
 test "sessions are listed newest first, a page at a time" {
   with_server(() => {
     vera = log_in("vera")
-    north = install(vera, "north")
+    north = install(vera)
     var sky = Sky { focus: 10_000.0 }
     for filter in ["B", "V"] {
       _ = finish(north, start_session(north, filter: filter), edit sky)
@@ -212,7 +217,7 @@ test "sessions are listed newest first, a page at a time" {
 
 test "a report with an impossible size is refused, and isn't recorded" {
   with_server(() => {
-    north = install(log_in("vera"), "north")
+    north = install(log_in("vera"))
     path = "/telescopes/north/sessions/{start_session(north).text_at("session.id")}/exposures/1"
     report = `{"position":10000,"temperature":12,"star_sizes":[SIZE]}`
     for size in ["0", "-3", "10000.1", "1e999"] {
@@ -226,7 +231,7 @@ test "a report with an impossible size is refused, and isn't recorded" {
 test "a report counts once, and can't be changed or sent out of turn" {
   with_server(() => {
     vera = log_in("vera")
-    north = install(vera, "north")
+    north = install(vera)
     var sky = Sky { focus: 10_000.0 }
     (path, report) = obey(start_session(north), edit sky)
     expect vera.put(path, report).status() == 401
@@ -246,7 +251,7 @@ test "a report counts once, and can't be changed or sent out of turn" {
 test "an astronomer or the controller can cancel a session" {
   with_server(() => {
     vera = log_in("vera")
-    north = install(vera, "north")
+    north = install(vera)
     var sky = Sky { focus: 10_000.0 }
     for who in [vera, north] {
       started = start_session(north)
@@ -265,7 +270,7 @@ test "an astronomer or the controller can cancel a session" {
 
 test "a session fails after half an hour without a report, even across a restart" {
   with_server(() => {
-    north = install(log_in("vera"), "north")
+    north = install(log_in("vera"))
     var sky = Sky { focus: 10_000.0 }
     (path, report) = obey(start_session(north), edit sky)
     wait(29m)
@@ -286,29 +291,28 @@ test "a session fails after half an hour without a report, even across a restart
 test "an astronomer adjusts a telescope between sessions, keeping its trusted position in reach" {
   with_server(() => {
     vera = log_in("vera")
-    north = install(vera, "north")
-    setup = `"setup":{"focuser":{"min_position":0,"max_position":5000,"backlash":50,"approach":"decreasing"},"step":40}`
-    trusted = `"trusted":{"position":3000,"filter":"V","temperature":4.5}`
-    unreversed = setup.replace("decreasing", "increasing")
-    expect vera.patch("/telescopes/north", "\{{unreversed}}").text_at("error")
-      == "trusted_out_of_reach"
-    expect vera.patch("/telescopes/north", "\{{setup}}").text_at("error") == "trusted_needed"
-    expect north.patch("/telescopes/north", "\{{trusted}}").status() == 401
-    expect vera.patch("/telescopes/north", "\{{setup},{trusted}}").status() == 200
+    north = install(vera)
+    focuser = FocuserBody { max_position: 5000, backlash: 50, approach: :decreasing }
+    setup = SetupBody { focuser, step: 40 }
+    trusted = FocusBody { position: 3000, filter: "V", temperature: 4.5 }
+    expect adjust(vera, setup.with_approach(:increasing)).text_at("error") == "trusted_out_of_reach"
+    expect adjust(vera, setup).text_at("error") == "trusted_needed"
+    expect adjust(north, trusted: trusted).status() == 401
+    expect adjust(vera, setup, trusted).status() == 200
     expect north.get("/telescopes/north/next").json_at("moves") == "[3050,3000]"
 
     _ = start_session(north)
-    expect vera.patch("/telescopes/north", "\{{trusted}}").text_at("error") == "session_running"
+    expect adjust(vera, trusted: trusted).text_at("error") == "session_running"
   })
 }
 
 test "a new setup that leaves out the approach keeps it, and other fields take their defaults" {
   with_server(() => {
     vera = log_in("vera")
-    setup = setup_with(:decreasing).replace(`"step":100`, `"step":100,"min_stars":7`)
-    expect vera.post("/telescopes", new_telescope("north", setup)).status() == 201
+    setup = SetupBody { min_stars: 7 }.with_approach(:decreasing)
+    expect register(vera, TelescopeBody { setup }).status() == 201
 
-    changed = vera.patch("/telescopes/north", "\{\"setup\":{usual_setup.replace("100", "80")}}")
+    changed = adjust(vera, SetupBody { step: 80 })
     expect changed.status() == 200 and changed.text_at("setup.focuser.approach") == "decreasing"
     expect changed.int_at("setup.step") == 80 and changed.int_at("setup.min_stars") == 5
     expect vera.get("/telescopes/north/next").body
@@ -319,7 +323,8 @@ test "a new setup that leaves out the approach keeps it, and other fields take t
 test "a trusted position has to be in reach from the approach that's kept" {
   with_server(() => {
     vera = log_in("vera")
-    expect vera.post("/telescopes", new_telescope("north", setup_with(:decreasing))).status() == 201
+    setup = usual_setup.with_approach(:decreasing)
+    expect register(vera, TelescopeBody { setup }).status() == 201
     expect set_travel(vera, 9000, trusted: 8851).text_at("error") == "trusted_out_of_reach"
     expect set_travel(vera, 9000, trusted: 0).text_at("setup.focuser.approach") == "decreasing"
   })
@@ -328,14 +333,13 @@ test "a trusted position has to be in reach from the approach that's kept" {
 test "reversing the approach needs a trusted position" {
   with_server(() => {
     vera = log_in("vera")
-    registered = vera.post("/telescopes", new_telescope("north", setup_with(:decreasing)))
-    setup = "\"setup\":{setup_with(:increasing)}"
-    refused = vera.patch("/telescopes/north", "\{{setup}}")
+    registered = register(vera, TelescopeBody { setup: usual_setup.with_approach(:decreasing) })
+    reversed = usual_setup.with_approach(:increasing)
+    refused = adjust(vera, reversed)
     expect refused.status() == 400 and refused.text_at("error") == "trusted_needed"
     expect vera.get("/telescopes/north").body == registered.body
 
-    trusted = "\"trusted\":{usual_focus.replace("10000", "10040")}"
-    expect vera.patch("/telescopes/north", "\{{setup},{trusted}}").status() == 200
+    expect adjust(vera, reversed, FocusBody { position: 10_040 }).status() == 200
     expect vera.get("/telescopes/north/next").body
       == `{"action":"hold","position":10040,"moves":[9890,10040]}`
   })
@@ -344,7 +348,7 @@ test "reversing the approach needs a trusted position" {
 test "a start that's sent again with its key starts nothing, and is told what to do now" {
   with_server(() => {
     vera = log_in("vera")
-    north = install(vera, "north")
+    north = install(vera)
     retrying = north.with_header("idempotency-key", "first-light")
     started = start_session(retrying)
     expect start_session(retrying).body == started.body
@@ -369,7 +373,7 @@ test "a start that's sent again with its key starts nothing, and is told what to
 test "a start that's sent again starts nothing, even once the controller's key is replaced" {
   with_server(() => {
     vera = log_in("vera")
-    started = start_session(install(vera, "north").with_header("idempotency-key", "first-light"))
+    started = start_session(install(vera).with_header("idempotency-key", "first-light"))
     expect cancel(vera, started).status() == 200
 
     for _ in 0..3 {
@@ -384,7 +388,7 @@ test "a start that's sent again starts nothing, even once the controller's key i
 test "what's learned moves the next session's start, until it's forgotten" {
   with_server(() => {
     vera = log_in("vera")
-    north = install(vera, "north")
+    north = install(vera)
     for (filter, temperature, focus) in [
       ("R", 12.0, 10_000.0),
       ("B", 12.0, 10_300.0),
@@ -408,7 +412,7 @@ test "what's learned moves the next session's start, until it's forgotten" {
 
 test "a filter that focuses too far away for stars to be found is searched for" {
   with_server(() => {
-    north = install(log_in("vera"), "north")
+    north = install(log_in("vera"))
     asked = focus_at(north, 10_800, 12.0, "Ha")[..5]
     expect positions(asked) == [10_000, 10_000, 10_000, 9600, 10_400]
     expect pauses(asked) == [0, 15, 30, 45, 60]
@@ -424,7 +428,7 @@ test "a filter that focuses too far away for stars to be found is searched for" 
 
 test "after a bad prediction, stars are looked for at the trusted position" {
   with_server(() => {
-    north = install(log_in("vera"), "north")
+    north = install(log_in("vera"))
     _ = focus_at(north, 10_000, 12.0)
     _ = focus_at(north, 10_500, 10.0)
     expect shown_rate(north) == ("-250.00", true)
@@ -435,7 +439,7 @@ test "after a bad prediction, stars are looked for at the trusted position" {
 test "a search that finds no stars keeps within the travel, and then returns" {
   with_server(() => {
     vera = log_in("vera")
-    north = install(vera, "north")
+    north = install(vera)
     expect set_travel(vera, 20_000, trusted: 500).status() == 200
     var sky = Sky { focus: 500.0 }
     all = follow(north, start_session(north), edit sky, stars: 0)
@@ -450,7 +454,7 @@ test "a search that finds no stars keeps within the travel, and then returns" {
 
 test "only too few stars move the search on, and only until an exposure is valid" {
   with_server(() => {
-    north = install(log_in("vera"), "north")
+    north = install(log_in("vera"))
     var sky = Sky { focus: 10_800.0, visible_within: 700.0 }
     var asked: List<Reply> = [start_session(north, filter: "Ha")]
     for number in 1..=7 {
@@ -465,10 +469,7 @@ test "only too few stars move the search on, and only until an exposure is valid
 
 test "the rate that an astronomer entered is used until there are three comparisons" {
   with_server(() => {
-    vera = log_in("vera")
-    setup = usual_setup.replace(`"step":100`, `"step":100,"steps_per_degree":50`)
-    expect vera.post("/telescopes", new_telescope("north", setup)).status() == 201
-    north = new_controller(vera, "north")
+    north = install(log_in("vera"), setup: setup_with_rate)
     _ = focus_at(north, 10_000, 12.0)
     _ = focus_at(north, 10_500, 10.0)
     expect shown_rate(north) == ("50.00", false)
@@ -485,7 +486,7 @@ test "the rate that an astronomer entered is used until there are three comparis
 test "entered offsets are used until three changes have been learned, and outlast the learning" {
   with_server(() => {
     vera = log_in("vera")
-    north = install_with(vera, known_setup())
+    north = install(vera, setup: known_setup)
     for (filter, first, focus, offsets) in [
       ("R", 10_000, 10_000, `{"R":0,"V":100,"Ha":1600}`),
       ("Ha", 11_600, 11_700, `{"Ha":0,"R":-1600,"V":-1500}`),
@@ -504,30 +505,35 @@ test "entered offsets are used until three changes have been learned, and outlas
   })
 }
 
-fn offsets_for(filters: Size) -> Text {
-  json.encode(Map.of_pairs(List.filled_by(filters, i => ("F{i}", i))))
-}
+fn offsets_for(filters: Size) -> List<(Text, Int)> { List.filled_by(filters, i => ("F{i}", i)) }
 
 test "offsets outside their limits are refused, and change nothing" {
   with_server(() => {
     vera = log_in("vera")
-    registered = vera.post("/telescopes", new_telescope("north"))
+    registered = register(vera)
     expect registered.json_at("setup.filter_offsets") == "\{}"
     for offsets in [
       offsets_for(33),
-      `{"V":1.5}`,
-      `{"V":1000000001}`,
-      `{"V":-1000000001}`,
-      `{"":0}`,
-      `{"a filter with too long a name....":0}`,
+      [("V", 1_000_000_001)],
+      [("V", -1_000_000_001)],
+      [("", 0)],
+      [("a filter with too long a name....", 0)],
     ] {
-      expect set_setup(vera, known_setup(offsets)).status() == 400
-      expect vera.post("/telescopes", new_telescope("south", known_setup(offsets))).status() == 400
+      setup = setup_with_rate.with_offsets(offsets)
+      expect adjust(vera, setup).status() == 400
+      expect register(vera, TelescopeBody { name: "south", setup }).status() == 400
     }
 
+    field: [Str; 3] = ["setup", "filter_offsets", "V"]
+    patch = json.encode(PatchBody { setup: known_setup })
+    south = json.encode(TelescopeBody { name: "south", setup: known_setup })
+    expect vera.patch("/telescopes/north", with_fraction(patch, field)).status() == 400
+    expect vera.post("/telescopes", with_fraction(south, field)).status() == 400
+
     expect vera.get("/telescopes/north").body == registered.body
-    for offsets in [offsets_for(32), `{"R":-1000000000,"V":1000000000}`] {
-      expect set_setup(vera, known_setup(offsets)).json_at("setup.filter_offsets") == offsets
+    for offsets in [offsets_for(32), [("R", -1_000_000_000), ("V", 1_000_000_000)]] {
+      expect adjust(vera, setup_with_rate.with_offsets(offsets)).json_at("setup.filter_offsets")
+        == json.encode(Map.of_pairs(offsets))
     }
 
     expect shown_offsets(vera) == `{"R":0,"V":2000000000}`
@@ -537,7 +543,7 @@ test "offsets outside their limits are refused, and change nothing" {
 test "small corrections are put off until they add up, and none is taken for a focus" {
   with_server(() => {
     vera = log_in("vera")
-    north = install_with(vera, known_setup())
+    north = install(vera, setup: known_setup)
     before = vera.get("/telescopes/north").body
     for (temperature, position) in [(11.8, 10_000), (11.7, 10_000), (11.6, 9980), (11.3, 9980)] {
       expect corrected(north, "R", temperature) == (position, "[]")
@@ -558,7 +564,7 @@ test "small corrections are put off until they add up, and none is taken for a f
 
 test "a correction follows the filter, but not a temperature that has jumped" {
   with_server(() => {
-    north = install_with(log_in("vera"), known_setup())
+    north = install(log_in("vera"), setup: known_setup)
     expect corrected(north, "V", 11.0) == (10_050, "[]")
     expect corrected(north, "OIII", 11.0) == (9950, `["unknown_filter"]`)
     expect corrected(north, "V", 22.01) == (9950, `["temperature_jump","temperature"]`)
@@ -569,10 +575,10 @@ test "a correction follows the filter, but not a temperature that has jumped" {
 }
 
 test "a correction that's out of reach holds the nearest position that isn't" {
-  (approach, moves) = each(("increasing", "[19850,20000]"), ("decreasing", "[20000,19850]"))
+  (approach, moves) = each((Approach.increasing, "[19850,20000]"), (:decreasing, "[20000,19850]"))
   with_server(() => {
-    setup = known_setup().replace("150", "150,\"approach\":\"{approach}\"")
-    north = install_with(log_in("vera"), setup, usual_focus.replace("10000", "19000"))
+    setup = known_setup.with_approach(approach)
+    north = install(log_in("vera"), setup: setup, trusted: FocusBody { position: 19_000 })
     reply = correct(north, "Ha", 12.0)
     expect reply.json_at("next.moves") == moves and reply.json_at("refocus") == `["out_of_reach"]`
     expect reply.int_at("next.position") == reply.int_at("next.moves.1")
@@ -582,7 +588,7 @@ test "a correction that's out of reach holds the nearest position that isn't" {
 test "a session's start or an accepted PATCH ends a correction" {
   with_server(() => {
     vera = log_in("vera")
-    north = install_with(vera, known_setup())
+    north = install(vera, setup: known_setup)
     expect corrected(north, "V", 11.0) == (10_050, "[]")
     started = start_session(north, "north", "V", 11.0)
     expect started.int_at("next.position") == 10_050
@@ -591,16 +597,16 @@ test "a session's start or an accepted PATCH ends a correction" {
     expect cancel(north, started).int_at("next.position") == 10_000 and held(north) == 10_000
 
     expect corrected(north, "V", 11.0) == (10_050, "[]")
-    expect set_setup(vera, known_setup().replace("20000", "9000")).status() == 400
+    expect adjust(vera, known_setup.with_max_position(9000)).status() == 400
     expect held(north) == 10_050
-    expect set_setup(vera, known_setup().replace("20000", "10020")).status() == 200
+    expect adjust(vera, known_setup.with_max_position(10_020)).status() == 200
     expect held(north) == 10_000
   })
 }
 
 test "corrections never chain an entered offset with a learned one" {
   with_server(() => {
-    north = install_with(log_in("vera"), known_setup(`{"V":100,"Ha":1600}`))
+    north = install(log_in("vera"), setup: setup_with_rate.with_offsets([("V", 100), ("Ha", 1600)]))
     expect corrected(north, "V", 12.0) == (10_000, `["unknown_filter"]`)
     _ = focus_at(north, 10_000, 12.0)
     _ = focus_at(north, 10_100, 12.0, "V")
@@ -614,7 +620,7 @@ test "corrections never chain an entered offset with a learned one" {
 test "only a telescope's own controller corrects it, and only with a possible temperature" {
   with_server(() => {
     vera = log_in("vera")
-    (north, south) = (install_with(vera, known_setup()), install(vera, "south"))
+    (north, south) = (install(vera, setup: known_setup), install(vera, "south"))
     expect corrected(north, "V", 11.0) == (10_050, "[]")
     expect correct(vera, "Ha", 12.0).status() == 401
     expect correct(south, "Ha", 12.0).status() == 404
@@ -626,14 +632,14 @@ test "only a telescope's own controller corrects it, and only with a possible te
 test "a session is advised from refocus_degrees on, which has to be within its limits" {
   with_server(() => {
     vera = log_in("vera")
-    north = install_with(vera, known_setup())
-    for wrong in ["0", "0.09", "10.01", "0.125"] {
-      expect set_setup(vera, known_setup(more: ",\"refocus_degrees\":{wrong}")).status() == 400
+    north = install(vera, setup: known_setup)
+    for wrong in [0.0, 0.09, 10.01, 0.125] {
+      expect adjust(vera, SetupBody { ..known_setup, refocus_degrees: wrong }).status() == 400
     }
 
     expect vera.get("/telescopes/north").json_at("setup.refocus_degrees") == "2.00"
-    for (degrees, within, reached) in [("0.1", 12.09, 12.1), ("10", 2.01, 2.0)] {
-      expect set_setup(vera, known_setup(more: ",\"refocus_degrees\":{degrees}")).status() == 200
+    for (degrees, within, reached) in [(0.1, 12.09, 12.1), (10.0, 2.01, 2.0)] {
+      expect adjust(vera, SetupBody { ..known_setup, refocus_degrees: degrees }).status() == 200
       expect corrected(north, "R", within).1 == "[]"
       expect corrected(north, "R", reached).1 == `["temperature"]`
     }
@@ -644,8 +650,8 @@ test "a focus is old after refocus_minutes, until another is accepted or given" 
   is_given = each(false, true)
   with_server(() => {
     vera = log_in("vera")
-    setup = known_setup(more: `,"refocus_minutes":1`)
-    north = install_with(vera, setup)
+    setup = SetupBody { ..known_setup, refocus_minutes: 1 }
+    north = install(vera, setup: setup)
     wait(59s)
     expect corrected(north, "R", 12.0).1 == "[]"
     wait(1s)
@@ -653,11 +659,11 @@ test "a focus is old after refocus_minutes, until another is accepted or given" 
 
     expect cancel(north, start_session(north)).status() == 200
     expect corrected(north, "R", 12.0).1 == `["age"]`
-    expect set_setup(vera, setup).status() == 200
+    expect adjust(vera, setup).status() == 200
     expect corrected(north, "R", 12.0).1 == `["age"]`
 
     if is_given {
-      expect vera.patch("/telescopes/north", "\{\"trusted\":{usual_focus}}").status() == 200
+      expect adjust(vera, trusted: FocusBody {}).status() == 200
     } else {
       _ = focus_at(north, 10_000, 12.0)
     }
@@ -669,20 +675,24 @@ test "a focus is old after refocus_minutes, until another is accepted or given" 
 test "refocus_minutes has to be within its limits" {
   with_server(() => {
     vera = log_in("vera")
-    _ = install_with(vera, known_setup())
-    for wrong in ["0", "1441", "1.5"] {
-      expect set_setup(vera, known_setup(more: ",\"refocus_minutes\":{wrong}")).status() == 400
+    _ = install(vera, setup: known_setup)
+    for wrong in [0, 1441] {
+      expect adjust(vera, SetupBody { ..known_setup, refocus_minutes: wrong }).status() == 400
     }
 
+    patch = json.encode(PatchBody { setup: SetupBody { ..known_setup, refocus_minutes: 1 } })
+    fractional = with_fraction(patch, ["setup", "refocus_minutes"])
+    expect vera.patch("/telescopes/north", fractional).status() == 400
+
     expect vera.get("/telescopes/north").int_at("setup.refocus_minutes") == 120
-    expect set_setup(vera, known_setup(more: `,"refocus_minutes":1440`)).status() == 200
+    expect adjust(vera, SetupBody { ..known_setup, refocus_minutes: 1440 }).status() == 200
   })
 }
 
 test "a wrong focus is taken back, once and by one step, and so can a later one be" {
   with_server(() => {
     vera = log_in("vera")
-    north = install(vera, "north")
+    north = install(vera)
     _ = focused(north, 10_000, 12.0)
     second = focused(north, 9900, 10.0)
     third = focused(north, 10_100, 8.0)
@@ -716,7 +726,7 @@ test "a wrong focus is taken back, once and by one step, and so can a later one 
 test "a rejection goes back to the earlier filter, and unlearns the offset" {
   with_server(() => {
     vera = log_in("vera")
-    north = install(vera, "north")
+    north = install(vera)
     _ = focused(north, 10_100)
     expect trusted_in(reject(vera, focused(north, 10_400, filter: "V"))) == (10_100, "R", "12.00")
     expect shown_offsets(vera) == `{"R":0}`
@@ -727,7 +737,7 @@ test "a rejection goes back to the earlier filter, and unlearns the offset" {
 test "a change of filter across 6 degrees gives no offset until there's a rate" {
   with_server(() => {
     vera = log_in("vera")
-    north = install(vera, "north")
+    north = install(vera)
     _ = focused(north, 10_000, 12.0)
     _ = focused(north, 9800, 6.0, "V")
     expect shown_offsets(vera) == `{"V":0}`
@@ -742,7 +752,7 @@ test "a change of filter across 6 degrees gives no offset until there's a rate" 
 
 test "with an entered rate, a change of filter across 6 degrees gives an offset at once" {
   with_server(() => {
-    north = install_with(log_in("vera"), known_setup(offsets: "\{}"))
+    north = install(log_in("vera"), setup: setup_with_rate)
     _ = focused(north, 10_000, 12.0)
     _ = focused(north, 9800, 6.0, "V")
     expect shown_offsets(north) == `{"V":0,"R":-100}`
@@ -753,7 +763,7 @@ test "with an entered rate, a change of filter across 6 degrees gives an offset 
 test "with no rate, a change of filter gives an offset only across less than 2 degrees" {
   (temperature, offsets) = each((10.01, `{"V":0,"R":-100}`), (10.0, `{"V":0}`))
   with_server(() => {
-    north = install(log_in("vera"), "north")
+    north = install(log_in("vera"))
     _ = focused(north, 10_000, 12.0)
     _ = focused(north, 10_100, temperature, "V")
     expect shown_offsets(north) == offsets
@@ -763,7 +773,7 @@ test "with no rate, a change of filter gives an offset only across less than 2 d
 test "nothing is rejected during a session, and one that fails doesn't stand in the way" {
   with_server(() => {
     vera = log_in("vera")
-    north = install(vera, "north")
+    north = install(vera)
     first = focused(north, 10_200)
     second = start_session(north)
     expect conflict_in(reject(vera, first)) == "session_running"
@@ -779,10 +789,9 @@ test "nothing is rejected during a session, and one that fails doesn't stand in 
 test "a focus can't be rejected once an astronomer has given a trusted one, even the same" {
   with_server(() => {
     vera = log_in("vera")
-    north = install(vera, "north")
+    north = install(vera)
     session = focused(north, 10_200)
-    trusted = usual_focus.replace("10000", "10200")
-    expect vera.patch("/telescopes/north", "\{\"trusted\":{trusted}}").status() == 200
+    expect adjust(vera, trusted: FocusBody { position: 10_200 }).status() == 200
     expect conflict_in(reject(vera, session)) == "not_rejectable"
     expect held(north) == 10_200 and focus_count(vera) == 1
   })
@@ -791,7 +800,7 @@ test "a focus can't be rejected once an astronomer has given a trusted one, even
 test "a focus can be rejected after the learning has been deleted" {
   with_server(() => {
     vera = log_in("vera")
-    north = install(vera, "north")
+    north = install(vera)
     _ = focused(north, 10_100)
     second = focused(north, 10_300)
     expect vera.delete("/telescopes/north/learning").status() == 204
@@ -802,7 +811,7 @@ test "a focus can be rejected after the learning has been deleted" {
 test "only an astronomer rejects a focus, and only under its own telescope's name" {
   with_server(() => {
     vera = log_in("vera")
-    (north, south) = (install(vera, "north"), install(vera, "south"))
+    (north, south) = (install(vera), install(vera, "south"))
     session = focused(north, 10_200)
     for client in [north, south, anonymous()] { expect reject(client, session).status() == 401 }
     for name in ["south", "west"] { expect reject(vera, session, name).status() == 404 }
@@ -812,17 +821,17 @@ test "only an astronomer rejects a focus, and only under its own telescope's nam
 }
 
 test "a rejection is refused for as long as the earlier position or its run-up is out of reach" {
-  (usual, narrower) = each(
-    (`"min_position":0`, `"min_position":10001`),
-    (`"min_position":0`, `"min_position":9851`),
-    (`"backlash":150`, `"backlash":10001`),
+  narrower = each(
+    FocuserBody { min_position: 10_001 },
+    FocuserBody { min_position: 9851 },
+    FocuserBody { backlash: 10_001 },
   )
 
   with_server(() => {
     vera = log_in("vera")
-    north = install(vera, "north")
+    north = install(vera)
     session = focused(north, 10_200)
-    adjusted = set_setup(vera, known_setup().replace(usual, narrower))
+    adjusted = adjust(vera, SetupBody { ..known_setup, focuser: narrower })
     expect corrected(north, "V", 12.0) == (10_300, "[]")
 
     refused = reject(vera, session)
@@ -830,7 +839,7 @@ test "a rejection is refused for as long as the earlier position or its run-up i
     expect vera.get("/telescopes/north").body == adjusted.body
     expect held(north) == 10_300 and focus_count(vera) == 1
 
-    expect set_setup(vera, usual_setup.replace(":0", ":9850")).status() == 200
+    expect adjust(vera, SetupBody { focuser: FocuserBody { min_position: 9850 } }).status() == 200
     expect trusted_in(reject(vera, session)) == (10_000, "R", "12.00")
     expect north.get("/telescopes/north/next").json_at("moves") == "[9850,10000]"
   })
@@ -838,7 +847,7 @@ test "a rejection is refused for as long as the earlier position or its run-up i
 
 test "of two starts or two reports at once, one is taken" {
   with_server(() => {
-    north = install(log_in("vera"), "north")
+    north = install(log_in("vera"))
     statuses = simulate(only: [], () => {
       starts = tasks.map_index(2, _ => start_session(north))
       started = starts.first_where(reply => reply.status() == 201) else panic("neither started")
@@ -854,7 +863,7 @@ test "of two starts or two reports at once, one is taken" {
 
 test "one bad temperature at the confirmation is kept in the evidence, but isn't trusted" {
   with_server(() => {
-    north = install_with(log_in("vera"), known_setup(offsets: "\{}"))
+    north = install(log_in("vera"), setup: setup_with_rate)
     var sky = Sky { focus: 10_000.0 }
     reply = reach_confirmation(north, edit sky)
     sky.temperature = 13.9
@@ -877,7 +886,7 @@ test "of a confirmation and a cancel at once, one decides where the focuser goes
   set_time_limit(120s)
   with_server(() => {
     vera = log_in("vera")
-    north = install(vera, "north")
+    north = install(vera)
     var sky = Sky { focus: 10_100.0 }
     reply = reach_confirmation(north, edit sky)
     (path, report) = obey(reply, edit sky)
@@ -895,7 +904,7 @@ test "of a confirmation and a cancel at once, one decides where the focuser goes
 test "a start that races with a lower limit either stops the change or keeps to it" {
   with_server(() => {
     vera = log_in("vera")
-    north = install(vera, "north")
+    north = install(vera)
     both = simulate(only: [], () => {
       tasks.map_index(2, i => if i == 0 {
         start_session(north)
@@ -911,14 +920,10 @@ test "a start that races with a lower limit either stops the change or keeps to 
 test "a correction that races with a lower limit never leaves the focuser past it" {
   with_server(() => {
     vera = log_in("vera")
-    north = install_with(vera, known_setup())
-    lower = known_setup().replace("20000", "10020")
+    north = install(vera, setup: known_setup)
+    lower = known_setup.with_max_position(10_020)
     both = simulate(only: [], () => {
-      tasks.map_index(2, i => if i == 0 {
-        correct(north, "V", 11.0)
-      } else {
-        set_setup(vera, lower)
-      })
+      tasks.map_index(2, i => if i == 0 { correct(north, "V", 11.0) } else { adjust(vera, lower) })
     })
 
     expect both[1].status() == 200
@@ -930,7 +935,7 @@ test "a correction that races with a lower limit never leaves the focuser past i
 
 test "a correction that races with a start holds or is refused, and isn't returned to" {
   with_server(() => {
-    north = install_with(log_in("vera"), known_setup())
+    north = install(log_in("vera"), setup: known_setup)
     both = simulate(only: [], () => {
       tasks.map_index(2, i => if i == 0 { correct(north, "V", 11.0) } else { start_session(north) })
     })
@@ -947,7 +952,7 @@ test "a correction that races with a start holds or is refused, and isn't return
 test "whatever fails during a correction, one that was answered is kept, and a retry is the same" {
   set_time_limit(120s)
   with_server(() => {
-    north = install_with(log_in("vera"), known_setup())
+    north = install(log_in("vera"), setup: known_setup)
     cut_off = simulate(() => correct(north, "V", 11.0))
     position = held(north)
     expect position == 10_050 or (position == 10_000 and cut_off.end is not :status(200))
@@ -959,7 +964,7 @@ test "of two rejections at once, one is taken" {
   set_time_limit(120s)
   with_server(() => {
     vera = log_in("vera")
-    north = install(vera, "north")
+    north = install(vera)
     _ = focused(north, 10_100)
     wrong = focused(north, 10_300)
     both = simulate(only: [], () => tasks.map_index(2, _ => reject(vera, wrong)))
@@ -972,7 +977,7 @@ test "a rejection that races with a start is either refused or returned to" {
   set_time_limit(120s)
   with_server(() => {
     vera = log_in("vera")
-    north = install(vera, "north")
+    north = install(vera)
     wrong = focused(north, 10_200)
     both = simulate(only: [], () => {
       tasks.map_index(2, i => if i == 0 { reject(vera, wrong) } else { start_session(north) })
@@ -988,7 +993,7 @@ test "whatever fails during a rejection, it's all or nothing, and a retry takes 
   set_time_limit(120s)
   with_server(() => {
     vera = log_in("vera")
-    north = install(vera, "north")
+    north = install(vera)
     _ = focused(north, 10_100)
     wrong = focused(north, 10_300)
     cut_off = simulate(() => reject(vera, wrong))
@@ -1004,7 +1009,7 @@ test "whatever fails during a rejection, it's all or nothing, and a retry takes 
 test "a rejection that's sent again with its key gets its first reply, and spares a later focus" {
   with_server(() => {
     vera = log_in("vera")
-    north = install(vera, "north")
+    north = install(vera)
     (retrying, wrong) = (vera.with_header("idempotency-key", "slip"), focused(north, 10_300))
     first = reject(retrying, wrong)
     _ = focused(north, 10_100)
@@ -1016,14 +1021,15 @@ test "a rejection that's sent again with its key gets its first reply, and spare
 test "a setup that leaves out the approach doesn't undo a reversal that races with it" {
   with_server(() => {
     vera = log_in("vera")
-    expect vera.post("/telescopes", new_telescope("north")).status() == 201
-    bodies = [
-      "\{\"setup\":{usual_setup}}",
-      "\{\"setup\":{setup_with(:decreasing)},\"trusted\":{usual_focus}}",
-    ]
+    expect register(vera).status() == 201
+    both = simulate(only: [], () => {
+      tasks.map_index(2, i => if i == 0 {
+        adjust(vera, usual_setup)
+      } else {
+        adjust(vera, usual_setup.with_approach(:decreasing), FocusBody {})
+      })
+    })
 
-    both =
-      simulate(only: [], () => tasks.map_index(2, i => vera.patch("/telescopes/north", bodies[i])))
     expect both.map(reply => reply.status()) == [200, 200]
     expect vera.get("/telescopes/north").text_at("setup.focuser.approach") == "decreasing"
   })
@@ -1032,7 +1038,7 @@ test "a setup that leaves out the approach doesn't undo a reversal that races wi
 test "whatever fails as a session starts, a retry with its key leaves one session" {
   set_time_limit(120s)
   with_server(() => {
-    north = install(log_in("vera"), "north")
+    north = install(log_in("vera"))
     retrying = north.with_header("idempotency-key", "first-light")
     cut_off = simulate(() => start_session(retrying))
     retried = start_session(retrying)
@@ -1045,7 +1051,7 @@ test "whatever fails as a session starts, a retry with its key leaves one sessio
 test "whatever fails as a session ends, a retry accepts its focus once" {
   set_time_limit(120s)
   with_server(() => {
-    north = install(log_in("vera"), "north")
+    north = install(log_in("vera"))
     var sky = Sky { focus: 10_100.0 }
     reply = reach_confirmation(north, edit sky)
     (path, report) = obey(reply, edit sky)
@@ -1168,8 +1174,12 @@ fn Model.reject(edit self, number: Int) -> Text? {
 
 fn compare_with_model(actions: [Action]) {
   vera = log_in("vera")
-  setup = known_setup(`{"R":0,"V":100,"Ha":6000}`, `,"refocus_minutes":30`)
-  north = install_with(vera, setup)
+  setup = SetupBody { ..known_setup, refocus_minutes: 30 }.with_offsets([
+    ("R", 0),
+    ("V", 100),
+    ("Ha", 6000),
+  ])
+  north = install(vera, setup: setup)
   var model = Model {}, starts = List<TestClient>(), reports = List<(Text, Text)>()
   for action in actions {
     // Repeating the latest start is a way to ask how its session stands.
@@ -1232,9 +1242,8 @@ fn compare_with_model(actions: [Action]) {
         }
       }
       :send_setup(named, has_trusted) => {
-        var body = "\"setup\":{setup_with(named)}"
-        if has_trusted { body += ",\"trusted\":{usual_focus}" }
-        reply = vera.patch("/telescopes/north", "\{{body}}")
+        trusted = if has_trusted { some(FocusBody {}) } else { none }
+        reply = adjust(vera, usual_setup.with_approach(named), trusted)
         approach = named else model.approach
         if running is not none {
           expect reply.status() == 409
@@ -1375,7 +1384,7 @@ test "a controller can't tell whether there's another telescope, or what it has 
     vera = log_in("vera")
     south = install(vera, "south")
     secret = worlds.secretly(owner: vera, outsiders: [south], () => {
-      north = install(vera, "north")
+      north = install(vera)
       cancel(north, start_session(north))
     })
 
@@ -1419,7 +1428,7 @@ fn start_north(caller: http.SignedIn<Text>) {
 test "the store refuses another telescope's controller, even if a route lets it in" {
   scenarios.run(() => careless_main() catch _ { 1 }, settings: admin_settings, () => {
     vera = log_in("vera")
-    (north, south) = (install(vera, "north"), install(vera, "south"))
+    (north, south) = (install(vera), install(vera, "south"))
     expect south.post("/start-north", "").status() == 500
     expect north.post("/start-north", "").status() == 204
   })
@@ -1434,10 +1443,9 @@ fn set_up_telescope(name: Str) -> Customer {
   expect log_in("{name}-astronomer").put("/password", change).status() == 200
 
   // A leak is recognized by the telescope's name, so its filter has that too.
-  trusted = usual_focus.replace(`"R"`, json.quote("{name}-red"))
-  expect vera.post("/telescopes", new_telescope(name, trusted: trusted)).status() == 201
-  controller = new_controller(vera, name)
-  expect vera.patch("/telescopes/{name}", "\{\"trusted\":{trusted}}").status() == 200
+  trusted = FocusBody { filter: "{name}-red" }
+  controller = install(vera, name, trusted: trusted)
+  expect adjust(vera, trusted: trusted, name: name).status() == 200
   expect correct(controller, "{name}-red", 11.0, name).status() == 200
   var sky = Sky { focus: 10_000.0 }
   wrong = finish(controller, start_session(controller, name, "{name}-red"), edit sky, name)
@@ -1478,7 +1486,7 @@ test "with no rate, a chain of filters stops once its changes add up to 2 degree
   )
 
   with_server(() => {
-    north = install(log_in("vera"), "north")
+    north = install(log_in("vera"))
     _ = focused(north, 10_000, 12.0)
     _ = focused(north, 10_100, 10.5, "V")
     _ = focused(north, 10_300, temperature, "B")
@@ -1489,7 +1497,7 @@ test "with no rate, a chain of filters stops once its changes add up to 2 degree
 
 test "a session's plan says how many comparisons its rate was learned from" {
   with_server(() => {
-    north = install(log_in("vera"), "north")
+    north = install(log_in("vera"))
     shown = [(10_000, 12.0), (9900, 10.0), (9800, 8.0), (9700, 6.0)].map(
       ((focus, temperature)) => evidence_of(north, focused(north, focus, temperature))
     )
@@ -1502,14 +1510,13 @@ test "a session's plan says how many comparisons its rate was learned from" {
 test "entering a rate sets aside one from a single comparison, until it's left out again" {
   with_server(() => {
     vera = log_in("vera")
-    north = install(vera, "north")
+    north = install(vera)
     _ = focused(north, 10_000, 12.0)
     _ = focused(north, 9900, 10.0)
-    entered = usual_setup.replace(`"step":100`, `"step":100,"steps_per_degree":80`)
-    expect set_setup(vera, entered).status() == 200
+    expect adjust(vera, SetupBody { steps_per_degree: 80 }).status() == 200
     expect shown_rate(vera) == ("80.00", false) and corrected(north, "R", 9.0).0 == 9820
 
-    expect set_setup(vera, usual_setup).status() == 200
+    expect adjust(vera, usual_setup).status() == 200
     expect shown_rate(vera) == ("50.00", true) and corrected(north, "R", 9.0).0 == 9850
   })
 }
@@ -1517,7 +1524,7 @@ test "entering a rate sets aside one from a single comparison, until it's left o
 // README.md lists this among its limits.
 test "hot pixels before any stars end the search, and the next session finds the focus" {
   with_server(() => {
-    north = install(log_in("vera"), "north")
+    north = install(log_in("vera"))
     var sky = Sky { focus: 11_000.0, visible_within: 700.0 }
     (path, _) = obey(start_session(north), edit sky)
     hot_pixels = `{"position":10000,"temperature":12,"star_sizes":[1,1,1,1,1,1,1,1,1]}`
@@ -1530,7 +1537,7 @@ test "hot pixels before any stars end the search, and the next session finds the
 
 test "a report counts as sent again if what's kept of it is the same" {
   with_server(() => {
-    north = install(log_in("vera"), "north")
+    north = install(log_in("vera"))
     path = "/telescopes/north/sessions/{start_session(north).text_at("session.id")}/exposures/1"
     first = north.put(path, `{"position":10000,"temperature":12,"star_sizes":[3,3,3,3,3]}`)
     alike = north.put(path, `{"position":10000,"temperature":12.004,"star_sizes":[2,3,3,3,9]}`)
@@ -1545,7 +1552,7 @@ test "a report counts as sent again if what's kept of it is the same" {
 test "a correction ignores an idempotency key, and even an empty PATCH ends it" {
   with_server(() => {
     vera = log_in("vera")
-    north = install_with(vera, known_setup(offsets: "\{}"))
+    north = install(vera, setup: setup_with_rate)
     keyed = north.with_header("idempotency-key", "once")
     expect corrected(keyed, "R", 11.0).0 == 9950
     expect corrected(keyed, "R", 13.0).0 == 10_050
@@ -1558,7 +1565,7 @@ test "a controller's key outlives the login and the astronomer that made it" {
     vera = log_in("vera")
     id = add_astronomer(vera, "annie").text_at("id")
     annie = log_in("annie")
-    north = install(annie, "north")
+    north = install(annie)
     expect annie.post("/logout", "").status() == 204
     expect annie.get("/telescopes").status() == 401
 

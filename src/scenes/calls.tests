@@ -3,7 +3,7 @@
 import json
 import server/scenarios { Reply, TestClient, anonymous, as_user, wait }
 import ../sky { Sky }
-import ./bodies { new_telescope, usual_focus, usual_setup }
+import ./bodies { FocusBody, PatchBody, SetupBody, TelescopeBody, usual_setup }
 
 pub fn log_in(name: Str) -> TestClient {
   as_user(name)
@@ -21,26 +21,32 @@ pub fn new_controller(astronomer: TestClient, name: Str) -> TestClient {
   as_user(name).with_login(astronomer.post("/telescopes/{name}/key", "\{}"), token_at: "key")
 }
 
+pub fn register(astronomer: TestClient, telescope: TelescopeBody = TelescopeBody {}) -> Reply {
+  astronomer.post("/telescopes", json.encode(telescope))
+}
+
 // Registers a telescope, and returns its controller.
-pub fn install(astronomer: TestClient, name: Str) -> TestClient {
-  expect astronomer.post("/telescopes", new_telescope(name)).status() == 201
+pub fn install(
+  astronomer: TestClient,
+  name: Str = "north",
+  setup: SetupBody = SetupBody {},
+  trusted: FocusBody = FocusBody {},
+) -> TestClient {
+  expect register(astronomer, TelescopeBody { name, setup, trusted }).status() == 201
   new_controller(astronomer, name)
 }
 
-// Registers "north", and returns its controller.
-pub fn install_with(astronomer: TestClient, setup: Str, trusted: Str = usual_focus) -> TestClient {
-  expect astronomer.post("/telescopes", new_telescope("north", setup, trusted)).status() == 201
-  new_controller(astronomer, "north")
-}
-
-pub fn set_setup(astronomer: TestClient, setup: Str) -> Reply {
-  astronomer.patch("/telescopes/north", "\{\"setup\":{setup}}")
+pub fn adjust(
+  astronomer: TestClient,
+  setup: SetupBody? = none,
+  trusted: FocusBody? = none,
+  name: Str = "north",
+) -> Reply {
+  astronomer.patch("/telescopes/{name}", json.encode(PatchBody { setup, trusted }))
 }
 
 pub fn set_travel(astronomer: TestClient, max_position: Int, trusted: Int) -> Reply {
-  setup = usual_setup.replace("20000", "{max_position}")
-  focus = usual_focus.replace("10000", "{trusted}")
-  astronomer.patch("/telescopes/north", "\{\"setup\":{setup},\"trusted\":{focus}}")
+  adjust(astronomer, usual_setup.with_max_position(max_position), FocusBody { position: trusted })
 }
 
 pub fn reject(client: TestClient, session: Reply, name: Str = "north") -> Reply {
