@@ -13,10 +13,9 @@ import ./scenes/bodies {
   usual_setup, with_fraction,
 }
 import ./scenes/calls {
-  add_astronomer, adjust, cancel, conflict_in, correct, corrected, evidence_of, finish, focus_at,
-  focus_count, focused, follow, held, install, log_in, new_controller, obey, pauses, positions,
-  reach_confirmation, register, reject, set_travel, shown_offsets, shown_rate, start_session,
-  trusted_in,
+  Taken, Transcript, add_astronomer, adjust, cancel, conflict_in, correct, corrected, evidence_of,
+  focus_at, focus_count, follow, held, install, log_in, new_controller, obey, reach_confirmation,
+  register, reject, send, set_travel, shown_offsets, shown_rate, start_session, trusted_in,
 }
 
 with scenarios
@@ -150,11 +149,11 @@ test "a controller is led to the best focus, and back there after a failure" {
     first = start_session(north)
     expect first.status() == 201 and first.json_at("next.moves") == "[9850,10000]"
 
-    focused = finish(north, first, edit sky)
+    focused = follow(north, first, edit sky).last()
     expect focused.text_at("session.status") == "focused"
     expect focused.int_at("session.best_focus.position") == 10_300
 
-    failed = finish(north, start_session(north), edit sky, stars: 0)
+    failed = follow(north, start_session(north), edit sky, stars: 0).last()
     expect failed.text_at("session.reason") == "unusable_exposures"
     expect failed.int_at("session.returned_to.position") == 10_300
     expect failed.json_at("next") == `{"action":"hold","position":10300,"moves":[10150,10300]}`
@@ -166,12 +165,9 @@ test "the astronomer gets the evidence of a failed session, even after a power c
     vera = log_in("vera")
     north = install(vera)
     var sky = Sky { focus: 10_000.0 }, reply = start_session(north)
-    for _ in 0..10 {
-      (path, report) = obey(reply, edit sky)
-      reply = north.put(path, report)
-    }
+    for _ in 0..10 { reply = send(north, obey(reply, edit sky)) }
 
-    id = finish(north, reply, edit sky, stars: 0).text_at("session.id")
+    id = follow(north, reply, edit sky, stars: 0).last().text_at("session.id")
     power_loss()
     start([])
 
@@ -191,7 +187,7 @@ test "a focuser that doesn't move the optics is suspected, even if its travel is
     north = install(vera)
     expect set_travel(vera, 2000, trusted: 1000).status() == 200
     var sky = Sky { focus: 1000.0, blur: 0.0 }
-    id = finish(north, start_session(north), edit sky).text_at("session.id")
+    id = follow(north, start_session(north), edit sky).last().text_at("session.id")
     explanation = vera.get("/telescopes/north/sessions/{id}").text_at("explanation")
     expect explanation.contains("the focuser isn't moving the optics")
   })
@@ -203,7 +199,7 @@ test "sessions are listed newest first, a page at a time" {
     north = install(vera)
     var sky = Sky { focus: 10_000.0 }
     for filter in ["B", "V"] {
-      _ = finish(north, start_session(north, filter: filter), edit sky)
+      _ = follow(north, start_session(north, filter: filter), edit sky)
     }
 
     _ = start_session(north, filter: "I")
@@ -215,16 +211,20 @@ test "sessions are listed newest first, a page at a time" {
   })
 }
 
+// The size is text, since no Report can hold one that's impossible.
+fn report_of_one_star(size: Str) -> Text {
+  "\{\"position\":10000,\"temperature\":12,\"star_sizes\":[{size}]}"
+}
+
 test "a report with an impossible size is refused, and isn't recorded" {
   with_server(() => {
     north = install(log_in("vera"))
     path = "/telescopes/north/sessions/{start_session(north).text_at("session.id")}/exposures/1"
-    report = `{"position":10000,"temperature":12,"star_sizes":[SIZE]}`
     for size in ["0", "-3", "10000.1", "1e999"] {
-      expect north.put(path, report.replace("SIZE", size)).status() == 400
+      expect north.put(path, report_of_one_star(size)).status() == 400
     }
 
-    expect north.put(path, report.replace("SIZE", "10000")).int_at("session.exposure_count") == 1
+    expect north.put(path, report_of_one_star("10000")).int_at("session.exposure_count") == 1
   })
 }
 
@@ -233,18 +233,17 @@ test "a report counts once, and can't be changed or sent out of turn" {
     vera = log_in("vera")
     north = install(vera)
     var sky = Sky { focus: 10_000.0 }
-    (path, report) = obey(start_session(north), edit sky)
-    expect vera.put(path, report).status() == 401
-    expect north.put(path.replace("exposures/1", "exposures/2"), report).status() == 409
+    taken = obey(start_session(north), edit sky)
+    expect send(vera, taken).status() == 401
+    expect send(north, Taken { ..taken, number: 2 }).status() == 409
 
-    second = north.put(path, report)
-    expect north.put(path, report).body == second.body
-    expect north.put(path, json.encode(sky.expose(gust: 2.0))).status() == 409
+    second = send(north, taken)
+    expect send(north, taken).body == second.body
+    expect send(north, Taken { ..taken, report: sky.expose(gust: 2.0) }).status() == 409
 
-    last = finish(north, second, edit sky)
-    expect north.put(path, report).body == last.body
-    expect north.put(path.replace("exposures/1", "exposures/12"), report).text_at("error")
-      == "session_ended"
+    last = follow(north, second, edit sky).last()
+    expect send(north, taken).body == last.body
+    expect send(north, Taken { ..taken, number: 12 }).text_at("error") == "session_ended"
   })
 }
 
@@ -255,15 +254,15 @@ test "an astronomer or the controller can cancel a session" {
     var sky = Sky { focus: 10_000.0 }
     for who in [vera, north] {
       started = start_session(north)
-      (path, report) = obey(started, edit sky)
+      taken = obey(started, edit sky)
       canceled = cancel(who, started)
       expect canceled.text_at("session.reason") == "canceled"
         and canceled.text_at("next.action") == "hold"
       expect cancel(who, started).body == canceled.body
-      expect north.put(path, report).text_at("error") == "session_ended"
+      expect send(north, taken).text_at("error") == "session_ended"
     }
 
-    id = finish(north, start_session(north), edit sky).text_at("session.id")
+    id = follow(north, start_session(north), edit sky).last().text_at("session.id")
     expect vera.post("/telescopes/north/sessions/{id}/cancel", "").status() == 409
   })
 }
@@ -272,9 +271,9 @@ test "a session fails after half an hour without a report, even across a restart
   with_server(() => {
     north = install(log_in("vera"))
     var sky = Sky { focus: 10_000.0 }
-    (path, report) = obey(start_session(north), edit sky)
+    taken = obey(start_session(north), edit sky)
     wait(29m)
-    id = north.put(path, report).text_at("session.id")
+    id = send(north, taken).text_at("session.id")
     wait(29m)
     expect north.get("/telescopes/north/next").int_at("position") == 9900
 
@@ -354,8 +353,8 @@ test "a start that's sent again with its key starts nothing, and is told what to
     expect start_session(retrying).body == started.body
 
     var sky = Sky { focus: 10_000.0 }
-    (path, report) = obey(started, edit sky)
-    reported = north.put(path, report)
+    taken = obey(started, edit sky)
+    reported = send(north, taken)
     expect start_session(retrying).body == reported.body
 
     expect cancel(vera, started).status() == 200
@@ -395,7 +394,7 @@ test "what's learned moves the next session's start, until it's forgotten" {
       ("R", 8.0, 9800.0),
     ] {
       var sky = Sky { focus, temperature }
-      _ = finish(north, start_session(north, "north", filter, temperature), edit sky)
+      _ = follow(north, start_session(north, "north", filter, temperature), edit sky)
     }
 
     learned = vera.get("/telescopes/north/learning")
@@ -413,11 +412,11 @@ test "what's learned moves the next session's start, until it's forgotten" {
 test "a filter that focuses too far away for stars to be found is searched for" {
   with_server(() => {
     north = install(log_in("vera"))
-    asked = focus_at(north, 10_800, 12.0, "Ha")[..5]
-    expect positions(asked) == [10_000, 10_000, 10_000, 9600, 10_400]
-    expect pauses(asked) == [0, 15, 30, 45, 60]
+    session = focus_at(north, 10_800, 12.0, "Ha")
+    expect session.positions()[..5] == [10_000, 10_000, 10_000, 9600, 10_400]
+    expect session.pauses()[..5] == [0, 15, 30, 45, 60]
 
-    shown = evidence_of(north, asked[0])
+    shown = evidence_of(north, session.last())
     for i in 0..4 {
       expect shown.text_at("exposures.{i}.flaw") == "too_few_stars"
     }
@@ -432,7 +431,7 @@ test "after a bad prediction, stars are looked for at the trusted position" {
     _ = focus_at(north, 10_000, 12.0)
     _ = focus_at(north, 10_500, 10.0)
     expect shown_rate(north) == ("-250.00", true)
-    expect positions(focus_at(north, 10_350, 7.0)[..3]) == [11_250, 11_250, 10_500]
+    expect focus_at(north, 10_350, 7.0).positions()[..3] == [11_250, 11_250, 10_500]
   })
 }
 
@@ -442,13 +441,15 @@ test "a search that finds no stars keeps within the travel, and then returns" {
     north = install(vera)
     expect set_travel(vera, 20_000, trusted: 500).status() == 200
     var sky = Sky { focus: 500.0 }
-    all = follow(north, start_session(north), edit sky, stars: 0)
-    expect positions(all) == [500, 500, 500, 150, 900, 150, 1300, 500, 500]
-    expect pauses(all[..8]) == [0, 15, 30, 45, 60, 75, 90, 105]
-    expect all[3].json_at("next.moves") == "[0,150]" and all[5].json_at("next.moves") == "[0,150]"
-    expect all[8].text_at("session.reason") == "unusable_exposures"
-    expect all[8].json_at("next") == `{"action":"hold","position":500,"moves":[350,500]}`
-    expect evidence_of(vera, all[8]).text_at("explanation").contains("a focus that's too far away")
+    search = follow(north, start_session(north), edit sky, stars: 0)
+    expect search.positions() == [500, 500, 500, 150, 900, 150, 1300, 500, 500]
+    expect search.pauses() == [0, 15, 30, 45, 60, 75, 90, 105]
+    expect [3, 5].all(i => search.replies[i].json_at("next.moves") == "[0,150]")
+
+    ended = search.last()
+    expect ended.text_at("session.reason") == "unusable_exposures"
+    expect ended.json_at("next") == `{"action":"hold","position":500,"moves":[350,500]}`
+    expect evidence_of(vera, ended).text_at("explanation").contains("a focus that's too far away")
   })
 }
 
@@ -456,14 +457,15 @@ test "only too few stars move the search on, and only until an exposure is valid
   with_server(() => {
     north = install(log_in("vera"))
     var sky = Sky { focus: 10_800.0, visible_within: 700.0 }
-    var asked: List<Reply> = [start_session(north, filter: "Ha")]
+    var session = Transcript { replies: [start_session(north, filter: "Ha")] }
     for number in 1..=7 {
-      (path, report) = obey(asked[number - 1], edit sky, stars: if number == 7 { 0 } else { 9 })
-      asked.push(north.put(path, if number == 4 { report.replace("9600", "9601") } else { report }))
+      var taken = obey(session.last(), edit sky, stars: if number == 7 { 0 } else { 9 })
+      if number == 4 { taken.report.position += 1 }
+      session.replies.push(send(north, taken))
     }
 
-    expect positions(asked) == [10_000, 10_000, 10_000, 9600, 9600, 10_400, 10_300, 10_300]
-    expect evidence_of(north, asked[0]).text_at("exposures.3.flaw") == "wrong_position"
+    expect session.positions() == [10_000, 10_000, 10_000, 9600, 9600, 10_400, 10_300, 10_300]
+    expect evidence_of(north, session.last()).text_at("exposures.3.flaw") == "wrong_position"
   })
 }
 
@@ -474,10 +476,10 @@ test "the rate that an astronomer entered is used until there are three comparis
     _ = focus_at(north, 10_500, 10.0)
     expect shown_rate(north) == ("50.00", false)
 
-    expect focus_at(north, 10_420, 8.0)[0].int_at("next.position") == 10_400
+    expect focus_at(north, 10_420, 8.0, within: 10).positions().first() == 10_400
     expect shown_rate(north) == ("50.00", false)
 
-    _ = focus_at(north, 10_340, 6.0)
+    _ = focus_at(north, 10_340, 6.0, within: 10)
     (rate, is_learned) = shown_rate(north)
     expect rate.to_float() is some(steps) and 35.0 <= steps <= 45.0 and is_learned
   })
@@ -493,7 +495,7 @@ test "entered offsets are used until three changes have been learned, and outlas
       ("R", 10_100, 10_000, `{"R":0,"Ha":1600,"V":100}`),
       ("Ha", 11_600, 11_700, `{"Ha":0,"R":-1700,"V":-1500}`),
     ] {
-      asked = positions(focus_at(north, focus, 12.0, filter))
+      asked = focus_at(north, focus, 12.0, filter).positions()
       expect asked.first() == first and asked.last() == focus
       expect shown_offsets(vera) == offsets
     }
@@ -693,9 +695,9 @@ test "a wrong focus is taken back, once and by one step, and so can a later one 
   with_server(() => {
     vera = log_in("vera")
     north = install(vera)
-    _ = focused(north, 10_000, 12.0)
-    second = focused(north, 9900, 10.0)
-    third = focused(north, 10_100, 8.0)
+    _ = focus_at(north, 10_000, 12.0)
+    second = focus_at(north, 9900, 10.0).last()
+    third = focus_at(north, 10_100, 8.0).last()
     expect shown_rate(vera) == ("-25.00", true) and corrected(north, "R", 7.0).0 == 10_125
 
     before = evidence_of(vera, third)
@@ -716,10 +718,11 @@ test "a wrong focus is taken back, once and by one step, and so can a later one 
     expect held(north) == 9850 and focus_count(vera) == 2
 
     fourth = focus_at(north, 9800, 8.0)
-    expect positions(fourth).first() == 9800 and positions(fourth).last() == 9800
+    expect fourth.positions().first() == 9800 and fourth.positions().last() == 9800
     expect focus_count(vera) == 3 and shown_rate(vera) == ("50.00", true)
     expect corrected(north, "R", 8.0).1 == "[]"
-    expect trusted_in(reject(vera, fourth[0])) == (9900, "R", "10.00") and focus_count(vera) == 2
+    expect trusted_in(reject(vera, fourth.last())) == (9900, "R", "10.00")
+      and focus_count(vera) == 2
   })
 }
 
@@ -727,8 +730,9 @@ test "a rejection goes back to the earlier filter, and unlearns the offset" {
   with_server(() => {
     vera = log_in("vera")
     north = install(vera)
-    _ = focused(north, 10_100)
-    expect trusted_in(reject(vera, focused(north, 10_400, filter: "V"))) == (10_100, "R", "12.00")
+    _ = focus_at(north, 10_100)
+    expect trusted_in(reject(vera, focus_at(north, 10_400, filter: "V").last()))
+      == (10_100, "R", "12.00")
     expect shown_offsets(vera) == `{"R":0}`
     expect corrected(north, "V", 12.0) == (10_100, `["unknown_filter","age"]`)
   })
@@ -738,23 +742,23 @@ test "a change of filter across 6 degrees gives no offset until there's a rate" 
   with_server(() => {
     vera = log_in("vera")
     north = install(vera)
-    _ = focused(north, 10_000, 12.0)
-    _ = focused(north, 9800, 6.0, "V")
+    _ = focus_at(north, 10_000, 12.0)
+    _ = focus_at(north, 9800, 6.0, "V")
     expect shown_offsets(vera) == `{"V":0}`
     expect corrected(north, "R", 6.0) == (9800, `["unknown_filter"]`)
 
     third = focus_at(north, 9700, 6.0)
-    expect positions(third).first() == 9800 and positions(third).last() == 9700
+    expect third.positions().first() == 9800 and third.positions().last() == 9700
     expect shown_rate(vera) == ("50.00", true) and shown_offsets(vera) == `{"R":0,"V":100}`
-    expect reject(vera, third[0]).status() == 200 and shown_offsets(vera) == `{"V":0}`
+    expect reject(vera, third.last()).status() == 200 and shown_offsets(vera) == `{"V":0}`
   })
 }
 
 test "with an entered rate, a change of filter across 6 degrees gives an offset at once" {
   with_server(() => {
     north = install(log_in("vera"), setup: setup_with_rate)
-    _ = focused(north, 10_000, 12.0)
-    _ = focused(north, 9800, 6.0, "V")
+    _ = focus_at(north, 10_000, 12.0)
+    _ = focus_at(north, 9800, 6.0, "V")
     expect shown_offsets(north) == `{"V":0,"R":-100}`
     expect corrected(north, "R", 6.0) == (9700, "[]")
   })
@@ -764,8 +768,8 @@ test "with no rate, a change of filter gives an offset only across less than 2 d
   (temperature, offsets) = each((10.01, `{"V":0,"R":-100}`), (10.0, `{"V":0}`))
   with_server(() => {
     north = install(log_in("vera"))
-    _ = focused(north, 10_000, 12.0)
-    _ = focused(north, 10_100, temperature, "V")
+    _ = focus_at(north, 10_000, 12.0)
+    _ = focus_at(north, 10_100, temperature, "V")
     expect shown_offsets(north) == offsets
   })
 }
@@ -774,7 +778,7 @@ test "nothing is rejected during a session, and one that fails doesn't stand in 
   with_server(() => {
     vera = log_in("vera")
     north = install(vera)
-    first = focused(north, 10_200)
+    first = focus_at(north, 10_200).last()
     second = start_session(north)
     expect conflict_in(reject(vera, first)) == "session_running"
     expect conflict_in(reject(vera, second)) == "session_running"
@@ -790,7 +794,7 @@ test "a focus can't be rejected once an astronomer has given a trusted one, even
   with_server(() => {
     vera = log_in("vera")
     north = install(vera)
-    session = focused(north, 10_200)
+    session = focus_at(north, 10_200).last()
     expect adjust(vera, trusted: FocusBody { position: 10_200 }).status() == 200
     expect conflict_in(reject(vera, session)) == "not_rejectable"
     expect held(north) == 10_200 and focus_count(vera) == 1
@@ -801,8 +805,8 @@ test "a focus can be rejected after the learning has been deleted" {
   with_server(() => {
     vera = log_in("vera")
     north = install(vera)
-    _ = focused(north, 10_100)
-    second = focused(north, 10_300)
+    _ = focus_at(north, 10_100)
+    second = focus_at(north, 10_300).last()
     expect vera.delete("/telescopes/north/learning").status() == 204
     expect trusted_in(reject(vera, second)) == (10_100, "R", "12.00") and focus_count(vera) == 0
   })
@@ -812,7 +816,7 @@ test "only an astronomer rejects a focus, and only under its own telescope's nam
   with_server(() => {
     vera = log_in("vera")
     (north, south) = (install(vera), install(vera, "south"))
-    session = focused(north, 10_200)
+    session = focus_at(north, 10_200).last()
     for client in [north, south, anonymous()] { expect reject(client, session).status() == 401 }
     for name in ["south", "west"] { expect reject(vera, session, name).status() == 404 }
     expect vera.post("/telescopes/north/sessions/unknown/reject", "\{}").status() == 404
@@ -830,7 +834,7 @@ test "a rejection is refused for as long as the earlier position or its run-up i
   with_server(() => {
     vera = log_in("vera")
     north = install(vera)
-    session = focused(north, 10_200)
+    session = focus_at(north, 10_200).last()
     adjusted = adjust(vera, SetupBody { ..known_setup, focuser: narrower })
     expect corrected(north, "V", 12.0) == (10_300, "[]")
 
@@ -852,9 +856,9 @@ test "of two starts or two reports at once, one is taken" {
       starts = tasks.map_index(2, _ => start_session(north))
       started = starts.first_where(reply => reply.status() == 201) else panic("neither started")
       var sky = Sky { focus: 10_000.0 }
-      (path, report) = obey(started, edit sky)
-      reports = [report, json.encode(sky.expose(gust: 2.0))]
-      (starts + tasks.map_index(2, i => north.put(path, reports[i]))).map(reply => reply.status())
+      taken = obey(started, edit sky)
+      rivals = [taken, Taken { ..taken, report: sky.expose(gust: 2.0) }]
+      (starts + tasks.map_index(2, i => send(north, rivals[i]))).map(reply => reply.status())
     })
 
     expect statuses.sorted() == [200, 201, 409, 409]
@@ -867,8 +871,8 @@ test "one bad temperature at the confirmation is kept in the evidence, but isn't
     var sky = Sky { focus: 10_000.0 }
     reply = reach_confirmation(north, edit sky)
     sky.temperature = 13.9
-    (path, report) = obey(reply, edit sky)
-    ended = north.put(path, report)
+    taken = obey(reply, edit sky)
+    ended = send(north, taken)
     expect ended.json_at("session.best_focus.temperature") == "12.00"
     expect ended.int_at("session.exposure_count") == 11
 
@@ -889,9 +893,9 @@ test "of a confirmation and a cancel at once, one decides where the focuser goes
     north = install(vera)
     var sky = Sky { focus: 10_100.0 }
     reply = reach_confirmation(north, edit sky)
-    (path, report) = obey(reply, edit sky)
+    taken = obey(reply, edit sky)
     both = simulate(only: [], () => {
-      tasks.map_index(2, i => if i == 0 { north.put(path, report) } else { cancel(vera, reply) })
+      tasks.map_index(2, i => if i == 0 { send(north, taken) } else { cancel(vera, reply) })
     })
 
     expect both.map(answer => answer.status()).sorted() == [200, 409]
@@ -965,8 +969,8 @@ test "of two rejections at once, one is taken" {
   with_server(() => {
     vera = log_in("vera")
     north = install(vera)
-    _ = focused(north, 10_100)
-    wrong = focused(north, 10_300)
+    _ = focus_at(north, 10_100)
+    wrong = focus_at(north, 10_300).last()
     both = simulate(only: [], () => tasks.map_index(2, _ => reject(vera, wrong)))
     expect both.map(reply => reply.status()).sorted() == [200, 409]
     expect held(north) == 10_100 and focus_count(vera) == 1
@@ -978,7 +982,7 @@ test "a rejection that races with a start is either refused or returned to" {
   with_server(() => {
     vera = log_in("vera")
     north = install(vera)
-    wrong = focused(north, 10_200)
+    wrong = focus_at(north, 10_200).last()
     both = simulate(only: [], () => {
       tasks.map_index(2, i => if i == 0 { reject(vera, wrong) } else { start_session(north) })
     })
@@ -994,8 +998,8 @@ test "whatever fails during a rejection, it's all or nothing, and a retry takes 
   with_server(() => {
     vera = log_in("vera")
     north = install(vera)
-    _ = focused(north, 10_100)
-    wrong = focused(north, 10_300)
+    _ = focus_at(north, 10_100)
+    wrong = focus_at(north, 10_300).last()
     cut_off = simulate(() => reject(vera, wrong))
     is_done = held(north) == 10_100
     expect is_done or (held(north) == 10_300 and cut_off.end is not :status(200))
@@ -1010,9 +1014,10 @@ test "a rejection that's sent again with its key gets its first reply, and spare
   with_server(() => {
     vera = log_in("vera")
     north = install(vera)
-    (retrying, wrong) = (vera.with_header("idempotency-key", "slip"), focused(north, 10_300))
+    (retrying, wrong) =
+      (vera.with_header("idempotency-key", "slip"), focus_at(north, 10_300).last())
     first = reject(retrying, wrong)
-    _ = focused(north, 10_100)
+    _ = focus_at(north, 10_100)
     expect trusted_in(first).0 == 10_000 and reject(retrying, wrong).body == first.body
     expect held(north) == 10_100 and focus_count(vera) == 1
   })
@@ -1054,14 +1059,14 @@ test "whatever fails as a session ends, a retry accepts its focus once" {
     north = install(log_in("vera"))
     var sky = Sky { focus: 10_100.0 }
     reply = reach_confirmation(north, edit sky)
-    (path, report) = obey(reply, edit sky)
-    cut_off = simulate(() => north.put(path, report))
+    taken = obey(reply, edit sky)
+    cut_off = simulate(() => send(north, taken))
     is_held = north.get("/telescopes/north/next").text_at("action") == "hold"
     if cut_off.end is :status(200) { expect is_held }
     expect north.get("/telescopes/north").int_at("trusted.position")
       == if is_held { 10_100 } else { 10_000 }
 
-    retried = north.put(path, report)
+    retried = send(north, taken)
     expect retried.int_at("session.exposure_count") == reply.int_at("next.exposure")
     expect retried.int_at("next.position") == 10_100 and retried.text_at("next.action") == "hold"
   })
@@ -1180,7 +1185,7 @@ fn compare_with_model(actions: [Action]) {
     ("Ha", 6000),
   ])
   north = install(vera, setup: setup)
-  var model = Model {}, starts = List<TestClient>(), reports = List<(Text, Text)>()
+  var model = Model {}, starts = List<TestClient>(), reports = List<Taken>()
   for action in actions {
     // Repeating the latest start is a way to ask how its session stands.
     running = if model.silence is none { none } else { starts.last().map(it => start_session(it)) }
@@ -1198,22 +1203,22 @@ fn compare_with_model(actions: [Action]) {
 
       // It stops short of the 11 exposures that could end the session.
       :expose => if running is some(reply) and model.exposures < 10 {
-        (path, report) = obey(reply, edit sky)
+        taken = obey(reply, edit sky)
         model = Model { ..model, exposures: model.exposures + 1, silence: 0s }
-        model.expect_next(north.put(path, report))
-        reports.push((path, report))
+        model.expect_next(send(north, taken))
+        reports.push(taken)
       }
-      :expose_again => for (path, report) in reports { model.expect_next(north.put(path, report)) }
+      :expose_again => for taken in reports { model.expect_next(send(north, taken)) }
       :find_focus => if running is some(reply) {
         model.found.push(Found { number: starts.size - 1, earlier: model.trusted })
         model = Model { ..model, trusted: model.trusted - 100, age: 0s, learned: model.learned + 1 }
         model.end_session()
-        model.expect_next(finish(north, reply, edit sky))
+        model.expect_next(follow(north, reply, edit sky).last())
       }
       :cloud_over => if running is some(reply) {
         model.end_session()
         began = Clock.now()
-        model.expect_next(finish(north, reply, edit sky, stars: 0))
+        model.expect_next(follow(north, reply, edit sky, stars: 0).last())
         model.age += Clock.now() - began
       }
       :call_off => if running is some(reply) {
@@ -1448,9 +1453,9 @@ fn set_up_telescope(name: Str) -> Customer {
   expect adjust(vera, trusted: trusted, name: name).status() == 200
   expect correct(controller, "{name}-red", 11.0, name).status() == 200
   var sky = Sky { focus: 10_000.0 }
-  wrong = finish(controller, start_session(controller, name, "{name}-red"), edit sky, name)
+  wrong = follow(controller, start_session(controller, name, "{name}-red"), edit sky, name).last()
   expect reject(vera, wrong, name).status() == 200
-  _ = finish(controller, start_session(controller, name, "{name}-red"), edit sky, name)
+  _ = follow(controller, start_session(controller, name, "{name}-red"), edit sky, name)
   id = start_session(controller, name, "{name}-green").text_at("session.id")
   expect controller.post("/telescopes/{name}/sessions/{id}/cancel", "").status() == 200
   _ = start_session(controller, name, "{name}-blue")
@@ -1487,9 +1492,9 @@ test "with no rate, a chain of filters stops once its changes add up to 2 degree
 
   with_server(() => {
     north = install(log_in("vera"))
-    _ = focused(north, 10_000, 12.0)
-    _ = focused(north, 10_100, 10.5, "V")
-    _ = focused(north, 10_300, temperature, "B")
+    _ = focus_at(north, 10_000, 12.0)
+    _ = focus_at(north, 10_100, 10.5, "V")
+    _ = focus_at(north, 10_300, temperature, "B")
     expect shown_offsets(north) == offsets
     expect corrected(north, "R", temperature) == correction
   })
@@ -1499,7 +1504,7 @@ test "a session's plan says how many comparisons its rate was learned from" {
   with_server(() => {
     north = install(log_in("vera"))
     shown = [(10_000, 12.0), (9900, 10.0), (9800, 8.0), (9700, 6.0)].map(
-      ((focus, temperature)) => evidence_of(north, focused(north, focus, temperature))
+      ((focus, temperature)) => evidence_of(north, focus_at(north, focus, temperature).last())
     )
 
     expect shown[..2].all(it => not it.json_at("plan").contains("comparisons"))
@@ -1511,8 +1516,8 @@ test "entering a rate sets aside one from a single comparison, until it's left o
   with_server(() => {
     vera = log_in("vera")
     north = install(vera)
-    _ = focused(north, 10_000, 12.0)
-    _ = focused(north, 9900, 10.0)
+    _ = focus_at(north, 10_000, 12.0)
+    _ = focus_at(north, 9900, 10.0)
     expect adjust(vera, SetupBody { steps_per_degree: 80 }).status() == 200
     expect shown_rate(vera) == ("80.00", false) and corrected(north, "R", 9.0).0 == 9820
 
@@ -1526,12 +1531,12 @@ test "hot pixels before any stars end the search, and the next session finds the
   with_server(() => {
     north = install(log_in("vera"))
     var sky = Sky { focus: 11_000.0, visible_within: 700.0 }
-    (path, _) = obey(start_session(north), edit sky)
-    hot_pixels = `{"position":10000,"temperature":12,"star_sizes":[1,1,1,1,1,1,1,1,1]}`
-    all = follow(north, north.put(path, hot_pixels), edit sky)
-    expect positions(all) == [9900, 9900, 9900, 10_100, 10_100, 10_100, 9900, 9900, 10_000]
-    expect all[8].text_at("session.reason") == "unusable_exposures" and held(north) == 10_000
-    _ = focused(north, 11_000)
+    var hot_pixels = obey(start_session(north), edit sky)
+    hot_pixels.report.star_sizes = List.filled(9, 1.0)
+    rest = follow(north, send(north, hot_pixels), edit sky)
+    expect rest.positions() == [9900, 9900, 9900, 10_100, 10_100, 10_100, 9900, 9900, 10_000]
+    expect rest.last().text_at("session.reason") == "unusable_exposures" and held(north) == 10_000
+    _ = focus_at(north, 11_000)
   })
 }
 
@@ -1570,6 +1575,6 @@ test "a controller's key outlives the login and the astronomer that made it" {
     expect annie.get("/telescopes").status() == 401
 
     expect vera.delete("/astronomers/{id}").status() == 204
-    _ = focused(north, 10_000)
+    _ = focus_at(north, 10_000)
   })
 }

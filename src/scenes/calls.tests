@@ -2,6 +2,7 @@
 // A telescope is "north" unless a test names another.
 import json
 import server/scenarios { Reply, TestClient, anonymous, as_user, wait }
+import ../measurement { Report }
 import ../sky { Sky }
 import ./bodies { FocusBody, PatchBody, SetupBody, TelescopeBody, usual_setup }
 
@@ -63,77 +64,77 @@ pub fn start_session(
   controller.post("/telescopes/{name}/sessions", conditions)
 }
 
-// Makes the moves that a reply asks for, and takes the exposure. Returns its path and its report.
-pub fn obey(reply: Reply, edit sky: Sky, name: Str = "north", stars: Size = 9) -> (Text, Text) {
+// An exposure that has been taken, and is ready to send.
+pub data Taken { session: Text, number: Int, report: Report }
+
+// Makes the moves that a reply asks for, and takes the exposure.
+pub fn obey(reply: Reply, edit sky: Sky, stars: Size = 9) -> Taken {
   sky.drive([reply.int_at("next.moves.0"), reply.int_at("next.moves.1")])
-  (id, number) = (reply.text_at("next.session"), reply.int_at("next.exposure"))
-  ("/telescopes/{name}/sessions/{id}/exposures/{number}", json.encode(sky.expose(stars)))
+  Taken {
+    session: reply.text_at("next.session"),
+    number: reply.int_at("next.exposure"),
+    report: sky.expose(stars),
+  }
 }
 
-// Obeys each reply until the session ends, and returns them all, from `first` on.
+pub fn send(controller: TestClient, taken: Taken, name: Str = "north") -> Reply {
+  path = "/telescopes/{name}/sessions/{taken.session}/exposures/{taken.number}"
+  controller.put(path, json.encode(taken.report))
+}
+
+// The replies that a controller got in one session.
+pub data Transcript { replies: List<Reply> }
+
+pub fn Transcript.last(self) -> Reply { @replies.last() else panic("there's the first") }
+
+pub fn Transcript.positions(self) -> List<Int> { @replies.map(it => it.int_at("next.position")) }
+
+pub fn Transcript.pauses(self) -> List<Int> {
+  @replies.filter(asks_for_exposure).map(it => it.int_at("next.wait_seconds"))
+}
+
+fn asks_for_exposure(reply: Reply) -> Bool { reply.text_at("next.action") == "expose" }
+
+// Obeys each reply from `first` on, however the session ends.
 pub fn follow(
   controller: TestClient,
   first: Reply,
   edit sky: Sky,
   name: Str = "north",
   stars: Size = 9,
-) -> List<Reply> {
-  var all: List<Reply> = [first]
-  while all.last() is some(reply) and reply.text_at("next.action") == "expose" {
+) -> Transcript {
+  var so_far = Transcript { replies: [first] }
+  loop {
+    reply = so_far.last()
+    if not asks_for_exposure(reply) { return so_far }
     wait(1s * reply.int_at("next.wait_seconds"))
-    (path, report) = obey(reply, edit sky, name, stars)
-    all.push(controller.put(path, report))
+    so_far.replies.push(send(controller, obey(reply, edit sky, stars), name))
   }
-
-  all
 }
 
-// The same, but returns just the last.
-pub fn finish(
-  controller: TestClient,
-  first: Reply,
-  edit sky: Sky,
-  name: Str = "north",
-  stars: Size = 9,
-) -> Reply {
-  follow(controller, first, edit sky, name, stars).last() else panic("there's the first")
-}
-
-// Obeys each reply until it asks for a confirmation, and returns that one.
+// Starts a session, and obeys each reply until one asks for a confirmation. Returns that one.
 pub fn reach_confirmation(controller: TestClient, edit sky: Sky) -> Reply {
   var reply = start_session(controller)
   while reply.text_at("next.purpose") != "confirm" {
-    (path, report) = obey(reply, edit sky)
-    reply = controller.put(path, report)
+    reply = send(controller, obey(reply, edit sky))
   }
 
   reply
 }
 
-// Runs a session under a clear sky, in which stars can be found up to 700 steps from `focus`, and
-// expects it to find that. Returns its replies.
+// Runs a whole session under a clear sky, in which stars can be found up to 700 steps from `focus`,
+// and expects it to find that, to `within` so many steps.
 pub fn focus_at(
-  controller: TestClient,
-  focus: Int,
-  temperature: F64,
-  filter: Str = "R",
-) -> List<Reply> {
-  var sky = Sky { focus: F64(focus), temperature, visible_within: 700.0 }
-  all = follow(controller, start_session(controller, "north", filter, temperature), edit sky)
-  expect (all[all.size - 1].int_at("session.best_focus.position") - focus).abs() <= 10
-  all
-}
-
-// Runs a session that finds exactly `focus`, and returns its last reply.
-pub fn focused(
   controller: TestClient,
   focus: Int,
   temperature: F64 = 12.0,
   filter: Str = "R",
-) -> Reply {
-  last = focus_at(controller, focus, temperature, filter).last() else panic("there's the first")
-  expect last.int_at("session.best_focus.position") == focus
-  last
+  within: Int = 0,
+) -> Transcript {
+  var sky = Sky { focus: F64(focus), temperature, visible_within: 700.0 }
+  session = follow(controller, start_session(controller, "north", filter, temperature), edit sky)
+  expect (session.last().int_at("session.best_focus.position") - focus).abs() <= within
+  session
 }
 
 pub fn cancel(client: TestClient, started: Reply) -> Reply {
@@ -180,10 +181,6 @@ pub fn shown_offsets(client: TestClient) -> Text {
 pub fn focus_count(client: TestClient) -> Int {
   client.get("/telescopes/north/learning").int_at("focuses")
 }
-
-pub fn positions(asked: [Reply]) -> List<Int> { asked.map(reply => reply.int_at("next.position")) }
-
-pub fn pauses(asked: [Reply]) -> List<Int> { asked.map(reply => reply.int_at("next.wait_seconds")) }
 
 pub fn trusted_in(reply: Reply) -> (Int, Text, Text) {
   expect reply.status() == 200
