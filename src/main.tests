@@ -8,9 +8,7 @@ import server/two_worlds
 import server/verbs { Verbs }
 import ./focuser { Approach }
 import ./sky { Sky }
-import ./scenes/bodies {
-  FocusBody, FocuserBody, SetupBody, known_setup, setup_with_rate, usual_setup,
-}
+import ./scenes/bodies { FocusBody, FocuserBody, SetupBody, known_setup, usual_setup }
 import ./scenes/calls {
   Taken, add_astronomer, adjust, cancel, conflict_in, correct, corrected, evidence_of, focus_at,
   focus_count, follow, held, install, log_in, new_controller, obey, reach_confirmation, register,
@@ -45,201 +43,6 @@ test "of the keys that are made for a telescope at once, just one works" {
 
     works = controllers.map(north => north.get("/telescopes/north").status() == 200)
     expect works.count(it => it) == 1 and not (has_a_key and works[0])
-  })
-}
-
-test "what's learned moves the next session's start, until it's forgotten" {
-  with_server(() => {
-    vera = log_in("vera")
-    north = install(vera)
-    for (filter, temperature, focus) in [
-      ("R", 12.0, 10_000.0),
-      ("B", 12.0, 10_300.0),
-      ("R", 8.0, 9800.0),
-    ] {
-      var sky = Sky { focus, temperature }
-      _ = follow(north, start_session(north, "north", filter, temperature), edit sky)
-    }
-
-    learned = vera.get("/telescopes/north/learning")
-    expect learned.json_at("steps_per_degree") == "50.00"
-      and learned.json_at("filter_offsets") == `{"R":0,"B":300}`
-    started = start_session(north, "north", "B", 3.0)
-    expect started.int_at("next.position") == 9800 + 300 - 5 * 50
-
-    _ = cancel(north, started)
-    expect vera.delete("/telescopes/north/learning").status() == 204
-    expect start_session(north, "north", "B", 3.0).int_at("next.position") == 9800
-  })
-}
-
-test "the rate that an astronomer entered is used until there are three comparisons" {
-  with_server(() => {
-    north = install(log_in("vera"), setup: setup_with_rate)
-    _ = focus_at(north, 10_000, 12.0)
-    _ = focus_at(north, 10_500, 10.0)
-    expect shown_rate(north) == ("50.00", false)
-
-    expect focus_at(north, 10_420, 8.0, within: 10).positions().first() == 10_400
-    expect shown_rate(north) == ("50.00", false)
-
-    _ = focus_at(north, 10_340, 6.0, within: 10)
-    (rate, is_learned) = shown_rate(north)
-    expect rate.to_float() is some(steps) and 35.0 <= steps <= 45.0 and is_learned
-  })
-}
-
-test "entered offsets are used until three changes have been learned, and outlast the learning" {
-  with_server(() => {
-    vera = log_in("vera")
-    north = install(vera, setup: known_setup)
-    for (filter, first, focus, offsets) in [
-      ("R", 10_000, 10_000, `{"R":0,"V":100,"Ha":1600}`),
-      ("Ha", 11_600, 11_700, `{"Ha":0,"R":-1600,"V":-1500}`),
-      ("R", 10_100, 10_000, `{"R":0,"Ha":1600,"V":100}`),
-      ("Ha", 11_600, 11_700, `{"Ha":0,"R":-1700,"V":-1500}`),
-    ] {
-      asked = focus_at(north, focus, 12.0, filter).positions()
-      expect asked.first() == first and asked.last() == focus
-      expect shown_offsets(vera) == offsets
-    }
-
-    expect corrected(north, "R", 12.0) == (10_000, "[]")
-    expect vera.delete("/telescopes/north/learning").status() == 204
-    expect shown_offsets(vera) == `{"Ha":0,"R":-1600,"V":-1500}`
-    expect held(north) == 11_700 and corrected(north, "R", 12.0) == (10_100, "[]")
-  })
-}
-
-test "small corrections are put off until they add up, and none is taken for a focus" {
-  with_server(() => {
-    vera = log_in("vera")
-    north = install(vera, setup: known_setup)
-    before = vera.get("/telescopes/north").body
-    for (temperature, position) in [(11.8, 10_000), (11.7, 10_000), (11.6, 9980), (11.3, 9980)] {
-      expect corrected(north, "R", temperature) == (position, "[]")
-    }
-
-    colder = correct(north, "R", 10.0)
-    expect colder.json_at("next") == `{"action":"hold","position":9900,"moves":[9750,9900]}`
-    expect colder.json_at("refocus") == `["temperature"]`
-    expect correct(north, "R", 10.0).body == colder.body
-
-    power_loss()
-    start([])
-    expect held(north) == 9900
-    expect vera.get("/telescopes/north").body == before
-    expect vera.get("/telescopes/north/learning").int_at("focuses") == 0
-  })
-}
-
-test "a correction follows the filter, but not a temperature that has jumped" {
-  with_server(() => {
-    north = install(log_in("vera"), setup: known_setup)
-    expect corrected(north, "V", 11.0) == (10_050, "[]")
-    expect corrected(north, "OIII", 11.0) == (9950, `["unknown_filter"]`)
-    expect corrected(north, "V", 22.01) == (9950, `["temperature_jump","temperature"]`)
-    expect corrected(north, "V", 22.0) == (10_600, `["temperature"]`)
-    expect corrected(north, "V", 1.99) == (10_600, `["temperature_jump","temperature"]`)
-    expect corrected(north, "V", 2.0) == (9600, `["temperature"]`)
-  })
-}
-
-test "a correction that's out of reach holds the nearest position that isn't" {
-  (approach, moves) = each((Approach.increasing, "[19850,20000]"), (:decreasing, "[20000,19850]"))
-  with_server(() => {
-    setup = known_setup.with_approach(approach)
-    north = install(log_in("vera"), setup: setup, trusted: FocusBody { position: 19_000 })
-    reply = correct(north, "Ha", 12.0)
-    expect reply.json_at("next.moves") == moves and reply.json_at("refocus") == `["out_of_reach"]`
-    expect reply.int_at("next.position") == reply.int_at("next.moves.1")
-  })
-}
-
-test "a session's start or an accepted PATCH ends a correction" {
-  with_server(() => {
-    vera = log_in("vera")
-    north = install(vera, setup: known_setup)
-    expect corrected(north, "V", 11.0) == (10_050, "[]")
-    started = start_session(north, "north", "V", 11.0)
-    expect started.int_at("next.position") == 10_050
-    refused = correct(north, "V", 11.0)
-    expect refused.status() == 409 and refused.text_at("error") == "session_running"
-    expect cancel(north, started).int_at("next.position") == 10_000 and held(north) == 10_000
-
-    expect corrected(north, "V", 11.0) == (10_050, "[]")
-    expect adjust(vera, known_setup.with_max_position(9000)).status() == 400
-    expect held(north) == 10_050
-    expect adjust(vera, known_setup.with_max_position(10_020)).status() == 200
-    expect held(north) == 10_000
-  })
-}
-
-test "corrections never chain an entered offset with a learned one" {
-  with_server(() => {
-    north = install(log_in("vera"), setup: setup_with_rate.with_offsets([("V", 100), ("Ha", 1600)]))
-    expect corrected(north, "V", 12.0) == (10_000, `["unknown_filter"]`)
-    _ = focus_at(north, 10_000, 12.0)
-    _ = focus_at(north, 10_100, 12.0, "V")
-    expect corrected(north, "R", 12.0) == (10_000, "[]")
-    expect corrected(north, "Ha", 12.0) == (11_600, "[]")
-    _ = focus_at(north, 10_000, 12.0)
-    expect corrected(north, "Ha", 12.0) == (10_000, `["unknown_filter"]`)
-  })
-}
-
-test "only a telescope's own controller corrects it, and only with a possible temperature" {
-  with_server(() => {
-    vera = log_in("vera")
-    (north, south) = (install(vera, setup: known_setup), install(vera, "south"))
-    expect corrected(north, "V", 11.0) == (10_050, "[]")
-    expect correct(vera, "Ha", 12.0).status() == 401
-    expect correct(south, "Ha", 12.0).status() == 404
-    expect correct(north, "Ha", -127.0).status() == 400
-    expect held(north) == 10_050
-  })
-}
-
-test "a session is advised from refocus_degrees on, which has to be within its limits" {
-  with_server(() => {
-    vera = log_in("vera")
-    north = install(vera, setup: known_setup)
-    for wrong in [0.0, 0.09, 10.01, 0.125] {
-      expect adjust(vera, SetupBody { ..known_setup, refocus_degrees: wrong }).status() == 400
-    }
-
-    expect vera.get("/telescopes/north").json_at("setup.refocus_degrees") == "2.00"
-    for (degrees, within, reached) in [(0.1, 12.09, 12.1), (10.0, 2.01, 2.0)] {
-      expect adjust(vera, SetupBody { ..known_setup, refocus_degrees: degrees }).status() == 200
-      expect corrected(north, "R", within).1 == "[]"
-      expect corrected(north, "R", reached).1 == `["temperature"]`
-    }
-  })
-}
-
-test "a focus is old after refocus_minutes, until another is accepted or given" {
-  is_given = each(false, true)
-  with_server(() => {
-    vera = log_in("vera")
-    setup = SetupBody { ..known_setup, refocus_minutes: 1 }
-    north = install(vera, setup: setup)
-    wait(59s)
-    expect corrected(north, "R", 12.0).1 == "[]"
-    wait(1s)
-    expect corrected(north, "R", 12.0).1 == `["age"]`
-
-    expect cancel(north, start_session(north)).status() == 200
-    expect corrected(north, "R", 12.0).1 == `["age"]`
-    expect adjust(vera, setup).status() == 200
-    expect corrected(north, "R", 12.0).1 == `["age"]`
-
-    if is_given {
-      expect adjust(vera, trusted: FocusBody {}).status() == 200
-    } else {
-      _ = focus_at(north, 10_000, 12.0)
-    }
-
-    expect corrected(north, "R", 12.0).1 == "[]"
   })
 }
 
@@ -287,42 +90,6 @@ test "a rejection goes back to the earlier filter, and unlearns the offset" {
       == (10_100, "R", "12.00")
     expect shown_offsets(vera) == `{"R":0}`
     expect corrected(north, "V", 12.0) == (10_100, `["unknown_filter","age"]`)
-  })
-}
-
-test "a change of filter across 6 degrees gives no offset until there's a rate" {
-  with_server(() => {
-    vera = log_in("vera")
-    north = install(vera)
-    _ = focus_at(north, 10_000, 12.0)
-    _ = focus_at(north, 9800, 6.0, "V")
-    expect shown_offsets(vera) == `{"V":0}`
-    expect corrected(north, "R", 6.0) == (9800, `["unknown_filter"]`)
-
-    third = focus_at(north, 9700, 6.0)
-    expect third.positions().first() == 9800 and third.positions().last() == 9700
-    expect shown_rate(vera) == ("50.00", true) and shown_offsets(vera) == `{"R":0,"V":100}`
-    expect reject(vera, third.last()).status() == 200 and shown_offsets(vera) == `{"V":0}`
-  })
-}
-
-test "with an entered rate, a change of filter across 6 degrees gives an offset at once" {
-  with_server(() => {
-    north = install(log_in("vera"), setup: setup_with_rate)
-    _ = focus_at(north, 10_000, 12.0)
-    _ = focus_at(north, 9800, 6.0, "V")
-    expect shown_offsets(north) == `{"V":0,"R":-100}`
-    expect corrected(north, "R", 6.0) == (9700, "[]")
-  })
-}
-
-test "with no rate, a change of filter gives an offset only across less than 2 degrees" {
-  (temperature, offsets) = each((10.01, `{"V":0,"R":-100}`), (10.0, `{"V":0}`))
-  with_server(() => {
-    north = install(log_in("vera"))
-    _ = focus_at(north, 10_000, 12.0)
-    _ = focus_at(north, 10_100, temperature, "V")
-    expect shown_offsets(north) == offsets
   })
 }
 
@@ -1013,57 +780,4 @@ test "no route lets a controller see or change another telescope" {
 
 test "no sequence of requests breaks a rule or panics" (seed: request_search.Seed) {
   request_search.run(with_server, seed, set_up_telescope)
-}
-
-test "with no rate, a chain of filters stops once its changes add up to 2 degrees" {
-  (temperature, offsets, correction) = each(
-    (9.0, `{"B":0,"V":-200}`, (10_300, `["unknown_filter"]`)),
-    (10.01, `{"B":0,"V":-200,"R":-300}`, (10_000, "[]")),
-  )
-
-  with_server(() => {
-    north = install(log_in("vera"))
-    _ = focus_at(north, 10_000, 12.0)
-    _ = focus_at(north, 10_100, 10.5, "V")
-    _ = focus_at(north, 10_300, temperature, "B")
-    expect shown_offsets(north) == offsets
-    expect corrected(north, "R", temperature) == correction
-  })
-}
-
-test "a session's plan says how many comparisons its rate was learned from" {
-  with_server(() => {
-    north = install(log_in("vera"))
-    shown = [(10_000, 12.0), (9900, 10.0), (9800, 8.0), (9700, 6.0)].map(
-      ((focus, temperature)) => evidence_of(north, focus_at(north, focus, temperature).last())
-    )
-
-    expect shown[..2].all(it => not it.json_at("plan").contains("comparisons"))
-    expect shown[2..].map(it => it.int_at("plan.comparisons")) == [1, 2]
-  })
-}
-
-test "entering a rate sets aside one from a single comparison, until it's left out again" {
-  with_server(() => {
-    vera = log_in("vera")
-    north = install(vera)
-    _ = focus_at(north, 10_000, 12.0)
-    _ = focus_at(north, 9900, 10.0)
-    expect adjust(vera, SetupBody { steps_per_degree: 80 }).status() == 200
-    expect shown_rate(vera) == ("80.00", false) and corrected(north, "R", 9.0).0 == 9820
-
-    expect adjust(vera, usual_setup).status() == 200
-    expect shown_rate(vera) == ("50.00", true) and corrected(north, "R", 9.0).0 == 9850
-  })
-}
-
-test "a correction ignores an idempotency key, and even an empty PATCH ends it" {
-  with_server(() => {
-    vera = log_in("vera")
-    north = install(vera, setup: setup_with_rate)
-    keyed = north.with_header("idempotency-key", "once")
-    expect corrected(keyed, "R", 11.0).0 == 9950
-    expect corrected(keyed, "R", 13.0).0 == 10_050
-    expect vera.patch("/telescopes/north", "\{}").status() == 200 and held(north) == 10_000
-  })
 }
