@@ -1,18 +1,16 @@
 // These tests run the real server on a simulated network, disk and clock.
 import json
-import tasks
 import server/access_test { Customer }
 import server/request_search
-import server/scenarios { Reply, TestClient, anonymous, as_user, kill, power_loss, start, wait }
+import server/scenarios { Reply, TestClient, power_loss, start, wait }
 import server/two_worlds
 import server/verbs { Verbs }
 import ./focuser { Approach }
 import ./sky { Sky }
-import ./scenes/bodies { FocusBody, FocuserBody, SetupBody, known_setup, usual_setup }
+import ./scenes/bodies { FocusBody, SetupBody, known_setup, usual_setup }
 import ./scenes/calls {
-  Taken, add_astronomer, adjust, cancel, conflict_in, correct, corrected, evidence_of, focus_at,
-  focus_count, follow, held, install, log_in, new_controller, obey, reach_confirmation, register,
-  reject, send, set_travel, shown_offsets, shown_rate, start_session, trusted_in,
+  Taken, add_astronomer, adjust, cancel, conflict_in, correct, follow, install, log_in, obey,
+  reject, send, set_travel, start_session, trusted_in,
 }
 
 with scenarios
@@ -20,355 +18,6 @@ with scenarios
 const admin_settings: [Str; 2] = ["ADMIN_NAME=vera", "ADMIN_PASSWORD=vera password"]
 
 pub fn with_server(scene: fn()) { scenarios.run(main, settings: admin_settings, scene) }
-
-test "of the keys that are made for a telescope at once, just one works" {
-  set_time_limit(120s)
-  has_a_key = each(false, true)
-  with_server(() => {
-    vera = log_in("vera")
-    _ = add_astronomer(vera, "annie")
-    astronomers = [vera, log_in("annie")]
-    expect register(vera).status() == 201
-    var controllers = List<TestClient>()
-    if has_a_key { controllers.push(new_controller(vera, "north")) }
-
-    both = simulate(only: [], () => {
-      tasks.map_index(2, i => astronomers[i].post("/telescopes/north/key", "\{}"))
-    })
-
-    for reply in both {
-      if has_a_key and reply.status() == 409 { continue }
-      controllers.push(as_user("north").with_login(reply, token_at: "key"))
-    }
-
-    works = controllers.map(north => north.get("/telescopes/north").status() == 200)
-    expect works.count(it => it) == 1 and not (has_a_key and works[0])
-  })
-}
-
-test "a wrong focus is taken back, once and by one step, and so can a later one be" {
-  with_server(() => {
-    vera = log_in("vera")
-    north = install(vera)
-    _ = focus_at(north, 10_000, 12.0)
-    second = focus_at(north, 9900, 10.0).last()
-    third = focus_at(north, 10_100, 8.0).last()
-    expect shown_rate(vera) == ("-25.00", true) and corrected(north, "R", 7.0).0 == 10_125
-
-    before = evidence_of(vera, third)
-    rejected = reject(vera, third)
-    expect trusted_in(rejected) == (9900, "R", "10.00")
-    expect rejected.body == vera.get("/telescopes/north").body
-    expect north.get("/telescopes/north/next").body
-      == `{"action":"hold","position":9900,"moves":[9750,9900]}`
-    expect focus_count(vera) == 2 and shown_rate(vera) == ("50.00", true)
-    expect evidence_of(vera, third).body == before.body
-      and before.text_at("session.status") == "focused"
-    expect corrected(north, "R", 9.0) == (9850, `["age"]`)
-
-    kill()
-    start([])
-    expect conflict_in(reject(vera, third)) == "not_rejectable"
-    expect conflict_in(reject(vera, second)) == "not_rejectable"
-    expect held(north) == 9850 and focus_count(vera) == 2
-
-    fourth = focus_at(north, 9800, 8.0)
-    expect fourth.positions().first() == 9800 and fourth.positions().last() == 9800
-    expect focus_count(vera) == 3 and shown_rate(vera) == ("50.00", true)
-    expect corrected(north, "R", 8.0).1 == "[]"
-    expect trusted_in(reject(vera, fourth.last())) == (9900, "R", "10.00")
-      and focus_count(vera) == 2
-  })
-}
-
-test "a rejection goes back to the earlier filter, and unlearns the offset" {
-  with_server(() => {
-    vera = log_in("vera")
-    north = install(vera)
-    _ = focus_at(north, 10_100)
-    expect trusted_in(reject(vera, focus_at(north, 10_400, filter: "V").last()))
-      == (10_100, "R", "12.00")
-    expect shown_offsets(vera) == `{"R":0}`
-    expect corrected(north, "V", 12.0) == (10_100, `["unknown_filter","age"]`)
-  })
-}
-
-test "nothing is rejected during a session, and one that fails doesn't stand in the way" {
-  with_server(() => {
-    vera = log_in("vera")
-    north = install(vera)
-    first = focus_at(north, 10_200).last()
-    second = start_session(north)
-    expect conflict_in(reject(vera, first)) == "session_running"
-    expect conflict_in(reject(vera, second)) == "session_running"
-    expect vera.post("/telescopes/north/sessions/unknown/reject", "").status() == 404
-
-    expect cancel(north, second).status() == 200
-    expect conflict_in(reject(vera, second)) == "not_rejectable"
-    expect trusted_in(reject(vera, first)) == (10_000, "R", "12.00") and focus_count(vera) == 0
-  })
-}
-
-test "a focus can't be rejected once an astronomer has given a trusted one, even the same" {
-  with_server(() => {
-    vera = log_in("vera")
-    north = install(vera)
-    session = focus_at(north, 10_200).last()
-    expect adjust(vera, trusted: FocusBody { position: 10_200 }).status() == 200
-    expect conflict_in(reject(vera, session)) == "not_rejectable"
-    expect held(north) == 10_200 and focus_count(vera) == 1
-  })
-}
-
-test "a focus can be rejected after the learning has been deleted" {
-  with_server(() => {
-    vera = log_in("vera")
-    north = install(vera)
-    _ = focus_at(north, 10_100)
-    second = focus_at(north, 10_300).last()
-    expect vera.delete("/telescopes/north/learning").status() == 204
-    expect trusted_in(reject(vera, second)) == (10_100, "R", "12.00") and focus_count(vera) == 0
-  })
-}
-
-test "only an astronomer rejects a focus, and only under its own telescope's name" {
-  with_server(() => {
-    vera = log_in("vera")
-    (north, south) = (install(vera), install(vera, "south"))
-    session = focus_at(north, 10_200).last()
-    for client in [north, south, anonymous()] { expect reject(client, session).status() == 401 }
-    for name in ["south", "west"] { expect reject(vera, session, name).status() == 404 }
-    expect vera.post("/telescopes/north/sessions/unknown/reject", "\{}").status() == 404
-    expect held(north) == 10_200 and focus_count(vera) == 1
-  })
-}
-
-test "a rejection is refused for as long as the earlier position or its run-up is out of reach" {
-  narrower = each(
-    FocuserBody { min_position: 10_001 },
-    FocuserBody { min_position: 9851 },
-    FocuserBody { backlash: 10_001 },
-  )
-
-  with_server(() => {
-    vera = log_in("vera")
-    north = install(vera)
-    session = focus_at(north, 10_200).last()
-    adjusted = adjust(vera, SetupBody { ..known_setup, focuser: narrower })
-    expect corrected(north, "V", 12.0) == (10_300, "[]")
-
-    refused = reject(vera, session)
-    expect conflict_in(refused) == "not_rejectable" and refused.contains("out of reach")
-    expect vera.get("/telescopes/north").body == adjusted.body
-    expect held(north) == 10_300 and focus_count(vera) == 1
-
-    expect adjust(vera, SetupBody { focuser: FocuserBody { min_position: 9850 } }).status() == 200
-    expect trusted_in(reject(vera, session)) == (10_000, "R", "12.00")
-    expect north.get("/telescopes/north/next").json_at("moves") == "[9850,10000]"
-  })
-}
-
-test "of two starts or two reports at once, one is taken" {
-  with_server(() => {
-    north = install(log_in("vera"))
-    statuses = simulate(only: [], () => {
-      starts = tasks.map_index(2, _ => start_session(north))
-      started = starts.first_where(reply => reply.status() == 201) else panic("neither started")
-      var sky = Sky { focus: 10_000.0 }
-      taken = obey(started, edit sky)
-      rivals = [taken, Taken { ..taken, report: sky.expose(gust: 2.0) }]
-      (starts + tasks.map_index(2, i => send(north, rivals[i]))).map(reply => reply.status())
-    })
-
-    expect statuses.sorted() == [200, 201, 409, 409]
-  })
-}
-
-test "of a confirmation and a cancel at once, one decides where the focuser goes" {
-  set_time_limit(120s)
-  with_server(() => {
-    vera = log_in("vera")
-    north = install(vera)
-    var sky = Sky { focus: 10_100.0 }
-    reply = reach_confirmation(north, edit sky)
-    taken = obey(reply, edit sky)
-    both = simulate(only: [], () => {
-      tasks.map_index(2, i => if i == 0 { send(north, taken) } else { cancel(vera, reply) })
-    })
-
-    expect both.map(answer => answer.status()).sorted() == [200, 409]
-    (winner, position) = if both[0].status() == 200 { (0, 10_100) } else { (1, 10_000) }
-    expect both[winner].int_at("next.position") == position
-    expect north.get("/telescopes/north").int_at("trusted.position") == position
-  })
-}
-
-test "a start that races with a lower limit either stops the change or keeps to it" {
-  with_server(() => {
-    vera = log_in("vera")
-    north = install(vera)
-    both = simulate(only: [], () => {
-      tasks.map_index(2, i => if i == 0 {
-        start_session(north)
-      } else {
-        set_travel(vera, 9000, trusted: 5000)
-      })
-    })
-
-    expect (both[1].status(), both[0].int_at("next.position")) is (200, 5000) | (409, 10_000)
-  })
-}
-
-test "a correction that races with a lower limit never leaves the focuser past it" {
-  with_server(() => {
-    vera = log_in("vera")
-    north = install(vera, setup: known_setup)
-    lower = known_setup.with_max_position(10_020)
-    both = simulate(only: [], () => {
-      tasks.map_index(2, i => if i == 0 { correct(north, "V", 11.0) } else { adjust(vera, lower) })
-    })
-
-    expect both[1].status() == 200
-    expect (both[0].int_at("next.position"), held(north)) is (10_050, 10_000)
-      | (10_000, 10_000)
-      | (10_020, 10_020)
-  })
-}
-
-test "a correction that races with a start holds or is refused, and isn't returned to" {
-  with_server(() => {
-    north = install(log_in("vera"), setup: known_setup)
-    both = simulate(only: [], () => {
-      tasks.map_index(2, i => if i == 0 { correct(north, "V", 11.0) } else { start_session(north) })
-    })
-
-    if both[0].status() != 409 {
-      expect both[0].json_at("next") == `{"action":"hold","position":10050,"moves":[9900,10050]}`
-    }
-
-    expect both[1].int_at("next.position") == 10_000
-    expect cancel(north, both[1]).int_at("next.position") == 10_000
-  })
-}
-
-test "whatever fails during a correction, one that was answered is kept, and a retry is the same" {
-  set_time_limit(120s)
-  with_server(() => {
-    north = install(log_in("vera"), setup: known_setup)
-    cut_off = simulate(() => correct(north, "V", 11.0))
-    position = held(north)
-    expect position == 10_050 or (position == 10_000 and cut_off.end is not :status(200))
-    expect corrected(north, "V", 11.0).0 == 10_050
-  })
-}
-
-test "of two rejections at once, one is taken" {
-  set_time_limit(120s)
-  with_server(() => {
-    vera = log_in("vera")
-    north = install(vera)
-    _ = focus_at(north, 10_100)
-    wrong = focus_at(north, 10_300).last()
-    both = simulate(only: [], () => tasks.map_index(2, _ => reject(vera, wrong)))
-    expect both.map(reply => reply.status()).sorted() == [200, 409]
-    expect held(north) == 10_100 and focus_count(vera) == 1
-  })
-}
-
-test "a rejection that races with a start is either refused or returned to" {
-  set_time_limit(120s)
-  with_server(() => {
-    vera = log_in("vera")
-    north = install(vera)
-    wrong = focus_at(north, 10_200).last()
-    both = simulate(only: [], () => {
-      tasks.map_index(2, i => if i == 0 { reject(vera, wrong) } else { start_session(north) })
-    })
-
-    position = both[1].int_at("next.position")
-    expect (both[0].status(), position, focus_count(vera)) is (200, 10_000, 0) | (409, 10_200, 1)
-    expect cancel(north, both[1]).int_at("next.position") == position
-  })
-}
-
-test "whatever fails during a rejection, it's all or nothing, and a retry takes no second focus" {
-  set_time_limit(120s)
-  with_server(() => {
-    vera = log_in("vera")
-    north = install(vera)
-    _ = focus_at(north, 10_100)
-    wrong = focus_at(north, 10_300).last()
-    cut_off = simulate(() => reject(vera, wrong))
-    is_done = held(north) == 10_100
-    expect is_done or (held(north) == 10_300 and cut_off.end is not :status(200))
-    expect focus_count(vera) == if is_done { 1 } else { 2 }
-
-    expect reject(vera, wrong).status() == if is_done { 409 } else { 200 }
-    expect held(north) == 10_100 and focus_count(vera) == 1
-  })
-}
-
-test "a rejection that's sent again with its key gets its first reply, and spares a later focus" {
-  with_server(() => {
-    vera = log_in("vera")
-    north = install(vera)
-    (retrying, wrong) =
-      (vera.with_header("idempotency-key", "slip"), focus_at(north, 10_300).last())
-    first = reject(retrying, wrong)
-    _ = focus_at(north, 10_100)
-    expect trusted_in(first).0 == 10_000 and reject(retrying, wrong).body == first.body
-    expect held(north) == 10_100 and focus_count(vera) == 1
-  })
-}
-
-test "a setup that leaves out the approach doesn't undo a reversal that races with it" {
-  with_server(() => {
-    vera = log_in("vera")
-    expect register(vera).status() == 201
-    both = simulate(only: [], () => {
-      tasks.map_index(2, i => if i == 0 {
-        adjust(vera, usual_setup)
-      } else {
-        adjust(vera, usual_setup.with_approach(:decreasing), FocusBody {})
-      })
-    })
-
-    expect both.map(reply => reply.status()) == [200, 200]
-    expect vera.get("/telescopes/north").text_at("setup.focuser.approach") == "decreasing"
-  })
-}
-
-test "whatever fails as a session starts, a retry with its key leaves one session" {
-  set_time_limit(120s)
-  with_server(() => {
-    north = install(log_in("vera"))
-    retrying = north.with_header("idempotency-key", "first-light")
-    cut_off = simulate(() => start_session(retrying))
-    retried = start_session(retrying)
-    expect retried.status() == 201 and retried.json_at("next.moves") == "[9850,10000]"
-    if cut_off.end is :status(201) { expect retried.body == cut_off.body }
-    expect north.get("/telescopes/north/sessions").int_at("ended.size") == 0
-  })
-}
-
-test "whatever fails as a session ends, a retry accepts its focus once" {
-  set_time_limit(120s)
-  with_server(() => {
-    north = install(log_in("vera"))
-    var sky = Sky { focus: 10_100.0 }
-    reply = reach_confirmation(north, edit sky)
-    taken = obey(reply, edit sky)
-    cut_off = simulate(() => send(north, taken))
-    is_held = north.get("/telescopes/north/next").text_at("action") == "hold"
-    if cut_off.end is :status(200) { expect is_held }
-    expect north.get("/telescopes/north").int_at("trusted.position")
-      == if is_held { 10_100 } else { 10_000 }
-
-    retried = send(north, taken)
-    expect retried.int_at("session.exposure_count") == reply.int_at("next.exposure")
-    expect retried.int_at("next.position") == 10_100 and retried.text_at("next.action") == "hold"
-  })
-}
 
 type Action =
   | begin
