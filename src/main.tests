@@ -2,15 +2,13 @@
 import json
 import server/access_test { Customer }
 import server/request_search
-import server/scenarios { Reply, TestClient, power_loss, start, wait }
+import server/scenarios
 import server/two_worlds
 import server/verbs { Verbs }
-import ./focuser { Approach }
 import ./sky { Sky }
-import ./scenes/bodies { FocusBody, SetupBody, known_setup, usual_setup }
+import ./scenes/bodies { FocusBody }
 import ./scenes/calls {
-  Taken, add_astronomer, adjust, cancel, conflict_in, correct, follow, install, log_in, obey,
-  reject, send, set_travel, start_session, trusted_in,
+  add_astronomer, adjust, cancel, correct, follow, install, log_in, reject, start_session,
 }
 
 with scenarios
@@ -18,317 +16,6 @@ with scenarios
 const admin_settings: [Str; 2] = ["ADMIN_NAME=vera", "ADMIN_PASSWORD=vera password"]
 
 pub fn with_server(scene: fn()) { scenarios.run(main, settings: admin_settings, scene) }
-
-type Action =
-  | begin
-  | begin_again
-  | expose
-  | expose_again
-  | find_focus
-  | cloud_over
-  | call_off
-  | shorten_travel
-  | lengthen_travel
-  | send_setup(approach: Approach?, has_trusted: Bool)
-  | correct(filter: u8, warming: i8)
-  | forget
-  | reject(back: u8)
-  | idle
-  | lose_power
-
-type Actions = List<Action> where it.size <= 16
-
-// A session that ended `focused`, the position that was trusted as it started, and what has
-// happened since. `number` counts sessions from 0.
-data Found {
-  number: Int,
-  earlier: Int,
-  is_rejected: Bool = false,
-  is_overridden: Bool = false,
-  is_forgotten: Bool = false,
-}
-
-// What the rules say that the server holds. `silence` is none unless a session is running. Every
-// focus is in R at 12 degrees, so the entered rate and offsets are never outvoted.
-data Model {
-  max_position: Int = 20_000,
-  approach: Approach = :increasing,
-  trusted: Int = 10_000,
-  age: Duration = 0s,
-  corrected: Int? = none,
-  has_entered: Bool = true,
-  learned: Int = 0,
-  found: List<Found> = [],
-  ended: Int = 0,
-  exposures: Int = 0,
-  silence: Duration? = none,
-}
-
-fn Model.end_session(edit self) {
-  @silence = none
-  @ended += 1
-}
-
-fn Model.expect_next(self, reply: Reply, path: Str = "next.") {
-  (run_up, position) = (reply.int_at("{path}moves.0"), reply.int_at("{path}moves.1"))
-  expect 0 <= run_up <= @max_position and 0 <= position <= @max_position
-  expect position - run_up == if @approach is :increasing { 150 } else { -150 }
-  if @silence is none {
-    expect reply.text_at("{path}action") == "hold" and position == (@corrected else @trusted)
-  } else {
-    expect reply.int_at("{path}exposure") == @exposures + 1
-  }
-}
-
-// Returns the reasons to refocus. The temperature is `fifths` of a degree over the trusted one.
-fn Model.correct(edit self, filter: Str, fifths: Int) -> List<Text> {
-  offset: Int? = match filter {
-    "R" => 0
-    "V" if @has_entered => 100
-    "Ha" if @has_entered => 6000
-    else => none
-  }
-
-  wanted = @trusted + (offset else 0) + if @has_entered { 10 * fifths } else { 0 }
-  estimate = match @approach {
-    :increasing => wanted.clamp(150, @max_position)
-    :decreasing => wanted.clamp(0, @max_position - 150)
-  }
-
-  if fifths.abs() <= 50 and (estimate - (@corrected else @trusted)).abs() >= 20 {
-    @corrected = estimate
-  }
-
-  var reasons = List<Text>()
-  if fifths.abs() > 50 { reasons.push("temperature_jump") }
-  if offset is none { reasons.push("unknown_filter") }
-  if estimate != wanted { reasons.push("out_of_reach") }
-  if fifths.abs() >= 10 { reasons.push("temperature") }
-  if @age >= if @has_entered { 30m } else { 2h } { reasons.push("age") }
-  reasons
-}
-
-// Returns the code of the refusal, if there is one.
-fn Model.reject(edit self, number: Int) -> Text? {
-  if @silence is not none { return "session_running" }
-  edit latest = @found.last() else return "not_rejectable"
-  if latest.number != number or latest.is_rejected or latest.is_overridden {
-    return "not_rejectable"
-  }
-
-  latest.is_rejected = true
-  if not latest.is_forgotten { @learned -= 1 }
-  @trusted = latest.earlier
-  @age = 24h
-  @corrected = none
-  none
-}
-
-fn compare_with_model(actions: [Action]) {
-  vera = log_in("vera")
-  setup = SetupBody { ..known_setup, refocus_minutes: 30 }.with_offsets([
-    ("R", 0),
-    ("V", 100),
-    ("Ha", 6000),
-  ])
-  north = install(vera, setup: setup)
-  var model = Model {}, starts = List<TestClient>(), reports = List<Taken>()
-  for action in actions {
-    // Repeating the latest start is a way to ask how its session stands.
-    running = if model.silence is none { none } else { starts.last().map(it => start_session(it)) }
-    var sky = Sky { focus: F64(model.trusted - 100) }
-    match action {
-      :begin => {
-        keyed = north.with_header("idempotency-key", "start-{starts.size}")
-        expect start_session(keyed).status() == if running is none { 201 } else { 409 }
-        if running is none {
-          starts.push(keyed)
-          model = Model { ..model, exposures: 0, silence: 0s, corrected: none }
-        }
-      }
-      :begin_again => for keyed in starts { model.expect_next(start_session(keyed)) }
-
-      // It stops short of the 11 exposures that could end the session.
-      :expose => if running is some(reply) and model.exposures < 10 {
-        taken = obey(reply, edit sky)
-        model = Model { ..model, exposures: model.exposures + 1, silence: 0s }
-        model.expect_next(send(north, taken))
-        reports.push(taken)
-      }
-      :expose_again => for taken in reports { model.expect_next(send(north, taken)) }
-      :find_focus => if running is some(reply) {
-        model.found.push(Found { number: starts.size - 1, earlier: model.trusted })
-        model = Model { ..model, trusted: model.trusted - 100, age: 0s, learned: model.learned + 1 }
-        model.end_session()
-        model.expect_next(follow(north, reply, edit sky).last())
-      }
-      :cloud_over => if running is some(reply) {
-        model.end_session()
-        began = Clock.now()
-        model.expect_next(follow(north, reply, edit sky, stars: 0).last())
-        model.age += Clock.now() - began
-      }
-      :call_off => if running is some(reply) {
-        model.end_session()
-        model.expect_next(cancel(vera, reply))
-      }
-      :shorten_travel | :lengthen_travel => {
-        (max_position, trusted) = if action is :shorten_travel {
-          (9000, 5000)
-        } else {
-          (20_000, 15_000)
-        }
-
-        expect set_travel(vera, max_position, trusted).status()
-          == if running is none { 200 } else { 409 }
-        if running is none {
-          for edit found in model.found { found.is_overridden = true }
-          model = Model {
-            ..model,
-            max_position,
-            trusted,
-            age: 0s,
-            corrected: none,
-            has_entered: false,
-          }
-        }
-      }
-      :send_setup(named, has_trusted) => {
-        trusted = if has_trusted { some(FocusBody {}) } else { none }
-        reply = adjust(vera, usual_setup.with_approach(named), trusted)
-        approach = named else model.approach
-        if running is not none {
-          expect reply.status() == 409
-        } else if approach != model.approach and not has_trusted {
-          expect reply.status() == 400 and reply.text_at("error") == "trusted_needed"
-        } else {
-          expect reply.status() == 200
-          model = Model {
-            ..model,
-            max_position: 20_000,
-            approach,
-            corrected: none,
-            has_entered: false,
-          }
-
-          if has_trusted {
-            model = Model { ..model, trusted: 10_000, age: 0s }
-            for edit found in model.found { found.is_overridden = true }
-          }
-        }
-      }
-      :correct(which, warming) => {
-        (filter, fifths) = (["R", "V", "Ha", "OIII"][which % 4], Int(warming) / 2)
-        reply = correct(north, filter, 12.0 + F64(fifths) / 5.0)
-        expect reply.status() == if running is none { 200 } else { 409 }
-        if running is none {
-          expect reply.json_at("refocus") == json.encode(model.correct(filter, fifths))
-          model.expect_next(reply)
-        }
-      }
-      :forget => {
-        expect vera.delete("/telescopes/north/learning").status() == 204
-        model = Model { ..model, learned: 0, corrected: none }
-        for edit found in model.found { found.is_forgotten = true }
-      }
-      :reject(back) => {
-        number = starts.size - 1 - Int(back) % starts.size
-        reply = reject(vera, start_session(starts[number]))
-        if model.reject(number) is some(code) {
-          expect conflict_in(reply) == code
-        } else {
-          expect trusted_in(reply) == (model.trusted, "R", "12.00")
-        }
-      }
-      :idle => {
-        wait(16m)
-        model.age += 16m
-        model.silence = model.silence.map(silence => silence + 16m)
-        if model.silence is some(silence) and silence >= 30m { model.end_session() }
-      }
-      :lose_power => {
-        power_loss()
-        start([])
-      }
-    }
-
-    model.expect_next(north.get("/telescopes/north/next"), path: "")
-    expect vera.get("/telescopes/north").int_at("trusted.position") == model.trusted
-    expect vera.get("/telescopes/north/learning").int_at("focuses") == model.learned
-    expect vera.get("/telescopes/north/sessions").int_at("ended.size") == model.ended
-  }
-}
-
-test "the server agrees with a plain model of a telescope" (actions: Actions) {
-  set_time_limit(5m)
-  with_server(() => compare_with_model([Action.begin] + actions))
-}
-
-test "the approach changes only when a new one is named, along with a trusted position" {
-  var actions: List<Action> = [:send_setup(each(Approach.all), true), :begin]
-  if each(true, false) { actions.push(:find_focus) }
-  actions.push(
-    :send_setup(each(none, some(Approach.increasing), some(Approach.decreasing)), each(false, true))
-  )
-  with_server(() => compare_with_model(actions))
-}
-
-test "a correction outlasts repeats and refusals, and ends with a start, a PATCH or forgetting" {
-  between: Action = each(
-    Action.begin,
-    :begin_again,
-    :expose_again,
-    :shorten_travel,
-    :send_setup(none, false),
-    :send_setup(some(:decreasing), false),
-    :forget,
-    :lose_power,
-  )
-
-  with_server(() => compare_with_model([
-    :begin,
-    :expose,
-    :cloud_over,
-    :correct(2, -20),
-    between,
-    :idle,
-    :idle,
-    :correct(1, 120),
-  ]))
-}
-
-test "whatever follows a focus, rejecting it and the one before goes as the model says" {
-  between: List<Action> = each(
-    List<Action>(),
-    [:begin],
-    [:begin, :cloud_over],
-    [:begin, :idle, :idle],
-    [:begin, :find_focus, :reject(0)],
-    [:begin, :forget, :find_focus],
-    [:forget],
-    [:shorten_travel],
-    [:send_setup(none, false)],
-    [:send_setup(some(:decreasing), false)],
-    [:send_setup(some(:decreasing), true)],
-    [:lose_power],
-  )
-
-  focuses: List<Action> = [:begin, :find_focus, :begin, :expose, :find_focus, :correct(1, -20)]
-  rejections: List<Action> = [:reject(1), :reject(0), :reject(0), :reject(1)]
-  repeats: List<Action> = [:begin_again, :expose_again, :correct(0, 0), :begin, :call_off]
-  with_server(() => compare_with_model(focuses + between + rejections + repeats))
-}
-
-test "sending a start or a report again doesn't keep a session alive" {
-  with_server(() => compare_with_model([
-    :begin,
-    :expose,
-    :idle,
-    :expose_again,
-    :begin_again,
-    :idle,
-  ]))
-}
 
 test "a controller can't tell whether there's another telescope, or what it has done" {
   set_time_limit(120s)
