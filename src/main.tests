@@ -1,4 +1,6 @@
-// These tests run the real server on a simulated network, disk and clock.
+// A scene runs the real server on a simulated network, disk and clock. Those here try every route
+// at once, mainly to keep telescopes apart. The rest are in scenes/, with a file for each subject.
+// To add one, begin it with `with_server`, and use scenes/calls.tests and scenes/bodies.tests.
 import json
 import server/access_test { Customer }
 import server/request_search
