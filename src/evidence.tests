@@ -3,6 +3,7 @@ import ./setup { ExposureLimit, Setup }
 import ./sky { Sky }
 import ./telescope { Telescope }
 import ./units { Focus }
+import ./usual { dusk, home }
 
 test "stars that never change are explained as that, whatever ends the session" (
   below: u8,
@@ -17,14 +18,14 @@ test "stars that never change are explained as that, whatever ends the session" 
     approach,
   }
 
-  home = Focus { position: 0, filter: "R", temperature: 12 }
-  var telescope = Telescope(Setup { focuser, step: 100, max_exposures }, home, Moment.epoch())
+  setup = Setup { focuser, step: 100, max_exposures }
+  var telescope = Telescope(setup, Focus { ..home, position: 0 }, dusk)
   var sky = Sky { focus: 0.0, blur: 0.0, noise: 0.02 }
-  var session = telescope.start("id", "R", 12, Moment.epoch())
+  var session = telescope.start("id", "R", 12, dusk)
   while telescope.running is not none {
     sky.drive([telescope.target()])
     number = session.exposures.size + 1
-    session = telescope.report("id", number, sky.expose().measurement(), Moment.epoch())
+    session = telescope.report("id", number, sky.expose().measurement(), dusk)
   }
 
   expect of(session).explanation is some(why)

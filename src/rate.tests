@@ -1,5 +1,5 @@
-import ./focuser { Focuser }
 import ./units { Degrees, Focus, Rate }
+import ./usual { usual_setup }
 
 // The rate in use once this many comparisons have each shown `shown`.
 fn in_use(entered: StepsPerDegree, comparisons: Int, shown: Int = 50) -> RateInUse {
@@ -8,8 +8,7 @@ fn in_use(entered: StepsPerDegree, comparisons: Int, shown: Int = 50) -> RateInU
     history.add(Focus { position: 2 * index * shown, filter: "R", temperature: Degrees(2 * index) })
   }
 
-  focuser = Focuser { min_position: 0, max_position: 20_000, backlash: 150 }
-  RateInUse(Setup { focuser, step: 100, steps_per_degree: entered }, history)
+  RateInUse(Setup { ..usual_setup, steps_per_degree: entered }, history)
 }
 
 test "with no entered rate, the first comparison gives one, even of 0" {

@@ -1,21 +1,13 @@
-import ./focuser { Focuser }
+import ./usual { dusk, short_setup }
 
-const plan = Plan {
-  setup: Setup {
-    focuser: Focuser { min_position: 0, max_position: 3000, backlash: 100 },
-    step: 100,
-  },
-  start: 1500,
-  temperature: 12,
-  steps_per_degree: 0,
-}
+const plan = Plan { setup: short_setup, start: 1500, temperature: 12, steps_per_degree: 0 }
 
 fn valid(position: Position, size: Pixels, purpose: Purpose, number: SweepNumber = 1) -> Exposure {
   Exposure {
     request: Request { position, purpose, sweep: number },
     measured: Measurement { position, temperature: 12, stars: 9, size, spread: 0 },
     flaw: none,
-    reported_at: Moment.epoch(),
+    reported_at: dusk,
   }
 }
 

@@ -4,16 +4,9 @@ import ./measurement { Flaw, Report }
 import ./setup { Setup }
 import ./sky { Sky }
 import ./units { Position, Rate, SentSize }
+import ./usual { dusk, home, usual_setup }
 
-const usual = Plan {
-  setup: Setup {
-    focuser: Focuser { min_position: 0, max_position: 20_000, backlash: 150 },
-    step: 100,
-  },
-  start: 10_000,
-  temperature: 12,
-  steps_per_degree: 0,
-}
+const usual_plan = Plan { setup: usual_setup, start: 10_000, temperature: 12, steps_per_degree: 0 }
 
 // Runs a session to its end, as a controller would. `expose` takes each exposure.
 fn run(
@@ -22,15 +15,12 @@ fn run(
   expose: fn(edit Sky, Int, Request) -> Report,
   trusted: Position = 9000,
 ) -> Session {
-  fallback = Focus { position: trusted, filter: "R", temperature: 12 }
-  var session = Session("id", "R", plan, fallback, Moment.epoch())
+  fallback = Focus { ..home, position: trusted }
+  var session = Session("id", "R", plan, fallback, dusk)
   while session.status is :running(request) {
     moves = plan.setup.focuser.moves_to(request.position)
     sky.drive([moves[0], moves[1]])
-    session.record(
-      expose(edit sky, session.exposures.size + 1, request).measurement(),
-      Moment.epoch(),
-    )
+    session.record(expose(edit sky, session.exposures.size + 1, request).measurement(), dusk)
   }
 
   session
@@ -46,13 +36,13 @@ fn Session.purposes(self) -> List<search.Purpose> {
 
 test "a clear night takes 11 exposures, and the last one confirms the result" {
   var sky = Sky { focus: 10_000.0 }
-  session = run_in_clear(usual, edit sky)
+  session = run_in_clear(usual_plan, edit sky)
   expect session.status == :focused(Focus { position: 10_000, filter: "R", temperature: 12 })
   expect session.exposures.size == 11 and session.purposes()[8..] == [:bracket, :repeat, :confirm]
 }
 
 test "slack gears don't spoil the focus, from either direction" {
-  var plan = usual, sky = Sky { focus: F64(9000 + 137 * each(0..15)), slack: each(0, 70, 150) }
+  var plan = usual_plan, sky = Sky { focus: F64(9000 + 137 * each(0..15)), slack: each(0, 70, 150) }
   plan.setup.focuser.approach = each(:increasing, :decreasing)
   expect run_in_clear(plan, edit sky).status is :focused(_) and sky.swelling() < 1.005
 }
@@ -60,8 +50,9 @@ test "slack gears don't spoil the focus, from either direction" {
 test "readings are corrected as the temperature falls" {
   cooling = Sky { focus: 10_000.0, cooling: 0.1, steps_per_degree: 100.0 }
   var corrected = copy cooling, uncorrected = copy cooling
-  expect run_in_clear(Plan { ..usual, steps_per_degree: 100 }, edit corrected).status is :focused(_)
-  _ = run_in_clear(usual, edit uncorrected)
+  expect run_in_clear(Plan { ..usual_plan, steps_per_degree: 100 }, edit corrected).status
+    is :focused(_)
+  _ = run_in_clear(usual_plan, edit uncorrected)
   expect corrected.swelling() < 1.01 and uncorrected.swelling() > 1.05
 }
 
@@ -74,20 +65,23 @@ test "drift that the rate explains doesn't send a session back to where stars ha
     visible_within,
   }
 
-  expect run_in_clear(Plan { ..usual, steps_per_degree: Rate(rate) }, edit sky).is_sharp(sky)
+  expect run_in_clear(Plan { ..usual_plan, steps_per_degree: Rate(rate) }, edit sky).is_sharp(sky)
 }
 
 test "cloud that passes is waited out, whenever it comes" {
   var sky = Sky { focus: 10_030.0 }
   from = each(1..=11)
-  session =
-    run(usual, edit sky, (now, n, _) => now.expose(stars: if from <= n < from + 7 { 2 } else { 9 }))
+  session = run(
+    usual_plan,
+    edit sky,
+    (now, n, _) => now.expose(stars: if from <= n < from + 7 { 2 } else { 9 }),
+  )
   expect session.status is :focused(_) and sky.swelling() < 1.01
 }
 
 test "cloud that stays ends the session, after longer and longer pauses" {
   var sky = Sky { focus: 10_000.0 }
-  session = run(usual, edit sky, (now, n, _) => now.expose(stars: if n > 3 { 0 } else { 9 }))
+  session = run(usual_plan, edit sky, (now, n, _) => now.expose(stars: if n > 3 { 0 } else { 9 }))
   expect session.status == :failed(:unusable_exposures) and session.exposures.size == 11
   expect [3, 4, 5, 10].map(n => search.pause_after(session.exposures[..n])) == [0s, 15s, 30s, 105s]
 }
@@ -109,7 +103,7 @@ fn Outset.plan(self) -> Plan {
   }
 
   focuser = Focuser { min_position, max_position, backlash: 150, approach: @approach }
-  Plan { ..usual, setup: Setup { focuser, step: @stride() }, start: @position_at(@start) }
+  Plan { ..usual_plan, setup: Setup { focuser, step: @stride() }, start: @position_at(@start) }
 }
 
 // A clear sky whose stars can be found up to five steps from a focus that's clear of the limits.
@@ -194,7 +188,7 @@ test "after a search, a session goes on as if it had started at its first valid 
 
 test "a stalled motor or a wild temperature spoils just that exposure" {
   var sky = Sky { focus: 10_000.0 }
-  session = run(Plan { ..usual, steps_per_degree: 100 }, edit sky, (now, n, _) => match n {
+  session = run(Plan { ..usual_plan, steps_per_degree: 100 }, edit sky, (now, n, _) => match n {
     3 => Report { ..now.expose(), position: 77 }
     11 => Report { ..now.expose(), temperature: 85.0 }
     else => now.expose()
@@ -207,7 +201,7 @@ test "a stalled motor or a wild temperature spoils just that exposure" {
 
 test "a focus's temperature is the median of the last three valid exposures'" {
   var sky = clear_sky(10_000)
-  session = run(usual, edit sky, (now, n, _) => {
+  session = run(usual_plan, edit sky, (now, n, _) => {
     now.temperature = if n <= 8 { 12.0 } else { [11.9, 11.8, 11.6, 11.5][n - 9] }
     now.expose(stars: if n == 11 { 0 } else { 9 })
   })
@@ -218,7 +212,8 @@ test "a focus's temperature is the median of the last three valid exposures'" {
 
 test "if the seeing worsens, a second sweep finds the focus" {
   var sky = Sky { focus: 10_000.0 }
-  session = run(usual, edit sky, (now, n, _) => now.expose(gust: if n > 10 { 1.4 } else { 1.0 }))
+  session =
+    run(usual_plan, edit sky, (now, n, _) => now.expose(gust: if n > 10 { 1.4 } else { 1.0 }))
   expect session.purposes()[10..13] == [:confirm, :confirm, :bracket]
   expect session.status is :focused(focus) and focus.position == 10_000
 }
@@ -241,13 +236,13 @@ fn Session.is_sharp(self, sky: Sky) -> Bool {
 
 test "readings from before and after a slip that make a V aren't taken for a focus" {
   var sky = clear_sky(10_600)
-  session = run_with_slip(usual, edit sky, slip: -600.0, after: 5)
+  session = run_with_slip(usual_plan, edit sky, slip: -600.0, after: 5)
   expect session.is_sharp(sky) or session.status is :failed(_)
 }
 
 test "a reading from before a slip doesn't tilt a slope of three points" {
   var sky = Sky { focus: 10_085.0, visible_within: 500.0 }
-  expect run_with_slip(usual, edit sky, slip: 296.0, after: 4).is_sharp(sky)
+  expect run_with_slip(usual_plan, edit sky, slip: 296.0, after: 4).is_sharp(sky)
 }
 
 test "after a slip of 300 to 600 steps, every session ends sharp or fails, and most end sharp" {
@@ -257,7 +252,7 @@ test "after a slip of 300 to 600 steps, every session ends sharp or fails, and m
       if not (9400 <= focus + slip <= 10_600) { continue }
       for after in 1..=12 {
         var sky = clear_sky(focus)
-        session = run_with_slip(usual, edit sky, F64(slip), after)
+        session = run_with_slip(usual_plan, edit sky, F64(slip), after)
         expect session.is_sharp(sky) or session.status is :failed(_)
         sessions += 1
         if session.is_sharp(sky) { sharp += 1 }
@@ -302,13 +297,13 @@ fn run_with_hot_pixels(plan: Plan, edit sky: Sky, number: Int, size: SentSize = 
 
 test "hot pixels at the end of a slope don't lead the sweep away" {
   var sky = clear_sky(10_045)
-  session = run_with_hot_pixels(usual, edit sky, number: 8)
+  session = run_with_hot_pixels(usual_plan, edit sky, number: 8)
   expect session.exposures[7].request.position == 9600 and session.is_sharp(sky)
 }
 
 test "hot pixels where there are no stars are left behind by a second sweep" {
   var sky = clear_sky(10_650)
-  session = run_with_hot_pixels(usual, edit sky, number: 2)
+  session = run_with_hot_pixels(usual_plan, edit sky, number: 2)
   expect session.exposures[8..11].all(it => it.request.position == 9900 and it.flaw is not none)
   expect session.exposures[11].request == Request { position: 10_000, purpose: :bracket, sweep: 2 }
   expect session.is_sharp(sky)
@@ -316,13 +311,13 @@ test "hot pixels where there are no stars are left behind by a second sweep" {
 
 test "hot pixels at the end of the travel, where there are no stars, are left behind too" {
   var sky = Sky { focus: 19_600.0, visible_within: 350.0 }
-  session = run_with_hot_pixels(Plan { ..usual, start: 19_600 }, edit sky, number: 11)
+  session = run_with_hot_pixels(Plan { ..usual_plan, start: 19_600 }, edit sky, number: 11)
   expect session.exposures[10].request.position == 20_000 and session.is_sharp(sky)
 }
 
 test "hot pixels in any one of the first 12 exposures leave a session sharp" {
   var sky = clear_sky(9400 + 50 * each(0..25))
-  expect run_with_hot_pixels(usual, edit sky, number: each(1..=12)).is_sharp(sky)
+  expect run_with_hot_pixels(usual_plan, edit sky, number: each(1..=12)).is_sharp(sky)
 }
 
 test "one exposure of hot pixels never fails a session that has seen stars and would have focused" (
@@ -348,7 +343,7 @@ test "a result is confirmed only within the tolerance" {
   (gust, is_accepted) = each((1.1, true), (1.101, false))
   var sky = Sky { focus: 10_000.0 }
   session = run(
-    usual,
+    usual_plan,
     edit sky,
     (now, _, request) => now.expose(gust: if request.purpose is :confirm { gust } else { 1.0 }),
   )
@@ -359,20 +354,21 @@ test "a result is confirmed only within the tolerance" {
 test "sizes that make no V aren't accepted" {
   var sky = Sky { focus: 10_000.0 }
   ragged = run(
-    usual,
+    usual_plan,
     edit sky,
     (now, _, request) => now.expose(gust: if request.position % 200 == 0 { 1.0 } else { 3.0 }),
   )
   expect ragged.status == :failed(:poor_fit)
 
   var uncoupled = Sky { focus: 10_000.0, blur: 0.0, noise: 0.02 }
-  flat = run_in_clear(usual, edit uncoupled)
+  flat = run_in_clear(usual_plan, edit uncoupled)
   expect flat.status == :failed(:out_of_exposures) and flat.exposures.size == 60
 }
 
 test "a focus at the end of the travel isn't accepted from one side" {
   var sky = Sky { focus: each(19_850.0, 20_000.0, 20_400.0) }
-  expect run_in_clear(Plan { ..usual, start: 19_500 }, edit sky).status == :failed(:out_of_travel)
+  expect run_in_clear(Plan { ..usual_plan, start: 19_500 }, edit sky).status
+    == :failed(:out_of_travel)
 }
 
 test "on rough nights, nearly every session ends close to the true focus" {
@@ -388,7 +384,7 @@ test "on rough nights, nearly every session ends close to the true focus" {
       rng: random.new(u64(night)),
     }
 
-    session = run(Plan { ..usual, steps_per_degree: 60 }, edit sky, (now, _, _) => {
+    session = run(Plan { ..usual_plan, steps_per_degree: 60 }, edit sky, (now, _, _) => {
       now.expose(
         stars: if rng.chance(0.15) { 1 } else { 9 },
         gust: if rng.chance(0.1) { 1.5 } else { 1.0 },

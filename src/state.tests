@@ -1,22 +1,16 @@
 // These tests break each rule on purpose. The routes never do, so nothing else would notice if one
 // were weakened.
 import server/members
-import ./focuser { Focuser }
 import ./search { Reason }
 import ./setup { Setup }
 import ./sky { Sky }
 import ./units { Focus }
+import ./usual { dusk, home, usual_setup }
 
-const usual = Setup {
-  focuser: Focuser { min_position: 0, max_position: 20_000, backlash: 150 },
-  step: 100,
-  steps_per_degree: 50,
-}
+// It has a rate, so that a correction moves the focuser.
+const setup_with_rate = Setup { ..usual_setup, steps_per_degree: 50 }
 
-const home = Focus { position: 10_000, filter: "R", temperature: 12 }
-const dusk = Moment.epoch()
-
-fn idle() -> Telescope { Telescope(usual, home, dusk) }
+fn idle() -> Telescope { Telescope(setup_with_rate, home, dusk) }
 
 // A telescope and its session "new", after this many exposures or once it has found `focus`.
 fn observed(exposures: Int, focus: F64 = 10_200.0) -> (Telescope, Session) {
@@ -60,7 +54,7 @@ fn canceled(exposures: Int) -> (Telescope, Session) {
 
 // A telescope that's like an idle one, but for a correction.
 fn corrected() -> Telescope {
-  var telescope = Telescope(usual, home, dusk)
+  var telescope = Telescope(setup_with_rate, home, dusk)
   _ = telescope.correct("R", 10, dusk)
   telescope
 }
@@ -147,16 +141,16 @@ test "a session's end decides what's trusted and learned, even if an astronomer 
 }
 
 test "a failed session leaves no correction, and doesn't make the trusted focus newer" {
-  telescope = each(corrected(), Telescope(usual, home, dusk + 1m))
+  telescope = each(corrected(), Telescope(setup_with_rate, home, dusk + 1m))
   expect broken_by(state => state.save("north", telescope, canceled(2).1), as_astronomer: true)
     == "an accepted focus is trusted and learned, and a failure isn't"
 }
 
 test "between sessions, only an astronomer changes what's trusted or learned" {
-  moved = Telescope(usual, Focus { ..home, position: 9000 }, dusk)
+  moved = Telescope(setup_with_rate, Focus { ..home, position: 9000 }, dusk)
   var taught = observed(60, focus: 10_000.0).0
   taught.adjust(none, none, home, dusk)  // so that it differs only in what it has learned
-  renewed = Telescope(usual, home, dusk + 1m)
+  renewed = Telescope(setup_with_rate, home, dusk + 1m)
   (name, telescope) = each(
     ("south", moved),
     ("south", renewed),
@@ -199,7 +193,7 @@ test "nothing but a rejection takes out one focus" {
 }
 
 test "only an astronomer changes a setup" {
-  var wider = usual
+  var wider = setup_with_rate
   wider.focuser.max_position = 30_000
   telescope = Telescope(wider, home, dusk)
   expect broken_by(state => state.telescopes.put("south", telescope))

@@ -1,9 +1,4 @@
-import ./focuser { Focuser }
-
-const usual = Setup {
-  focuser: Focuser { min_position: 0, max_position: 3000, backlash: 100 },
-  step: 100,
-}
+import ./usual { short_setup }
 
 // A sharp V, whose point is at `focus`.
 fn size_at(position: Position, focus: Int) -> Pixels {
@@ -13,7 +8,7 @@ fn size_at(position: Position, focus: Int) -> Pixels {
 // Follows the advice to its end, and returns that with the positions that were visited. `observe`
 // is given the exposure's number and position, and returns none to spoil it.
 fn follow(start: Position, observe: fn(Int, Position) -> Pixels?) -> (List<Position>, Advice) {
-  var sweep = Sweep { setup: usual, readings: [], spoiled: [] }
+  var sweep = Sweep { setup: short_setup, readings: [], spoiled: [] }
   var visited = List<Position>()
   var at = start
   loop {
@@ -57,7 +52,7 @@ test "a slope that was finished before the other was begun has its innermost poi
 }
 
 test "a reading that's outvoted doesn't show that its slope is still there" {
-  var sweep = Sweep { setup: usual, readings: [], spoiled: [] }
+  var sweep = Sweep { setup: short_setup, readings: [], spoiled: [] }
   for index, at in [1100, 1200, 1300, 1400, 1400, 1500, 1600, 1700, 1800, 1900, 1500, 1400] {
     size = size_at(at, 1510) * if index == 11 { 2 } else { 1 }
     sweep.readings.push(Reading { at, sample: Sample { exposure: index + 1, position: at, size } })

@@ -3,14 +3,7 @@ import ./focuser { Approach, Focuser }
 import ./measurement { Report }
 import ./sky { Sky }
 import ./units { Percent, Rate }
-
-const usual = Setup {
-  focuser: Focuser { min_position: 0, max_position: 20_000, backlash: 150 },
-  step: 100,
-}
-
-const home = Focus { position: 10_000, filter: "R", temperature: 12 }
-const dusk = Moment.epoch()
+import ./usual { dusk, home, usual_setup }
 
 // Runs a session to its end, and then makes the moves that follow it. Cloud covers the sky after
 // `clear_for` exposures.
@@ -31,7 +24,7 @@ fn Telescope.focus(
 }
 
 test "an accepted focus is trusted, and a failed session returns to it" {
-  var telescope = Telescope(usual, home, dusk), sky = Sky { focus: 10_300.0, slack: 100 }
+  var telescope = Telescope(usual_setup, home, dusk), sky = Sky { focus: 10_300.0, slack: 100 }
   expect telescope.focus(edit sky).status == :focused(Focus { ..home, position: 10_400 })
 
   failed = telescope.focus(edit sky, clear_for: each(0..11))
@@ -40,7 +33,7 @@ test "an accepted focus is trusted, and a failed session returns to it" {
 }
 
 test "one session runs at a time, and its exposures come in order" {
-  var telescope = Telescope(usual, home, dusk), sky = Sky { focus: 10_000.0, motor: 10_000 }
+  var telescope = Telescope(usual_setup, home, dusk), sky = Sky { focus: 10_000.0, motor: 10_000 }
   measured = sky.expose().measurement()
   expect telescope.report("a", 1, measured, dusk) fails :session_ended
 
@@ -54,7 +47,7 @@ test "one session runs at a time, and its exposures come in order" {
 }
 
 test "after a few nights, sessions start close to focus and are shorter" {
-  var telescope = Telescope(usual, home, dusk)
+  var telescope = Telescope(usual_setup, home, dusk)
   var sky = Sky { focus: 10_000.0, slack: 100, cooling: 0.02, steps_per_degree: 80.0, noise: 0.02 }
   var misses = List<Int>(), lengths = List<Int>()
   for _ in 0..5 {
@@ -77,7 +70,7 @@ test "after a few nights, sessions start close to focus and are shorter" {
 }
 
 test "after the focus slips once, a colder session still starts close" {
-  var telescope = Telescope(usual, home, dusk)
+  var telescope = Telescope(usual_setup, home, dusk)
   var sky = Sky { focus: 10_000.0, steps_per_degree: 50.0 }
   for night in 0..11 {
     expect telescope.focus(edit sky).status is :focused(_)
@@ -94,7 +87,7 @@ test "after the focus slips once, a colder session still starts close" {
 // A telescope with no entered rate, which has focused at home and then at 10 degrees, after a slip.
 // The true rate is 50.
 fn after_slip(slip: F64) -> (Telescope, Sky) {
-  var telescope = Telescope(usual, home, dusk)
+  var telescope = Telescope(usual_setup, home, dusk)
   var sky = Sky { focus: 10_000.0, steps_per_degree: 50.0, visible_within: 700.0 }
   expect telescope.focus(edit sky).status is :focused(_)
   sky.cool(2.0)
@@ -134,7 +127,7 @@ test "whatever rate one slip has taught, every session of a clear night focuses"
 
 test "only a rate that was learned from fewer than three comparisons is left out of a second sweep" {
   (entered, comparisons) = (each(Rate(0), Rate(100)), each(0..=4))
-  var telescope = Telescope(Setup { ..usual, steps_per_degree: entered }, home, dusk)
+  var telescope = Telescope(Setup { ..usual_setup, steps_per_degree: entered }, home, dusk)
   for index in 0..=comparisons {
     focus = Focus { ..home, position: 10_000 + 200 * index, temperature: Degrees(12 + 2 * index) }
     telescope.history.add(focus)
@@ -172,7 +165,7 @@ test "if a rate was entered, sessions use that or the true one, whenever the foc
   visits: Visits,
   before_slip: u8,
 ) {
-  var telescope = Telescope(Setup { ..usual, steps_per_degree: entered }, home, dusk)
+  var telescope = Telescope(Setup { ..usual_setup, steps_per_degree: entered }, home, dusk)
 
   // The last four make sure that there's enough to learn from.
   all = visits + [(0, 0), (0, 32), (0, 64), (0, 96)]
@@ -194,7 +187,7 @@ test "an entered offset is used until three direct changes, and never in a chain
   is_listed: [Bool; 4],
   visits: List<u8>,
 ) {
-  var setup = usual
+  var setup = usual_setup
   for which in 0..4 {
     if is_listed[which] { setup.filter_offsets["{which}"] = 107 * which - 5000 }
   }
@@ -226,7 +219,7 @@ test "an entered offset is used until three direct changes, and never in a chain
 }
 
 test "changes across 2 degrees don't outvote an entered offset, until there's a rate, even of 0" {
-  setup = Setup { ..usual, filter_offsets: Map.of_pairs([("R", 0), ("V", 100)]) }
+  setup = Setup { ..usual_setup, filter_offsets: Map.of_pairs([("R", 0), ("V", 100)]) }
   var telescope = Telescope(setup, home, dusk)
   for _ in 0..2 {
     telescope.history.add(home)
@@ -244,7 +237,7 @@ type Changes = List<(u8, i8)> where it.size <= 30
 
 // The true rate is 100, so 2 degrees would put an offset 200 steps out.
 test "while no rate is known, no offset has 2 degrees of drift in it" (changes: Changes) {
-  var telescope = Telescope(usual, home, dusk), hundredths = 0
+  var telescope = Telescope(usual_setup, home, dusk), hundredths = 0
   for (which, warming) in changes {
     hundredths += 10 * (Int(warming) % 30)
     telescope.trusted = Focus {
@@ -265,7 +258,7 @@ test "while no rate is known, no offset has 2 degrees of drift in it" (changes: 
 
 test "a night of corrections through four filters keeps stars sharp, with few sessions" {
   filters: List<(Filter, Int)> = [("R", 0), ("V", 100), ("I", -400), ("Ha", 1600)]
-  var setup = Setup { ..usual, steps_per_degree: 50 }
+  var setup = Setup { ..usual_setup, steps_per_degree: 50 }
   for (filter, offset) in filters { setup.filter_offsets[filter] = offset }
 
   // The entered rate is a fifth too low, which the advice to refocus has to make up for.
@@ -290,7 +283,7 @@ test "a night of corrections through four filters keeps stars sharp, with few se
 
 test "a focus that was saved without its time is old, and comes last among the reasons" {
   focus = Focus { ..home, position: 20_000 }
-  var telescope = Telescope(Setup { ..usual, steps_per_degree: 50 }, focus, dusk)
+  var telescope = Telescope(Setup { ..usual_setup, steps_per_degree: 50 }, focus, dusk)
   telescope.trusted_at = none
   expect telescope.correct("R", 12, dusk) == [Refocus.age]
   expect telescope.correct("V", 30, dusk)
@@ -298,13 +291,13 @@ test "a focus that was saved without its time is old, and comes last among the r
 }
 
 test "a predicted start that's out of reach becomes the nearest that isn't" {
-  var telescope = Telescope(Setup { ..usual, steps_per_degree: 1000 }, home, dusk)
+  var telescope = Telescope(Setup { ..usual_setup, steps_per_degree: 1000 }, home, dusk)
   (temperature, start) = each((Degrees(11), 9000), (Degrees(-20), 150), (Degrees(40), 20_000))
   expect telescope.start("id", "R", temperature, dusk).plan.start == start
 }
 
 test "a shift that an astronomer knows of isn't taken for drift" {
-  var telescope = Telescope(usual, home, dusk), sky = Sky { focus: 10_000.0 }
+  var telescope = Telescope(usual_setup, home, dusk), sky = Sky { focus: 10_000.0 }
   _ = telescope.focus(edit sky)
   telescope.adjust(
     none,
