@@ -1,3 +1,4 @@
+import ./controller { run_session }
 import ./focuser { Approach, Focuser }
 import ./setup { ExposureLimit, Setup }
 import ./sky { Sky }
@@ -21,13 +22,7 @@ test "stars that never change are explained as that, whatever ends the session" 
   setup = Setup { focuser, step: 100, max_exposures }
   var telescope = Telescope(setup, Focus { ..home, position: 0 }, dusk)
   var sky = Sky { focus: 0.0, blur: 0.0, noise: 0.02 }
-  var session = telescope.start("id", "R", 12, dusk)
-  while telescope.running is not none {
-    sky.drive([telescope.target()])
-    number = session.exposures.size + 1
-    session = telescope.report("id", number, sky.expose().measurement(), dusk)
-  }
-
+  session = run_session(edit telescope, edit sky)
   expect of(session).explanation is some(why)
     and why.contains("the step is too small or the focuser isn't moving the optics")
 }

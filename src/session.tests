@@ -1,34 +1,13 @@
 import random
+import ./controller { run_plan }
 import ./focuser { Approach, Focuser }
 import ./measurement { Flaw, Report }
 import ./setup { Setup }
 import ./sky { Sky }
 import ./units { Position, Rate, SentSize }
-import ./usual { dusk, home, usual_setup }
+import ./usual { usual_setup }
 
 const usual_plan = Plan { setup: usual_setup, start: 10_000, temperature: 12, steps_per_degree: 0 }
-
-// Runs a session to its end, as a controller would. `expose` takes each exposure.
-fn run(
-  plan: Plan,
-  edit sky: Sky,
-  expose: fn(edit Sky, Int, Request) -> Report,
-  trusted: Position = 9000,
-) -> Session {
-  fallback = Focus { ..home, position: trusted }
-  var session = Session("id", "R", plan, fallback, dusk)
-  while session.status is :running(request) {
-    moves = plan.setup.focuser.moves_to(request.position)
-    sky.drive([moves[0], moves[1]])
-    session.record(expose(edit sky, session.exposures.size + 1, request).measurement(), dusk)
-  }
-
-  session
-}
-
-fn run_in_clear(plan: Plan, edit sky: Sky) -> Session {
-  run(plan, edit sky, (now, _, _) => now.expose())
-}
 
 fn Session.purposes(self) -> List<search.Purpose> {
   @exposures.map(exposure => exposure.request.purpose)
@@ -36,7 +15,7 @@ fn Session.purposes(self) -> List<search.Purpose> {
 
 test "a clear night takes 11 exposures, and the last one confirms the result" {
   var sky = Sky { focus: 10_000.0 }
-  session = run_in_clear(usual_plan, edit sky)
+  session = run_plan(usual_plan, edit sky)
   expect session.status == :focused(Focus { position: 10_000, filter: "R", temperature: 12 })
   expect session.exposures.size == 11 and session.purposes()[8..] == [:bracket, :repeat, :confirm]
 }
@@ -44,15 +23,15 @@ test "a clear night takes 11 exposures, and the last one confirms the result" {
 test "slack gears don't spoil the focus, from either direction" {
   var plan = usual_plan, sky = Sky { focus: F64(9000 + 137 * each(0..15)), slack: each(0, 70, 150) }
   plan.setup.focuser.approach = each(:increasing, :decreasing)
-  expect run_in_clear(plan, edit sky).status is :focused(_) and sky.swelling() < 1.005
+  expect run_plan(plan, edit sky).status is :focused(_) and sky.swelling() < 1.005
 }
 
 test "readings are corrected as the temperature falls" {
   cooling = Sky { focus: 10_000.0, cooling: 0.1, steps_per_degree: 100.0 }
   var corrected = copy cooling, uncorrected = copy cooling
-  expect run_in_clear(Plan { ..usual_plan, steps_per_degree: 100 }, edit corrected).status
+  expect run_plan(Plan { ..usual_plan, steps_per_degree: 100 }, edit corrected).status
     is :focused(_)
-  _ = run_in_clear(usual_plan, edit uncorrected)
+  _ = run_plan(usual_plan, edit uncorrected)
   expect corrected.swelling() < 1.01 and uncorrected.swelling() > 1.05
 }
 
@@ -65,13 +44,13 @@ test "drift that the rate explains doesn't send a session back to where stars ha
     visible_within,
   }
 
-  expect run_in_clear(Plan { ..usual_plan, steps_per_degree: Rate(rate) }, edit sky).is_sharp(sky)
+  expect run_plan(Plan { ..usual_plan, steps_per_degree: Rate(rate) }, edit sky).is_sharp(sky)
 }
 
 test "cloud that passes is waited out, whenever it comes" {
   var sky = Sky { focus: 10_030.0 }
   from = each(1..=11)
-  session = run(
+  session = run_plan(
     usual_plan,
     edit sky,
     (now, n, _) => now.expose(stars: if from <= n < from + 7 { 2 } else { 9 }),
@@ -81,7 +60,8 @@ test "cloud that passes is waited out, whenever it comes" {
 
 test "cloud that stays ends the session, after longer and longer pauses" {
   var sky = Sky { focus: 10_000.0 }
-  session = run(usual_plan, edit sky, (now, n, _) => now.expose(stars: if n > 3 { 0 } else { 9 }))
+  session =
+    run_plan(usual_plan, edit sky, (now, n, _) => now.expose(stars: if n > 3 { 0 } else { 9 }))
   expect session.status == :failed(:unusable_exposures) and session.exposures.size == 11
   expect [3, 4, 5, 10].map(n => search.pause_after(session.exposures[..n])) == [0s, 15s, 30s, 105s]
 }
@@ -121,7 +101,7 @@ test "a focus is found if its stars show within 8 steps of the start, or at the 
   is_in_range = (F64(plan.start) - sky.focus).abs() <= F64(8 * plan.setup.step) + sky.visible_within
     or (F64(trusted) - sky.focus).abs() <= sky.visible_within
 
-  session = run(plan, edit sky, (now, _, _) => now.expose(), trusted)
+  session = run_plan(plan, edit sky, trusted: trusted)
   expect (session.status is :focused(_)) == is_in_range
   if is_in_range { expect sky.swelling() < 1.01 }
 }
@@ -148,8 +128,12 @@ test "until an exposure is valid, each with too few stars moves on to the next p
   for steps in [-4, 4, -8, 8, 0] { places.push(start + steps * step) }
 
   var sky = Sky { focus: 0.0 }
-  session =
-    run(plan, edit sky, (now, n, _) => now.expose_with(flaws[n - 1] else :too_few_stars), trusted)
+  session = run_plan(
+    plan,
+    edit sky,
+    (now, n, _) => now.expose_with(flaws[n - 1] else :too_few_stars),
+    trusted,
+  )
   expect session.status == :failed(:unusable_exposures) and session.exposures.size == 8
   for exposure in session.exposures {
     position = places[0].clamp(0, 30 * step)
@@ -169,7 +153,7 @@ test "after a search, a session goes on as if it had started at its first valid 
 ) {
   var sky = Sky { ..outset.sky(focus), visible_within: F64.max_value() }
   stars = List.filled_by(60, i => Size(if 1 <= i <= 4 and is_cloudy[i - 1] { 0 } else { 9 }))
-  searched = run(
+  searched = run_plan(
     outset.plan(),
     edit sky,
     (now, n, _) => if n <= flawed {
@@ -182,17 +166,21 @@ test "after a search, a session goes on as if it had started at its first valid 
 
   var from_there = Plan { ..outset.plan(), start: searched.exposures[flawed].request.position }
   from_there.setup.max_exposures -= flawed
-  direct = run(from_there, edit sky, (now, n, _) => now.expose(stars[n - 1]), from_there.start)
+  direct = run_plan(from_there, edit sky, (now, n, _) => now.expose(stars[n - 1]), from_there.start)
   expect searched.exposures[flawed..] == direct.exposures and searched.status == direct.status
 }
 
 test "a stalled motor or a wild temperature spoils just that exposure" {
   var sky = Sky { focus: 10_000.0 }
-  session = run(Plan { ..usual_plan, steps_per_degree: 100 }, edit sky, (now, n, _) => match n {
-    3 => Report { ..now.expose(), position: 77 }
-    11 => Report { ..now.expose(), temperature: 85.0 }
-    else => now.expose()
-  })
+  session = run_plan(
+    Plan { ..usual_plan, steps_per_degree: 100 },
+    edit sky,
+    (now, n, _) => match n {
+      3 => Report { ..now.expose(), position: 77 }
+      11 => Report { ..now.expose(), temperature: 85.0 }
+      else => now.expose()
+    },
+  )
 
   expect session.exposures.filter_map(exposure => exposure.flaw)
     == [:wrong_position, :temperature_jump]
@@ -201,7 +189,7 @@ test "a stalled motor or a wild temperature spoils just that exposure" {
 
 test "a focus's temperature is the median of the last three valid exposures'" {
   var sky = clear_sky(10_000)
-  session = run(usual_plan, edit sky, (now, n, _) => {
+  session = run_plan(usual_plan, edit sky, (now, n, _) => {
     now.temperature = if n <= 8 { 12.0 } else { [11.9, 11.8, 11.6, 11.5][n - 9] }
     now.expose(stars: if n == 11 { 0 } else { 9 })
   })
@@ -213,7 +201,7 @@ test "a focus's temperature is the median of the last three valid exposures'" {
 test "if the seeing worsens, a second sweep finds the focus" {
   var sky = Sky { focus: 10_000.0 }
   session =
-    run(usual_plan, edit sky, (now, n, _) => now.expose(gust: if n > 10 { 1.4 } else { 1.0 }))
+    run_plan(usual_plan, edit sky, (now, n, _) => now.expose(gust: if n > 10 { 1.4 } else { 1.0 }))
   expect session.purposes()[10..13] == [:confirm, :confirm, :bracket]
   expect session.status is :focused(focus) and focus.position == 10_000
 }
@@ -223,7 +211,7 @@ fn clear_sky(focus: Int) -> Sky { Sky { focus: F64(focus), visible_within: 700.0
 
 // The focus moves by `slip` once `after` exposures have been taken, and stays there.
 fn run_with_slip(plan: Plan, edit sky: Sky, slip: F64, after: Int) -> Session {
-  run(plan, edit sky, (now, n, _) => {
+  run_plan(plan, edit sky, (now, n, _) => {
     if n == after + 1 { now.focus += slip }
     now.expose()
   })
@@ -284,12 +272,12 @@ test "a clear, steady session repeats only its smallest point, and at most one m
   focus: Share,
 ) {
   var sky = outset.sky(focus)
-  expect run_in_clear(outset.plan(), edit sky).purposes().count(it => it is :repeat) <= 2
+  expect run_plan(outset.plan(), edit sky).purposes().count(it => it is :repeat) <= 2
 }
 
 // Exposure `number` has nine hot pixels of this size, and no stars.
 fn run_with_hot_pixels(plan: Plan, edit sky: Sky, number: Int, size: SentSize = 1.0) -> Session {
-  run(plan, edit sky, (now, n, _) => {
+  run_plan(plan, edit sky, (now, n, _) => {
     report = now.expose()
     if n == number { Report { ..report, star_sizes: List.filled(9, size) } } else { report }
   })
@@ -328,7 +316,7 @@ test "one exposure of hot pixels never fails a session that has seen stars and w
 ) {
   var sky = outset.sky(focus)
   sky.visible_within = F64(outset.stride()) * (3.5 + 0.05 * F64(visibility))
-  clear = run_in_clear(outset.plan(), edit sky)
+  clear = run_plan(outset.plan(), edit sky)
   if clear.status is not :focused(_) { return }
 
   // From the first stars on, that includes the exposures that are too far from focus to have any.
@@ -342,7 +330,7 @@ test "one exposure of hot pixels never fails a session that has seen stars and w
 test "a result is confirmed only within the tolerance" {
   (gust, is_accepted) = each((1.1, true), (1.101, false))
   var sky = Sky { focus: 10_000.0 }
-  session = run(
+  session = run_plan(
     usual_plan,
     edit sky,
     (now, _, request) => now.expose(gust: if request.purpose is :confirm { gust } else { 1.0 }),
@@ -353,7 +341,7 @@ test "a result is confirmed only within the tolerance" {
 
 test "sizes that make no V aren't accepted" {
   var sky = Sky { focus: 10_000.0 }
-  ragged = run(
+  ragged = run_plan(
     usual_plan,
     edit sky,
     (now, _, request) => now.expose(gust: if request.position % 200 == 0 { 1.0 } else { 3.0 }),
@@ -361,14 +349,13 @@ test "sizes that make no V aren't accepted" {
   expect ragged.status == :failed(:poor_fit)
 
   var uncoupled = Sky { focus: 10_000.0, blur: 0.0, noise: 0.02 }
-  flat = run_in_clear(usual_plan, edit uncoupled)
+  flat = run_plan(usual_plan, edit uncoupled)
   expect flat.status == :failed(:out_of_exposures) and flat.exposures.size == 60
 }
 
 test "a focus at the end of the travel isn't accepted from one side" {
   var sky = Sky { focus: each(19_850.0, 20_000.0, 20_400.0) }
-  expect run_in_clear(Plan { ..usual_plan, start: 19_500 }, edit sky).status
-    == :failed(:out_of_travel)
+  expect run_plan(Plan { ..usual_plan, start: 19_500 }, edit sky).status == :failed(:out_of_travel)
 }
 
 test "on rough nights, nearly every session ends close to the true focus" {
@@ -384,7 +371,7 @@ test "on rough nights, nearly every session ends close to the true focus" {
       rng: random.new(u64(night)),
     }
 
-    session = run(Plan { ..usual_plan, steps_per_degree: 60 }, edit sky, (now, _, _) => {
+    session = run_plan(Plan { ..usual_plan, steps_per_degree: 60 }, edit sky, (now, _, _) => {
       now.expose(
         stars: if rng.chance(0.15) { 1 } else { 9 },
         gust: if rng.chance(0.1) { 1.5 } else { 1.0 },

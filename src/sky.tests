@@ -1,6 +1,7 @@
 // A simulated telescope, which shares no code with the service.
 import random
 import ./measurement { Report }
+import ./units { Position }
 
 // Stars are `seeing` pixels wide at best, and `blur` is how fast they swell with each step. The
 // optics lag the motor by up to `slack` steps. Each exposure is `cooling` degrees colder than the
@@ -21,7 +22,7 @@ pub data Sky {
   optics: Int = 0,
 }
 
-pub fn Sky.drive(edit self, moves: [Int]) {
+pub fn Sky.drive(edit self, moves: [Position; 2]) {
   for motor in moves {
     @motor = motor
     @optics = @optics.clamp(motor - @slack, motor)

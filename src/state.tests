@@ -1,6 +1,7 @@
 // These tests break each rule on purpose. The routes never do, so nothing else would notice if one
 // were weakened.
 import server/members
+import ./controller { run_session }
 import ./search { Reason }
 import ./setup { Setup }
 import ./sky { Sky }
@@ -15,26 +16,15 @@ fn idle() -> Telescope { Telescope(setup_with_rate, home, dusk) }
 // A telescope and its session "new", after this many exposures or once it has found `focus`.
 fn observed(exposures: Int, focus: F64 = 10_200.0) -> (Telescope, Session) {
   var telescope = idle(), sky = Sky { focus }
-  var session = telescope.start("new", "R", 12, dusk)
-  for number in 1..=exposures {
-    if telescope.running is none { break }
-    sky.drive([telescope.target()])
-    session = telescope.report("new", number, sky.expose().measurement(), dusk)
-  }
-
+  session = run_session(edit telescope, edit sky, id: "new", stop_after: exposures)
   (telescope, session)
 }
 
 // A telescope that has focused at home this many times, and its last session.
 fn seasoned(sessions: Int) -> (Telescope, Session) {
   var telescope = if sessions == 1 { idle() } else { seasoned(sessions - 1).0 }
-  var session = telescope.start("{sessions}", "R", 12, dusk), sky = Sky { focus: 10_000.0 }
-  while telescope.running is not none {
-    sky.drive([telescope.target()])
-    number = session.exposures.size + 1
-    session = telescope.report("{sessions}", number, sky.expose().measurement(), dusk)
-  }
-
+  var sky = Sky { focus: 10_000.0 }
+  session = run_session(edit telescope, edit sky, id: "{sessions}")
   (telescope, session)
 }
 

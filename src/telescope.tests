@@ -1,33 +1,21 @@
 import random
+import ./controller { follow, run_session }
 import ./focuser { Approach, Focuser }
 import ./measurement { Report }
 import ./sky { Sky }
 import ./units { Percent, Rate }
 import ./usual { dusk, home, usual_setup }
 
-// Runs a session to its end, and then makes the moves that follow it. Cloud covers the sky after
-// `clear_for` exposures.
-fn Telescope.focus(
-  edit self,
-  edit sky: Sky,
-  filter: Filter = "R",
-  clear_for: Int = 200,
-) -> Session {
-  var current = @start("id", filter, units.to_celsius(sky.temperature), dusk)
-  loop {
-    sky.drive([@moves()[0], @moves()[1]])
-    if @running is none { return current }
-    number = current.exposures.size + 1
-    report = sky.expose(stars: if number <= clear_for { 9 } else { 0 })
-    current = @report("id", number, report.measurement(), dusk)
-  }
-}
-
 test "an accepted focus is trusted, and a failed session returns to it" {
   var telescope = Telescope(usual_setup, home, dusk), sky = Sky { focus: 10_300.0, slack: 100 }
-  expect telescope.focus(edit sky).status == :focused(Focus { ..home, position: 10_400 })
+  expect run_session(edit telescope, edit sky).status
+    == :focused(Focus { ..home, position: 10_400 })
 
-  failed = telescope.focus(edit sky, clear_for: each(0..11))
+  clear_for = each(0..11)
+  failed = run_session(edit telescope, edit sky, "R", (now, n, _) => {
+    now.expose(stars: if n <= clear_for { 9 } else { 0 })
+  })
+
   expect failed.status == :failed(:unusable_exposures) and failed.fallback.position == 10_400
   expect telescope.moves() == [10_250, 10_400] and sky.optics == 10_300
 }
@@ -55,7 +43,7 @@ test "after a few nights, sessions start close to focus and are shorter" {
       sky.cool(1.5)
       sky.focus += offset
       best = (sky.focus.to_int() else panic("it's within the travel")) + sky.slack
-      ended = telescope.focus(edit sky, filter)
+      ended = run_session(edit telescope, edit sky, filter)
       expect ended.status is :focused(_)
       misses.push((ended.plan.start - best).abs())
       lengths.push(ended.exposures.size)
@@ -73,15 +61,17 @@ test "after the focus slips once, a colder session still starts close" {
   var telescope = Telescope(usual_setup, home, dusk)
   var sky = Sky { focus: 10_000.0, steps_per_degree: 50.0 }
   for night in 0..11 {
-    expect telescope.focus(edit sky).status is :focused(_)
+    expect run_session(edit telescope, edit sky).status is :focused(_)
     sky.cool(if night % 2 == 0 { 4.0 } else { -4.0 })
   }
 
   sky.focus += 600.0
-  for _ in 0..12 { expect telescope.focus(edit sky).status is :focused(_) }
+  for _ in 0..12 {
+    expect run_session(edit telescope, edit sky).status is :focused(_)
+  }
 
   sky.cool(4.0)
-  expect telescope.focus(edit sky).plan.start == 10_200
+  expect run_session(edit telescope, edit sky).plan.start == 10_200
 }
 
 // A telescope with no entered rate, which has focused at home and then at 10 degrees, after a slip.
@@ -89,10 +79,10 @@ test "after the focus slips once, a colder session still starts close" {
 fn after_slip(slip: F64) -> (Telescope, Sky) {
   var telescope = Telescope(usual_setup, home, dusk)
   var sky = Sky { focus: 10_000.0, steps_per_degree: 50.0, visible_within: 700.0 }
-  expect telescope.focus(edit sky).status is :focused(_)
+  expect run_session(edit telescope, edit sky).status is :focused(_)
   sky.cool(2.0)
   sky.focus += slip
-  expect telescope.focus(edit sky).status is :focused(_)
+  expect run_session(edit telescope, edit sky).status is :focused(_)
   (telescope, sky)
 }
 
@@ -102,7 +92,7 @@ test "a wrong rate that was learned from one slip is put right on a cooling nigh
 
   var telescope = copy slipped, sky = Sky { ..steady, cooling: 0.05 }
   for _ in 0..6 {
-    expect telescope.focus(edit sky).status is :focused(focus)
+    expect run_session(edit telescope, edit sky).status is :focused(focus)
       and (F64(focus.position) - sky.focus).abs() <= 45.0
   }
 
@@ -119,10 +109,19 @@ test "whatever rate one slip has taught, every session of a clear night focuses"
 ) {
   (slipped, steady) = after_slip(F64(slip))
   var telescope = copy slipped, sky = Sky { ..steady, cooling: F64(cooling) / 100.0 }
-  for _ in 0..12 { expect telescope.focus(edit sky).status is :focused(_) }
+  for _ in 0..12 {
+    expect run_session(edit telescope, edit sky).status is :focused(_)
+  }
 
   // A first sweep still uses the wrong rate, so stars may only be sharp once that's put right.
   expect sky.swelling() < 1.1
+}
+
+// It's 11 degrees, but each confirmation is a tenth of a degree colder, and blurred.
+fn spoil_confirmations(edit sky: Sky, _number: Int, request: search.Request) -> Report {
+  is_confirming = request.purpose is :confirm
+  sky.temperature = if is_confirming { 10.9 } else { 11.0 }
+  sky.expose(gust: if is_confirming { 2.0 } else { 1.0 })
 }
 
 test "only a rate that was learned from fewer than three comparisons is left out of a second sweep" {
@@ -135,18 +134,15 @@ test "only a rate that was learned from fewer than three comparisons is left out
 
   rate = if entered == 0 and comparisons == 0 { 0 } else { 100 }
   second_rate = if entered == 0 and comparisons < 3 { 0 } else { 100 }
-  var session = telescope.start("id", "R", 11, dusk), sky = Sky { focus: F64(10_000 - rate) }
-  expect session.plan.start == 10_000 - rate
+  expect telescope.start("id", "R", 11, dusk).plan.start == 10_000 - rate
 
-  // Each sweep's confirmations are a tenth of a degree colder, and blurred.
-  var crossings = List<Int?>()
-  while session.status is :running(request) {
-    is_confirming = request.purpose is :confirm
-    sky.drive([request.position])
-    sky.temperature = if is_confirming { 10.9 } else { 11.0 }
-    measured = sky.expose(gust: if is_confirming { 2.0 } else { 1.0 }).measurement()
-    session = telescope.report("id", session.exposures.size + 1, measured, dusk)
-    if is_confirming { crossings.push(session.fit?.crossing) }
+  // It's followed an exposure at a time, to see the fit after each confirmation.
+  var sky = Sky { focus: F64(10_000 - rate) }, crossings = List<Int?>()
+  while telescope.running?.exposures.size is some(taken) {
+    session = follow(edit telescope, edit sky, spoil_confirmations, stop_after: taken + 1)
+    if session.exposures[taken].request.purpose is :confirm {
+      crossings.push(session.fit?.crossing)
+    }
   }
 
   (first, second) = (10_000 - rate - rate / 10, 10_000 - rate - second_rate / 10)
@@ -269,11 +265,11 @@ test "a night of corrections through four filters keeps stars sharp, with few se
     sky.cool(0.06)
     sky.focus += F64(offset)
     if not telescope.correct(filter, units.to_celsius(sky.temperature), dusk).is_empty() {
-      expect telescope.focus(edit sky, filter).status is :focused(_)
+      expect run_session(edit telescope, edit sky, filter).status is :focused(_)
       sessions += 1
     }
 
-    sky.drive([telescope.moves()[0], telescope.moves()[1]])
+    sky.drive(telescope.moves())
     expect sky.swelling() < 1.1
     sky.focus -= F64(offset)
   }
@@ -298,7 +294,7 @@ test "a predicted start that's out of reach becomes the nearest that isn't" {
 
 test "a shift that an astronomer knows of isn't taken for drift" {
   var telescope = Telescope(usual_setup, home, dusk), sky = Sky { focus: 10_000.0 }
-  _ = telescope.focus(edit sky)
+  _ = run_session(edit telescope, edit sky)
   telescope.adjust(
     none,
     each(none, some(Approach.decreasing)),
@@ -307,7 +303,7 @@ test "a shift that an astronomer knows of isn't taken for drift" {
   )
 
   sky = Sky { focus: 10_200.0, temperature: 5.0 }
-  expect telescope.focus(edit sky).status is :focused(_)
+  expect run_session(edit telescope, edit sky).status is :focused(_)
     and telescope.rate().steps_per_degree() == 0
 }
 
@@ -335,23 +331,19 @@ test "wild reports on any scale end every session without a panic" (
   var telescope = Telescope(setup, Focus { ..home, position: 0 }, dusk)
   for _ in 0..3 {
     (wildness, temperature) = (0.3 * rng.float(), 188.0 * rng.float() - 94.0)
-    var current = telescope.start("id", "{rng.below(2)}", units.to_celsius(temperature), dusk)
-    focus = current.plan.start + rng.between(-2 * step, 2 * step)
-    while telescope.running is not none {
-      position = telescope.moves()[1]
-      var report = Report {
-        position,
-        temperature,
-        star_sizes: [min(2.0 + F64((position - focus).abs()) / F64(step), 10_000.0)],
-      }
-
+    started = telescope.start("id", "{rng.below(2)}", units.to_celsius(temperature), dusk)
+    focus = started.plan.start + rng.between(-2 * step, 2 * step)
+    var sky = Sky { focus: F64(focus) }
+    ended = follow(edit telescope, edit sky, (now, _, _) => {
+      size = min(2.0 + F64((now.motor - focus).abs()) / F64(step), 10_000.0)
+      var report = Report { position: now.motor, temperature, star_sizes: [size] }
       if rng.chance(wildness) { report.star_sizes = [[0.001, 5.0, 10_000.0][rng.below(3)]] }
       if rng.chance(wildness) { report.temperature += 12.0 * rng.float() - 6.0 }
       if rng.chance(wildness) { report.star_sizes = [] }
-      current = telescope.report("id", current.exposures.size + 1, report.measurement(), dusk)
-    }
+      report
+    })
 
-    expect current.exposures.size <= 60 and telescope.moves()[1] == telescope.trusted.position
+    expect ended.exposures.size <= 60 and telescope.moves()[1] == telescope.trusted.position
     _ = telescope.correct("{rng.below(2)}", units.to_celsius(200.0 * rng.float() - 100.0), dusk)
   }
 }
