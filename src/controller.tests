@@ -56,6 +56,11 @@ pub fn follow(
   latest
 }
 
+// Whether a session has accepted the position that the motor is at, and stars are sharp there.
+pub fn ends_sharp(session: Session, sky: Sky) -> Bool {
+  session.status is :focused(focus) and focus.position == sky.motor and sky.is_sharp()
+}
+
 fn obey(
   take started: Session,
   edit sky: Sky,

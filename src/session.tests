@@ -1,9 +1,9 @@
 import random
-import ./controller { run_plan }
+import ./controller { ends_sharp, run_plan }
 import ./focuser { Approach, Focuser }
 import ./measurement { Flaw, Report }
 import ./setup { Setup }
-import ./sky { Sky }
+import ./sky { Sky, clear_sky }
 import ./units { Position, Rate, SentSize }
 import ./usual { usual_setup }
 
@@ -44,7 +44,8 @@ test "drift that the rate explains doesn't send a session back to where stars ha
     visible_within,
   }
 
-  expect run_plan(Plan { ..usual_plan, steps_per_degree: Rate(rate) }, edit sky).is_sharp(sky)
+  session = run_plan(Plan { ..usual_plan, steps_per_degree: Rate(rate) }, edit sky)
+  expect ends_sharp(session, sky)
 }
 
 test "cloud that passes is waited out, whenever it comes" {
@@ -206,9 +207,6 @@ test "if the seeing worsens, a second sweep finds the focus" {
   expect session.status is :focused(focus) and focus.position == 10_000
 }
 
-// Stars can be found up to 700 steps from the focus.
-fn clear_sky(focus: Int) -> Sky { Sky { focus: F64(focus), visible_within: 700.0 } }
-
 // The focus moves by `slip` once `after` exposures have been taken, and stays there.
 fn run_with_slip(plan: Plan, edit sky: Sky, slip: F64, after: Int) -> Session {
   run_plan(plan, edit sky, (now, n, _) => {
@@ -217,20 +215,16 @@ fn run_with_slip(plan: Plan, edit sky: Sky, slip: F64, after: Int) -> Session {
   })
 }
 
-// Whether it has focused within 45 steps of where the focus is now.
-fn Session.is_sharp(self, sky: Sky) -> Bool {
-  @status is :focused(focus) and (F64(focus.position) - sky.focus).abs() <= 45.0
-}
-
 test "readings from before and after a slip that make a V aren't taken for a focus" {
   var sky = clear_sky(10_600)
   session = run_with_slip(usual_plan, edit sky, slip: -600.0, after: 5)
-  expect session.is_sharp(sky) or session.status is :failed(_)
+  expect ends_sharp(session, sky) or session.status is :failed(_)
 }
 
 test "a reading from before a slip doesn't tilt a slope of three points" {
   var sky = Sky { focus: 10_085.0, visible_within: 500.0 }
-  expect run_with_slip(usual_plan, edit sky, slip: 296.0, after: 4).is_sharp(sky)
+  session = run_with_slip(usual_plan, edit sky, slip: 296.0, after: 4)
+  expect ends_sharp(session, sky)
 }
 
 test "after a slip of 300 to 600 steps, every session ends sharp or fails, and most end sharp" {
@@ -241,9 +235,9 @@ test "after a slip of 300 to 600 steps, every session ends sharp or fails, and m
       for after in 1..=12 {
         var sky = clear_sky(focus)
         session = run_with_slip(usual_plan, edit sky, F64(slip), after)
-        expect session.is_sharp(sky) or session.status is :failed(_)
+        expect ends_sharp(session, sky) or session.status is :failed(_)
         sessions += 1
-        if session.is_sharp(sky) { sharp += 1 }
+        if ends_sharp(session, sky) { sharp += 1 }
       }
     }
   }
@@ -263,7 +257,7 @@ test "whenever the focus slips by two to ten steps, no blurred focus is accepted
     var sky = outset.sky(focus)
     if not stars_fade { sky.visible_within = F64.max_value() }
     session = run_with_slip(outset.plan(), edit sky, slip, after)
-    if session.status is :focused(_) { expect sky.swelling() < 1.1 }
+    if session.status is :focused(_) { expect ends_sharp(session, sky) }
   }
 }
 
@@ -286,7 +280,7 @@ fn run_with_hot_pixels(plan: Plan, edit sky: Sky, number: Int, size: SentSize = 
 test "hot pixels at the end of a slope don't lead the sweep away" {
   var sky = clear_sky(10_045)
   session = run_with_hot_pixels(usual_plan, edit sky, number: 8)
-  expect session.exposures[7].request.position == 9600 and session.is_sharp(sky)
+  expect session.exposures[7].request.position == 9600 and ends_sharp(session, sky)
 }
 
 test "hot pixels where there are no stars are left behind by a second sweep" {
@@ -294,18 +288,19 @@ test "hot pixels where there are no stars are left behind by a second sweep" {
   session = run_with_hot_pixels(usual_plan, edit sky, number: 2)
   expect session.exposures[8..11].all(it => it.request.position == 9900 and it.flaw is not none)
   expect session.exposures[11].request == Request { position: 10_000, purpose: :bracket, sweep: 2 }
-  expect session.is_sharp(sky)
+  expect ends_sharp(session, sky)
 }
 
 test "hot pixels at the end of the travel, where there are no stars, are left behind too" {
   var sky = Sky { focus: 19_600.0, visible_within: 350.0 }
   session = run_with_hot_pixels(Plan { ..usual_plan, start: 19_600 }, edit sky, number: 11)
-  expect session.exposures[10].request.position == 20_000 and session.is_sharp(sky)
+  expect session.exposures[10].request.position == 20_000 and ends_sharp(session, sky)
 }
 
 test "hot pixels in any one of the first 12 exposures leave a session sharp" {
   var sky = clear_sky(9400 + 50 * each(0..25))
-  expect run_with_hot_pixels(usual_plan, edit sky, number: each(1..=12)).is_sharp(sky)
+  session = run_with_hot_pixels(usual_plan, edit sky, number: each(1..=12))
+  expect ends_sharp(session, sky)
 }
 
 test "one exposure of hot pixels never fails a session that has seen stars and would have focused" (
@@ -359,7 +354,7 @@ test "a focus at the end of the travel isn't accepted from one side" {
 }
 
 test "on rough nights, nearly every session ends close to the true focus" {
-  var rng = random.new(7), swellings = List<F64>(), exposures = 0
+  var rng = random.new(7), focused = List<Sky>(), exposures = 0
   for night in 0..1000 {
     var sky = Sky {
       focus: 9400.0 + 1200.0 * rng.float(),
@@ -379,10 +374,10 @@ test "on rough nights, nearly every session ends close to the true focus" {
     })
 
     exposures += session.exposures.size
-    if session.status is :focused(_) { swellings.push(sky.swelling()) }
+    if session.status is :focused(_) { focused.push(sky) }
   }
 
-  expect swellings.size >= 990 and exposures < 21_000
-  expect swellings.count(swelling => swelling > 1.05) <= 50
-  expect swellings.count(swelling => swelling > 1.1) <= 10
+  expect focused.size >= 990 and exposures < 21_000
+  expect focused.count(sky => sky.swelling() > 1.05) <= 50
+  expect focused.count(sky => not sky.is_sharp()) <= 10
 }

@@ -22,6 +22,9 @@ pub data Sky {
   optics: Int = 0,
 }
 
+// A steady sky, in which stars can be found up to 700 steps from the focus.
+pub fn clear_sky(focus: Int) -> Sky { Sky { focus: F64(focus), visible_within: 700.0 } }
+
 pub fn Sky.drive(edit self, moves: [Position; 2]) {
   for motor in moves {
     @motor = motor
@@ -34,11 +37,15 @@ pub fn Sky.cool(edit self, degrees: F64) {
   @focus -= degrees * @steps_per_degree
 }
 
+// How far the optics are from focus, by the blur that this adds as a share of the seeing.
+fn Sky.defocus(self) -> F64 { (F64(@optics) - @focus).abs() * @blur / @seeing }
+
 // How much larger stars are now than they could be, where 1 is perfect.
-pub fn Sky.swelling(self) -> F64 {
-  defocus = (F64(@optics) - @focus) * @blur / @seeing
-  (1.0 + defocus * defocus).sqrt()
-}
+pub fn Sky.swelling(self) -> F64 { (1.0 + @defocus() * @defocus()).sqrt() }
+
+// This is what "sharp" means in every test. It leaves stars just under 10% too large, and with the
+// usual blur it's 45 steps from focus.
+pub fn Sky.is_sharp(self) -> Bool { @defocus() <= 0.45 }
 
 // Cloud leaves fewer `stars`, and a gust makes them larger by `gust`.
 pub fn Sky.expose(edit self, stars: Size = 9, gust: F64 = 1.0) -> Report {

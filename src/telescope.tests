@@ -1,8 +1,8 @@
 import random
-import ./controller { follow, run_session }
+import ./controller { ends_sharp, follow, run_session }
 import ./focuser { Approach, Focuser }
 import ./measurement { Report }
-import ./sky { Sky }
+import ./sky { Sky, clear_sky }
 import ./units { Percent, Rate }
 import ./usual { dusk, home, usual_setup }
 
@@ -78,7 +78,7 @@ test "after the focus slips once, a colder session still starts close" {
 // The true rate is 50.
 fn after_slip(slip: F64) -> (Telescope, Sky) {
   var telescope = Telescope(usual_setup, home, dusk)
-  var sky = Sky { focus: 10_000.0, steps_per_degree: 50.0, visible_within: 700.0 }
+  var sky = Sky { ..clear_sky(10_000), steps_per_degree: 50.0 }
   expect run_session(edit telescope, edit sky).status is :focused(_)
   sky.cool(2.0)
   sky.focus += slip
@@ -92,8 +92,8 @@ test "a wrong rate that was learned from one slip is put right on a cooling nigh
 
   var telescope = copy slipped, sky = Sky { ..steady, cooling: 0.05 }
   for _ in 0..6 {
-    expect run_session(edit telescope, edit sky).status is :focused(focus)
-      and (F64(focus.position) - sky.focus).abs() <= 45.0
+    session = run_session(edit telescope, edit sky)
+    expect ends_sharp(session, sky)
   }
 
   expect 25 <= telescope.rate().steps_per_degree() <= 75
@@ -114,7 +114,7 @@ test "whatever rate one slip has taught, every session of a clear night focuses"
   }
 
   // A first sweep still uses the wrong rate, so stars may only be sharp once that's put right.
-  expect sky.swelling() < 1.1
+  expect sky.is_sharp()
 }
 
 // It's 11 degrees, but each confirmation is a tenth of a degree colder, and blurred.
@@ -259,7 +259,7 @@ test "a night of corrections through four filters keeps stars sharp, with few se
 
   // The entered rate is a fifth too low, which the advice to refocus has to make up for.
   var telescope = Telescope(setup, home, dusk), sessions = 0
-  var sky = Sky { focus: 9900.0, slack: 100, steps_per_degree: 62.5, visible_within: 700.0 }
+  var sky = Sky { ..clear_sky(9900), slack: 100, steps_per_degree: 62.5 }
   for exposure in 0..200 {
     (filter, offset) = filters[exposure % 4]
     sky.cool(0.06)
@@ -270,7 +270,7 @@ test "a night of corrections through four filters keeps stars sharp, with few se
     }
 
     sky.drive(telescope.moves())
-    expect sky.swelling() < 1.1
+    expect sky.is_sharp()
     sky.focus -= F64(offset)
   }
 

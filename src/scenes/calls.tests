@@ -3,7 +3,7 @@
 import json
 import server/scenarios { Reply, TestClient, anonymous, as_user, wait }
 import ../measurement { Report }
-import ../sky { Sky }
+import ../sky { Sky, clear_sky }
 import ./bodies { FocusBody, PatchBody, SetupBody, TelescopeBody, usual_setup }
 
 pub fn log_in(name: Str) -> TestClient {
@@ -122,8 +122,7 @@ pub fn reach_confirmation(controller: TestClient, edit sky: Sky) -> Reply {
   reply
 }
 
-// Runs a whole session under a clear sky, in which stars can be found up to 700 steps from `focus`,
-// and expects it to find that, to `within` so many steps.
+// Runs a session under a clear sky, and expects it to find `focus`, to `within` so many steps.
 pub fn focus_at(
   controller: TestClient,
   focus: Int,
@@ -131,7 +130,7 @@ pub fn focus_at(
   filter: Str = "R",
   within: Int = 0,
 ) -> Transcript {
-  var sky = Sky { focus: F64(focus), temperature, visible_within: 700.0 }
+  var sky = Sky { ..clear_sky(focus), temperature }
   session = follow(controller, start_session(controller, "north", filter, temperature), edit sky)
   expect (session.last().int_at("session.best_focus.position") - focus).abs() <= within
   session

@@ -1,7 +1,7 @@
 // The search for stars, with which a session begins.
 import server/scenarios
 import ../main { with_server }
-import ../sky { Sky }
+import ../sky { Sky, clear_sky }
 import ./calls {
   Transcript, evidence_of, focus_at, follow, held, install, log_in, obey, send, set_travel,
   shown_rate, start_session,
@@ -56,7 +56,7 @@ test "a search that finds no stars keeps within the travel, and then returns" {
 test "only too few stars move the search on, and only until an exposure is valid" {
   with_server(() => {
     north = install(log_in("vera"))
-    var sky = Sky { focus: 10_800.0, visible_within: 700.0 }
+    var sky = clear_sky(10_800)
     var session = Transcript { replies: [start_session(north, filter: "Ha")] }
     for number in 1..=7 {
       var taken = obey(session.last(), edit sky, stars: if number == 7 { 0 } else { 9 })
@@ -73,7 +73,7 @@ test "only too few stars move the search on, and only until an exposure is valid
 test "hot pixels before any stars end the search, and the next session finds the focus" {
   with_server(() => {
     north = install(log_in("vera"))
-    var sky = Sky { focus: 11_000.0, visible_within: 700.0 }
+    var sky = clear_sky(11_000)
     var hot_pixels = obey(start_session(north), edit sky)
     hot_pixels.report.star_sizes = List.filled(9, 1.0)
     rest = follow(north, send(north, hot_pixels), edit sky)
