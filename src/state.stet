@@ -36,55 +36,72 @@ pub fn State.save(edit self, name: Str, telescope: Telescope, changed: Session) 
   if changed.status is not :running(_) { @ended.insert((name, changed.id), changed) }
 }
 
-// Whether the session that was running on this telescope has since ended in a focus.
-fn State.has_accepted(self, name: Str, was: Telescope?) -> Bool {
-  was?.running is some(session) and @ended.get((name, session.id))?.status is some(:focused(_))
-}
-
 pub State is saved_state.Stored {
   keeps_members = true
 
   fn rules(before: State, after: State, edit tx: Tx) {
     // A new table won't compile until it's listed here.
-    State { telescopes, ended } = after
+    State { telescopes, ended: _ } = after
 
-    all_remain = telescopes.all_changes(before.telescopes, (_, _, now) => now is not none)
-    kept_all_remain = tx.keeps_rule("a telescope is never removed", all_remain)
-    proved require kept_all_remain
+    // Keep a rule here. Only if this function has a `proved require` of its own are those in the
+    // three groups left for each route to prove.
+    kept = tx.keeps_rule(
+      "a telescope is never removed",
+      telescopes.all_changes(before.telescopes, (_, _, now) => now is not none),
+    )
+    proved require kept
 
-    none_lost = telescopes.all_changes(before.telescopes, (name, was, now) => {
+    rules_of_evidence(before, after, edit tx)
+    rules_of_trust_and_learning(before, after, edit tx)
+    rules_of_who_may_act(before, after, edit tx)
+  }
+}
+
+fn rules_of_evidence(before: State, after: State, edit tx: Tx) {
+  State { telescopes, ended } = after
+
+  var kept = tx.keeps_rule(
+    "a session is kept when it stops running",
+    telescopes.all_changes(before.telescopes, (name, was, now) => {
       running = was?.running else return true
       now?.running?.id == running.id or ended.has((name, running.id))
-    })
+    }),
+  )
+  proved require kept
 
-    kept_none_lost = tx.keeps_rule("a session is kept when it stops running", none_lost)
-    proved require kept_none_lost
+  kept =
+    tx.keeps_rule("an ended session never changes", ended.all_old_rows(before.ended, _ => false))
+  proved require kept
 
-    is_final = ended.all_old_rows(before.ended, _ => false)
-    kept_is_final = tx.keeps_rule("an ended session never changes", is_final)
-    proved require kept_is_final
-
-    only_grows = telescopes.all_changes(before.telescopes, (name, was, _) => {
+  kept = tx.keeps_rule(
+    "a session only grows, an exposure at a time",
+    telescopes.all_changes(before.telescopes, (name, was, _) => {
       earlier = was?.running else return true
       after.find_session(name, earlier.id) is some(later) and later.continues(earlier)
-    })
+    }),
+  )
+  proved require kept
 
-    kept_only_grows = tx.keeps_rule("a session only grows, an exposure at a time", only_grows)
-    proved require kept_only_grows
-
-    has_stopped = ended.all_changes(before.ended, ((name, id), _, now) => {
+  kept = tx.keeps_rule(
+    "an ended session was running, and has stopped",
+    ended.all_changes(before.ended, ((name, id), _, now) => {
       session = now else return true
       session.id == id
         and session.status is not :running(_)
         and before.telescopes.get(name)?.running?.id == id
         and telescopes.get(name)?.running?.id != id
-    })
+    }),
+  )
+  proved require kept
+}
 
-    kept_has_stopped = tx.keeps_rule("an ended session was running, and has stopped", has_stopped)
-    proved require kept_has_stopped
+fn rules_of_trust_and_learning(before: State, after: State, edit tx: Tx) {
+  State { telescopes, ended } = after
 
-    // This holds whoever ends the session, so a cancel by an astronomer teaches nothing either.
-    is_settled = ended.all_changes(before.ended, ((name, id), _, session) => {
+  // This holds whoever ends the session, so a cancel by an astronomer teaches nothing either.
+  var kept = tx.keeps_rule(
+    "an accepted focus is trusted and learned, and a failure isn't",
+    ended.all_changes(before.ended, ((name, id), _, session) => {
       was = before.telescopes.get(name) else return false
       now = telescopes.get(name) else return false
       if session?.status is some(:focused(focus)) {
@@ -100,92 +117,95 @@ pub State is saved_state.Stored {
           and session?.fallback == was.trusted
           and now.history == was.history
       }
-    })
+    }),
+  )
+  proved require kept
 
-    kept_is_settled =
-      tx.keeps_rule("an accepted focus is trusted and learned, and a failure isn't", is_settled)
-    proved require kept_is_settled
+  kept = tx.keeps_rule(
+    "only an accepted focus or an astronomer changes what's trusted or learned",
+    is_by_astronomer(tx) or telescopes.all_changes(before.telescopes, (name, was, now) => {
+      (now?.trusted == was?.trusted
+          and now?.trusted_at == was?.trusted_at
+          and now?.rejectable == was?.rejectable
+          and now?.history == was?.history)
+        or after.has_accepted(name, was)
+    }),
+  )
+  proved require kept
 
-    by_astronomer = is_by_astronomer(tx)
-    trust_is_earned = by_astronomer
-      or telescopes.all_changes(before.telescopes, (name, was, now) => {
-        (now?.trusted == was?.trusted
-            and now?.trusted_at == was?.trusted_at
-            and now?.rejectable == was?.rejectable
-            and now?.history == was?.history)
-          or after.has_accepted(name, was)
-      })
-
-    kept_trust_is_earned = tx.keeps_rule(
-      "only an accepted focus or an astronomer changes what's trusted or learned",
-      trust_is_earned,
-    )
-    proved require kept_trust_is_earned
-
-    is_offered_once = telescopes.all_changes(before.telescopes, (name, was, now) => {
+  kept = tx.keeps_rule(
+    "a focus becomes rejectable only as it's accepted",
+    telescopes.all_changes(before.telescopes, (name, was, now) => {
       now?.rejectable is none or now?.rejectable == was?.rejectable or after.has_accepted(name, was)
-    })
+    }),
+  )
+  proved require kept
 
-    kept_is_offered_once =
-      tx.keeps_rule("a focus becomes rejectable only as it's accepted", is_offered_once)
-    proved require kept_is_offered_once
-
-    // A focus stops being rejectable when it's rejected, or when an astronomer gives another.
-    loses_just_one = telescopes.all_changes(before.telescopes, (_, earlier, later) => {
+  kept = tx.keeps_rule(
+    "unless it's all deleted, the learning loses only the focus that's rejected",
+    telescopes.all_changes(before.telescopes, (_, earlier, later) => {
       was = earlier else return true
       now = later else return false
+
+      // A focus stops being rejectable when it's rejected, or when an astronomer gives another.
       if was.rejectable is not none and now.rejectable is none {
         now.history.undoes(was.history) or now.history.has_focuses_of(was.history)
       } else {
         now.history.size() >= was.history.size() or now.history.size() == 0
       }
-    })
+    }),
+  )
+  proved require kept
+}
 
-    kept_loses_just_one = tx.keeps_rule(
-      "unless it's all deleted, the learning loses only the focus that's rejected",
-      loses_just_one,
-    )
-    proved require kept_loses_just_one
+// Whether the session that was running on this telescope has since ended in a focus.
+fn State.has_accepted(self, name: Str, was: Telescope?) -> Bool {
+  was?.running is some(session) and @ended.get((name, session.id))?.status is some(:focused(_))
+}
 
-    setup_is_theirs = by_astronomer
-      or telescopes.all_changes(before.telescopes, (_, was, now) => now?.setup == was?.setup)
-    kept_setup_is_theirs = tx.keeps_rule("only an astronomer changes a setup", setup_is_theirs)
-    proved require kept_setup_is_theirs
+// Who may change what's trusted or learned, as a rejection does, is among the rules above.
+fn rules_of_who_may_act(before: State, after: State, edit tx: Tx) {
+  State { telescopes, ended } = after
+  by_astronomer = is_by_astronomer(tx)
 
-    is_run_by_own = telescopes.all_changes(before.telescopes, (name, was, now) => {
+  var kept = tx.keeps_rule(
+    "only an astronomer changes a setup",
+    by_astronomer
+      or telescopes.all_changes(before.telescopes, (_, was, now) => now?.setup == was?.setup),
+  )
+  proved require kept
+
+  kept = tx.keeps_rule(
+    "only its own controller runs a telescope's sessions",
+    telescopes.all_changes(before.telescopes, (name, was, now) => {
       has_started = now?.running is some(session) and was?.running?.id != session.id
       has_grown = was?.running is some(earlier)
         and after.find_session(name, earlier.id)?.exposures.size != earlier.exposures.size
       not (has_started or has_grown) or is_by_controller(tx, name)
-    })
+    }),
+  )
+  proved require kept
 
-    kept_is_run_by_own =
-      tx.keeps_rule("only its own controller runs a telescope's sessions", is_run_by_own)
-    proved require kept_is_run_by_own
-
-    is_corrected_by_own = telescopes.all_changes(before.telescopes, (name, was, now) => {
+  kept = tx.keeps_rule(
+    "only its own controller corrects a telescope",
+    telescopes.all_changes(before.telescopes, (name, was, now) => {
       now?.corrected is none or now?.corrected == was?.corrected or is_by_controller(tx, name)
-    })
+    }),
+  )
+  proved require kept
 
-    kept_is_corrected_by_own =
-      tx.keeps_rule("only its own controller corrects a telescope", is_corrected_by_own)
-    proved require kept_is_corrected_by_own
-
-    is_fair_end = ended.all_changes(before.ended, ((name, _), _, session) => {
+  kept = tx.keeps_rule(
+    "only its controller, a cancel or half an hour's silence ends a session",
+    ended.all_changes(before.ended, ((name, _), _, session) => {
       match session?.status {
         some(:failed(:timed_out)) =>
           before.telescopes.get(name)?.running is some(was) and tx.now - was.updated_at >= 30m
         some(:failed(:canceled)) => by_astronomer or is_by_controller(tx, name)
         else => is_by_controller(tx, name)
       }
-    })
-
-    kept_is_fair_end = tx.keeps_rule(
-      "only its controller, a cancel or half an hour's silence ends a session",
-      is_fair_end,
-    )
-    proved require kept_is_fair_end
-  }
+    }),
+  )
+  proved require kept
 }
 
 // Every account is an astronomer's. A controller or a job has none.
