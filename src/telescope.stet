@@ -154,27 +154,30 @@ pub fn Telescope.reject(edit self, session: Session) {
   @rejectable = none
 }
 
-pub fn Telescope.rate(self) -> RateInUse { RateInUse(@setup, @history) }
+fn Telescope.rate(self) -> RateInUse { RateInUse(@setup, @history) }
 
-// How many steps each filter's focus is from the trusted filter's. Like an entered rate, a pair's
-// entered offset gives way only to enough changes between them to outvote a slip. What's learned is
-// worked out first, so that it never goes by way of an entered offset.
-pub fn Telescope.offsets(self, rate: RateInUse) -> Map<Text, Int> {
-  proved require rate == @rate()  // Every caller has it already, so it isn't worked out again.
-  spec learned = @history.offsets(@trusted.filter, rate.if_known())
-  spec counts = @history.change_counts(@trusted.filter, rate.if_known())
+// What an estimate is worked out from. `offsets` has how many steps each filter's focus is from the
+// trusted filter's.
+pub data Calibration { rate: RateInUse, offsets: Map<Text, Int> }
+
+// Like an entered rate, a pair's entered offset gives way only to enough changes between them to
+// outvote a slip. What's learned is worked out first, so it never goes by way of an entered offset.
+pub fn Telescope.calibration(self) -> Calibration {
+  spec learned = @history.offsets(@trusted.filter, @rate().if_known())
+  spec counts = @history.change_counts(@trusted.filter, @rate().if_known())
   claim every wanted: Filter {
     if @setup.filter_offsets.get(@trusted.filter) is some(from)
         and @setup.filter_offsets.get(wanted) is some(to)
         and (counts.get(wanted) else 0) < 3 {
-      result.get(wanted) == to - from
+      result.offsets.get(wanted) == to - from
     } else {
-      result.get(wanted) == learned.get(wanted)
+      result.offsets.get(wanted) == learned.get(wanted)
     }
   }
 
+  rate = @rate()
   var offsets = @history.offsets(@trusted.filter, rate.if_known())
-  zero = @setup.filter_offsets.get(@trusted.filter) else return offsets
+  zero = @setup.filter_offsets.get(@trusted.filter) else return Calibration { rate, offsets }
   changes = @history.change_counts(@trusted.filter, rate.if_known())
   for filter, entered in @setup.filter_offsets {
     if not learning.can_outvote_slip(changes.get(filter) else 0) {
@@ -182,7 +185,7 @@ pub fn Telescope.offsets(self, rate: RateInUse) -> Map<Text, Int> {
     }
   }
 
-  offsets
+  Calibration { rate, offsets }
 }
 
 // `position` may be out of reach.
@@ -191,8 +194,8 @@ data Prediction { position: Int, rate: RateInUse, is_filter_known: Bool }
 // The trusted focus, moved for the filter and the temperature. A filter whose offset isn't known
 // yet is taken to focus where the last one did.
 fn Telescope.predict(self, filter: Filter, temperature: Celsius) -> Prediction {
-  rate = @rate()
-  offset = @offsets(rate).get(filter)
+  Calibration { rate, offsets } = @calibration()
+  offset = offsets.get(filter)
   drift = units.drift(rate.steps_per_degree(), @trusted.temperature, temperature)
   position = @trusted.position + (offset else 0) + drift
   Prediction { position, rate, is_filter_known: offset is not none }
@@ -248,7 +251,7 @@ pub fn Telescope.correct(
     result.has(:temperature_jump) or 5 * (@target() - start).abs() < @setup.step
   }
 
-  spec offset = (old self).offsets((old self).rate()).get(filter)
+  spec offset = (old self).calibration().offsets.get(filter)
   spec wanted = (old self).predict(filter, temperature).position
   claim if succeeds {
     result.has(:temperature_jump) == (hundredths > 1000)

@@ -208,7 +208,7 @@ test "an entered offset is used until three direct changes, and never in a chain
         none
       }
 
-      expect telescope.offsets(telescope.rate()).get("{wanted}") == offset
+      expect telescope.calibration().offsets.get("{wanted}") == offset
       expect telescope.plan("{wanted}", 12).start == telescope.trusted.position + (offset else 0)
     }
   }
@@ -222,10 +222,10 @@ test "changes across 2 degrees don't outvote an entered offset, until there's a 
     telescope.history.add(Focus { position: 10_300, filter: "V", temperature: 10 })
   }
 
-  expect telescope.offsets(telescope.rate()).get("V") == 100
+  expect telescope.calibration().offsets.get("V") == 100
   telescope.history.add(Focus { position: 10_300, filter: "V", temperature: 8 })
   expect telescope.rate() is :learned(rate) and rate.steps_per_degree == 0
-  expect telescope.offsets(telescope.rate()).get("V") == 300
+  expect telescope.calibration().offsets.get("V") == 300
 }
 
 // Each is a filter, and the change in temperature since the last focus.

@@ -11,7 +11,7 @@ import ./access
 import ./replies { Paging, TelescopeReply }
 import ./setup { Setup }
 import ./state { database, working_keys }
-import ./telescope { Telescope }
+import ./telescope { Calibration, Telescope }
 import ./units { Filter, Focus, Position, SentCelsius, StepsPerDegree }
 
 pub fn add_routes(edit router: http.Router<Text>) {
@@ -106,13 +106,13 @@ fn show_learning(caller: SignedIn<Text>, request: Request, name: Str) -> Learnin
   allowed = access.allow(caller, name)
   database.read(request, state => {
     telescope = allowed.telescope(state)
-    rate = telescope.rate()
+    Calibration { rate, offsets } = telescope.calibration()
     Learning {
       focuses: telescope.history.size(),
       steps_per_degree: rate.steps_per_degree(),
       is_rate_learned: rate is :learned(_),
       relative_to: telescope.trusted.filter,
-      filter_offsets: telescope.offsets(rate),
+      filter_offsets: offsets,
     }
   })
 }
