@@ -8,37 +8,73 @@ evidence for the duty astronomer.
 
 ## Running it
 
-    stet build
-    ADMIN_NAME=vera ADMIN_PASSWORD='a long password' tmp/main
+This example needs curl and Python, and its commands go in one shell. First build the server and
+start it, with a name and a password for the first astronomer, who is the admin:
+
+```sh
+stet build
+ADMIN_NAME=vera ADMIN_PASSWORD='a long password' tmp/main &
+URL=http://127.0.0.1:8080
+curl -s --retry 10 --retry-connrefused $URL/healthz
+```
 
 It listens on `HOST` (127.0.0.1) and `PORT` (8080), and keeps its data in the folder `DATA` (data).
-An astronomer logs in, registers a telescope with a position at which it's in focus, and makes the
-key for its controller:
 
-    field() { python3 -c "import json, sys; print(json.load(sys.stdin)$1)"; }
-    TOKEN=$(curl -s 127.0.0.1:8080/login --json '{"name": "vera", "password": "a long password"}' | field '["token"]')
-    curl 127.0.0.1:8080/telescopes --oauth2-bearer $TOKEN --json '{"name": "north",
-      "setup": {"focuser": {"min_position": 0, "max_position": 20000, "backlash": 150}, "step": 100},
-      "trusted": {"position": 10000, "filter": "R", "temperature": 12}}'
-    NORTH=127.0.0.1:8080/telescopes/north
-    KEY=$(curl -s $NORTH/key --oauth2-bearer $TOKEN --json '{}' | field '["key"]')
+The astronomer logs in, registers a telescope with a position at which it's in focus, and makes the
+key for its controller. This telescope's focus falls by 50 steps for each degree that it cools.
 
-The controller starts a session, and reports the first exposure:
+```sh
+field() { python3 -c "import json, sys; print(json.load(sys.stdin)$1)"; }
+TOKEN=$(curl -s $URL/login --json '{"name": "vera", "password": "a long password"}' | field '["token"]')
+curl -s $URL/telescopes --oauth2-bearer $TOKEN --json '{"name": "north",
+  "setup": {"focuser": {"min_position": 0, "max_position": 20000, "backlash": 150},
+            "step": 100, "steps_per_degree": 50},
+  "trusted": {"position": 10000, "filter": "R", "temperature": 12}}'
+NORTH=$URL/telescopes/north
+KEY=$(curl -s $NORTH/key --oauth2-bearer $TOKEN --json '{}' | field '["key"]')
+```
 
-    ID=$(curl -s $NORTH/sessions --oauth2-bearer $KEY --json '{"filter": "R", "temperature": 11.5}' | field '["session"]["id"]')
-    curl -X PUT $NORTH/sessions/$ID/exposures/1 --oauth2-bearer $KEY \
-      --json '{"position": 10000, "temperature": 11.5, "star_sizes": [3.1, 3.0, 3.3, 2.9, 3.2]}'
+The controller starts a session. Each reply has the `session` so far, and what to do `next`:
 
-Each reply has the `session` so far, and what to do `next`:
+```sh
+ANSWER=$(curl -s $NORTH/sessions --oauth2-bearer $KEY --json '{"filter": "R", "temperature": 12}')
+ID=$(echo "$ANSWER" | field '["session"]["id"]')
+echo "$ANSWER"
+```
+```json
+{"session": {"id": "…", "filter": "R", "status": "running", "exposure_count": 0, "started_at": "…"},
+ "next": {"action": "expose", "session": "…", "exposure": 1, "filter": "R", "purpose": "bracket",
+          "position": 10000, "moves": [9850, 10000], "wait_seconds": 0}}
+```
 
-    {"action": "expose", "session": "…", "exposure": 2, "filter": "R", "purpose": "bracket",
-     "position": 9900, "moves": [9750, 9900], "wait_seconds": 0}
+While the action is `expose`, the controller drives to each of `moves` in turn, waits for
+`wait_seconds`, takes an exposure, and reports its stars' sizes and the position that the focuser
+reads. Here, `stars` stands in for a camera whose best focus is at 10200:
 
-The controller drives to each of `moves` in turn, waits, exposes, and reports the position that its
-focuser reads. When the action is `hold`, the session is over, and the moves lead to the best focus
-or back to the last trusted position. A report that got no reply can be sent again, and so can a
-start that had an `Idempotency-Key`. Either is told what to do now. After a restart or a 409, the
-controller should ask `GET …/next`. test/night.py has a whole controller.
+```sh
+stars() { python3 -c "import math; print([math.hypot(2.5, 0.025 * ($1 - 10200))] * 9)"; }
+while [ "$(echo "$ANSWER" | field '["next"]["action"]')" = expose ]; do
+  NUMBER=$(echo "$ANSWER" | field '["next"]["exposure"]')
+  AT=$(echo "$ANSWER" | field '["next"]["position"]')
+  ANSWER=$(curl -s -X PUT $NORTH/sessions/$ID/exposures/$NUMBER --oauth2-bearer $KEY \
+    --json "{\"position\": $AT, \"temperature\": 12, \"star_sizes\": $(stars $AT)}")
+done
+echo "$ANSWER"
+```
+```json
+{"session": {"id": "…", "filter": "R", "status": "focused", "exposure_count": 11,
+             "started_at": "…", "ended_at": "…",
+             "best_focus": {"position": 10200, "filter": "R", "temperature": 12.00}},
+ "next": {"action": "hold", "position": 10200, "moves": [10050, 10200]}}
+```
+
+When the action is `hold`, the session is over, and the moves lead to the best focus, or back to the
+trusted position if it failed. The example goes on below, with a correction and a rejection. When
+you've finished, `kill $!` stops the server.
+
+A report that got no reply can be sent again, and so can a start that had an `Idempotency-Key`.
+Either is told what to do now. After a restart or a 409, the controller should ask
+`GET /telescopes/:name/next`. test/night.py has a whole controller.
 
 A controller's key outlives the astronomer who made it, so that the telescope doesn't stop. Anyone
 who kept a copy can still run sessions, and so move the trusted position. So when you remove an
@@ -130,11 +166,15 @@ A session fails with `unusable_exposures` (eight flawed in a row), `out_of_expos
 
 A correction moves the focuser to the *estimate*, where a session would start, with no exposures:
 
-    curl -X PUT $NORTH/correction --oauth2-bearer $KEY --json '{"filter": "R", "temperature": 10}'
+```sh
+curl -s -X PUT $NORTH/correction --oauth2-bearer $KEY --json '{"filter": "R", "temperature": 10}'
+```
 
-With a `steps_per_degree` of 50 and no session running, the reply is:
+In the example, that's 2 °C colder than the focus at 10200, so the reply is:
 
-    {"next": {"action": "hold", "position": 9900, "moves": [9750, 9900]}, "refocus": ["temperature"]}
+```json
+{"next": {"action": "hold", "position": 10100, "moves": [9950, 10100]}, "refocus": ["temperature"]}
+```
 
 Through a night, a controller does this before each exposure:
 
@@ -165,7 +205,12 @@ session. Nor do they smooth a noisy sensor: each believes its one reading, and t
 Reject a session when you know that the focus it accepted is wrong, as when the mirror slipped and
 has come back. Otherwise that focus is learned from, and can send corrections the wrong way.
 
-    curl -X POST $NORTH/sessions/$ID/reject --oauth2-bearer $TOKEN
+```sh
+curl -s -X POST $NORTH/sessions/$ID/reject --oauth2-bearer $TOKEN
+```
+```json
+{"name": "north", "setup": "…", "trusted": {"position": 10000, "filter": "R", "temperature": 12.00}}
+```
 
 The reply is the telescope, like a PATCH's. The focus that was trusted when that session started is
 trusted again, and `next` holds it. It counts as old, so corrections give `age` until another is
