@@ -44,8 +44,7 @@ None.
 - There's one observatory. Its astronomers all see and manage every telescope.
 - A telescope's name has up to 64 lower-case letters, digits and hyphens. It can't be renamed or
   removed, and its sessions are kept for good.
-- The `backlash` steps at the end of the travel that the motor comes from can't be measured or
-  trusted, since the run-up wouldn't fit. The rest has to be at least eight of `step` long.
+- The positions that are in reach have to span at least eight of `step`.
 - A filter is any name of up to 32 bytes, and case matters. One with no known offset starts, or is
   corrected to, where the trusted filter would.
 - A PATCH that reverses the approach without `trusted` gets `trusted_needed`, even if the old
@@ -72,19 +71,15 @@ None.
 - If a point that's off its line holds up when it's repeated, the rest of its slope is repeated too.
   So is the rest of a slope of three points, if one point's readings disagree and the drift between
   them is less than half of `step`.
-- A confirmation is compared only with the sweep's smallest point, which cooling or gusts may have
-  swollen too. On rough simulated nights, 7% of accepted focuses left stars over 10% too large while
-  the rate was unknown, and 1% once it was known. The worst of 20,000 was 64%.
 - The positions in a session's `fit` are corrected to the temperature at which it was made, so they
   can differ from the exposures' own.
 - The `plan` in a session's evidence has `comparisons` if its rate was learned. They're counted as
   the session starts.
 
 ### Learning
-- Learning uses the last 500 accepted focuses. A comparison for the rate needs two in one filter
-  that are 2 °C apart, and an offset needs two in a row in different filters.
-- The rate is the median of comparisons that don't overlap in time. So once there are three good
-  ones, no one slip or wrong focus can outvote them.
+- Learning uses the last 500 accepted focuses.
+- No two comparisons overlap in time. So once there are three good ones, no one slip or wrong focus
+  can outvote them.
 - `is_rate_learned` is false whenever the setup's `steps_per_degree` is the one in use. That goes by
   the setup and the comparisons as they are now, so entering a rate sets aside one that was learned
   from fewer than three.

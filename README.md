@@ -1,10 +1,37 @@
 # Telescope focusing sessions
 
-An HTTP service that tells a robotic telescope where to move its focuser next. The telescope's
-controller moves, exposes and reports star sizes. The service brackets the smallest size, repeats
-doubtful points, fits the two slopes and confirms the result. It learns how focus changes with
-filter and temperature, corrects the focuser for those between sessions, and keeps each session's
-evidence for the duty astronomer.
+This is an HTTP service that tells a robotic telescope where to move its focuser next. Stars shrink
+as a telescope nears focus, and swell again beyond it. So the telescope's controller moves, takes an
+exposure and reports the stars' sizes, until the service has found where they're smallest and has
+confirmed it. The service also learns how the focus moves with the filter and the temperature, and
+corrects the focuser for those without any exposures. When it gives up, it keeps the evidence for
+the duty astronomer.
+
+It has only been tried on simulated telescopes. The last two sections give its
+[limits](#limits), and say [what's proved and what's only tested](#whats-proved-and-whats-tested).
+
+## Terms
+
+- An *astronomer* is a person with an account. A *controller* is the program that runs one
+  telescope, and has that telescope's key.
+- A *position* is a whole number of the motor's steps. The setting `step` is the distance between
+  the positions that are measured, such as 100 steps.
+- Gears have slack, so the focuser always arrives from the same direction, its *approach*, after a
+  *run-up* of `backlash` steps. A position is *in reach* if both it and its run-up are within the
+  travel limits.
+- A *session* is one attempt to find the best focus. The *trusted* focus is the position, filter and
+  temperature that a session last accepted, unless an astronomer has since given another or gone
+  back to an earlier one.
+- A *sweep* is one pass through focus, and a session makes one or two. Each position that it measures
+  is a *point*. The sizes at its points make a V, whose two sides are the *slopes*.
+- The *rate* is how many steps the focus moves for each °C of warming, and that movement is *drift*.
+  A filter's *offset* is how far its focus is from another's. A *slip* is a sudden move of the focus
+  for any other reason, as when the mirror shifts.
+- A *comparison* is a pair of accepted focuses in one filter, at least 2 °C apart. The rate is
+  learned from those. A *direct change* is a pair of accepted focuses in different filters, one
+  right after the other. Offsets are learned from those.
+- The *estimate* is the trusted position plus the filter's offset and the drift, or the nearest
+  position to that which is in reach.
 
 ## Running it
 
@@ -80,78 +107,27 @@ A controller's key outlives the astronomer who made it, so that the telescope do
 who kept a copy can still run sessions, and so move the trusted position. So when you remove an
 astronomer, replace the controllers' keys.
 
-## Routes
-
-| Route | Who | What it does |
-|-|-|-|
-| `POST /login`, `POST /logout` | astronomer | Takes `name` and `password`, and returns a `token`, or ends it |
-| `PUT /password` | astronomer | Takes `password` and `new_password` |
-| `POST`, `GET /astronomers`, `DELETE /astronomers/:id` | admin | Adds (`name`, `password`), lists or removes accounts |
-| `POST`, `GET /telescopes` | astronomer | Registers or lists telescopes |
-| `GET /telescopes/:name` | both | The setup and the trusted position |
-| `PATCH /telescopes/:name` | astronomer | Replaces `setup`, `trusted` or both, between sessions |
-| `POST …/key` | astronomer | Replaces the controller's key. Ten minutes after a login, it needs `password` |
-| `POST …/sessions` | controller | Starts a session |
-| `PUT …/sessions/:id/exposures/:number` | controller | Reports an exposure, with up to 10,000 sizes from 0.001 to 10,000 |
-| `POST …/sessions/:id/cancel` | both | Fails a running session |
-| `POST …/sessions/:id/reject` | astronomer | Takes back the latest focus, between sessions |
-| `PUT …/correction` | controller | Corrects the focuser for a `filter` and `temperature`, and says whether to `refocus` |
-| `GET …/next` | both | What the controller should do now |
-| `GET …/sessions` | both | The `running` session, and those that have `ended`, newest first |
-| `GET …/sessions/:id` | both | The evidence: every exposure and its flaw, the latest fit, and why it gave up |
-| `GET`, `DELETE …/learning` | both, astronomer | Shows the rate and filter offsets in use, or forgets the learned ones |
-| `GET /healthz` | anyone | Whether the service is up |
-
-Lists of telescopes and sessions take `limit`, and the last reply's `next_page` as `page`.
-
-In a PATCH, a `setup` that leaves out `focuser.approach` keeps the telescope's own, and any other
-field that's left out takes its default, so send `filter_offsets` again to keep them. Reversing the
-approach shifts every position by the gears' slack, so it needs `trusted` too. Without that, it gets
-400 `trusted_needed`, and nothing changes.
-
-| In `setup` | Default | Meaning |
-|-|-|-|
-| `focuser.min_position`, `max_position` | | The travel limits, within ±1,000,000,000 steps |
-| `focuser.backlash` | | The run-up to every position. It must be at least the gears' slack |
-| `focuser.approach` | `increasing` | Or `decreasing` |
-| `step` | | The distance between points. One step from focus should swell stars by a tenth to four fifths |
-| `min_stars` | 5 | The fewest in a valid exposure |
-| `tolerance_percent` | 10 | How far sizes may differ and still agree, from 1 to 25 |
-| `max_exposures` | 60 | The most in a session, from 11 to 200 |
-| `steps_per_degree` | 0 | How far focus moves per °C of warming. It's used until there are three comparisons to learn from, or one if it's 0. One wrong focus is in two comparisons, so unless it's rejected, it can spoil the learned rate until there are five |
-| `filter_offsets` | `{}` | Up to 32 filters, each with whole steps from any common zero, within ±1,000,000,000 |
-| `refocus_degrees` | 2 | The change in °C at which a session is advised, from 0.1 to 10, with two decimal places at most |
-| `refocus_minutes` | 120 | The trusted focus's age at which a session is advised, from 1 to 1440 |
-
-When `filter_offsets` lists both the trusted filter and the wanted one, their difference is the
-offset, until three direct changes between those two have been learned. Any other offset is learned,
-and entered and learned ones are never chained. So list every filter that sessions are run in.
-
-While no rate is entered or learned, cooling can't be told from an offset. So until there's a rate,
-a change of filter whose focuses are 2 °C or more apart gives no offset, and isn't counted as a
-direct change.
-
 ## How a session goes
 
-1. **Start.** It begins at the trusted position, plus the filter's offset and the drift. Until an
-   exposure is valid, each one with too few stars moves it on: to the start again, the trusted
-   position, 4 × `step` below and above the start, 8 × `step` below and above it, and the start once
-   more. A place that's out of reach becomes the nearest that isn't. So the search reaches 8 × `step`
-   each way, and finds a focus whose stars can be seen from there or from the trusted position. For
-   one that's farther off, an astronomer has to enter its filter's offset or set the trusted
-   position.
-2. **Measure.** An exposure's size is the median of its stars'. It's flawed if it has too few
+1. **Start.** It begins at the estimate, and searches for stars. Until it has a usable exposure, each
+   one with too few stars moves it on: to the start again, the trusted position, 4 × `step` below and
+   above the start, 8 × `step` below and above it, and the start once more. A place that's out of
+   reach becomes the nearest that isn't. So the search reaches 8 × `step` each way, and finds a focus
+   whose stars can be seen from there or from the trusted position. For one that's farther off, an
+   astronomer has to enter its filter's offset or set the trusted position.
+2. **Measure.** An exposure's size is the median of its stars'. It's *flawed* if it has too few
    stars, their sizes spread by over a quarter, the focuser isn't where it was sent, or the
-   temperature is over 5 °C from the one sent with the start. A pause follows, and it's asked for
-   again unless the search for stars moves on.
+   temperature is over 5 °C from the one sent with the start. Otherwise it's *valid*. A pause
+   follows a flawed one, and it's asked for again unless the search for stars moves on.
 3. **Bracket.** It steps outward until each side has four points that are over 30% larger than the
    smallest. Three will do where the travel ends or stars can't be found. Before it tries such a
-   place again, it repeats a smallest point that's too small for its neighbors, as hot pixels are.
-   If three repeats of that point have too few stars, the second sweep begins beside it.
-4. **Repeat.** The smallest point is measured again, and so is any that's off its line. If two
-   readings disagree, a third decides. A point that stays off its line is left out. If one slope was
-   finished before the other was begun, its innermost point is measured again too, in case the focus
-   has slipped.
+   place again, it repeats a smallest point that's too small for its neighbors, since that may be
+   the camera's hot pixels. If three repeats of that point have too few stars, the second sweep
+   begins beside it.
+4. **Repeat.** The smallest point is measured again, and so is any that's off its slope's line. If
+   two readings disagree, a third decides. A point that stays off its line is left out. If one slope
+   was finished before the other was begun, its innermost point is measured again too, in case the
+   focus has slipped.
 5. **Fit.** Positions are corrected for the change in temperature, and a line is fitted to each
    slope. Each needs three points on it. If the rate was learned from fewer than three comparisons,
    it may be wrong, so the second sweep's positions aren't corrected.
@@ -162,9 +138,24 @@ direct change.
 A session fails with `unusable_exposures` (eight flawed in a row), `out_of_exposures`,
 `out_of_travel`, `poor_fit`, `not_confirmed`, `canceled` or `timed_out` (30 minutes with no report).
 
+## What it learns
+
+The learned rate is the median of the comparisons. A slip between sessions spoils one comparison,
+and it takes three to outvote that. So a rate that an astronomer entered is used until there are
+three, and if none was entered, the first comparison is used at once.
+
+When `filter_offsets` lists both the trusted filter and the wanted one, their difference is the
+offset, until there have been three direct changes between those two. Any other offset is learned,
+either from direct changes or by way of other filters. Entered and learned offsets are never added
+together, so list every filter that sessions are run in.
+
+While no rate is entered or learned, cooling can't be told from an offset. So until there's a rate,
+a change of filter whose focuses are 2 °C or more apart gives no offset, and isn't counted as a
+direct change. A chain of filters likewise stops once its changes add up to 2 °C.
+
 ## Between sessions
 
-A correction moves the focuser to the *estimate*, where a session would start, with no exposures:
+A *correction* moves the focuser to the estimate, with no exposures:
 
 ```sh
 curl -s -X PUT $NORTH/correction --oauth2-bearer $KEY --json '{"filter": "R", "temperature": 10}'
@@ -222,12 +213,57 @@ focus stay in the learning. If the focus has really moved, and will stay there, 
 instead. If the optics or the filters have been replaced, delete the learning.
 
 While a session is running, a rejection gets 409 `session_running`, so cancel that one first. It
-gets 409 `not_rejectable`, and changes nothing, if:
-- the session isn't the latest that ended `focused`, or has been rejected already, so only one step
-  can be taken back, and sending it twice is safe
-- an astronomer has given `trusted` since
-- the session ended before the service had rejections
-- the setup has changed, so that the earlier position is out of reach
+gets 409 `not_rejectable`, and changes nothing, in these cases:
+- The session isn't the latest that ended `focused`, or has been rejected already. So only one step
+  can be taken back, and sending it twice is safe.
+- An astronomer has given `trusted` since.
+- The setup has changed, so that the earlier position is out of reach.
+- The session ended under a version of the service that had no rejections.
+
+## Routes
+
+| Route | Who | What it does |
+|-|-|-|
+| `POST /login`, `POST /logout` | astronomer | Takes `name` and `password`, and returns a `token`, or ends it |
+| `PUT /password` | astronomer | Takes `password` and `new_password` |
+| `POST`, `GET /astronomers`, `DELETE /astronomers/:id` | admin | Adds (`name`, `password`), lists or removes accounts |
+| `POST`, `GET /telescopes` | astronomer | Registers or lists telescopes |
+| `GET /telescopes/:name` | both | The setup and the trusted position |
+| `PATCH /telescopes/:name` | astronomer | Replaces `setup`, `trusted` or both, between sessions |
+| `POST …/key` | astronomer | Replaces the controller's key. Ten minutes after a login, it needs `password` |
+| `POST …/sessions` | controller | Starts a session |
+| `PUT …/sessions/:id/exposures/:number` | controller | Reports an exposure, with up to 10,000 sizes from 0.001 to 10,000 |
+| `POST …/sessions/:id/cancel` | both | Fails a running session |
+| `POST …/sessions/:id/reject` | astronomer | Takes back the latest focus, between sessions |
+| `PUT …/correction` | controller | Corrects the focuser for a `filter` and `temperature`, and says whether to `refocus` |
+| `GET …/next` | both | What the controller should do now |
+| `GET …/sessions` | both | The `running` session, and those that have `ended`, newest first |
+| `GET …/sessions/:id` | both | The evidence: every exposure and its flaw, the latest fit, and why it gave up |
+| `GET`, `DELETE …/learning` | both, astronomer | Shows the rate and filter offsets in use, or forgets the learned ones |
+| `GET /healthz` | anyone | Whether the service is up |
+
+Lists of telescopes and sessions take `limit`, and the last reply's `next_page` as `page`.
+
+## The setup
+
+In a PATCH, a `setup` that leaves out `focuser.approach` keeps the telescope's own, and any other
+field that's left out takes its default, so send `filter_offsets` again to keep them. Reversing the
+approach shifts every position by the gears' slack, so it needs `trusted` too. Without that, it gets
+400 `trusted_needed`, and nothing changes.
+
+| In `setup` | Default | Meaning |
+|-|-|-|
+| `focuser.min_position`, `max_position` | | The travel limits, within ±1,000,000,000 steps |
+| `focuser.backlash` | | The run-up to every position. It must be at least the gears' slack |
+| `focuser.approach` | `increasing` | Or `decreasing` |
+| `step` | | The distance between points. One step from focus should swell stars by a tenth to four fifths |
+| `min_stars` | 5 | The fewest in a valid exposure |
+| `tolerance_percent` | 10 | How far sizes may differ and still agree, from 1 to 25 |
+| `max_exposures` | 60 | The most in a session, from 11 to 200 |
+| `steps_per_degree` | 0 | The rate, until one is learned. 0 means that none is entered |
+| `filter_offsets` | `{}` | Up to 32 filters, each with whole steps from any common zero, within ±1,000,000,000 |
+| `refocus_degrees` | 2 | The change in °C at which a session is advised, from 0.1 to 10, with two decimal places at most |
+| `refocus_minutes` | 120 | The trusted focus's age at which a session is advised, from 1 to 1440 |
 
 ## Limits
 
@@ -241,12 +277,16 @@ A session can accept a blurred focus:
   account for, stars have been left 39% too large.
 - **With a wrong rate,** which one slip can teach until there are three comparisons. A first sweep
   still uses it, and on a night that cools by 0.05 °C an exposure, has left stars 28% too large.
+- **On a rough night.** A confirmation is compared only with the sweep's smallest point, which
+  cooling or gusts may have swollen too. Of accepted focuses, 7% left stars over 10% too large while
+  the rate was unknown, and 1% once it was known. The worst of 20,000 was 64% too large.
 - **With a coarse sensor.** One that reads to 0.5 °C has left stars twice their best size at a rate
   of −200, and 14% too large at 50.
 
 A session can fail although the focus is there to be found:
 - **Lasting hot pixels may still mislead it,** since they count as stars. So may one exposure of them
-  before any stars have been seen, since that ends the search for stars.
+  before any stars have been seen. Those can't be told from stars that cloud then hides, so they end
+  the search for stars.
 - **After cloud,** it can spend its last tries on a side that never had stars. With the focus 650
   steps above the start, three cloudy exposures did that.
 - **Equal sizes lead it downward,** even if the focus is above. So a controller shouldn't cap them.
@@ -254,8 +294,8 @@ A session can fail although the focus is there to be found:
 
 Corrections can be off, with no advice to refocus:
 - **A slip within a session can spoil the rate,** even an entered one, until there are five
-  comparisons. With focuses 2 °C apart, it turns 50 into anything from 25 to 65 in trials. It has
-  turned 50 into 100, but that slip, of two steps, is now noticed.
+  comparisons. So can any one wrong focus that isn't rejected, since it's in two of them. With
+  focuses 2 °C apart, such a slip turns 50 into anything from 25 to 65.
 - **A wrong focus can't be rejected once another has followed it.** One that was 300 steps off left a
   rate of −100, and a correction 285 steps off. Delete the learning then.
 - **A slip between two filters' sessions is learned as their offset,** until more changes outvote it.
