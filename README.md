@@ -303,7 +303,24 @@ Corrections can be off, with no advice to refocus:
 
 ## What's proved, and what's tested
 
-Proved of the focusing logic, unless a request stops with an internal error:
+The main points are these:
+- **It's proved that the focuser is moved safely.** It stays within its travel, always arrives from
+  one direction, and goes back to the trusted position when a session fails.
+- **It's proved that a focus is accepted only on evidence:** a confirming exposure, and valid
+  measurements on both sides.
+- **It's proved that only an accepted focus or an astronomer changes what's trusted or learned,** and
+  that only a telescope's own controller runs its sessions.
+- **It's only tested that a focus is found, and that it's the right one.** So are the rate and the
+  offsets that are learned.
+
+A proof covers every input, unless the request stops with an internal error. The proofs trust Stet's
+store, and its sign-in to say who holds an account or a key. The points marked † are rules about the
+saved data, in src/state.stet. Those are proved for every route and job, and are also checked on each
+change. In the tests, *sharp* means that stars are less than 10% larger than they could be.
+
+### Moving the focuser
+
+Proved:
 - Every move in a `next`, including the run-up, the search for stars and a correction, is within the
   travel limits. A `next` is always worked out from the saved telescope as the request is answered,
   and never kept for a repeat. But moves that have already been sent may be past limits that an
@@ -311,79 +328,114 @@ Proved of the focusing logic, unless a request stops with an internal error:
 - Every position is reached by a run of the whole backlash in the chosen direction. If the gears'
   slack is no more than that, the optics end up in the same place wherever they were before, until
   an astronomer changes the direction.
+- When a session fails, for any reason, the telescope's `next` becomes the position that was trusted
+  before it, and never a corrected one.
 - A PATCH changes the direction only to one that it names, and only along with a trusted position.
-  One that's refused changes nothing. Telling whether it names one is only tested.
+  One that's refused changes nothing.
+- An idle telescope takes any valid setup that keeps the trusted position in reach, unless that
+  reverses the approach without giving `trusted`.
+
+Only tested:
+- The service tells correctly whether a PATCH names a direction.
+
+### Finding a focus
+
+Proved:
 - A session accepts a position only after a valid exposure there has confirmed it. Those stars are
   at most the tolerance larger than at the latest sweep's smallest point, and that sweep has a valid
   exposure with larger stars on each side. A point's size is the middle one of its readings, or the
-  larger of two. Valid means what step 2 says. This doesn't make the stars sharp: noticing a slip
-  during the sweep is only tested.
+  larger of two. This doesn't prove that the stars are sharp.
 - The temperature of a focus that's accepted is the median of its session's last three valid
   exposures'. So no one reading can put it outside the range of the others.
-- When a session fails, for any reason, the telescope's `next` becomes the position that was trusted
-  before it, and never a corrected one.
+- An idle telescope takes any start. It runs one session at a time, and never asks for more than
+  `max_exposures`. It takes the exposure that it's waiting for, if that comes before the timeout,
+  and no other.
+
+Only tested:
+- A focus is found, it's the right one, and each slope has three points. On simulated nights with
+  cloud, gusts, slack and cooling at a known rate, at least 99% of sessions find a focus, and about
+  1% leave stars that aren't sharp. More do so until the rate is known.
+- Under a clear sky, a session ends sharp or fails whenever the focus slips once by two to ten of
+  `step`.
+- Once a session has seen stars under a clear, steady sky, one exposure of hot pixels doesn't fail
+  it. They're tried at sizes below the stars' best.
+- A wrong rate, learned from one slip, doesn't fail the sessions of a clear night.
+- The search for stars tries the places that are listed above, and doesn't shorten a slope.
+- The median and the spread of an exposure's stars are worked out correctly.
+- A silent session does time out, 30 minutes after its latest new report. No report causes a panic.
+
+### Evidence
+
+Proved:
+- The evidence has every exposure, in order, with what was measured and any flaw.
+- No exposure is dropped or changed. A session is kept when it ends, and never changes afterward. †
+
+Only tested:
+- The evidence shows the right fit and explanation.
+
+### Trust and learning
+
+Proved:
+- The trusted position, its time and what's learned change only by an accepted focus or by an
+  astronomer, so never by a correction. †
+- An accepted focus becomes the trusted one from that moment, and is added once to the learning. A
+  failed session changes neither, and leaves no correction, whoever ended it. †
+- Two filters in `filter_offsets` have their entered offset until three direct changes between them
+  are counted, and any other offset is the learned one.
+
+Only tested:
+- The rate, the learned offsets, the count of direct changes and the estimate are worked out
+  correctly.
+- One lasting slip between sessions can't spoil the rate if one was entered, or once it has been
+  well measured.
+- While no rate is known, no offset has 2 °C of drift in it.
+
+### Corrections
+
+Proved:
 - An idle telescope takes any correction, and it changes nothing but the held position. That becomes
   the estimate, unless it's already less than a fifth of `step` away or the reply says
   `temperature_jump`.
-- Each reason to refocus is given just when the table says. Their order is only tested.
+- Each reason to refocus is given just when the table says.
 - A start, an accepted PATCH, a rejection or deleting the learning ends a correction.
-- A rejection is taken just when the telescope is idle, the session is the latest to have focused,
-  nothing has been rejected or given as trusted since, and the earlier position is in reach. One
-  that's refused changes nothing. Refusing a session from before there were rejections was only
-  tried by hand.
+
+Only tested:
+- Corrections keep stars sharp. On a simulated night that cools by 12 °C, through four filters with
+  entered offsets and a rate that's a fifth too low, five sessions are enough for that.
+- The reasons to refocus come in the table's order.
+
+### Rejections
+
+Proved:
 - A rejection goes back to the focus that was trusted when the session started, which then counts as
   old. It takes only that session's focus out of the learning. If that focus had pushed the oldest
   of 500 out, the oldest comes back. Nothing more can be rejected until another focus is accepted.
-- Two filters in `filter_offsets` have their entered offset until three direct changes between them
-  are counted, and any other offset is the learned one. Counting the changes is only tested.
-- A telescope runs one session at a time, and never asks for more than `max_exposures`. It takes the
-  exposure that it's waiting for, if that comes before the timeout, and no other.
-- An idle telescope takes any start. It also takes any valid setup that keeps the trusted position
-  in reach, unless that reverses the approach without giving `trusted`.
-- The evidence has every exposure, in order, with what was measured and any flaw.
-
-Proved of the saved data for every route and job, and also checked on each change (src/state.stet):
-- The trusted position, its time and what's learned change only by an accepted focus or by an
-  astronomer, so never by a correction. Only an astronomer registers a telescope, changes its setup
-  or rejects a focus.
+- A rejection is taken just when the telescope is idle, the session is the latest to have focused,
+  nothing has been rejected or given as trusted since, and the earlier position is in reach. One
+  that's refused changes nothing.
 - A focus can be rejected only once, and that takes no other out of the learning. The number of
-  focuses in the learning falls in no other way, unless they're all deleted.
-- An accepted focus becomes the trusted one from that moment, and is added once to the learning. A
-  failed session changes neither, and leaves no correction, whoever ended it.
-- Only a telescope's own controller corrects it, starts its sessions or adds exposures. A session is
-  ended only by that controller, by an astronomer's cancel, or by its 30-minute timeout. That the 30
-  minutes run from the latest new report is only tested.
-- No exposure is dropped or changed. A session is kept when it ends, and never changes afterward.
+  focuses in the learning falls in no other way, unless they're all deleted. †
 
-Proved of privacy: the check of a caller's access looks at no telescope, and what's saved for one
-telescope makes no difference to looking up another, or one of its sessions.
+Refusing a session from a version that had no rejections was only tried by hand.
 
-The proofs trust Stet's store, and its sign-in to say who holds an account or a key. Any
-astronomer can make a key, and so act as a controller.
+### Who may act, and who may see
+
+Proved:
+- Only a telescope's own controller corrects it, starts its sessions or adds exposures. But any
+  astronomer can make a key, and so act as a controller. †
+- A session is ended only by that controller, by an astronomer's cancel, or by its 30-minute
+  timeout. †
+- Only an astronomer registers a telescope, changes its setup or rejects a focus. †
+- The check of a caller's access looks at no telescope, and what's saved for one telescope makes no
+  difference to looking up another, or one of its sessions.
 
 Only tested:
-- That a focus is found, that it's the right one, and that each slope has three points. On simulated
-  nights with cloud, gusts, slack and cooling at a known rate, at least 99% of sessions find a
-  focus, and about 1% leave stars over 10% larger than they could be. More do so until the rate is
-  known. It hasn't been tried on a real telescope.
-- That a session under a clear sky ends sharp or fails, whenever the focus slips once by two to ten
-  of `step`.
-- That once a session has seen stars under a clear, steady sky, one exposure of hot pixels doesn't
-  fail it. They're tried at sizes below the stars' best.
-- That a wrong rate, learned from one slip, doesn't fail the sessions of a clear night.
-- That corrections keep stars sharp. On a simulated night that cools by 12 °C, through four filters
-  with entered offsets and a rate that's a fifth too low, five sessions keep them all within 10%.
-- Working out the estimate, where a session starts and a correction goes.
-- The places that the search for stars tries, and that it doesn't shorten a slope.
-- The rate and offsets that are learned. One lasting slip between sessions can't spoil the rate if
-  one was entered, or once it has been well measured. While no rate is known, no offset has 2 °C of
-  drift in it.
-- Working out the median and the spread of an exposure's stars.
-- The fit and the explanation in the evidence.
-- That the routes take valid requests, pass them to the focusing logic, save what it decides, send
-  its answer as JSON and count a repeat once. So it's only tested that a rejection, a correction or
-  a PATCH that gets 200 has been saved. The routes are compared with a plain model, and tried
-  through retries, races, crashes and a full disk.
-- That no reply, list or refusal tells a controller of another telescope, and who may manage
-  accounts and keys.
-- That a silent session does time out, and that no report causes a panic.
+- No reply, list or refusal tells a controller of another telescope.
+- Only the admin manages accounts, and only an astronomer makes a key.
+
+### The routes
+
+It's only tested that the routes take valid requests, pass them to the focusing logic, save what it
+decides, send its answer as JSON and count a repeat once. So it's only tested that a rejection, a
+correction or a PATCH that gets 200 has been saved. The routes are compared with a plain model, and
+tried through retries, races, crashes and a full disk. The example above is run as a test too.
