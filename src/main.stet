@@ -2,7 +2,8 @@
 // rules that must always hold, and README.md says what checks each.
 //
 // The focusing logic uses no ports. From the top down it's telescope.stet, session.stet,
-// search.stet, sweep.stet and curve.stet. The route modules load a Telescope, call one of its
+// search.stet, sweep.stet and curve.stet. Beside those, learning.stet learns from accepted focuses,
+// and rate.stet decides which rate is in use. The route modules load a Telescope, call one of its
 // methods and save it, all in one change.
 
 import cores
