@@ -24,6 +24,7 @@ It has only been tried on simulated telescopes. The last two sections give its
   back to an earlier one.
 - A *sweep* is one pass through focus, and a session makes one or two. Each position that it measures
   is a *point*. The sizes at its points make a V, whose two sides are the *slopes*.
+- Two sizes agree if they're within the *tolerance*, which is 10% unless the setup gives another.
 - The *rate* is how many steps the focus moves for each °C of warming, and that movement is *drift*.
   A filter's *offset* is how far its focus is from another's. A *slip* is a sudden move of the focus
   for any other reason, as when the mirror shifts.
